@@ -1,4 +1,4 @@
-fn of(text: Str) -> Fraction { Fraction.parse(text) else panic("{text} isn't a fraction") }
+import ./helpers { of }
 
 test "a fraction is shown in lowest terms" {
   expect "{of("6/16")}" == "3/8"

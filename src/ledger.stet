@@ -1,0 +1,105 @@
+// Who holds one right in one parcel, and the moves that brought it to them. Shares change nowhere
+// else, so the rules about totals and tracing are stated here.
+import big
+import ./fraction { Fraction, is_at_most, is_same, is_sum }
+
+part proofs/ledger
+
+// The whole starts out `unrooted`, and stays so until a root of title accounts for it.
+pub type Holder = unrooted | person(Text)
+
+// The document in `row` passed `amount` from `giver` to `receiver`. The last two fields are what
+// each of them held afterward.
+pub data Move {
+  row: Size,
+  giver: Holder,
+  receiver: Holder,
+  amount: Fraction,
+  giver_share: Fraction,
+  receiver_share: Fraction,
+}
+
+// A common denominator of all the shares, which only the proofs use.
+spec data Scale { whole: Int }
+
+pub type Ledger {
+  pub readonly shares: Map<Holder, Fraction>,
+  pub readonly moves: List<Move>,
+  scale: ProofOnly<Scale>,
+}
+  // The shares total exactly one.
+  claim totals_one(@shares, @scale.whole)
+
+  // Everyone with a share received it by a move, and so did each giver, back to the root.
+  claim every holder, _ in @shares { has_source(holder, @moves) }
+  claim every at, move in @moves { has_source(move.giver, @moves[..at]) }
+
+// Each share is an exact number of parts out of `whole`, and those numbers add up to `whole`.
+spec fn totals_one(shares: Map<Holder, Fraction>, whole: Int) -> Bool {
+  whole > 0
+    and (every _, share in shares { is_measured(share, whole) })
+    and shares.values().sum(share => parts(share, whole)) == whole
+}
+
+spec fn parts(share: Fraction, whole: Int) -> Int {
+  if share.bottom() > 0 { share.top() * whole / share.bottom() } else { 0 }
+}
+
+spec fn is_measured(share: Fraction, whole: Int) -> Bool {
+  parts(share, whole) * share.bottom() == share.top() * whole
+}
+
+spec fn has_source(holder: Holder, moves: [Move]) -> Bool {
+  holder is :unrooted or any move in moves { move.receiver == holder }
+}
+
+pub fn Ledger.new() -> Ledger {
+  var shares = Map<Holder, Fraction>()
+  shares[:unrooted] = Fraction.one()
+  Ledger { shares, moves: [], scale: proof_only(Scale { whole: 1 }) }
+}
+
+fn share_in(shares: Map<Holder, Fraction>, holder: Holder) -> Fraction {
+  shares.get(holder) else Fraction.zero()
+}
+
+pub fn Ledger.share_of(self, holder: Holder) -> Fraction { share_in(@shares, holder) }
+
+pub fn Ledger.move(edit self, row: Size, giver: Holder, receiver: Holder, amount: Fraction) {
+  require giver != receiver, not amount.is_zero()
+
+  // The giver loses exactly what the receiver gains, and nobody else is touched.
+  claim is_sum((old self).share_of(giver), @share_of(giver), amount)
+  claim is_sum(@share_of(receiver), (old self).share_of(receiver), amount)
+  claim every other: Holder {
+    other == giver or other == receiver or @shares.get(other) == (old @shares).get(other)
+  }
+
+  // The move is recorded as it happened.
+  claim @moves
+    == old @moves + [
+      Move {
+        row,
+        giver,
+        receiver,
+        amount,
+        giver_share: @share_of(giver),
+        receiver_share: @share_of(receiver),
+      },
+    ]
+
+  (held, had) = (@share_of(giver), @share_of(receiver))
+  giver_share = held.minus(amount) else panic("nobody gives more than they hold")
+  receiver_share = had.plus(amount)
+
+  // A finer scale measures the amount as well as every share.
+  spec whole = @scale.whole * amount.bottom()
+  proof finer_scale(@shares, @scale.whole, amount)
+  proof measure_rest(held, giver_share, amount, whole)
+  proof measure_sum(receiver_share, had, amount, whole)
+
+  @shares[giver] = giver_share
+  @shares[receiver] = receiver_share
+  @moves.push(Move { row, giver, receiver, amount, giver_share, receiver_share })
+  @scale = proof_only(Scale { whole })
+}

@@ -1,0 +1,72 @@
+// What one row of the table says.
+import time
+import ./fraction { Fraction }
+
+pub table Kind | title: Str {
+  deed         | "Deed"
+  inheritance  | "Inheritance"
+  death        | "Death"
+  root         | "Root of title"
+}
+
+pub type Right = surface | minerals
+
+pub table Rights | title: Str {
+  both           | "surface and minerals"
+  surface        | "surface"
+  minerals       | "minerals"
+}
+
+pub table Rights.has(self, right: Right) -> Bool {
+  :both     | _         => true
+  :surface  | :surface  => true
+  :minerals | :minerals => true
+  _         | _         => false
+}
+
+// What a document's fraction is a fraction of.
+pub table Basis | title: Str {
+  own_share     | "the giver's share"
+  whole         | "the whole"
+}
+
+pub data Share { fraction: Fraction, basis: Basis }
+
+// `portion` is this receiver's part of whatever the document passes.
+pub data Receiver { name: Text, portion: Fraction }
+
+pub type Parcels = all_parcels | named(List<Text>)
+
+pub data Grant { receivers: List<Receiver>, parcels: Parcels, rights: Rights, share: Share }
+
+// Only a death has no grant.
+pub data Document {
+  date: Date,
+  kind: Kind,
+  reference: Text,
+  giver: Text,
+  grant: Grant?,
+  note: Text,
+}
+
+// Old records often give only a year or a month. What's unknown is 0, and so sorts first.
+pub data Date { year: Int, month: Int = 0, day: Int = 0 }
+
+pub Date is Ordered
+
+pub Date is Shown {
+  fn text(self) -> Text {
+    [@year, @month, @day].filter(number => number > 0).map(number => number.zero_pad(2)).join("-")
+  }
+}
+
+// Reads 1903, 1903-05 or 1903-05-14.
+pub fn Date.parse(text: Str) -> Date? {
+  var numbers = List<Int>()
+  for digits in text.split('-') { numbers.push(try Int.of(try digits.to_u64())) }
+  (year, month, day) = (try numbers.first(), numbers.get(1), numbers.get(2))
+  if numbers.size > 3 or not 1000 <= year <= 9999 { return none }
+
+  _ = try time.Date.of(year, month else 1, day else 1)
+  Date { year, month: month else 0, day: day else 0 }
+}

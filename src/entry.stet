@@ -1,0 +1,195 @@
+// A row as the examiner types it, and how that's read as a document.
+import unicode
+import ./document { Basis, Date, Document, Grant, Kind, Parcels, Receiver, Rights, Share }
+import ./fraction { Fraction }
+
+pub data Entry {
+  date: Text = "",
+  kind: Kind = :deed,
+  reference: Text = "",
+  giver: Text = "",
+  receivers: Text = "",
+  parcels: Text = "",
+  rights: Rights = :both,
+  share: Text = "all",
+  basis: Basis = :own_share,
+  note: Text = "",
+}
+
+pub table Field | title: Str {
+  date          | "Date"
+  kind          | "Kind"
+  reference     | "Reference"
+  giver         | "Giver"
+  receivers     | "Receivers"
+  parcels       | "Parcels"
+  rights        | "Rights"
+  share         | "Share"
+  basis         | "Of"
+  note          | "Note"
+}
+
+pub data Problem { field: Field, message: Text }
+
+// After a comma, one of these would be read as another person, and be given a share.
+const name_suffixes: List<Text> = [
+  "jr", "sr", "ii", "iii", "iv", "inc", "llc", "ltd", "lp", "trustee",
+]
+
+// Fails with the first field that's wrong.
+pub fn Entry.read(self) -> Document {
+  date = Date.parse(@date.trim())
+    else fail Problem { field: :date, message: "Write the date as 1903, 1903-05 or 1903-05-14." }
+
+  reference = tidy(@reference, :reference)
+  if reference.is_empty() {
+    fail Problem { field: :reference, message: "Name the document, as in Book 12 p. 40." }
+  }
+
+  [giver] = items(@giver, :giver)
+    else fail Problem { field: :giver, message: "Name one person, with no comma." }
+
+  check_name(giver, :giver)
+  grant = if @kind is :death { none } else { some(@read_grant()) }
+  Document { date, kind: @kind, reference, giver, grant, note: tidy(@note, :note) }
+}
+
+fn Entry.read_grant(self) -> Grant {
+  receivers = read_receivers(@receivers)
+  parcels = read_parcels(@parcels)
+  if @kind is :root and parcels is :all_parcels {
+    fail Problem { field: :parcels, message: "A root of title has to name its parcels." }
+  }
+
+  // The giver of a root of title has no share on record to take a fraction of.
+  basis = if @kind is :root { Basis.whole } else { @basis }
+  Grant {
+    receivers,
+    parcels,
+    rights: @rights,
+    share: Share { fraction: read_share(@share), basis },
+  }
+}
+
+// Leaves one space between words, and none at the ends.
+fn tidy(text: Str, field: Field) -> Text {
+  tidied = unicode.words(text).join(" ")
+  if tidied.chars.any(char => char.is_unsafe_to_print()) {
+    fail Problem { field, message: "This has a character that can't be printed." }
+  }
+
+  tidied
+}
+
+fn items(text: Str, field: Field) -> List<Text> {
+  tidy(text, field)
+    .replace(";", ",")
+    .split(',')
+    .map(item => Text(item.trim()))
+    .filter(item => { not item.is_empty() })
+}
+
+fn check_distinct(names: [Text], field: Field) {
+  var seen = Set<Text>()
+  for name in names {
+    if not seen.add(unicode.name_key(name)) {
+      fail Problem { field, message: "{name} is named twice." }
+    }
+  }
+}
+
+// Refuses what would otherwise quietly become somebody's name, such as "Ann 50%" or "Ann ½".
+fn check_name(name: Str, field: Field) {
+  if name_suffixes.has(name.lower_ascii().replace(".", "")) {
+    fail Problem { field, message: "Leave out the comma before {name}" }
+  }
+
+  for word in unicode.nfkc(name).words() {
+    if word.bytes.any(byte => byte.is_digit())
+        and word.chars.any(char => char is '/' | '\u{2044}' | '%' | '.') {
+      fail Problem {
+        field,
+        message: "In \"{name}\", a portion goes after a receiver, as in Ann 1/3.",
+      }
+    }
+  }
+}
+
+// Reads a list such as "Mary 1/3, Ann, Bob". Those with no portion divide the rest equally.
+fn read_receivers(text: Str) -> List<Receiver> {
+  var names = List<Text>(), portions = List<Fraction?>()
+  for item in items(text, :receivers) {
+    (name, portion) = cut_portion(item)
+    check_name(name, :receivers)
+    names.push(name)
+    portions.push(portion)
+  }
+
+  if names.is_empty() {
+    fail Problem { field: :receivers, message: "Name who receives it." }
+  }
+
+  check_distinct(names, :receivers)
+
+  stated = fraction.total(portions.filter_map(portion => portion))
+  sharers = portions.count(portion => portion is none)
+  some(rest) = Fraction.one().minus(stated) else fail Problem {
+    field: :receivers,
+    message: "The portions total {stated}, and have to total 1.",
+  }
+
+  if sharers == 0 and not rest.is_zero() {
+    fail Problem { field: :receivers, message: "The portions total {stated}, and have to total 1." }
+  }
+
+  var receivers = List<Receiver>()
+  for at, name in names {
+    portion = portions[at] else rest.times(Fraction.one_over(sharers))
+    if portion.is_zero() {
+      fail Problem { field: :receivers, message: "That leaves nothing for {name}." }
+    }
+
+    receivers.push(Receiver { name, portion })
+  }
+
+  receivers
+}
+
+fn cut_portion(item: Str) -> (Str, Fraction?) {
+  if item.cut_last(' ') is (name, some(last))
+      and last.has('/')
+      and Fraction.parse(last) is some(portion) {
+    return (name, portion)
+  }
+
+  (item, none)
+}
+
+fn read_parcels(text: Str) -> Parcels {
+  names = items(text, :parcels)
+  check_distinct(names, :parcels)
+  has_all = names.any(name => name.equals_no_case_ascii("all"))
+  if names.is_empty() or (has_all and names.size > 1) {
+    fail Problem { field: :parcels, message: "Name the parcels, or write just: all" }
+  }
+
+  if has_all { :all_parcels } else { :named(names) }
+}
+
+// Reads "all", "1/2" or "1/2 of 1/3". More than all is for the examination to flag.
+fn read_share(text: Str) -> Fraction {
+  var share = Fraction.one()
+  for factor in tidy(text, :share).lower_ascii().split_text(" of ") {
+    if factor == "all" { continue }
+    fraction = Fraction.parse(factor)
+      else fail Problem { field: :share, message: "Write the share as all, 1/2 or 1/2 of 1/3." }
+
+    share = share.times(fraction)
+  }
+
+  if share.is_zero() {
+    fail Problem { field: :share, message: "The share can't be nothing." }
+  }
+
+  share
+}

@@ -1,0 +1,84 @@
+import ./helpers { of }
+
+const deed = Entry {
+  date: "1903",
+  reference: "Book 1 p. 2",
+  giver: "Ann",
+  receivers: "Bob",
+  parcels: "North",
+}
+
+fn grant(entry: Entry) -> Grant { entry.read().grant else panic("it has no grant") }
+
+fn portions(receivers: Str) -> Text {
+  grant(Entry { ..deed, receivers }).receivers.map(one => "{one.name}={one.portion}").join(" ")
+}
+
+test portions {
+  "Bob"                          => "Bob=1"
+  " Bob  Hale ,Cy; Di,"          => "Bob Hale=1/3 Cy=1/3 Di=1/3"
+  "Mary 1/3, Bob, Cy, Di, Ed"    => "Mary=1/3 Bob=1/6 Cy=1/6 Di=1/6 Ed=1/6"
+  "Bob Jr. 3/4, Trust No. 2 1/4" => "Bob Jr.=3/4 Trust No. 2=1/4"
+}
+
+test "receivers that can't be what the examiner meant are refused" {
+  receivers = each(
+    "",
+    "Bob, bob",
+    "Bob 1/2",
+    "Bob 2/3, Cy 2/3",
+    "Bob 1/1, Cy",
+    "Bob 0/2, Cy",
+    "Bob 1/0",
+    "Bob 50%, Cy",
+    "Bob 0.5, Cy",
+    "Bob ½, Cy",
+    "Bob (1/4), Cy",
+    "1/4 Bob, Cy",
+    "Bob, 1/4",
+    "Bob Hale, Jr.",
+    "Bob\x1b[2J",
+  )
+  expect Entry { ..deed, receivers }.read() fails Problem { field: :receivers, .. }
+}
+
+test "a share is all, a fraction, or a fraction of a fraction" {
+  (share, expected) = each(("All", "1"), ("2/4", "1/2"), ("1/2 of 1/3", "1/6"), ("5/4", "5/4"))
+  expect grant(Entry { ..deed, share }).share == Share { fraction: of(expected), basis: :own_share }
+}
+
+test "each other field is checked" {
+  expect Entry { ..deed, date: "May" }.read() fails Problem { field: :date, .. }
+  expect Entry { ..deed, reference: " " }.read() fails Problem { field: :reference, .. }
+  for giver in ["", "Ann, Al", "Ann 1/2"] {
+    expect Entry { ..deed, giver }.read() fails Problem { field: :giver, .. }
+  }
+
+  for parcels in ["", "North, north", "North, all"] {
+    expect Entry { ..deed, parcels }.read() fails Problem { field: :parcels, .. }
+  }
+
+  for share in ["", "0", "half", "1/2 of"] {
+    expect Entry { ..deed, share }.read() fails Problem { field: :share, .. }
+  }
+}
+
+test "a root of title names its parcels, and its share is of the whole" {
+  root = Entry { ..deed, kind: :root, parcels: "NW 1/4, Creek" }
+  expect grant(root).parcels == :named(["NW 1/4", "Creek"]) and grant(root).share.basis is :whole
+  expect Entry { ..root, parcels: "all" }.read() fails Problem { field: :parcels, .. }
+}
+
+test "a death needs no receivers" {
+  expect Entry { ..deed, kind: :death, receivers: "" }.read().grant is none
+}
+
+test "portions that are accepted total one" (stated: List<(u8, u8)?>) {
+  var items = List<Text>()
+  for at, portion in stated {
+    items.push(if portion is some((top, bottom)) { "P{at} {top}/{bottom}" } else { "P{at}" })
+  }
+
+  receivers = read_receivers(items.join(", ")) catch _ { return }
+  expect fraction.total(receivers.map(receiver => receiver.portion)) == of("1")
+}

@@ -1,0 +1,55 @@
+import ./document { Basis }
+import ./helpers { of }
+
+fn give(edit chain: Chain, row: Size, giver: Str, fraction: Str, basis: Basis, names: [Str]) {
+  receivers = names.map(name => Receiver { name, portion: Fraction.one_over(names.size) })
+  holder: Holder = if giver.is_empty() { :unrooted } else { :person(giver) }
+  chain.convey(row, holder, Share { fraction: of(fraction), basis }, receivers)
+}
+
+fn shares(chain: Chain) -> Text {
+  ["Ann", "Bob", "Cy", "Di"].map(name => "{chain.ledger.share_of(:person(name))}").join(" ")
+}
+
+// Ann and Bob hold half each.
+fn halves() -> Chain {
+  var chain = Chain.new(Tract { parcel: "North", right: :surface })
+  give(edit chain, 0, "", "1", :whole, ["Ann", "Bob"])
+  chain
+}
+
+test "half of someone's share isn't half of the whole" {
+  (basis, expected) = each((Basis.own_share, "1/4 1/2 1/4 0"), (Basis.whole, "0 1/2 1/2 0"))
+  var chain = halves()
+  give(edit chain, 1, "Ann", "1/2", basis, ["Cy"])
+  expect shares(chain) == expected and chain.flags.is_empty()
+}
+
+test "receivers of too large a share divide what the giver really held" {
+  var chain = halves()
+  give(edit chain, 1, "Ann", "3/4", :whole, ["Cy", "Di"])
+  expect shares(chain) == "0 1/2 1/4 1/4"
+  expect chain.flags
+    == [Flag { row: 1, fault: :more_than_held, stated: of("3/4"), held: of("1/2") }]
+}
+
+test "the second buyer of a share gets nothing" {
+  (fraction, basis) = each(("1/2", Basis.whole), ("1", Basis.own_share))
+  var chain = halves()
+  give(edit chain, 1, "Ann", fraction, basis, ["Cy"])
+  give(edit chain, 2, "Ann", fraction, basis, ["Di"])
+  expect shares(chain) == "0 1/2 1/2 0"
+  expect chain.flags.map(flag => (flag.row, flag.fault)) == [(2, :given_twice([1]))]
+}
+
+test "a stranger's deed passes nothing" {
+  var chain = halves()
+  give(edit chain, 1, "Cy", "1/2", each(Basis.all), ["Di"])
+  expect shares(chain) == "1/2 1/2 0 0" and chain.flags.map(flag => flag.fault) == [:no_title]
+}
+
+test "a giver can be one of the receivers" {
+  var chain = halves()
+  give(edit chain, 1, "Ann", "1", :own_share, ["Ann", "Cy"])
+  expect shares(chain) == "1/4 1/2 1/4 0" and chain.flags.is_empty()
+}

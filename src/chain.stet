@@ -66,14 +66,14 @@ spec fn is_party(holder: Holder, giver: Holder, receivers: [Receiver]) -> Bool {
 }
 
 fn distribute(
-  edit book: Ledger,
+  edit ledger: Ledger,
   row: Size,
   giver: Holder,
   amount: Fraction,
   receivers: [Receiver],
 ) {
   claim every other: Holder {
-    is_party(other, giver, receivers) or book.shares.get(other) == (old book).shares.get(other)
+    is_party(other, giver, receivers) or ledger.shares.get(other) == (old ledger).shares.get(other)
   }
 
   for receiver in receivers {
@@ -81,15 +81,15 @@ fn distribute(
     portion = amount.times(receiver.portion)
 
     // A giver who is also a receiver just keeps that portion.
-    if holder != giver and not portion.is_zero() { book.move(row, giver, holder, portion) }
+    if holder != giver and not portion.is_zero() { ledger.move(row, giver, holder, portion) }
   }
 }
 
-fn why_short(book: Ledger, giver: Holder) -> Fault {
-  var earlier_rows = book.moves.filter(move => move.giver == giver).map(move => move.row)
+fn why_short(ledger: Ledger, giver: Holder) -> Fault {
+  var earlier_rows = ledger.moves.filter(move => move.giver == giver).map(move => move.row)
   earlier_rows.dedup()
   if not earlier_rows.is_empty() { return :given_twice(earlier_rows) }
-  if book.share_of(giver).is_zero() { :no_title } else { :more_than_held }
+  if ledger.share_of(giver).is_zero() { :no_title } else { :more_than_held }
 }
 
 // Flags a deed whose signer had already died. It passes nothing.

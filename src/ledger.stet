@@ -65,6 +65,19 @@ fn share_in(shares: Map<Holder, Fraction>, holder: Holder) -> Fraction {
 
 pub fn Ledger.share_of(self, holder: Holder) -> Fraction { share_in(@shares, holder) }
 
+pub fn Ledger.holds(self, holder: Holder) -> Bool { not @share_of(holder).is_zero() }
+
+// The shares as they were after the document in `row`, in the order that their holders came in.
+pub fn Ledger.shares_after(self, row: Int) -> Map<Holder, Fraction> {
+  var shares = Ledger.new().shares
+  for move in @moves[..@moves.partition_point(move => move.row <= row)] {
+    shares[move.giver] = move.giver_share
+    shares[move.receiver] = move.receiver_share
+  }
+
+  shares
+}
+
 pub fn Ledger.move(edit self, row: Size, giver: Holder, receiver: Holder, amount: Fraction) {
   require giver != receiver, not amount.is_zero()
 

@@ -1,0 +1,113 @@
+// The examination: every document applied in order, to a chain for each right in each parcel.
+import unicode
+import ./chain { Chain, Tract }
+import ./document { Document, Grant, Right }
+import ./fraction { Fraction }
+import ./ledger { Holder }
+
+// A *row* is a position in `documents`. `deaths` has the row that first shows each person dead.
+pub type Title {
+  pub readonly documents: List<Document>,
+  pub readonly parcels: List<Text>,
+  pub readonly chains: List<Chain>,
+  pub readonly deaths: Map<Text, Size>,
+}
+
+// The documents have to be in the order in which they took effect.
+pub fn examine(take documents: List<Document>) -> Title {
+  use_first_spellings(edit documents)
+  parcels = named_parcels(documents)
+  var chains =
+    parcels.flat_map(parcel => Right.all.map(right => Chain.new(Tract { parcel, right })))
+  var deaths = Map<Text, Size>()
+  for row, document in documents {
+    if document.grant is some(grant) {
+      apply(edit chains, row, document, grant, deaths.get(document.giver))
+    }
+
+    if document.kind is :death | :inheritance and not deaths.has(document.giver) {
+      deaths[document.giver] = row
+    }
+  }
+
+  Title { documents, parcels, chains, deaths }
+}
+
+// Names that differ only in case are the same name. After this, `==` is enough to compare them.
+fn use_first_spellings(edit documents: List<Document>) {
+  var people = Map<Text, Text>(), parcels = Map<Text, Text>()
+  for edit document in documents {
+    respell(edit document.giver, edit people)
+    edit grant = document.grant else continue
+    for edit receiver in grant.receivers { respell(edit receiver.name, edit people) }
+    if edit grant.parcels is :named(names) {
+      for edit name in names { respell(edit name, edit parcels) }
+    }
+  }
+}
+
+fn respell(edit name: Text, edit spellings: Map<Text, Text>) {
+  name = spellings.get_or_insert(unicode.name_key(name), name)
+}
+
+fn named_parcels(documents: [Document]) -> List<Text> {
+  var parcels = Set<Text>()
+  for document in documents {
+    if document.grant is some(Grant { parcels: :named(names), .. }) { parcels.extend(names) }
+  }
+
+  parcels.keys()
+}
+
+pub fn covers(grant: Grant, tract: Tract) -> Bool {
+  grant.rights.has(tract.right) and match grant.parcels {
+    :all_parcels => true
+    :named(names) => names.has(tract.parcel)
+  }
+}
+
+fn apply(edit chains: List<Chain>, row: Size, document: Document, grant: Grant, death_row: Size?) {
+  giver: Holder = if document.kind is :root { :unrooted } else { :person(document.giver) }
+
+  // "My share of all parcels" doesn't say that there's a share in each, only that there's chain.
+  is_catch_all = grant.parcels is :all_parcels
+    and grant.share.basis is :own_share
+    and chains.any(chain => covers(grant, chain.tract) and chain.ledger.holds(giver))
+
+  for edit chain in chains {
+    if not covers(grant, chain.tract) or (is_catch_all and not chain.ledger.holds(giver)) {
+      continue
+    }
+
+    if document.kind is :deed and death_row is some(died) {
+      chain.reject(row, giver, grant.share, died)
+    } else {
+      chain.convey(row, giver, grant.share, grant.receivers)
+    }
+  }
+}
+
+// Whether a holder can sign for a share. The last two are the *unresolved* shares.
+pub type Standing = living | estate(death_row: Size) | unrooted
+
+// The holder's standing once the document in `row` has taken effect.
+pub fn Title.standing_after(self, row: Int, holder: Holder) -> Standing {
+  :person(name) = holder else return :unrooted
+  if @deaths.get(name) is some(death_row) and death_row <= row {
+    :estate(death_row)
+  } else {
+    :living
+  }
+}
+
+pub fn Title.standing(self, holder: Holder) -> Standing { @standing_after(@documents.size, holder) }
+
+pub data Holding { holder: Holder, share: Fraction, standing: Standing }
+
+// The shares that aren't zero once the document in `row` has taken effect.
+pub fn Title.holdings_after(self, row: Int, chain: Chain) -> List<Holding> {
+  chain.ledger.shares_after(row).filter_map((holder, share) => {
+    if share.is_zero() { return none }
+    Holding { holder, share, standing: @standing_after(row, holder) }
+  })
+}

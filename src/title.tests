@@ -1,6 +1,7 @@
 import ./chain { Fault }
 import ./entry { Entry }
-import ./helpers { death, deed, examined, root, will }
+import ./helpers { death, deed, examined, of, root, will }
+import ./model { Events, Model, Person }
 
 // Describes each chain's holdings after a row. A cross marks an estate.
 fn after(row: Int, title: Title) -> List<Text> {
@@ -77,4 +78,27 @@ test "case and spacing don't make another person or parcel" {
 test "there may be no documents, or no parcels" {
   expect examined([]).chains.is_empty()
   expect examined([will("Ann", "Bob"), death("Bob")]).chains.is_empty()
+}
+
+test "every row's holdings and flags agree with the model" (events: Events) {
+  history = model.with_roots(events)
+  title = examined(history.map(event => model.typed(event)))
+  var expected = Model.new()
+  for row, event in history {
+    expected.apply(row, event)
+    for tract, chain in title.chains {
+      expect chain.flags.any(flag => flag.row == row) == expected.flagged.has((row, tract))
+
+      holdings = title.holdings_after(row, chain)
+      expect fraction.total(holdings.map(holding => holding.share)) == of("1")
+      for at, parts in expected.parts[tract] {
+        holder: Holder = if at == model.unrooted { :unrooted } else { :person(Person.all[at].name) }
+        found = holdings.first_where(holding => holding.holder == holder)
+        expect (found?.share else of("0")) == of("{parts}/{model.whole()}")
+        if found is some(holding) and at != model.unrooted {
+          expect (holding.standing is :estate(_)) == expected.is_dead[at]
+        }
+      }
+    }
+  }
 }

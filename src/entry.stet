@@ -1,4 +1,5 @@
 // A row as the examiner types it, and how that's read as a document.
+import json { Json }
 import unicode
 import ./document { Basis, Date, Document, Grant, Kind, Parcels, Receiver, Rights, Share }
 import ./fraction { Fraction }
@@ -15,6 +16,8 @@ pub data Entry {
   basis: Basis = :own_share,
   note: Text = "",
 }
+
+pub Entry is Json
 
 pub table Field | title: Str {
   date          | "Date"

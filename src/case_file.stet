@@ -1,0 +1,53 @@
+// The file that holds a casebook's rows, as JSON.
+import io
+import json { Json }
+import ./casebook { BadRow, Casebook }
+import ./entry { Entry }
+
+data Saved { documents: List<Entry> }
+Saved is Json { is_saved = true }
+
+// `contents` is what the file held when it was last read or written, or none if it was missing.
+pub type CaseFile { pub readonly path: Path, contents: Frozen<List<u8>?> }
+
+pub data FileError { message: Text }
+
+// A missing file is an empty casebook, and is created by the first save.
+pub fn open(path: Path) -> (CaseFile, Casebook) {
+  contents: List<u8>? = io.read(path) catch e {
+    if e.reason is not :missing { fail FileError { message: "{e.unquoted()}" } }
+    none
+  }
+
+  casebook = (if contents is some(bytes) { decode(bytes) } else { Casebook.of([]) }) catch e {
+    reason = match e {
+      json.Error(error) => "{error}"
+      BadRow(bad) => "row {bad.row + 1}, {bad.problem.field.name}: {bad.problem.message}"
+    }
+
+    fail FileError { message: "{path.display()} isn't a table of documents: {reason}" }
+  }
+
+  (CaseFile { path, contents: Frozen.of(contents) }, casebook)
+}
+
+pub fn decode(bytes: [u8]) -> Casebook { Casebook.of(json.decode_saved<Saved>(bytes).documents) }
+
+pub fn CaseFile.exists(self) -> Bool { @contents.value is not none }
+
+// Refuses to replace what another run or an editor has written since.
+pub fn CaseFile.save(edit self, entries: [Entry]) {
+  bytes = (json.pretty(json.encode(Saved { documents: entries })) + "\n").into_bytes()
+  io.update(@path, wait: 5s, current => {
+    // The file has the new bytes already if an earlier try failed only at its last step.
+    if current != @contents.value and current != some(bytes) {
+      fail FileError { message: "the file was changed by something else" }
+    }
+
+    bytes
+  }) catch io.Error(e) {
+    fail FileError { message: "{e.unquoted()}" }
+  }
+
+  @contents = Frozen.of(some(bytes))
+}

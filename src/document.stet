@@ -2,11 +2,11 @@
 import time
 import ./fraction { Fraction }
 
-pub table Kind | title: Str {
-  deed         | "Deed"
-  inheritance  | "Inheritance"
-  death        | "Death"
-  root         | "Root of title"
+pub table Kind | title: Str      | short_title: Str {
+  deed         | "Deed"          | "Deed"
+  inheritance  | "Inheritance"   | "Heirs"
+  death        | "Death"         | "Death"
+  root         | "Root of title" | "Root"
 }
 
 pub type Right = surface | minerals

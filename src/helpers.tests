@@ -20,3 +20,5 @@ pub fn death(giver: Str) -> Entry { Entry { ..deed(giver, ""), kind: :death } }
 pub fn examined(entries: [Entry]) -> Title {
   title.examine(entries.map(typed => typed.read() catch e { panic("{e.message}") }))
 }
+
+pub const hale_farm: [u8] = embed "../examples/hale-farm.json"

@@ -78,6 +78,24 @@ pub fn Ledger.shares_after(self, row: Int) -> Map<Holder, Fraction> {
   shares
 }
 
+// One holder's share from the start, and from each row that changed it.
+pub type History { start: Fraction, changes: List<(Size, Fraction)> }
+
+pub fn Ledger.history(self, holder: Holder) -> History {
+  var changes = List<(Size, Fraction)>()
+  for move in @moves {
+    if move.giver == holder { changes.push((move.row, move.giver_share)) }
+    if move.receiver == holder { changes.push((move.row, move.receiver_share)) }
+  }
+
+  History { start: Ledger.new().share_of(holder), changes }
+}
+
+pub fn History.after(self, row: Int) -> Fraction {
+  count = @changes.partition_point(change => change.0 <= row)
+  if count == 0 { @start } else { @changes[count - 1].1 }
+}
+
 pub fn Ledger.move(edit self, row: Size, giver: Holder, receiver: Holder, amount: Fraction) {
   require giver != receiver, not amount.is_zero()
 

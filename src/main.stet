@@ -1,23 +1,31 @@
-// farm
+// farm FILE
 //
-// Shows a screen on the terminal until the user quits.
+// A title examiner's table of deeds and inheritances, which is kept in FILE.
 import cli
 import io
 import screen_io { ScreenIo }
+import system
 import terminal
 import extra/term_ui as ui
+import ./app { App }
 import ./view
 
-// Follows the ownership of land through deeds and inheritances.
-data Options is cli.Cli {}
+// Follows the ownership of land through the deeds and inheritances in FILE.
+data Options { file: cli.File }
+
+Options is cli.Cli { file as "FILE" }
 
 // How long the program has to finish after a signal such as SIGTERM.
 const time_to_stop = 5s
 
 // Takes over the terminal, runs the view until it ends, and then puts the terminal back.
-fn run_on_screen() -> ui.Ending {
+fn run_on_screen(edit app: App) -> ui.Ending {
+  // The mouse is left to the terminal, so that text can be selected and copied.
+  options = ui.Options { uses_mouse: false }
   (ending, received) = terminal.full_screen(time_to_stop, screen => with ScreenIo = screen.io() {
-    ui.run_without_undo((edit provider) => with ui.View = edit provider { view.show() })
+    ui.run(edit app, options, (edit draft, edit provider) => with ui.View = edit provider {
+      view.show(edit draft)
+    })
   })
 
   // If a signal stopped the program, it exits by that signal once main has returned.
@@ -26,8 +34,14 @@ fn run_on_screen() -> ui.Ending {
 }
 
 fn main() -> u8 {
-  _ = cli.read<Options>("farm") catch e { return cli.report(e) }
-  ending = run_on_screen() catch e { return io.report(1, "farm: can't use the terminal: {e}") }
+  options = cli.read<Options>("farm") catch e { return cli.report(e) }
+  var app = App.open(options.file.path()) catch e {
+    return io.report(1, "farm: {system.unquoted_line(e.message)}")
+  }
+
+  ending = run_on_screen(edit app) catch e {
+    return io.report(1, "farm: can't use the terminal: {e}")
+  }
 
   match ending {
     :quit => 0

@@ -1,9 +1,10 @@
 // These tests run the real main on a fake terminal. Time is simulated, so waiting takes no time.
 import sockets { FakeSignals }
-import system { FakeEnv, FakeLog, FakeStdin, FakeStdout }
+import system { FakeDisk, FakeEnv, FakeLog, FakeStdin, FakeStdout }
 import unix { FakeTerminal }
 
-with Env = FakeEnv.new(),
+with Env = FakeEnv { vars: Map(), arguments: ["farm.json"] },
+  Fs, Disk, FileInfo, FileControl = FakeDisk.new(),
   Log = FakeLog.new(),
   Signals = FakeSignals.new(),
   Stdin = FakeStdin { input: [], stays_open: true },
@@ -34,4 +35,11 @@ test "the terminal is put back after SIGTERM" {
 test "it says so if there's no terminal" {
   Terminal.attached = false
   expect main() == 1 and Log.lines.any(line => line.contains("can't use the terminal"))
+}
+
+test "a file that isn't a table is reported and left alone" {
+  Fs.files["farm.json"] = copy `{"documents":[{"date":"May"}]}`.bytes
+  Stdin.after(1s, "q")
+  expect main() == 1 and Fs.files["farm.json"] == `{"documents":[{"date":"May"}]}`
+  expect Log.lines.any(line => line.contains("row 1, date: Write the date as"))
 }

@@ -95,6 +95,7 @@ test "every row's holdings and flags agree with the model" (events: Events) {
         holder: Holder = if at == model.unrooted { :unrooted } else { :person(Person.all[at].name) }
         found = holdings.first_where(holding => holding.holder == holder)
         expect (found?.share else of("0")) == of("{parts}/{model.whole()}")
+        expect chain.ledger.history(holder).after(row) == of("{parts}/{model.whole()}")
         if found is some(holding) and at != model.unrooted {
           expect (holding.standing is :estate(_)) == expected.is_dead[at]
         }

@@ -1,5 +1,66 @@
-test "the screen starts with an empty table" {
-  var session = ui.Session.new((80, 24))
-  frame = session.render((edit provider) => with ui.View = edit provider { show() })
-  expect frame.text().contains("No documents yet.")
+import system { FakeDisk }
+import ./helpers { hale_farm }
+
+with Fs, Disk, FileInfo, FileControl = FakeDisk.new()
+
+const up = "\x1b[A"
+const down = "\x1b[B"
+const right = "\x1b[C"
+const left = "\x1b[D"
+const home = "\x1b[H"
+
+// The program on a screen, with no terminal.
+data Desk { app: App, session: ui.Session }
+
+fn empty_desk(size: (Int, Int) = (80, 24)) -> Desk {
+  app = App.open("farm.json") catch e { panic("{e.message}") }
+  var desk = Desk { app, session: ui.Session.new(size) }
+  _ = desk.press("")
+  desk
+}
+
+fn hale_desk(size: (Int, Int) = (80, 24)) -> Desk {
+  Fs.files["farm.json"] = copy hale_farm
+  empty_desk(size)
+}
+
+// Returns what's on the screen afterward, without borders, and with one space between words.
+fn Desk.press(edit self, keys: Str) -> Text {
+  @session.send_keys(keys, uses_alt: false)
+  Desk { app, session } = edit self
+  frame = session.render((edit provider) => with ui.View = edit provider { show(edit app) })
+  frame.text().replace("│", " ").words().list().join(" ")
+}
+
+test "a new file starts with an empty table" {
+  var desk = empty_desk()
+  expect desk.press("{up}{right}pm").contains("No documents yet.")
+}
+
+test "the columns show everyone's holdings after each row" {
+  var desk = hale_desk((200, 30))
+  screen = desk.press("m")
+  expect screen.contains("Home Place minerals")
+  expect screen.contains("1/2 of their share · · · 1/3 1/3 1/6 1/6 ·")
+  expect screen.contains("Ruth Boyd → June Boyd all their share · · · · †1/3 · 1/6 1/6 1/6 1/6 ·")
+}
+
+test "the selected row is spelled out, with a total that counts unresolved shares" {
+  var desk = hale_desk()
+  screen = desk.press("pm{home}{down.repeat(6)}")
+  expect screen.contains("Creek Forty minerals") and screen.contains("Silas Hale died.")
+  expect screen.contains(
+    "Total 1, with 1/6 unresolved: Amos Hale 1/3, Ruth Boyd 1/3, Estate of Silas Hale 1/6, Redbud Oil Co 1/6"
+  )
+}
+
+test "a narrow screen scrolls sideways to each holder" {
+  var desk = hale_desk()
+  expect desk.press(right.repeat(20)).contains("Ben") and desk.app.holder == :person("Ben Hale")
+  expect not desk.press(left.repeat(20)).contains("‹") and desk.app.holder is :unrooted
+}
+
+test "a screen of any size can be drawn" (columns: u8, rows: u8) {
+  var desk = hale_desk((Int(columns), Int(rows)))
+  _ = desk.press(home)
 }

@@ -3,7 +3,13 @@ import ./case_file { CaseFile }
 import ./casebook { Casebook }
 import ./chain { Chain }
 import ./ledger { Holder }
+import ./report { Line }
 import ./title { Title }
+import ./wording
+
+pub data Page { title: Text, lines: List<Line> }
+
+pub type Screen = table | page(Frozen<Page>) | findings(selected: Size)
 
 // The table shows one chain at a time. `row` and `holder` are its selected cell. `row` and
 // `chain_index` are 0 if there's nothing to select.
@@ -13,6 +19,7 @@ pub data App {
   row: Size = 0,
   chain_index: Size = 0,
   holder: Holder = :unrooted,
+  screen: Screen = :table,
 }
 
 pub fn App.open(path: Path) -> App {
@@ -64,4 +71,20 @@ pub fn App.switch_right(edit self) {
 fn App.select_chain(edit self, index: Size) {
   @chain_index = index
   @follow_holdings()
+}
+
+pub fn App.row_page(self) -> Page {
+  Page {
+    title: wording.citation(@row, @title().documents[@row]),
+    lines: report.of_row(@casebook.value, @row, @chain()),
+  }
+}
+
+pub fn App.show_page(edit self, take page: Page) { @screen = :page(Frozen.of(page)) }
+
+// Shows the row and the chain that a finding is about.
+pub fn App.go_to_finding(edit self, index: Size) {
+  finding = @casebook.findings.get(index) else return
+  (@row, @holder, @screen) = (finding.row, finding.holder, :table)
+  @select_chain(finding.chains[0])
 }

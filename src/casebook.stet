@@ -1,10 +1,15 @@
 // The examiner's rows in order of date, with their examination. A change makes a new Casebook.
 import ./document { Document }
 import ./entry { Entry, Problem }
+import ./findings { Finding }
 import ./title { Title }
 
 // `entries[row]` is how `title.documents[row]` was typed.
-pub type Casebook { pub readonly entries: List<Entry>, pub readonly title: Title }
+pub type Casebook {
+  pub readonly entries: List<Entry>,
+  pub readonly title: Title,
+  pub readonly findings: List<Finding>,
+}
 
 pub data BadRow { row: Size, problem: Problem }
 
@@ -16,5 +21,6 @@ pub fn Casebook.of(entries: [Entry]) -> Casebook {
   }
 
   rows.sort_by(pair => pair.1.date)
-  Casebook { entries: rows.map(pair => pair.0), title: title.examine(rows.map(pair => pair.1)) }
+  title = title.examine(rows.map(pair => pair.1))
+  Casebook { entries: rows.map(pair => pair.0), findings: findings.of(title), title }
 }

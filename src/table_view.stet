@@ -1,6 +1,6 @@
 // Draws the table: a row for each document, and a column for each holder in the selected chain.
 import unicode
-import extra/tui { Frame, Style }
+import extra/tui { Frame, Run, Style }
 import ./app { App }
 import ./chain { Chain }
 import ./fraction { Fraction }
@@ -71,7 +71,7 @@ fn draw_documents(edit frame: Frame, app: App, rows: [Size]) -> Int {
     width,
     is_wide,
   )
-  frame.put(0, 1, line, Style { bold: true, underline: true })
+  frame.put(1, 1, line, Style { bold: true, underline: true })
 
   for y, row in rows {
     document = app.title().documents[row]
@@ -90,10 +90,24 @@ fn draw_documents(edit frame: Frame, app: App, rows: [Size]) -> Int {
     is_elsewhere = document.grant is some(grant)
       and app.chain() is some(chain)
       and not title.covers(grant, chain.tract)
-    frame.put(0, heading_rows + y, text, Style { reverse: row == app.row, dim: is_elsewhere })
+    frame.put(1, heading_rows + y, text, Style { reverse: row == app.row, dim: is_elsewhere })
+    frame.put_row(0, heading_rows + y, flag_mark(app, row))
   }
 
-  width
+  1 + width
+}
+
+// The mark is red if the row is flagged in the chain that's shown, and dim if it's in another.
+fn flag_mark(app: App, row: Size) -> List<Run> {
+  flagged = app.casebook.findings.filter(finding => finding.row == row)
+  if flagged.is_empty() { return [] }
+  is_here = flagged.any(finding => finding.chains.has(app.chain_index))
+  [
+    Run {
+      text: "!",
+      style: if is_here { Style { color: :red, bold: true } } else { Style { dim: true } },
+    },
+  ]
 }
 
 fn layout(

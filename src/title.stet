@@ -66,8 +66,13 @@ pub fn covers(grant: Grant, tract: Tract) -> Bool {
   }
 }
 
+// Whoever is named on a root of title, it draws on the share that has no root yet.
+pub fn giver_of(document: Document) -> Holder {
+  if document.kind is :root { :unrooted } else { :person(document.giver) }
+}
+
 fn apply(edit chains: List<Chain>, row: Size, document: Document, grant: Grant, death_row: Size?) {
-  giver: Holder = if document.kind is :root { :unrooted } else { :person(document.giver) }
+  giver = giver_of(document)
 
   // "My share of all parcels" doesn't say that there's a share in each, only that there's chain.
   is_catch_all = grant.parcels is :all_parcels
@@ -109,5 +114,13 @@ pub fn Title.holdings_after(self, row: Int, chain: Chain) -> List<Holding> {
   chain.ledger.shares_after(row).filter_map((holder, share) => {
     if share.is_zero() { return none }
     Holding { holder, share, standing: @standing_after(row, holder) }
+  })
+}
+
+// The present shares that aren't zero. They come straight from the ledger, whose total is proved.
+pub fn Title.holdings(self, chain: Chain) -> List<Holding> {
+  chain.ledger.shares.filter_map((holder, share) => {
+    if share.is_zero() { return none }
+    Holding { holder, share, standing: @standing(holder) }
   })
 }

@@ -1,7 +1,9 @@
 // What the screen shows, and what each key does.
 import extra/term_ui as ui
 import extra/tui { Style }
-import ./app { App }
+import ./app { App, Page }
+import ./page_view
+import ./report { Line }
 import ./table_view
 import ./wording
 
@@ -11,16 +13,55 @@ const detail_rows = 9
 // This runs again after every key, so change the state only inside a handler.
 pub fn show(edit app: App) {
   heading(app)
+  match app.screen {
+    :table => table_screen(edit app)
+    :page(page) => {
+      page_view.show_page(page.title, page.lines)
+      back_key(edit app)
+    }
+    :findings(selected) => findings_screen(edit app, selected)
+  }
+
+  ui.key_help()
+}
+
+fn back_key(edit app: App) {
+  if ui.is_pressed(:escape, help: "back") or ui.is_pressed(:char('q')) { app.screen = :table }
+}
+
+fn table_screen(edit app: App) {
   if app.row_count() == 0 {
     ui.panel("", height: :fill, () => ui.text("No documents yet."))
   } else {
     ui.canvas((edit frame) => table_view.draw(edit frame, app))
-    details(app)
+    details(app.row_page())
     moving_keys(edit app)
+    if ui.is_pressed(:char('v')) { app.show_page(app.row_page()) }
+    if ui.is_pressed(:char('f'), help: "flags") { app.screen = :findings(0) }
   }
 
   if ui.is_pressed(:char('q'), help: "quit") { ui.quit() }
-  ui.key_help()
+}
+
+fn findings_screen(edit app: App, selected: Size) {
+  casebook = app.casebook
+  ui.panel("Flags", height: :fill, () => {
+    if casebook.findings.is_empty() { ui.text("Nothing is flagged, and no share is unresolved.") }
+    app.screen = :findings(ui.list("findings", casebook.findings.size, selected, at => {
+      finding = casebook.findings[at]
+      ui.text(wording.citation(finding.row, casebook.title.documents[finding.row]), style: Style {
+        bold: true,
+      })
+
+      page_view.show_line(Line {
+        text: "{finding.place(casebook.title)}. {finding.text}",
+        indent: 1,
+      })
+    }))
+  })
+
+  if ui.is_pressed(:enter, help: "show in the table") { app.go_to_finding(selected) }
+  back_key(edit app)
 }
 
 fn heading(app: App) {
@@ -34,20 +75,18 @@ fn heading(app: App) {
       })
     }
 
+    count = app.casebook.findings.size
+    if count > 0 {
+      ui.label(count.with_noun("flag", "flags"), style: page_view.style_of(:warning))
+    }
+
     ui.label("{app.file.path.display()}", style: Style { dim: true }, align: :right, width: :fill)
   })
 }
 
-fn details(app: App) {
-  document = app.title().documents[app.row]
-  ui.panel(wording.citation(app.row, document), height: :fixed(detail_rows), () => {
-    ui.text(wording.sentence(document))
-    if not document.note.is_empty() { ui.text(document.note, style: Style { italic: true }) }
-    if app.chain() is some(chain) {
-      ui.text(wording.balance(app.title().holdings_after(app.row, chain)), style: Style {
-        color: :cyan,
-      })
-    }
+fn details(page: Page) {
+  ui.panel("{page.title} (v shows all)", height: :fixed(detail_rows), () => {
+    for line in page.lines { page_view.show_line(line) }
   })
 }
 

@@ -7,6 +7,7 @@ const up = "\x1b[A"
 const down = "\x1b[B"
 const right = "\x1b[C"
 const left = "\x1b[D"
+const escape = "\x1b"
 const home = "\x1b[H"
 
 // The program on a screen, with no terminal.
@@ -63,4 +64,32 @@ test "a narrow screen scrolls sideways to each holder" {
 test "a screen of any size can be drawn" (columns: u8, rows: u8) {
   var desk = hale_desk((Int(columns), Int(rows)))
   _ = desk.press(home)
+}
+
+test "flagged rows are marked and counted" {
+  var desk = hale_desk()
+  screen = desk.press(home)
+  expect screen.contains("4 flags") and screen.contains("! 6 1926") and not screen.contains("! 5")
+}
+
+test "the list of flags leads to the row and the chain" {
+  var desk = hale_desk()
+  listed = desk.press("f")
+  expect listed.contains(
+    "Sold twice: Silas Hale gives 1/4 of the whole, but had only 1/6 left after #4."
+  )
+  expect listed.contains(
+    "Creek Forty surface. Break in the chain: no earlier document gives Harold Boyd"
+  )
+
+  screen = desk.press("{down}\r")
+  expect screen.contains("#7 Death") and screen.contains("Creek Forty minerals. Total 1, with 1/6")
+  expect desk.app.holder == :person("Silas Hale")
+}
+
+test "a row can be read in full on a page of its own" {
+  var desk = hale_desk()
+  page = desk.press("{home}{down.repeat(8)}v")
+  expect page.contains("The will has no residuary clause.") and not page.contains("Giver")
+  expect desk.press(escape).contains("Giver")
 }

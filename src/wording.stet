@@ -26,18 +26,15 @@ pub fn citation(row: Size, document: Document) -> Text {
   "{row_number(row)} {document.kind.title}, {document.date}, {document.reference}"
 }
 
+pub fn of_the_whole(share: Fraction) -> Text {
+  if share == Fraction.one() { "the whole" } else { "{share} of the whole" }
+}
+
 pub fn share_phrase(share: Share) -> Text {
   match share.basis {
-    :whole => if share.fraction == Fraction.one() {
-      "the whole"
-    } else {
-      "{share.fraction} of the whole"
-    }
-    :own_share => if share.fraction == Fraction.one() {
-      "all their share"
-    } else {
-      "{share.fraction} of their share"
-    }
+    :whole => of_the_whole(share.fraction)
+    :own_share if share.fraction == Fraction.one() => "all their share"
+    :own_share => "{share.fraction} of their share"
   }
 }
 

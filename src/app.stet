@@ -2,6 +2,8 @@
 import ./case_file { CaseFile }
 import ./casebook { Casebook }
 import ./chain { Chain }
+import ./entry { Field }
+import ./form { Form }
 import ./ledger { Holder }
 import ./report { Line }
 import ./title { Title }
@@ -9,7 +11,7 @@ import ./wording
 
 pub data Page { title: Text, lines: List<Line> }
 
-pub type Screen = table | page(Frozen<Page>) | findings(selected: Size)
+pub type Screen = table | page(Frozen<Page>) | findings(selected: Size) | form(Form)
 
 // The table shows one chain at a time. `row` and `holder` are its selected cell. `row` and
 // `chain_index` are 0 if there's nothing to select.
@@ -87,4 +89,52 @@ pub fn App.go_to_finding(edit self, index: Size) {
   finding = @casebook.findings.get(index) else return
   (@row, @holder, @screen) = (finding.row, finding.holder, :table)
   @select_chain(finding.chains[0])
+}
+
+pub fn App.start_adding(edit self) {
+  @screen = :form(Form.blank(if @row_count() == 0 { :root } else { :deed }))
+}
+
+pub fn App.start_editing(edit self) {
+  @screen = :form(Form { entry: @casebook.entries[@row], replacing: @row })
+}
+
+// Saves the row and returns to the table. If it can't, the form stays open and says why, and this
+// returns any field that's wrong.
+pub fn App.submit(edit self, form: Form) -> Field? {
+  (changed, row) = @casebook.value.with_entry(form.entry, form.replacing) catch problem {
+    @screen = :form(Form { ..form, error: "Not saved yet." })
+    return problem.field
+  }
+
+  @commit(Frozen.of(changed), row) catch e {
+    @screen = :form(Form { ..form, error: "Not saved: {e.message}." })
+    return none
+  }
+
+  @screen = :table
+  @show_chain_of_row()
+  none
+}
+
+// The table only ever shows what has been saved.
+fn App.commit(edit self, take changed: Frozen<Casebook>, row: Size) {
+  @file.save(changed.entries)
+  @replace_casebook(changed, row)
+}
+
+// Keeps the same chain on the screen, if it's still there.
+fn App.replace_casebook(edit self, take casebook: Frozen<Casebook>, row: Size) {
+  shown = @chain()?.tract
+  @chain_index = casebook.title.chains.find_where(chain => some(chain.tract) == shown) else 0
+  @casebook = casebook
+  @select_row(row)
+}
+
+fn App.show_chain_of_row(edit self) {
+  grant = @title().documents[@row].grant else return
+  if @chain() is some(shown) and title.covers(grant, shown.tract) { return }
+  if @title().chains.find_where(chain => title.covers(grant, chain.tract)) is some(index) {
+    @select_chain(index)
+  }
 }

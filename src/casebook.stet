@@ -24,3 +24,23 @@ pub fn Casebook.of(entries: [Entry]) -> Casebook {
   title = title.examine(rows.map(pair => pair.1))
   Casebook { entries: rows.map(pair => pair.0), findings: findings.of(title), title }
 }
+
+fn rearranged(entries: [Entry]) -> Casebook {
+  Casebook.of(entries) catch _ { panic("each of these rows has been read before") }
+}
+
+// Adds a row or replaces one, and says where it ends up. That's after the others of its date,
+// unless it had that date already.
+pub fn Casebook.with_entry(self, typed: Entry, replacing: Size?) -> (Casebook, Size) {
+  date = typed.read().date
+  var entries = @entries, dates = @title.documents.map(document => document.date)
+  var old_place: Size? = none
+  if replacing is some(row) {
+    _ = entries.remove(row)
+    if dates.remove(row) == date { old_place = row }
+  }
+
+  place = old_place else dates.count(other => other <= date)
+  entries.insert(place, typed)
+  (rearranged(entries), place)
+}

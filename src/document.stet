@@ -49,6 +49,11 @@ pub data Document {
   note: Text,
 }
 
+pub fn Document.people(self) -> List<Text> {
+  grant = @grant else return [@giver]
+  [@giver] + grant.receivers.map(receiver => receiver.name)
+}
+
 // Old records often give only a year or a month. What's unknown is 0, and so sorts first.
 pub data Date { year: Int, month: Int = 0, day: Int = 0 }
 

@@ -1,4 +1,5 @@
 // Text for a page or a panel, which isn't yet wrapped to any width.
+import unicode
 import ./casebook { Casebook }
 import ./chain { Chain }
 import ./wording
@@ -7,17 +8,21 @@ pub type Tone = plain | heading | warning | holdings | aside
 
 pub data Line { text: Text, tone: Tone = :plain, indent: Size = 0 }
 
+fn sentence_and_flags(casebook: Casebook, row: Size) -> List<Line> {
+  var lines: List<Line> = [Line { text: wording.sentence(casebook.title.documents[row]) }]
+  for finding in casebook.findings {
+    if finding.row != row { continue }
+    lines.push(Line { text: "! {finding.place(casebook.title)}. {finding.text}", tone: :warning })
+  }
+
+  lines
+}
+
 // What a row says, what's wrong with it, and who held the chain after it.
 pub fn of_row(casebook: Casebook, row: Size, chain: read Chain?) -> List<Line> {
   title = casebook.title
   document = title.documents[row]
-  var lines: List<Line> = [Line { text: wording.sentence(document) }]
-  for finding in casebook.findings {
-    if finding.row == row {
-      lines.push(Line { text: "! {finding.place(title)}. {finding.text}", tone: :warning })
-    }
-  }
-
+  var lines = sentence_and_flags(casebook, row)
   if chain is some(shown) {
     text = "{wording.tract_name(shown.tract)}. {wording.balance(title.holdings_after(row, shown))}"
     lines.push(Line { text, tone: :holdings })
@@ -25,4 +30,29 @@ pub fn of_row(casebook: Casebook, row: Size, chain: read Chain?) -> List<Line> {
 
   if not document.note.is_empty() { lines.push(Line { text: document.note, tone: :aside }) }
   lines
+}
+
+// What a new or edited row would do. It points out new names, since those may be misspellings.
+pub fn of_change(before: Casebook, after: Casebook, row: Size) -> List<Line> {
+  var lines = sentence_and_flags(after, row)
+  names = new_names(before.title.people(), after.title.people())
+    + new_names(before.title.parcels, after.title.parcels)
+  if not names.is_empty() {
+    lines.push(Line { text: "New to the table: {names.join(", ")}", tone: :aside })
+  }
+
+  for chain in after.title.chains {
+    moves = chain.ledger.moves.filter(move => move.row == row)
+    last = moves.last() else continue
+    gains = moves.map(move => "{wording.holder_name(move.receiver)} gets {move.amount}").join(", ")
+    rest = if last.giver is :person(name) { ", and {name} keeps {last.giver_share}" } else { "" }
+    lines.push(Line { text: "{wording.tract_name(chain.tract)}: {gains}{rest}", tone: :holdings })
+  }
+
+  lines
+}
+
+fn new_names(before: [Text], after: [Text]) -> List<Text> {
+  known = Set.of(before.map(name => unicode.name_key(name)))
+  after.filter(name => not known.has(unicode.name_key(name)))
 }

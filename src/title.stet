@@ -124,3 +124,10 @@ pub fn Title.holdings(self, chain: Chain) -> List<Holding> {
     Holding { holder, share, standing: @standing(holder) }
   })
 }
+
+// Everyone whom a document names, in the order that they first appear.
+pub fn Title.people(self) -> List<Text> {
+  var people = Set<Text>()
+  for document in @documents { people.extend(document.people()) }
+  people.keys()
+}

@@ -2,6 +2,7 @@
 import extra/term_ui as ui
 import extra/tui { Style }
 import ./app { App, Page }
+import ./form_view
 import ./page_view
 import ./report { Line }
 import ./table_view
@@ -19,6 +20,7 @@ pub fn show(edit app: App) {
       page_view.show_page(page.title, page.lines)
       back_key(edit app)
     }
+    :form(form) => form_view.show(edit app, form)
     :findings(selected) => findings_screen(edit app, selected)
   }
 
@@ -30,11 +32,17 @@ fn back_key(edit app: App) {
 }
 
 fn table_screen(edit app: App) {
+  if ui.is_pressed(:char('a'), help: "add") { app.start_adding() }
   if app.row_count() == 0 {
-    ui.panel("", height: :fill, () => ui.text("No documents yet."))
+    ui.panel(
+      "",
+      height: :fill,
+      () => ui.text("No documents yet. Press a to add one, such as the root of title."),
+    )
   } else {
     ui.canvas((edit frame) => table_view.draw(edit frame, app))
     details(app.row_page())
+    if ui.is_pressed(:char('e'), help: "edit") { app.start_editing() }
     moving_keys(edit app)
     if ui.is_pressed(:char('v')) { app.show_page(app.row_page()) }
     if ui.is_pressed(:char('f'), help: "flags") { app.screen = :findings(0) }

@@ -1,4 +1,5 @@
 import system { FakeDisk }
+import ./case_file
 import ./helpers { hale_farm }
 
 with Fs, Disk, FileInfo, FileControl = FakeDisk.new()
@@ -8,6 +9,8 @@ const down = "\x1b[B"
 const right = "\x1b[C"
 const left = "\x1b[D"
 const escape = "\x1b"
+const save = "\x13"
+const erase = "\x15"
 const home = "\x1b[H"
 
 // The program on a screen, with no terminal.
@@ -92,4 +95,65 @@ test "a row can be read in full on a page of its own" {
   page = desk.press("{home}{down.repeat(8)}v")
   expect page.contains("The will has no residuary clause.") and not page.contains("Giver")
   expect desk.press(escape).contains("Giver")
+}
+
+// The keys that add a root of title, which is the first row's kind, giving half each to Ann and
+// Bob.
+const add_root = "a1871\r\rPatent 1\rThe State\rAnn, Bob\rNorth\r\rall\r\r"
+
+// The keys that fill in a deed of half of the giver's share, as far as the choice of what it's of.
+fn half_deed(date: Str, giver: Str, receiver: Str) -> Text {
+  "a{date}\r\rBook 2\r{giver}\r{receiver}\rNorth\r\r1/2\r"
+}
+
+fn saved_rows() -> List<Text> {
+  (_, casebook) = case_file.open("farm.json") catch e { panic("{e.message}") }
+  casebook.entries.map(entry => "{entry.date} {entry.receivers}")
+}
+
+test "a row is typed, saved and shown" {
+  var desk = empty_desk()
+  expect desk.press(add_root).contains("North surface. Total 1: Ann 1/2, Bob 1/2")
+  expect saved_rows() == ["1871 Ann, Bob"]
+}
+
+test "the form shows how half of a share differs from half of the whole" {
+  var desk = empty_desk()
+  typed = desk.press(add_root + half_deed("1900", "ann", "Cy"))
+  expect typed.contains("North surface: Cy gets 1/4, and Ann keeps 1/4")
+  expect typed.contains("New to the table: Cy North")
+  expect desk.press(right).contains("North surface: Cy gets 1/2, and Ann keeps 0")
+  expect desk.press(escape).contains("Ann 1/2, Bob 1/2") and saved_rows().size == 1
+}
+
+test "saving too soon goes to the field that's wrong" {
+  var desk = empty_desk()
+  expect desk.press("a1871{save}").contains("Name the document")
+  expect desk.session.focused_name() == "reference" and saved_rows() == []
+}
+
+test "an earlier document that's found later takes its place, and mends the chain" {
+  var desk = empty_desk()
+  expect desk.press(add_root + half_deed("1950", "Cy", "Di") + save).contains("1 flag")
+  expect not desk.press(half_deed("1900", "Ann", "Cy") + save).contains("1 flag")
+  expect saved_rows() == ["1871 Ann, Bob", "1900 Cy", "1950 Di"] and desk.app.row == 1
+}
+
+test "an edited row keeps its place among those of its date, or moves to a new date" {
+  var desk = empty_desk()
+  _ = desk.press(
+    add_root + half_deed("1900", "Ann", "Cy") + save + half_deed("1900", "Ann", "Di") + save
+  )
+  _ = desk.press("{up}e{down.repeat(4)}{erase}Ed{save}")
+  expect saved_rows() == ["1871 Ann, Bob", "1900 Ed", "1900 Di"]
+  _ = desk.press("e{erase}1901{save}")
+  expect saved_rows() == ["1871 Ann, Bob", "1900 Di", "1901 Ed"] and desk.app.row == 2
+}
+
+test "a row that can't be saved stays in the form" {
+  var desk = empty_desk()
+  Fs.free_bytes = 0
+  expect desk.press(add_root).contains("Not saved:") and desk.app.row_count() == 0
+  Fs.free_bytes = 1_000_000
+  expect desk.press(save).contains("Ann 1/2, Bob 1/2") and saved_rows().size == 1
 }

@@ -2,7 +2,7 @@
 import ./case_file { CaseFile }
 import ./casebook { Casebook }
 import ./chain { Chain }
-import ./entry { Field }
+import ./entry { Entry, Field }
 import ./form { Form }
 import ./ledger { Holder }
 import ./report { Line }
@@ -11,7 +11,15 @@ import ./wording
 
 pub data Page { title: Text, lines: List<Line> }
 
-pub type Screen = table | page(Frozen<Page>) | findings(selected: Size) | form(Form)
+pub type Screen =
+  | table
+  | page(Frozen<Page>)
+  | findings(selected: Size)
+  | form(Form)
+  | confirm_delete
+
+// The rows before a change, and the one that was selected.
+pub data Version { entries: Frozen<List<Entry>>, row: Size }
 
 // The table shows one chain at a time. `row` and `holder` are its selected cell. `row` and
 // `chain_index` are 0 if there's nothing to select.
@@ -22,6 +30,8 @@ pub data App {
   chain_index: Size = 0,
   holder: Holder = :unrooted,
   screen: Screen = :table,
+  earlier: List<Version> = [],
+  notice: Text = "",
 }
 
 pub fn App.open(path: Path) -> App {
@@ -117,9 +127,52 @@ pub fn App.submit(edit self, form: Form) -> Field? {
   none
 }
 
+pub fn App.delete_row(edit self) {
+  @screen = :table
+  @commit(Frozen.of(@casebook.value.without(@row)), @row) catch e {
+    @notice = "Not deleted: {e.message}."
+  }
+}
+
+pub fn App.move_row(edit self, step: Int) {
+  some(changed) = @casebook.value.swapped(@row, @row + step) else {
+    @notice = "A row can only pass another of the same date."
+    return
+  }
+
+  @commit(Frozen.of(changed), @row + step) catch e { @notice = "Not moved: {e.message}." }
+}
+
+pub fn App.undo(edit self) {
+  version = @earlier.last() else {
+    @notice = "There's nothing to undo."
+    return
+  }
+
+  @file.save(version.entries.value) catch e {
+    @notice = "Not undone: {e.message}."
+    return
+  }
+
+  @replace_casebook(Frozen.of(casebook.rearranged(version.entries.value)), version.row)
+  _ = @earlier.pop()
+}
+
+// Forgets what could be undone, since undoing it would also erase the other writer's changes.
+pub fn App.reload(edit self) {
+  (file, casebook) = case_file.open(@file.path) catch e {
+    @notice = "Not reloaded: {e.message}"
+    return
+  }
+
+  (@file, @earlier, @notice) = (file, [], "Read the file again.")
+  @replace_casebook(Frozen.of(casebook), @row)
+}
+
 // The table only ever shows what has been saved.
 fn App.commit(edit self, take changed: Frozen<Casebook>, row: Size) {
   @file.save(changed.entries)
+  @earlier.push(Version { entries: Frozen.of(@casebook.entries), row: @row })
   @replace_casebook(changed, row)
 }
 

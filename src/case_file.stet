@@ -41,7 +41,9 @@ pub fn CaseFile.save(edit self, entries: [Entry]) {
   io.update(@path, wait: 5s, current => {
     // The file has the new bytes already if an earlier try failed only at its last step.
     if current != @contents.value and current != some(bytes) {
-      fail FileError { message: "the file was changed by something else" }
+      fail FileError {
+        message: "something else changed the file. Press r in the table to read it again",
+      }
     }
 
     bytes

@@ -25,7 +25,8 @@ pub fn Casebook.of(entries: [Entry]) -> Casebook {
   Casebook { entries: rows.map(pair => pair.0), findings: findings.of(title), title }
 }
 
-fn rearranged(entries: [Entry]) -> Casebook {
+// For entries that came from a Casebook, and so can't fail.
+pub fn rearranged(entries: [Entry]) -> Casebook {
   Casebook.of(entries) catch _ { panic("each of these rows has been read before") }
 }
 
@@ -43,4 +44,18 @@ pub fn Casebook.with_entry(self, typed: Entry, replacing: Size?) -> (Casebook, S
   place = old_place else dates.count(other => other <= date)
   entries.insert(place, typed)
   (rearranged(entries), place)
+}
+
+pub fn Casebook.without(self, row: Size) -> Casebook {
+  var entries = @entries
+  _ = entries.remove(row)
+  rearranged(entries)
+}
+
+// Returns none unless both rows are there and have the same date.
+pub fn Casebook.swapped(self, row: Size, other: Int) -> Casebook? {
+  if @title.documents.get(other)?.date != some(@title.documents[row].date) { return none }
+  var entries = @entries
+  entries.swap(row, other)
+  rearranged(entries)
 }

@@ -13,15 +13,28 @@ const detail_rows = 9
 
 // This runs again after every key, so change the state only inside a handler.
 pub fn show(edit app: App) {
+  ui.intercept_keys(_ => {
+    app.notice.clear()
+    false
+  })
+
   heading(app)
   match app.screen {
     :table => table_screen(edit app)
+    :confirm_delete => {
+      table_screen(edit app)
+      delete_dialog(edit app)
+    }
     :page(page) => {
       page_view.show_page(page.title, page.lines)
       back_key(edit app)
     }
     :form(form) => form_view.show(edit app, form)
     :findings(selected) => findings_screen(edit app, selected)
+  }
+
+  if not app.notice.is_empty() {
+    ui.text(app.notice, style: Style { color: :yellow, bold: true })
   }
 
   ui.key_help()
@@ -43,12 +56,28 @@ fn table_screen(edit app: App) {
     ui.canvas((edit frame) => table_view.draw(edit frame, app))
     details(app.row_page())
     if ui.is_pressed(:char('e'), help: "edit") { app.start_editing() }
+    if ui.is_pressed(:char('d'), help: "delete") { app.screen = :confirm_delete }
+    if ui.is_pressed(:char('[')) { app.move_row(-1) }
+    if ui.is_pressed(:char(']')) { app.move_row(1) }
     moving_keys(edit app)
     if ui.is_pressed(:char('v')) { app.show_page(app.row_page()) }
     if ui.is_pressed(:char('f'), help: "flags") { app.screen = :findings(0) }
   }
 
+  if ui.is_pressed(:char('u')) { app.undo() }
+  if ui.is_pressed(:char('r')) { app.reload() }
   if ui.is_pressed(:char('q'), help: "quit") { ui.quit() }
+}
+
+fn delete_dialog(edit app: App) {
+  document = app.title().documents[app.row]
+  question = "Delete {wording.citation(app.row, document)}?"
+  ui.dialog("delete", "Delete", () => {
+    ui.text(question)
+    if ui.is_pressed(:char('y'), help: "delete") { app.delete_row() }
+    if ui.is_pressed(:char('n'), help: "keep") or ui.is_pressed(:escape) { app.screen = :table }
+    ui.key_help()
+  })
 }
 
 fn findings_screen(edit app: App, selected: Size) {

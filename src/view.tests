@@ -157,3 +157,48 @@ test "a row that can't be saved stays in the form" {
   Fs.free_bytes = 1_000_000
   expect desk.press(save).contains("Ann 1/2, Bob 1/2") and saved_rows().size == 1
 }
+
+test "a row is deleted only after y, and u brings it back" {
+  var desk = empty_desk()
+  expect desk.press("{add_root}d").contains("Delete #1 Root of title, 1871, Patent 1?")
+  expect desk.press("n").contains("Ann 1/2") and saved_rows().size == 1
+  expect desk.press("dy").contains("No documents yet.") and saved_rows() == []
+  expect desk.press("u").contains("Ann 1/2") and saved_rows() == ["1871 Ann, Bob"]
+  expect desk.press("uu").contains("nothing to undo") and saved_rows() == []
+  expect not desk.press(down).contains("nothing to undo")
+}
+
+test "rows of one date can change places, and no others can" {
+  var desk = empty_desk()
+  _ = desk.press(add_root + half_deed("1900", "Cy", "Di") + save)
+  expect desk.press(half_deed("1900", "Ann", "Cy") + save).contains("1 flag")
+  expect not desk.press("[").contains("1 flag")
+  expect desk.press("[").contains("same date")
+  expect saved_rows() == ["1871 Ann, Bob", "1900 Cy", "1900 Di"]
+}
+
+test "two examiners don't overwrite each other's rows" {
+  var first = empty_desk()
+  _ = first.press(add_root)
+  var second = empty_desk()
+  _ = second.press(half_deed("1900", "Ann", "Cy") + save)
+
+  for keys in ["u", "dy", half_deed("1910", "Bob", "Di") + save] {
+    expect first.press(keys).contains("something else changed the file")
+  }
+
+  _ = first.press(escape)
+  expect first.press("ru").contains("nothing to undo")
+  _ = first.press(half_deed("1910", "Bob", "Di") + save)
+  expect saved_rows() == ["1871 Ann, Bob", "1900 Cy", "1910 Di"]
+}
+
+test "whatever keys are pressed, the table is what the file holds" (choices: List<u8>) {
+  var desk = hale_desk()
+  for choice in choices.first_items(60) {
+    events = desk.session.active_events()
+    desk.session.send_event(events[choice % events.size])
+    _ = desk.press("")
+    expect desk.app.casebook.entries == case_file.open("farm.json").1.entries
+  }
+}

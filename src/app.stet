@@ -7,6 +7,7 @@ import ./form { Form }
 import ./ledger { Holder }
 import ./report { Line }
 import ./title { Title }
+import ./trace
 import ./wording
 
 pub data Page { title: Text, lines: List<Line> }
@@ -93,6 +94,14 @@ pub fn App.row_page(self) -> Page {
 }
 
 pub fn App.show_page(edit self, take page: Page) { @screen = :page(Frozen.of(page)) }
+
+pub fn App.trace_selection(edit self) {
+  chain = @chain() else return
+  @show_page(Page {
+    title: "Trace: {wording.holder_name(@holder)}, {wording.tract_name(chain.tract)}",
+    lines: trace.lines(@title(), chain, @holder, @row),
+  })
+}
 
 // Shows the row and the chain that a finding is about.
 pub fn App.go_to_finding(edit self, index: Size) {

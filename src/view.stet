@@ -60,6 +60,7 @@ fn table_screen(edit app: App) {
     if ui.is_pressed(:char('[')) { app.move_row(-1) }
     if ui.is_pressed(:char(']')) { app.move_row(1) }
     moving_keys(edit app)
+    if ui.is_pressed(:char('t'), help: "trace") or ui.is_pressed(:enter) { app.trace_selection() }
     if ui.is_pressed(:char('v')) { app.show_page(app.row_page()) }
     if ui.is_pressed(:char('f'), help: "flags") { app.screen = :findings(0) }
   }

@@ -202,3 +202,12 @@ test "whatever keys are pressed, the table is what the file holds" (choices: Lis
     expect desk.app.casebook.entries == case_file.open("farm.json").1.entries
   }
 }
+
+test "the selected share is traced back to the patent" {
+  var desk = hale_desk((80, 40))
+  page = desk.press("t")
+  expect page.contains(
+    "After #14, Nora Diaz holds 7/18 of the whole. #1 Root of title, 1871-03-02, Patent 4417"
+  )
+  expect page.contains("June Boyd → Nora Diaz: 1/6 of the whole, making 7/18")
+}

@@ -1,0 +1,51 @@
+import ./entry { Entry }
+import ./helpers { deed, examined, root, will }
+import ./model { Events }
+
+fn rows_behind(name: Str, entries: [Entry]) -> List<Size> {
+  moves_behind(examined(entries).chains[0], :person(name), entries.size - 1).map(move => move.row)
+}
+
+test "a trace follows every branch that led to a share, and no other" {
+  entries = [root("Ann, Bob"), will("Ann", "Cy, Di"), deed("Di", "Ed"), deed("Bob", "Cy")]
+  expect rows_behind("Ed", entries) == [0, 1, 2]
+  expect rows_behind("Cy", entries) == [0, 0, 1, 3]
+  expect rows_behind("Ann", entries) == []
+}
+
+test "a share that was sold off isn't the source of one that came later" {
+  expect rows_behind("Ann", [root("Ann, Bob"), deed("Ann", "Cy"), deed("Bob", "Ann")]) == [0, 2]
+}
+
+test "a share can come back to its first holder" {
+  expect rows_behind("Ann", [root("Ann"), deed("Ann", "Bob"), deed("Bob", "Ann")]) == [0, 1, 2]
+}
+
+test "a trace names each document, and what the holder gave away" {
+  title = examined([root("Ann"), Entry { ..deed("Ann", "Bob"), share: "1/4", reference: "Book 9" }])
+  expect lines(title, title.chains[0], :person("Ann"), 1).map(line => line.text) == [
+    "After #2, Ann holds 3/4 of the whole.",
+    "",
+    "#1 Root of title, 1900, Book 1",
+    "The State → Ann: the whole",
+    "#2 Deed, 1900, Book 9",
+    "Ann → Bob: 1/4 of the whole, leaving 3/4",
+  ]
+}
+
+// Nobody can be paid from nothing, so the moves of a trace have to be enough to produce the share.
+test "replaying a trace by itself yields at least the whole share" (events: Events) {
+  title = examined(model.with_roots(events).map(event => model.typed(event)))
+  for chain in title.chains {
+    for holding in title.holdings(chain) {
+      var replay = ledger.Ledger.new()
+      for move in moves_behind(chain, holding.holder, title.documents.size - 1) {
+        expect not move.amount.exceeds(replay.share_of(move.giver))
+        expect title.documents[move.row].people().has(holder_name(move.receiver))
+        replay.move(move.row, move.giver, move.receiver, move.amount)
+      }
+
+      expect not holding.share.exceeds(replay.share_of(holding.holder))
+    }
+  }
+}

@@ -195,8 +195,8 @@ fn App.replace_casebook(edit self, take casebook: Frozen<Casebook>, row: Size) {
 
 fn App.show_chain_of_row(edit self) {
   grant = @title().documents[@row].grant else return
-  if @chain() is some(shown) and title.covers(grant, shown.tract) { return }
-  if @title().chains.find_where(chain => title.covers(grant, chain.tract)) is some(index) {
+  if @chain() is some(shown) and grant.covers(shown.tract) { return }
+  if @title().chains.find_where(chain => grant.covers(chain.tract)) is some(index) {
     @select_chain(index)
   }
 }

@@ -1,10 +1,8 @@
 // The chain of title to one right in one parcel: what each document passes there, and what's wrong
 // with it.
-import ./document { Receiver, Right, Share }
+import ./document { Receiver, Share, Tract }
 import ./fraction { Fraction, is_at_most, is_product }
 import ./ledger { Holder, Ledger }
-
-pub data Tract { parcel: Text, right: Right }
 
 pub type Fault =
   | given_twice(earlier_rows: List<Size>)  // The giver has too little left after those rows.

@@ -1,6 +1,7 @@
 // What one row of the table says.
 import time
 import ./fraction { Fraction }
+import ./ledger { Holder }
 
 pub table Kind | title: Str      | short_title: Str {
   deed         | "Deed"          | "Deed"
@@ -10,6 +11,9 @@ pub table Kind | title: Str      | short_title: Str {
 }
 
 pub type Right = surface | minerals
+
+// One right in one parcel.
+pub data Tract { parcel: Text, right: Right }
 
 pub table Rights | title: Str {
   both           | "surface and minerals"
@@ -37,7 +41,18 @@ pub data Receiver { name: Text, portion: Fraction }
 
 pub type Parcels = all_parcels | named(List<Text>)
 
+pub fn Parcels.has(self, parcel: Text) -> Bool {
+  match self {
+    :all_parcels => true
+    :named(names) => names.has(parcel)
+  }
+}
+
 pub data Grant { receivers: List<Receiver>, parcels: Parcels, rights: Rights, share: Share }
+
+pub fn Grant.covers(self, tract: Tract) -> Bool {
+  @rights.has(tract.right) and @parcels.has(tract.parcel)
+}
 
 // Only a death has no grant.
 pub data Document {
@@ -47,6 +62,11 @@ pub data Document {
   giver: Text,
   grant: Grant?,
   note: Text,
+}
+
+// Whose share it draws on. Whoever is named on a root of title, that's the share with no root yet.
+pub fn Document.source(self) -> Holder {
+  if @kind is :root { :unrooted } else { :person(@giver) }
 }
 
 pub fn Document.people(self) -> List<Text> {

@@ -42,7 +42,7 @@ fn of_flag(document: Document, flag: Flag) -> Finding {
       "Break in the chain: {giver} had died, according to {row_number(row)}. Nothing passes."
   }
 
-  Finding { row: flag.row, text, holder: title.giver_of(document), chains: [] }
+  Finding { row: flag.row, text, holder: document.source(), chains: [] }
 }
 
 fn row_list(rows: [Size]) -> Text { rows.map(row => row_number(row)).join(", ") }

@@ -5,7 +5,6 @@ import ./app { App }
 import ./chain { Chain }
 import ./fraction { Fraction }
 import ./ledger { Holder }
-import ./title
 import ./wording
 
 const heading_rows = 2
@@ -87,9 +86,8 @@ fn draw_documents(edit frame: Frame, app: App, rows: [Size]) -> Int {
       width,
       is_wide,
     )
-    is_elsewhere = document.grant is some(grant)
-      and app.chain() is some(chain)
-      and not title.covers(grant, chain.tract)
+    is_elsewhere =
+      document.grant is some(grant) and app.chain() is some(chain) and not grant.covers(chain.tract)
     frame.put(1, heading_rows + y, text, Style { reverse: row == app.row, dim: is_elsewhere })
     frame.put_row(0, heading_rows + y, flag_mark(app, row))
   }

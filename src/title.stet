@@ -1,7 +1,7 @@
 // The examination: every document applied in order, to a chain for each right in each parcel.
 import unicode
-import ./chain { Chain, Tract }
-import ./document { Document, Grant, Right }
+import ./chain { Chain }
+import ./document { Document, Grant, Right, Tract }
 import ./fraction { Fraction }
 import ./ledger { Holder }
 
@@ -59,28 +59,16 @@ fn named_parcels(documents: [Document]) -> List<Text> {
   parcels.keys()
 }
 
-pub fn covers(grant: Grant, tract: Tract) -> Bool {
-  grant.rights.has(tract.right) and match grant.parcels {
-    :all_parcels => true
-    :named(names) => names.has(tract.parcel)
-  }
-}
-
-// Whoever is named on a root of title, it draws on the share that has no root yet.
-pub fn giver_of(document: Document) -> Holder {
-  if document.kind is :root { :unrooted } else { :person(document.giver) }
-}
-
 fn apply(edit chains: List<Chain>, row: Size, document: Document, grant: Grant, death_row: Size?) {
-  giver = giver_of(document)
+  giver = document.source()
 
   // "My share of all parcels" doesn't say that there's a share in each, only that there's chain.
   is_catch_all = grant.parcels is :all_parcels
     and grant.share.basis is :own_share
-    and chains.any(chain => covers(grant, chain.tract) and chain.ledger.holds(giver))
+    and chains.any(chain => grant.covers(chain.tract) and chain.ledger.holds(giver))
 
   for edit chain in chains {
-    if not covers(grant, chain.tract) or (is_catch_all and not chain.ledger.holds(giver)) {
+    if not grant.covers(chain.tract) or (is_catch_all and not chain.ledger.holds(giver)) {
       continue
     }
 

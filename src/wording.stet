@@ -1,6 +1,5 @@
 // How holders, tracts and documents are put into words, on the screen and on paper.
-import ./chain { Tract }
-import ./document { Document, Grant, Share }
+import ./document { Document, Grant, Parcels, Share, Tract }
 import ./fraction { Fraction }
 import ./ledger { Holder }
 import ./title { Holding }
@@ -18,6 +17,10 @@ pub fn holding_name(holding: Holding) -> Text {
 }
 
 pub fn tract_name(tract: Tract) -> Text { "{tract.parcel} {tract.right.name}" }
+
+pub fn parcel_list(parcels: Parcels) -> Text {
+  if parcels is :named(names) { names.join(", ") } else { "all parcels" }
+}
 
 // Rows are numbered from 1 wherever they're shown.
 pub fn row_number(row: Size) -> Text { "#{row + 1}" }
@@ -47,7 +50,7 @@ pub fn parties(document: Document) -> Text {
 pub fn sentence(document: Document) -> Text {
   grant = document.grant else return "{document.giver} died."
   verb = if document.kind is :inheritance { "leaves" } else { "gives" }
-  parcels = if grant.parcels is :named(names) { names.join(", ") } else { "all parcels" }
+  parcels = parcel_list(grant.parcels)
   "{document.giver} {verb} {share_phrase(grant.share)} of the {grant.rights.title} in {parcels} "
     + "to {receiver_list(grant)}."
 }

@@ -1,0 +1,178 @@
+// Whose signatures a sale would need.
+import ./chain { Chain }
+import ./document { Parcels, Rights, Tract }
+import ./fraction { Fraction }
+import ./ledger { Holder }
+import ./report { Line }
+import ./title { Standing, Title }
+import ./wording { holder_name, of_the_whole, tract_name }
+
+pub data Sale { parcels: Parcels = :all_parcels, rights: Rights = :both }
+
+pub fn Sale.includes(self, tract: Tract) -> Bool {
+  @rights.has(tract.right) and @parcels.has(tract.parcel)
+}
+
+pub data Interest { holder: Holder, tract: Tract, share: Fraction }
+
+// The present shares of what's being sold.
+pub fn interests(chains: [Chain], sale: Sale) -> List<Interest> {
+  // No share is left out.
+  claim every chain in chains {
+    every holder, share in chain.ledger.shares {
+      if is_sold(sale, chain.tract) and share.top() > 0 {
+        result.has(Interest { holder, tract: chain.tract, share })
+      }
+    }
+  }
+
+  // Nobody is listed for nothing, or for something that isn't being sold.
+  claim every interest in result { is_sold(sale, interest.tract) and interest.share.top() > 0 }
+
+  var found = List<Interest>()
+  for chain in chains {
+    if not sale.includes(chain.tract) { continue }
+    for holder, share in chain.ledger.shares {
+      if not share.is_zero() { found.push(Interest { holder, tract: chain.tract, share }) }
+    }
+  }
+
+  found
+}
+
+spec fn is_sold(sale: Sale, tract: Tract) -> Bool {
+  keeps_right = (sale.rights is :surface and tract.right is :minerals)
+    or (sale.rights is :minerals and tract.right is :surface)
+  keeps_parcel = sale.parcels is :named(names) and not names.has(tract.parcel)
+  not keeps_right and not keeps_parcel
+}
+
+// Someone who was promised a share by the flagged document in `row`, or who has succeeded to that.
+data Claim { holder: Holder, tract: Tract, row: Size }
+
+// A claim is passed on as a share is, except that it's never divided. Its holder is rid of it only
+// by giving everything away.
+fn claims_on(title: Title, chain: Chain) -> List<Claim> {
+  flagged = Set.of(chain.flags.map(flag => flag.row))
+  var claims = Map<Holder, Set<Size>>()
+  for row, document in title.documents {
+    grant = document.grant else continue
+    if not grant.covers(chain.tract) { continue }
+
+    var rows = Set<Size>()
+    is_void = document.kind is :deed and title.standing_after(row, document.source()) is :estate(_)
+    if not is_void and claims.get(document.source()) is some(held) {
+      rows.add_all(held)
+      if not Fraction.one().exceeds(grant.share.fraction) {
+        _ = claims.swap_remove(document.source())
+      }
+    }
+
+    if flagged.has(row) { _ = rows.add(row) }
+    if rows.is_empty() { continue }
+    for receiver in grant.receivers {
+      claims.get_or_insert(:person(receiver.name), Set()).add_all(rows)
+    }
+  }
+
+  var found = List<Claim>()
+  for holder, rows in claims {
+    for row in rows.keys().sorted() { found.push(Claim { holder, tract: chain.tract, row }) }
+  }
+
+  found
+}
+
+// Everything that one holder has or claims in a sale.
+data Party { holder: Holder, interests: List<Interest> = [], claims: List<Claim> = [] }
+
+fn parties(title: Title, sale: Sale) -> List<Party> {
+  var found = Map<Holder, Party>()
+  for interest in interests(title.chains, sale) {
+    found.get_or_insert(interest.holder, Party { holder: interest.holder }).interests.push(interest)
+  }
+
+  for chain in title.chains {
+    if not sale.includes(chain.tract) { continue }
+    for claimed in claims_on(title, chain) {
+      found.get_or_insert(claimed.holder, Party { holder: claimed.holder }).claims.push(claimed)
+    }
+  }
+
+  found.values().sorted_by(party => holder_name(party.holder))
+}
+
+table Section | heading: Str {
+  owners      | "Owners who must sign"
+  unresolved  | "Unresolved shares, which nobody can sign for yet"
+  claimants   | "Claimants under flagged documents, who should sign a release"
+}
+
+fn section_of(party: Party, standing: Standing) -> Section {
+  if party.interests.is_empty() {
+    :claimants
+  } else if standing is :living {
+    :owners
+  } else {
+    :unresolved
+  }
+}
+
+// The list, for the screen or for paper.
+pub fn lines(title: Title, sale: Sale) -> List<Line> {
+  opening =
+    "Signatures for a sale of the {sale.rights.title} in {wording.parcel_list(sale.parcels)}"
+  var found: List<Line> = [Line { text: opening, tone: :heading }]
+  if title.chains.is_empty() {
+    return found + [Line { text: "No document names a parcel yet." }]
+  }
+
+  everyone = parties(title, sale)
+  for section in Section.all {
+    members = everyone.filter(party => section_of(party, title.standing(party.holder)) == section)
+    if members.is_empty() { continue }
+    found += [Line { text: "" }, Line { text: section.heading, tone: :heading }]
+    found += members.flat_map(party => party_lines(title, party))
+  }
+
+  found += [Line { text: "" }, Line { text: "What the owners can convey", tone: :heading }]
+  found
+    + title.chains.filter(chain => sale.includes(chain.tract)).map(chain => coverage(title, chain))
+}
+
+fn cite(title: Title, row: Size) -> Text { wording.citation(row, title.documents[row]) }
+
+fn party_lines(title: Title, party: Party) -> List<Line> {
+  name = holder_name(party.holder)
+  first = match title.standing(party.holder) {
+    :living => Line { text: "[ ] {name}", indent: 1 }
+    :estate(row) => Line {
+      text: "[?] The heirs of {name} (see {cite(title, row)})",
+      tone: :warning,
+      indent: 1,
+    }
+    :unrooted => Line {
+      text: "[?] Whoever holds what no root of title accounts for",
+      tone: :warning,
+      indent: 1,
+    }
+  }
+
+  [first]
+    + party.interests.map(held => Line {
+      text: "{tract_name(held.tract)}: {held.share}",
+      indent: 3,
+    })
+    + party.claims.map(claimed => Line {
+      text: "{tract_name(claimed.tract)}: a claim under {cite(title, claimed.row)}",
+      indent: 3,
+    })
+}
+
+fn coverage(title: Title, chain: Chain) -> Line {
+  living = title.holdings(chain).filter(holding => holding.standing is :living)
+  share = fraction.total(living.map(holding => holding.share))
+  amount = if share.is_zero() { "nothing" } else { of_the_whole(share) }
+  tone: report.Tone = if share == Fraction.one() { :holdings } else { :warning }
+  Line { text: "{tract_name(chain.tract)}: {amount}", tone, indent: 1 }
+}

@@ -6,6 +6,7 @@ import ./entry { Entry, Field }
 import ./form { Form }
 import ./ledger { Holder }
 import ./report { Line }
+import ./signatures { Sale }
 import ./title { Title }
 import ./trace
 import ./wording
@@ -18,6 +19,7 @@ pub type Screen =
   | findings(selected: Size)
   | form(Form)
   | confirm_delete
+  | signatures(Sale, Frozen<List<Line>>)
 
 // The rows before a change, and the one that was selected.
 pub data Version { entries: Frozen<List<Entry>>, row: Size }
@@ -33,6 +35,8 @@ pub data App {
   screen: Screen = :table,
   earlier: List<Version> = [],
   notice: Text = "",
+  // What to print once the terminal has been put back.
+  printout: Text = "",
 }
 
 pub fn App.open(path: Path) -> App {
@@ -101,6 +105,10 @@ pub fn App.trace_selection(edit self) {
     title: "Trace: {wording.holder_name(@holder)}, {wording.tract_name(chain.tract)}",
     lines: trace.lines(@title(), chain, @holder, @row),
   })
+}
+
+pub fn App.show_signatures(edit self, sale: Sale) {
+  @screen = :signatures(sale, Frozen.of(signatures.lines(@title(), sale)))
 }
 
 // Shows the row and the chain that a finding is about.

@@ -6,14 +6,27 @@ import io
 import screen_io { ScreenIo }
 import system
 import terminal
+import unicode
 import extra/term_ui as ui
 import ./app { App }
+import ./document { Parcels, Rights }
+import ./report
+import ./signatures { Sale }
 import ./view
 
 // Follows the ownership of land through the deeds and inheritances in FILE.
-data Options { file: cli.File }
+data Options {
+  file: cli.File,
+  signatures: Bool,        // print whose signatures a sale would need, and exit
+  parcels: List<Text>,     // sell this parcel, and not all of them (may be repeated)
+  rights: Rights = :both,  // sell these rights
+}
+  where signatures or (parcels.is_empty() and rights is :both),
+    "--parcel and --rights go with --signatures"
 
-Options is cli.Cli { file as "FILE" }
+Options is cli.Cli {
+  file as "FILE", parcels as "--parcel NAME", rights as "--rights"
+}
 
 // How long the program has to finish after a signal such as SIGTERM.
 const time_to_stop = 5s
@@ -33,18 +46,39 @@ fn run_on_screen(edit app: App) -> ui.Ending {
   ending
 }
 
+fn complain(message: Str) -> u8 { io.report(1, "farm: {system.unquoted_line(message)}") }
+
+fn print(text: Str) -> u8 {
+  io.write_stdout(text) catch e { return io.report(1, "farm: can't print the list: {e}") }
+  0
+}
+
+fn print_signatures(app: App, options: Options) -> u8 {
+  if not app.file.exists() { return complain("{app.file.path.display()}: no such file") }
+
+  var names = List<Text>()
+  for typed in options.parcels {
+    name = app.title().parcels
+        .first_where(parcel => unicode.name_key(parcel) == unicode.name_key(typed))
+      else return complain("no document names the parcel {typed}")
+    names.push_unique(name)
+  }
+
+  parcels: Parcels = if names.is_empty() { :all_parcels } else { :named(names) }
+  print(report.for_paper(signatures.lines(app.title(), Sale { parcels, rights: options.rights })))
+}
+
 fn main() -> u8 {
   options = cli.read<Options>("farm") catch e { return cli.report(e) }
-  var app = App.open(options.file.path()) catch e {
-    return io.report(1, "farm: {system.unquoted_line(e.message)}")
-  }
+  var app = App.open(options.file.path()) catch e { return complain(e.message) }
+  if options.signatures { return print_signatures(app, options) }
 
   ending = run_on_screen(edit app) catch e {
     return io.report(1, "farm: can't use the terminal: {e}")
   }
 
   match ending {
-    :quit => 0
+    :quit => print(app.printout)
     :interrupted => 130  // as a shell reports Ctrl-C
   }
 }

@@ -2,6 +2,7 @@
 import sockets { FakeSignals }
 import system { FakeDisk, FakeEnv, FakeLog, FakeStdin, FakeStdout }
 import unix { FakeTerminal }
+import ./helpers { hale_farm }
 
 with Env = FakeEnv { vars: Map(), arguments: ["farm.json"] },
   Fs, Disk, FileInfo, FileControl = FakeDisk.new(),
@@ -42,4 +43,56 @@ test "a file that isn't a table is reported and left alone" {
   Stdin.after(1s, "q")
   expect main() == 1 and Fs.files["farm.json"] == `{"documents":[{"date":"May"}]}`
   expect Log.lines.any(line => line.contains("row 1, date: Write the date as"))
+}
+
+test "the list of signatures is printed after the screen closes" {
+  run_as_written()
+  Fs.files["farm.json"] = copy hale_farm
+  Stdin.after(1s, "spmo")
+  expect main() == 0 and Terminal.mode is :normal
+  expect Stdout.out.ends_with("What the owners can convey\n  Home Place surface: the whole\n")
+}
+
+test "--signatures prints the list with no terminal" {
+  Terminal.attached = false
+  Fs.files["farm.json"] = copy hale_farm
+  Env.arguments = ["farm.json", "--signatures", "--parcel", "home place", "--rights", "minerals"]
+  expect main() == 0
+  expect Stdout.out == """
+    Signatures for a sale of the minerals in Home Place
+
+    Owners who must sign
+      [ ] Ben Hale
+          Home Place minerals: 1/9
+      [ ] Lucy Hale
+          Home Place minerals: 1/18
+      [ ] Nora Diaz
+          Home Place minerals: 1/9
+      [ ] Peter Hale
+          Home Place minerals: 1/18
+      [ ] Redbud Oil Co
+          Home Place minerals: 1/6
+      [ ] T. J. Mercer
+          Home Place minerals: 1/6
+          Home Place minerals: a claim under #6 Deed, 1926-01-08, Book 38 p. 203
+
+    Unresolved shares, which nobody can sign for yet
+      [?] The heirs of Ruth Boyd (see #9 Inheritance, 1953-08-21, Probate 1372)
+          Home Place minerals: 1/3
+
+    What the owners can convey
+      Home Place minerals: 2/3 of the whole
+
+    """
+}
+
+test "a mistyped file or parcel is an error, and not a list with nobody on it" {
+  Terminal.attached = false
+  Fs.files["farm.json"] = copy hale_farm
+  (file, parcel, message) = each(
+    ("frm.json", "Home Place", "frm.json: no such file"),
+    ("farm.json", "Home", "no document names the parcel Home"),
+  )
+  Env.arguments = [file, "--signatures", "--parcel", parcel]
+  expect main() == 1 and Stdout.out.is_empty() and Log.lines.any(line => line.contains(message))
 }

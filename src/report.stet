@@ -56,3 +56,7 @@ fn new_names(before: [Text], after: [Text]) -> List<Text> {
   known = Set.of(before.map(name => unicode.name_key(name)))
   after.filter(name => not known.has(unicode.name_key(name)))
 }
+
+pub fn for_paper(lines: [Line]) -> Text {
+  lines.map(line => "{"  ".repeat(line.indent)}{line.text}\n").join("")
+}

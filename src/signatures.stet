@@ -13,6 +13,19 @@ pub fn Sale.includes(self, tract: Tract) -> Bool {
   @rights.has(tract.right) and @parcels.has(tract.parcel)
 }
 
+// Goes from all parcels through each one by itself, and back.
+pub fn Sale.with_next_parcel(self, parcels: [Text]) -> Sale {
+  choices = [Parcels.all_parcels] + parcels.map(parcel => Parcels.named([parcel]))
+  Sale { ..self, parcels: after(@parcels, choices) }
+}
+
+pub fn Sale.with_next_rights(self) -> Sale { Sale { ..self, rights: after(@rights, Rights.all) } }
+
+fn after<T: Equal + Copy>(current: T, choices: [T]) -> T {
+  at = choices.find(current) else panic("the current choice is one of them")
+  choices[(at + 1) % choices.size]
+}
+
 pub data Interest { holder: Holder, tract: Tract, share: Fraction }
 
 // The present shares of what's being sold.

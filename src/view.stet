@@ -5,6 +5,7 @@ import ./app { App, Page }
 import ./form_view
 import ./page_view
 import ./report { Line }
+import ./signatures { Sale }
 import ./table_view
 import ./wording
 
@@ -30,6 +31,7 @@ pub fn show(edit app: App) {
       back_key(edit app)
     }
     :form(form) => form_view.show(edit app, form)
+    :signatures(sale, lines) => signatures_screen(edit app, sale, copy lines)
     :findings(selected) => findings_screen(edit app, selected)
   }
 
@@ -63,6 +65,7 @@ fn table_screen(edit app: App) {
     if ui.is_pressed(:char('t'), help: "trace") or ui.is_pressed(:enter) { app.trace_selection() }
     if ui.is_pressed(:char('v')) { app.show_page(app.row_page()) }
     if ui.is_pressed(:char('f'), help: "flags") { app.screen = :findings(0) }
+    if ui.is_pressed(:char('s'), help: "signatures") { app.show_signatures(Sale {}) }
   }
 
   if ui.is_pressed(:char('u')) { app.undo() }
@@ -102,10 +105,29 @@ fn findings_screen(edit app: App, selected: Size) {
   back_key(edit app)
 }
 
+fn signatures_screen(edit app: App, sale: Sale, take lines: Frozen<List<Line>>) {
+  // Each sale's list starts at its top.
+  ui.component("{sale}", () => page_view.show_page("Signatures", lines.value))
+  if ui.is_pressed(:char('p'), help: "parcel") {
+    app.show_signatures(sale.with_next_parcel(app.title().parcels))
+  }
+
+  if ui.is_pressed(:char('m'), help: "surface or minerals") {
+    app.show_signatures(sale.with_next_rights())
+  }
+
+  if ui.is_pressed(:char('o'), help: "quit and print") {
+    app.printout = report.for_paper(lines.value)
+    ui.quit()
+  }
+
+  back_key(edit app)
+}
+
 fn heading(app: App) {
   ui.row(gap: 2, () => {
     ui.label("Who Owns the Farm", style: Style { bold: true })
-    if app.chain() is some(chain) {
+    if app.screen is :table | :confirm_delete and app.chain() is some(chain) {
       ui.label(" {wording.tract_name(chain.tract)} ", style: Style {
         color: :green,
         bold: true,

@@ -211,3 +211,10 @@ test "the selected share is traced back to the patent" {
   )
   expect page.contains("June Boyd → Nora Diaz: 1/6 of the whole, making 7/18")
 }
+
+test "the list of signatures goes through each parcel and right" {
+  var desk = hale_desk()
+  expect desk.press("s").contains("sale of the surface and minerals in all parcels")
+  expect desk.press("ppmm").contains("sale of the minerals in Creek Forty")
+  expect desk.press("pm").contains("sale of the surface and minerals in all parcels")
+}

@@ -1,8 +1,10 @@
 // A row that's being typed, and what it would do.
+import unicode
 import ./casebook { Casebook }
 import ./document { Kind }
 import ./entry { Entry, Field }
 import ./report { Line }
+import ./title { Title }
 
 // `replacing` is the row that's being edited, or none for a new one. `preview` is for `previewed`.
 pub data Form {
@@ -34,4 +36,35 @@ pub fn Form.update_preview(edit self, casebook: Casebook) {
   }
 
   @preview = report.of_change(casebook, changed, row)
+}
+
+// Splits a list into the names that are finished, and the start of the one that's being typed.
+fn cut_last_name(typed: Str) -> (Str, Str) {
+  start = if typed.replace(";", ",").find_last(',') is some(comma) { comma + 1 } else { 0 }
+  name = typed[start..].trim_start()
+  (typed[..typed.size - name.size], name)
+}
+
+// The known names that could finish what's in a field, the most recent first.
+pub fn Form.suggestions(self, field: Field, title: Title) -> List<Text> {
+  (typed, known) = match field {
+    :giver => (@entry.giver, title.people())
+    :receivers => (@entry.receivers, title.people())
+    :parcels => (@entry.parcels, title.parcels)
+    else => return []
+  }
+
+  start = unicode.name_key(cut_last_name(typed).1)
+  if start.is_empty() { return [] }
+  known.reversed()
+    .filter(name => unicode.name_key(name).starts_with(start) and unicode.name_key(name) != start)
+}
+
+pub fn Form.complete(edit self, field: Field, name: Str) {
+  match field {
+    :giver => @entry.giver = cut_last_name(@entry.giver).0 + name
+    :receivers => @entry.receivers = cut_last_name(@entry.receivers).0 + name
+    :parcels => @entry.parcels = cut_last_name(@entry.parcels).0 + name
+    else => panic("only a field of names has suggestions")
+  }
 }

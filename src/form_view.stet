@@ -41,7 +41,15 @@ pub fn show(edit app: App, take shown: Form) {
       if show_field(edit form.entry, field) { is_entered = true }
     }
 
-    ui.label(hint(focused, form.entry.kind), style: Style { dim: true })
+    suggestions = form.suggestions(focused, app.title())
+    if suggestions.first() is some(name) {
+      ui.label("Known: {suggestions.join(", ")}", style: Style { color: :green })
+      if ui.is_pressed(:char('n'), mods: :ctrl, help: "take {name}") {
+        form.complete(focused, name)
+      }
+    } else {
+      ui.label(hint(focused, form.entry.kind), style: Style { dim: true })
+    }
   })
 
   form.update_preview(app.casebook.value)

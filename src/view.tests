@@ -218,3 +218,11 @@ test "the list of signatures goes through each parcel and right" {
   expect desk.press("ppmm").contains("sale of the minerals in Creek Forty")
   expect desk.press("pm").contains("sale of the surface and minerals in all parcels")
 }
+
+test "Ctrl-N finishes a name that's already in the table" {
+  var desk = hale_desk()
+  expect desk.press("a2020\r\rBook 9\rru").contains("Known: Ruth Boyd")
+  screen = desk.press("\x0e\rZoë 1/3; no\x0e\rcr\x0e,h\x0e\r\rall")
+  expect screen.contains("Ruth Boyd gives")
+    and screen.contains("in Creek Forty, Home Place to Zoë (1/3), Nora Diaz (2/3).")
+}

@@ -3,6 +3,7 @@ import extra/term_ui as ui
 import extra/tui { Style }
 import ./app { App, Page }
 import ./form_view
+import ./help
 import ./page_view
 import ./report { Line }
 import ./signatures { Sale }
@@ -58,14 +59,18 @@ fn table_screen(edit app: App) {
     ui.canvas((edit frame) => table_view.draw(edit frame, app))
     details(app.row_page())
     if ui.is_pressed(:char('e'), help: "edit") { app.start_editing() }
-    if ui.is_pressed(:char('d'), help: "delete") { app.screen = :confirm_delete }
+    if ui.is_pressed(:char('d')) { app.screen = :confirm_delete }
     if ui.is_pressed(:char('[')) { app.move_row(-1) }
     if ui.is_pressed(:char(']')) { app.move_row(1) }
     moving_keys(edit app)
     if ui.is_pressed(:char('t'), help: "trace") or ui.is_pressed(:enter) { app.trace_selection() }
     if ui.is_pressed(:char('v')) { app.show_page(app.row_page()) }
     if ui.is_pressed(:char('f'), help: "flags") { app.screen = :findings(0) }
-    if ui.is_pressed(:char('s'), help: "signatures") { app.show_signatures(Sale {}) }
+    if ui.is_pressed(:char('s'), help: "signers") { app.show_signatures(Sale {}) }
+  }
+
+  if ui.is_pressed(:char('?'), help: "help") {
+    app.show_page(Page { title: "Help", lines: help.lines() })
   }
 
   if ui.is_pressed(:char('u')) { app.undo() }

@@ -226,3 +226,9 @@ test "Ctrl-N finishes a name that's already in the table" {
   expect screen.contains("Ruth Boyd gives")
     and screen.contains("in Creek Forty, Home Place to Zoë (1/3), Nora Diaz (2/3).")
 }
+
+test "the help fits on the smallest usual screen" {
+  var desk = empty_desk()
+  page = desk.press("?")
+  expect page.contains("choose a document") and page.contains("more holders are off the screen")
+}

@@ -64,8 +64,12 @@ fn App.follow_holdings(edit self) {
   holdings = @title().holdings_after(@row, chain)
   if holdings.any(holding => holding.holder == @holder) { return }
 
-  received = chain.ledger.moves.first_where(move => move.row == @row)
-  @holder = received?.receiver else holdings[0].holder
+  @holder = @first_receiver() else holdings[0].holder
+}
+
+fn App.first_receiver(self) -> Holder? {
+  chain = try @chain()
+  chain.ledger.moves.first_where(move => move.row == @row)?.receiver
 }
 
 pub fn App.move_across(edit self, step: Int) {
@@ -141,6 +145,7 @@ pub fn App.submit(edit self, form: Form) -> Field? {
 
   @screen = :table
   @show_chain_of_row()
+  if @first_receiver() is some(receiver) { @holder = receiver }
   none
 }
 

@@ -50,7 +50,7 @@ pub fn Form.suggestions(self, field: Field, title: Title) -> List<Text> {
   (typed, known) = match field {
     :giver => (@entry.giver, title.people())
     :receivers => (@entry.receivers, title.people())
-    :parcels => (@entry.parcels, title.parcels)
+    :parcels => (@entry.parcels, copy title.parcels)
     else => return []
   }
 

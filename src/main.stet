@@ -18,7 +18,7 @@ import ./view
 data Options {
   file: cli.File,
   signatures: Bool,        // print whose signatures a sale would need, and exit
-  parcels: List<Text>,     // sell this parcel, and not all of them (may be repeated)
+  parcels: List<Text>,     // sell this parcel, and not all of them
   rights: Rights = :both,  // sell these rights
 }
   where signatures or (parcels.is_empty() and rights is :both),

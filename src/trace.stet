@@ -44,8 +44,9 @@ pub fn lines(title: Title, chain: Chain, holder: Holder, row: Size) -> List<Line
       found.push(Line { text: describe(move, document.giver, holder), indent: 1 })
     }
 
-    if chain.flags.any(flag => flag.row == moves[0].row) {
-      found.push(Line { text: "! It gives more than its giver held.", tone: :warning, indent: 1 })
+    if chain.flags.first_where(flag => flag.row == moves[0].row) is some(flag) {
+      text = "! It gives {of_the_whole(flag.stated)}, but only {flag.held} was there to give."
+      found.push(Line { text, tone: :warning, indent: 1 })
     }
   }
 

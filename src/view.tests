@@ -232,3 +232,10 @@ test "the help fits on the smallest usual screen" {
   page = desk.press("?")
   expect page.contains("choose a document") and page.contains("more holders are off the screen")
 }
+
+test "a new row's receiver is selected, and the trace says how short the deed fell" {
+  var desk = hale_desk((80, 60))
+  page = desk.press("a2020\r\rBook 9\rBen Hale\rZoë\rHome Place\r\r1/2\r{right}{save}t")
+  expect page.contains("Zoë holds 2/9 of the whole.")
+  expect page.contains("! It gives 1/2 of the whole, but only 2/9 was there to give.")
+}

@@ -158,7 +158,7 @@ pub fn App.delete_row(edit self) {
 
 pub fn App.move_row(edit self, step: Int) {
   some(changed) = @casebook.value.swapped(@row, @row + step) else {
-    @notice = "A row can only pass another of the same date."
+    @notice = "A row can only pass another that could be of the same date."
     return
   }
 

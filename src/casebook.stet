@@ -1,5 +1,5 @@
 // The examiner's rows in order of date, with their examination. A change makes a new Casebook.
-import ./document { Document }
+import ./document { Date, Document }
 import ./entry { Entry, Problem }
 import ./findings { Finding }
 import ./title { Title }
@@ -13,16 +13,23 @@ pub type Casebook {
 
 pub data BadRow { row: Size, problem: Problem }
 
-// Rows of the same date keep their order.
-pub fn Casebook.of(entries: [Entry]) -> Casebook {
-  var rows = List<(Entry, Document)>()
-  for row, typed in entries {
-    rows.push((typed, typed.read() catch problem { fail BadRow { row, problem } }))
+// Rows keep their order wherever their dates allow it.
+pub fn Casebook.of(unsorted: [Entry]) -> Casebook {
+  var entries = List<Entry>(), documents = List<Document>()
+  for row, typed in unsorted {
+    document = typed.read() catch problem { fail BadRow { row, problem } }
+    place = place_for(document.date, documents)
+    entries.insert(place, typed)
+    documents.insert(place, document)
   }
 
-  rows.sort_by(pair => pair.1.date)
-  title = title.examine(rows.map(pair => pair.1))
-  Casebook { entries: rows.map(pair => pair.0), findings: findings.of(title), title }
+  title = title.examine(documents)
+  Casebook { entries, findings: findings.of(title), title }
+}
+
+// A row goes as late as its date allows.
+fn place_for(date: Date, documents: [Document]) -> Size {
+  documents.find_where(other => date.is_before(other.date)) else documents.size
 }
 
 // For entries that came from a Casebook, and so can't fail.
@@ -30,18 +37,16 @@ pub fn rearranged(entries: [Entry]) -> Casebook {
   Casebook.of(entries) catch _ { panic("each of these rows has been read before") }
 }
 
-// Adds a row or replaces one, and says where it ends up. That's after the others of its date,
-// unless it had that date already.
+// Adds a row or replaces one, and says where it ends up. It only moves if its date has changed.
 pub fn Casebook.with_entry(self, typed: Entry, replacing: Size?) -> (Casebook, Size) {
   date = typed.read().date
-  var entries = @entries, dates = @title.documents.map(document => document.date)
-  var old_place: Size? = none
+  var entries = @entries, place = place_for(date, @title.documents)
   if replacing is some(row) {
     _ = entries.remove(row)
-    if dates.remove(row) == date { old_place = row }
+    others = @title.documents[..row] + @title.documents[row + 1..]
+    place = if @title.documents[row].date == date { row } else { place_for(date, others) }
   }
 
-  place = old_place else dates.count(other => other <= date)
   entries.insert(place, typed)
   (rearranged(entries), place)
 }
@@ -52,9 +57,12 @@ pub fn Casebook.without(self, row: Size) -> Casebook {
   rearranged(entries)
 }
 
-// Returns none unless both rows are there and have the same date.
+// Swaps a row with its neighbor, unless there's none or their dates settle their order.
 pub fn Casebook.swapped(self, row: Size, other: Int) -> Casebook? {
-  if @title.documents.get(other)?.date != some(@title.documents[row].date) { return none }
+  require (row - other).abs() == 1
+
+  (date, other_date) = (@title.documents[row].date, try @title.documents.get(other)?.date)
+  if date.is_before(other_date) or other_date.is_before(date) { return none }
   var entries = @entries
   entries.swap(row, other)
   rearranged(entries)

@@ -74,10 +74,15 @@ pub fn Document.people(self) -> List<Text> {
   [@giver] + grant.receivers.map(receiver => receiver.name)
 }
 
-// Old records often give only a year or a month. What's unknown is 0, and so sorts first.
+// Old records often give only a year or a month. What's unknown is 0.
 pub data Date { year: Int, month: Int = 0, day: Int = 0 }
 
-pub Date is Ordered
+// True only if that's certain. So 1903 is neither before nor after 1903-05-14.
+pub fn Date.is_before(self, other: Date) -> Bool {
+  if @year != other.year { return @year < other.year }
+  if @month != other.month { return 0 < @month < other.month }
+  0 < @day < other.day
+}
 
 pub Date is Shown {
   fn text(self) -> Text {

@@ -10,6 +10,12 @@ test "a date that isn't on the calendar is refused" {
   expect Date.parse(text) is none
 }
 
-test "a year alone comes before the days in it" {
-  expect date("1902-12-31") < date("1903") < date("1903-01") < date("1903-01-01") < date("1903-2")
+test "one date is before another only if every day that it could mean is" {
+  ordered = ["1902-12-31", "1903-01", "1903-2-1", "1903-02-02", "1904"].map(text => date(text))
+  for i, first in ordered {
+    for j, second in ordered { expect first.is_before(second) == (i < j) }
+  }
+
+  (vague, exact) = each(("1903", "1903-05"), ("1903", "1903-05-14"), ("1903-05", "1903-05-14"))
+  expect not date(vague).is_before(date(exact)) and not date(exact).is_before(date(vague))
 }

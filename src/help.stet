@@ -8,7 +8,7 @@ const text = """
   p P                      show the next or the previous parcel
   m                        switch between surface and minerals
   a e d                    add, edit or delete a document
-  [ ]                      move it among those of the same date
+  [ ]                      move it, where the dates leave the order open
   u                        undo
   v                        view the document, its flags and all holdings
   t Enter                  trace the chosen share back to its root

@@ -1,0 +1,44 @@
+import ./helpers { death, deed, root }
+
+test "a death that's dated only by its year can go on either side of a deed in that year" {
+  sale = Entry { ..deed("Ann", "Bob"), date: "1938-03-02" }
+  casebook = Casebook.of([root("Ann"), sale, Entry { ..death("Ann"), date: "1938" }])
+  expect casebook.findings.is_empty()
+
+  died_first = casebook.swapped(2, 1) else panic("their order is open")
+  expect died_first.entries[2] == sale and died_first.findings.size == 2
+  expect died_first.swapped(1, 0) is none and died_first.swapped(2, 3) is none
+}
+
+type Small = Int where 0 <= it <= 2
+
+fn dated(numbers: (Small, Small, Small), reference: Str) -> Entry {
+  (year, month, day) = numbers
+  date = Date { year: 1900 + year, month, day: if month == 0 { 0 } else { day } }
+  Entry { ..root("Ann"), date: "{date}", reference }
+}
+
+test "rows stay in order of date, and end up where they're said to" (
+  changes: List<((Small, Small, Small), u8?)>,
+) {
+  var casebook = Casebook.of([])
+  for at, (numbers, choice) in changes.first_items(20) {
+    count = casebook.entries.size
+    replacing: Size? = if choice is some(n) and count > 0 { Int(n) % count } else { none }
+    typed = dated(numbers, "Book {at}")
+    (changed, row) = casebook.with_entry(typed, replacing)
+    expect changed.entries[row] == typed
+
+    var others = copy changed.entries, before = copy casebook.entries
+    _ = others.remove(row)
+    if replacing is some(old_row) { _ = before.remove(old_row) }
+    expect others == before
+
+    documents = changed.title.documents
+    for i, document in documents {
+      expect not documents[i..].any(later => later.date.is_before(document.date))
+    }
+
+    casebook = changed
+  }
+}

@@ -10,7 +10,8 @@ import ./wording
 const heading_rows = 2
 const gap = 2
 
-// A longer name or fraction ends in an ellipsis.
+// A longer name ends in an ellipsis. A longer fraction is left out, since part of one would
+// mislead.
 const widest_column = 16
 
 // From this width on, there's room for whole dates and for each document's share.
@@ -175,12 +176,13 @@ fn cell_of(app: App, holder: Holder, row: Size, before: Fraction, share: Fractio
   }
 
   style = Style { bold: has_changed, reverse: reverse_video }
+  text = if "{share}".size < widest_column { "{share}" } else { "(long)" }
   match app.title().standing_after(row, holder) {
     :living => Cell {
-      text: "{share}",
+      text,
       style: Style { ..style, color: if has_changed { :cyan } else { :usual } },
     }
-    :estate(_) => Cell { text: "†{share}", style: Style { ..style, color: :yellow } }
-    :unrooted => Cell { text: "{share}", style: Style { ..style, color: :yellow } }
+    :estate(_) => Cell { text: "†{text}", style: Style { ..style, color: :yellow } }
+    :unrooted => Cell { text, style: Style { ..style, color: :yellow } }
   }
 }

@@ -56,8 +56,11 @@ fn table_screen(edit app: App) {
       () => ui.text("No documents yet. Press a to add one, such as the root of title."),
     )
   } else {
-    ui.canvas((edit frame) => table_view.draw(edit frame, app))
-    details(app.row_page())
+    ui.with_size((_, rows) => {
+      ui.canvas((edit frame) => table_view.draw(edit frame, app))
+      details(app.row_page(), min(detail_rows, rows / 2))
+    })
+
     if ui.is_pressed(:char('e'), help: "edit") { app.start_editing() }
     if ui.is_pressed(:char('d')) { app.screen = :confirm_delete }
     if ui.is_pressed(:char('[')) { app.move_row(-1) }
@@ -149,8 +152,8 @@ fn heading(app: App) {
   })
 }
 
-fn details(page: Page) {
-  ui.panel("{page.title} (v shows all)", height: :fixed(detail_rows), () => {
+fn details(page: Page, rows: Size) {
+  ui.panel("{page.title} (v shows all)", height: :fixed(rows), () => {
     for line in page.lines { page_view.show_line(line) }
   })
 }

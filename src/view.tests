@@ -239,3 +239,14 @@ test "a new row's receiver is selected, and the trace says how short the deed fe
   expect page.contains("Zoë holds 2/9 of the whole.")
   expect page.contains("! It gives 1/2 of the whole, but only 2/9 was there to give.")
 }
+
+test "a fraction that's too long for its column is never shown in part" {
+  var desk = empty_desk((120, 24))
+  screen = desk.press("a1871\r\rPatent 1\rThe State\rAnn\rNorth\r\r1/1234567890123456789{save}")
+  expect screen.contains("(long) (long)") and screen.contains("Ann 1/1234567890123456789")
+}
+
+test "a short screen leaves half of its rows for the table" {
+  var desk = hale_desk((80, 14))
+  expect desk.press(home).contains("4 1921 Deed")
+}

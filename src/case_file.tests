@@ -53,3 +53,9 @@ test "a save can be tried again, wherever it failed" {
   file.save([root("Ann")])
   expect saved_entries() == [root("Ann")]
 }
+
+test "a file that can't be read isn't taken for a new one" {
+  Fs.files["farm.json"] = copy `{"documents":[]}`.bytes
+  Fs.denied = ["farm.json"]
+  expect open("farm.json") fails FileError { .. }
+}

@@ -1,5 +1,5 @@
 import ./entry { Entry }
-import ./helpers { deed, examined, root, will }
+import ./helpers { death, deed, examined, root, will }
 import ./model { Events }
 
 fn rows_behind(name: Str, entries: [Entry]) -> List<Size> {
@@ -31,6 +31,23 @@ test "a trace names each document, and what the holder gave away" {
     "#2 Deed, 1900, Book 9",
     "Ann → Bob: 1/4 of the whole, leaving 3/4",
   ]
+}
+
+test "a trace stops at its row, and says when a share is unresolved" {
+  title = examined([Entry { ..root("Ann"), share: "2/3" }, deed("Ann", "Bob"), death("Bob")])
+  (holder, row, opening, count) = each(
+    (Holder.person("Ann"), 0, "After #1, Ann holds 2/3 of the whole.", 1),
+    (Holder.person("Bob"), 0, "After #1, Bob holds nothing.", 0),
+    (
+      Holder.person("Bob"),
+      2,
+      "After #3, 2/3 of the whole is unresolved in the estate of Bob, who had died according to #3.",
+      2,
+    ),
+    (Holder.unrooted, 2, "After #3, no root of title accounts for 1/3 of the whole.", 1),
+  )
+  expect lines(title, title.chains[0], holder, row)[0].text == opening
+  expect moves_behind(title.chains[0], holder, row).size == count
 }
 
 // Nobody can be paid from nothing, so the moves of a trace have to be enough to produce the share.

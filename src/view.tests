@@ -250,3 +250,26 @@ test "a short screen leaves half of its rows for the table" {
   var desk = hale_desk((80, 14))
   expect desk.press(home).contains("4 1921 Deed")
 }
+
+test "a death is typed without receivers, and an inheritance then resolves the share" {
+  var desk = empty_desk()
+  form = desk.press("{add_root}a1900\r{right}{right}\rObituary\rAnn\r")
+  expect not form.contains("Receivers") and form.contains("Never passed on: Ann has died")
+  expect desk.press("\r").contains("with 1/2 unresolved: Estate of Ann 1/2")
+  screen = desk.press("a1900\r{right}\rProbate 4\rAnn\rCy 2/3, Di\rall\r\rall{save}")
+  expect screen.contains("Total 1: Bob 1/2, Cy 1/3, Di 1/6") and not screen.contains("1 flag")
+}
+
+test "a table that names no parcel yet still takes every key" {
+  var desk = empty_desk()
+  expect desk.press("a1900\r{left}\rObituary\rAnn{save}{right}pmtv").contains("Ann died.")
+  expect desk.press("qf\r").contains("Nothing is flagged")
+  expect desk.press("qsp").contains("No document names a parcel yet.")
+}
+
+test "a file that's been damaged since it was opened is neither loaded nor overwritten" {
+  var desk = hale_desk()
+  Fs.files["farm.json"] = copy "oops".bytes
+  expect desk.press("r").contains("Not reloaded") and desk.press("dy").contains("Not deleted")
+  expect desk.app.row_count() == 14 and Fs.files["farm.json"] == "oops"
+}

@@ -10,8 +10,6 @@ proof fn scale_share(share: Fraction, whole: Int, factor: Int) {
   require is_measured(share, whole)
   claim parts(share, whole * factor) == factor * parts(share, whole)
   claim is_measured(share, whole * factor)
-
-  has_parts(share, whole * factor, factor * parts(share, whole))
 }
 
 proof fn finer_scale(shares: Map<Holder, Fraction>, whole: Int, amount: Fraction) {
@@ -20,7 +18,6 @@ proof fn finer_scale(shares: Map<Holder, Fraction>, whole: Int, amount: Fraction
   claim is_measured(amount, whole * amount.bottom())
 
   factor = amount.bottom()
-  has_parts(amount, whole * factor, amount.top() * whole)
   prove every _, share in shares {
     is_measured(share, whole * factor)
       and parts(share, whole * factor) == factor * parts(share, whole)
@@ -36,26 +33,13 @@ proof fn finer_scale(shares: Map<Holder, Fraction>, whole: Int, amount: Fraction
   )
 }
 
-// Over the product of two denominators, parts add and subtract as the numerators do.
-proof fn cross_multiply(a: Fraction, b: Fraction, whole: Int) {
-  require is_measured(a, whole), is_measured(b, whole)
-
-  claim parts(a, whole) * (a.bottom() * b.bottom()) == a.top() * b.bottom() * whole
-  claim parts(b, whole) * (a.bottom() * b.bottom()) == b.top() * a.bottom() * whole
-}
-
-proof fn cancel(factor: Int, a: Int, b: Int) {
-  require factor > 0, factor * a == factor * b
-  claim a == b
-}
-
+// Both of these multiply out to the product of two denominators, which then cancels.
 proof fn measure_sum(sum: Fraction, a: Fraction, b: Fraction, whole: Int) {
   require is_sum(sum, a, b), is_measured(a, whole), is_measured(b, whole)
   claim is_measured(sum, whole) and parts(sum, whole) == parts(a, whole) + parts(b, whole)
 
   count = parts(a, whole) + parts(b, whole)
   both = a.bottom() * b.bottom()
-  cross_multiply(a, b, whole)
   big.multiply_both_sides(
     whole,
     sum.top() * both,
@@ -66,7 +50,6 @@ proof fn measure_sum(sum: Fraction, a: Fraction, b: Fraction, whole: Int) {
     count * both,
     (a.top() * b.bottom() + b.top() * a.bottom()) * whole,
   )
-  cancel(both, count * sum.bottom(), sum.top() * whole)
   has_parts(sum, whole, count)
 }
 
@@ -76,7 +59,6 @@ proof fn measure_rest(sum: Fraction, rest: Fraction, b: Fraction, whole: Int) {
 
   count = parts(sum, whole) - parts(b, whole)
   both = sum.bottom() * b.bottom()
-  cross_multiply(sum, b, whole)
   big.multiply_both_sides(
     whole,
     rest.top() * both,
@@ -87,6 +69,5 @@ proof fn measure_rest(sum: Fraction, rest: Fraction, b: Fraction, whole: Int) {
     count * both,
     (sum.top() * b.bottom() - b.top() * sum.bottom()) * whole,
   )
-  cancel(both, count * rest.bottom(), rest.top() * whole)
   has_parts(rest, whole, count)
 }

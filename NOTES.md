@@ -17,3 +17,18 @@ The spec is silent on these points of law. Each has been decided as follows, and
 5. Every present share traces back through named documents to a root of title.
 6. The list of signatures leaves out nobody who holds a share, and shows every share that nobody can sign for.
 7. A row that the table shows has been saved, and a file that can't be read is never overwritten.
+
+## Other rules
+- Rows take effect in order of date. Where the dates leave that open, as with one day twice or 1938 and 1938-03-02, the row entered later goes later until it's moved.
+- "The giver's share" is what they hold just before that row. So two rows that each give half of it leave a quarter.
+- When a document gives too much, what the giver held still passes, and the receivers divide it by their portions.
+- A share above one is accepted and flagged. A share of zero is refused, and so are portions that don't total one.
+- A document is flagged in each right and parcel that it names where its giver holds nothing. But one that gives the giver's share of `all` parcels is flagged only if they hold nothing in any.
+- `all` parcels means every parcel that some row names. A root of title has to name its own.
+- A root of title gives a share of the whole, out of what no earlier root accounts for.
+- An inheritance shows that its giver is dead from that row on. A later inheritance can pass on what's left in the estate.
+- Nobody is presumed dead, however long ago they last appeared.
+- Names of people and parcels ignore case and spacing, and are shown as they first appear. Two people with one name need something to tell them apart, such as Sr. and Jr. A name can't have a comma or a semicolon.
+- Each receiver of a flagged document is a claimant. A claim follows its holder's later deeds and inheritances, and leaves them only when they give all of their share. The flag itself always stays.
+- A row's number is its place in the table, so it changes when an earlier row is added.
+- If something else changes the file, saves are refused until `r` reads it again. That also forgets what could be undone.

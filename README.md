@@ -54,7 +54,7 @@ A share is *unresolved* if it's still in a dead person's estate, or if no root o
 - The shares in each right of each parcel total exactly one after every transfer, counting unresolved shares. None is negative, and a receiver gains just what the giver loses.
 - Everyone who holds a share received some by a recorded transfer, and so did each giver before giving, back to a root of title.
 - A fraction of the whole is that fraction, and a fraction of someone's share is that fraction times what they hold.
-- When a document is applied to a right, it's flagged exactly if its giver holds nothing there or less than it gives, and it leaves alone the share of anyone it doesn't name.
+- When a document is applied to a right, it's flagged exactly if its giver holds nothing there or less than it gives, and it leaves alone the share of anyone it doesn't name. Setting aside a deed that's dated after its signer's death is only tested.
 - The shares from which the list of signatures is made are all of the present shares in what's being sold, with none from any other parcel or right.
 
 Two things are checked on every call, and not proved: that reducing a fraction leaves no remainder, and that no transfer takes more than its giver holds.

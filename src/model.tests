@@ -98,33 +98,51 @@ pub const unrooted = 4
 
 // The tracts are north's surface and minerals, and then south's. Each has the parts of the four
 // people, and then the unrooted parts. `flagged` has pairs of a row and a tract.
-pub data Model { parts: List<List<i128>>, is_dead: List<Bool>, flagged: Set<(Int, Int)> }
+pub data Model {
+  parts: List<List<i128>>,
+  death_rows: List<Int?>,
+  flagged: Set<(Int, Int)> = Set(),
+  claims: List<Promise> = [],
+}
+
+// `person` has a claim to a tract, under the flagged document in `row`.
+pub data Promise { person: Person, tract: Int, row: Int }
 
 pub fn Model.new() -> Model {
   start: List<i128> = [0, 0, 0, 0, whole()]
-  Model { parts: List.filled(4, start), is_dead: List.filled(4, false), flagged: Set() }
+  Model { parts: List.filled(4, start), death_rows: [none, none, none, none] }
 }
 
-fn touches(event: Event, tract: Int) -> Bool {
-  has_parcel = if tract < 2 { event.place.has_north } else { event.place.has_south }
-  has_parcel and event.rights != if tract % 2 == 0 { Rights.minerals } else { Rights.surface }
+pub fn Model.is_dead(self, person: Int) -> Bool { @death_rows[person] is not none }
+
+pub fn touches(place: Where, rights: Rights, tract: Int) -> Bool {
+  has_parcel = if tract < 2 { place.has_north } else { place.has_south }
+  has_parcel and rights != if tract % 2 == 0 { Rights.minerals } else { Rights.surface }
 }
 
 pub fn Model.apply(edit self, row: Int, event: Event) {
   giver = if event.kind is :root { unrooted } else { Int(event.giver) }
-  tracts = [0, 1, 2, 3].filter(tract => event.kind is not :death and touches(event, tract))
+  tracts = [0, 1, 2, 3].filter(
+    tract => event.kind is not :death and touches(event.place, event.rights, tract)
+  )
   skips_empty = event.place is :everywhere
     and event.basis is :own_share
     and tracts.any(tract => @parts[tract][giver] > 0)
 
+  is_void = event.kind is :deed and @is_dead(giver)
+
   for tract in tracts {
+    if event.kind is not :root and not is_void { @pass_claims(event, tract) }
+
     held = @parts[tract][giver]
     if held == 0 and skips_empty { continue }
 
     stated =
       (if event.basis is :whole { whole() } else { held }) / event.amount.bottom * event.amount.top
-    is_void = event.kind is :deed and @is_dead[giver]
-    if is_void or held == 0 or stated > held { _ = @flagged.add((row, tract)) }
+    if is_void or held == 0 or stated > held {
+      _ = @flagged.add((row, tract))
+      for person in receivers(event) { @claims.push(Promise { person, tract, row }) }
+    }
 
     passed: i128 = if is_void { 0 } else { min(stated, held) }
     @parts[tract][giver] -= passed
@@ -132,5 +150,17 @@ pub fn Model.apply(edit self, row: Int, event: Event) {
     @parts[tract][Int(next(event.receiver))] += passed / 6 * (6 - event.split.sixths)
   }
 
-  if event.kind is :death | :inheritance { @is_dead[giver] = true }
+  if event.kind is :death | :inheritance and not @is_dead(giver) { @death_rows[giver] = row }
+}
+
+fn receivers(event: Event) -> List<Person> {
+  if event.split is :sole { [event.receiver] } else { [event.receiver, next(event.receiver)] }
+}
+
+fn Model.pass_claims(edit self, event: Event, tract: Int) {
+  passed = @claims.filter(promise => promise.person == event.giver and promise.tract == tract)
+  if event.amount is :entire | :too_much { @claims.retain(promise => not passed.has(promise)) }
+  for person in receivers(event) {
+    @claims += passed.map(promise => Promise { ..promise, person })
+  }
 }

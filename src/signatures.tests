@@ -1,6 +1,6 @@
 import ./entry { Entry }
 import ./helpers { death, deed, examined, of, root, will }
-import ./model { Events, Model, Person }
+import ./model { Event, Events, Model, Person, Promise, Where }
 
 const surface = Sale { rights: :surface }
 
@@ -8,8 +8,8 @@ fn sheet(entries: [Entry], sale: Sale) -> List<Text> {
   lines(examined(entries), sale).map(line => line.text).filter(text => not text.is_empty())
 }
 
-fn claimants(entries: [Entry]) -> List<Text> {
-  parties(examined(entries), surface)
+fn claimants(entries: [Entry], sale: Sale = surface) -> List<Text> {
+  parties(examined(entries), sale)
     .filter(party => party.interests.is_empty())
     .map(party => holder_name(party.holder))
 }
@@ -63,35 +63,115 @@ test "a second buyer's claim follows their deeds and wills, until it reaches an 
   expect claimants(start + [deed("Cy", "Bob")]) == []
 }
 
-test "the list has each share that the model has, and a box only for the living" (
-  events: Events,
-  rights: Rights,
-) {
-  history = model.with_roots(events)
-  var expected = Model.new()
-  for row, event in history { expected.apply(row, event) }
+test "every receiver of a flagged document is a claimant, and so is each of their heirs" {
+  start = [root("Ann"), deed("Ann", "Bob"), deed("Ann", "Cy, Di")]
+  expect claimants(start) == ["Cy", "Di"]
+  expect claimants(start + [will("Di", "Ed, Flo")]) == ["Cy", "Ed", "Flo"]
+}
 
-  listed = sheet(history.map(event => model.typed(event)), Sale { rights })
+test "a deed of the surface doesn't carry off a claim to the minerals" {
+  entries = [root("Ann"), deed("Ed", "Cy"), Entry { ..deed("Cy", "Ann"), rights: :surface }]
+  expect claimants(entries) == []
+  expect claimants(entries, Sale { rights: :minerals }) == ["Cy"]
+}
+
+test "the sale of one parcel doesn't list the claimants to another" {
+  entries = [Entry { ..root("Ann"), parcels: "North, South" }, deed("Ed", "Cy")]
+  expect claimants(entries, Sale { parcels: :named(["North"]) }) == ["Cy"]
+  expect claimants(entries, Sale { parcels: :named(["South"]) }) == []
+}
+
+test "a claim stays with someone who gives only a stated part of the whole" {
+  half = Entry { ..deed("Bob", "Cy"), share: "1/2", basis: :whole }
+  expect claimants([root("Ann, Bob"), deed("Ed", "Bob"), half]) == ["Bob"]
+}
+
+const tract_names: List<Text> = [
+  "north surface", "north minerals", "south surface", "south minerals",
+]
+
+fn in_parts(parts: i128) -> Text { "{of("{parts}/{model.whole()}")}" }
+
+fn model_citation(history: [Event], row: Int) -> Text {
+  "#{row + 1} {history[row].kind.title}, 1900, Book 1"
+}
+
+fn model_shares(state: Model, holder: Int, tracts: [Int]) -> List<Text> {
+  tracts
+    .filter(tract => state.parts[tract][holder] > 0)
+    .map(tract => "{tract_names[tract]}: {in_parts(state.parts[tract][holder])}")
+}
+
+// The whole list below its first line, as the model would have it.
+fn model_sheet(history: [Event], state: Model, tracts: [Int]) -> List<Text> {
+  var owners = List<Text>(), unresolved = List<Text>(), releases = List<Text>()
+  unrooted = model_shares(state, model.unrooted, tracts)
+  if not unrooted.is_empty() {
+    unresolved = ["[?] Whoever holds what no root of title accounts for"] + unrooted
+  }
+
   for at, person in Person.all {
-    var shares = List<Text>()
-    for tract, name in ["north surface", "north minerals", "south surface", "south minerals"] {
-      parts = expected.parts[tract][at]
-      is_for_sale = rights is :both or name.ends_with(rights.name)
-      if is_for_sale and parts > 0 { shares.push("{name}: {of("{parts}/{model.whole()}")}") }
+    var block: List<Text> = ["[ ] {person.name}"]
+    if state.death_rows[at] is some(row) {
+      block = ["[?] The heirs of {person.name} (see {model_citation(history, row)})"]
     }
 
-    opening = if expected.is_dead[at] {
-      "[?] The heirs of {person.name}"
+    shares = model_shares(state, at, tracts)
+    block += shares
+    for tract in tracts {
+      for row in 0..history.size {
+        if not state.claims.has(Promise { person, tract, row }) { continue }
+        block.push("{tract_names[tract]}: a claim under {model_citation(history, row)}")
+      }
+    }
+
+    if shares.is_empty() {
+      if block.size > 1 { releases += block }
+    } else if state.is_dead(at) {
+      unresolved += block
     } else {
-      "[ ] {person.name}"
+      owners += block
+    }
+  }
+
+  headed("Owners who must sign", owners)
+    + headed("Unresolved shares, which nobody can sign for yet", unresolved)
+    + headed("Claimants under flagged documents, who should sign a release", releases)
+    + headed("What the owners can convey", tracts.map(tract => model_coverage(state, tract)))
+}
+
+fn headed(heading: Text, below: List<Text>) -> List<Text> {
+  if below.is_empty() { [] } else { [heading] + below }
+}
+
+fn model_coverage(state: Model, tract: Int) -> Text {
+  var parts: i128 = 0
+  for at in 0..4 {
+    if not state.is_dead(at) { parts += state.parts[tract][at] }
+  }
+
+  if parts == 0 { return "{tract_names[tract]}: nothing" }
+  if parts == model.whole() { return "{tract_names[tract]}: the whole" }
+  "{tract_names[tract]}: {in_parts(parts)} of the whole"
+}
+
+test "the whole list agrees with the model, for every sale" (events: Events) {
+  history = model.with_roots(events)
+  var state = Model.new()
+  for row, event in history { state.apply(row, event) }
+
+  title = examined(history.map(event => model.typed(event)))
+  for place in Where.all {
+    parcels: Parcels = if place is :everywhere {
+      :all_parcels
+    } else {
+      :named(place.typed.split_text(", ").map(name => Text(name)))
     }
 
-    start = listed.find_where(text => text.starts_with(opening)) else {
-      expect shares == []
-      continue
+    for rights in Rights.all {
+      tracts = [0, 1, 2, 3].filter(tract => model.touches(place, rights, tract))
+      listed = lines(title, Sale { parcels, rights }).map(line => line.text)
+      expect listed[1..].filter(text => not text.is_empty()) == model_sheet(history, state, tracts)
     }
-
-    below = listed[start + 1..].split_where(text => not text.contains(": "))[0]
-    expect below.filter(text => not text.contains("claim")) == shares
   }
 }

@@ -97,7 +97,7 @@ test "every row's holdings and flags agree with the model" (events: Events) {
         expect (found?.share else of("0")) == of("{parts}/{model.whole()}")
         expect chain.ledger.history(holder).after(row) == of("{parts}/{model.whole()}")
         if found is some(holding) and at != model.unrooted {
-          expect (holding.standing is :estate(_)) == expected.is_dead[at]
+          expect (holding.standing is :estate(_)) == expected.is_dead(at)
         }
       }
     }

@@ -1,6 +1,7 @@
 // Exact fractions of any size, from zero up. Denominators multiply with each generation, so no
 // fixed width would be enough.
 import big { Nat }
+import ./ratio { Ratio }
 
 // A fraction is kept in lowest terms, so `==` compares values.
 pub type Fraction { numerator: Nat, denominator: Nat }
@@ -14,8 +15,16 @@ pub spec fn Fraction.top(self) -> Int {
 
 pub spec fn Fraction.bottom(self) -> Int { @denominator.value() }
 
-pub spec fn is_same(a: Fraction, b: Fraction) -> Bool {
-  a.top() * b.bottom() == b.top() * a.bottom()
+// The number that it stands for.
+pub spec fn Fraction.value(self) -> Ratio {
+  opaque
+
+  claim result == Ratio.of(@top(), @bottom())
+  claim Ratio.zero().is_at_most(result) and (result == Ratio.zero()) == (@top() == 0)
+
+  ratio.by_cross_products(0, 1, @top(), @bottom())
+  if @top() == 0 { ratio.equal_forms(0, @bottom(), 0, 1) }
+  Ratio.of(@top(), @bottom())
 }
 
 pub spec fn is_at_most(a: Fraction, b: Fraction) -> Bool {
@@ -33,12 +42,14 @@ pub spec fn is_product(product: Fraction, a: Fraction, b: Fraction) -> Bool {
 
 pub fn Fraction.zero() -> Fraction {
   claim result.top() == 0 and result.bottom() == 1
+  claim result.value() == Ratio.zero()
 
   Fraction { numerator: Nat.zero(), denominator: Nat.from_u64(1) }
 }
 
 pub fn Fraction.one() -> Fraction {
   claim result.top() == 1 and result.bottom() == 1
+  claim result.value() == Ratio.one()
 
   Fraction { numerator: Nat.from_u64(1), denominator: Nat.from_u64(1) }
 }
@@ -46,6 +57,7 @@ pub fn Fraction.one() -> Fraction {
 // One of `count` equal parts.
 pub fn Fraction.one_over(count: Size) -> Fraction {
   require count > 0
+  claim result.value() == Ratio.of(1, count)
 
   Fraction { numerator: Nat.from_u64(1), denominator: Nat.from_u64(u64(count)) }
 }
@@ -61,6 +73,9 @@ fn divide_exactly(number: Nat, divisor: Nat) -> Nat {
 fn in_lowest_terms(numerator: Nat, denominator: Nat) -> Fraction {
   proved require denominator.value() > 0
   claim result.top() * denominator.value() == numerator.value() * result.bottom()
+  claim result.value() == Ratio.of(numerator.value(), denominator.value()) by {
+    ratio.equal_forms(result.top(), result.bottom(), numerator.value(), denominator.value())
+  }
 
   common = numerator.gcd(denominator)
   Fraction {
@@ -77,13 +92,17 @@ pub fn Fraction.is_zero(self) -> Bool {
 
 pub fn Fraction.exceeds(self, other: Fraction) -> Bool {
   claim result == not is_at_most(self, other)
+  claim result == not @value().is_at_most(other.value())
 
+  proof ratio.by_cross_products(@top(), @bottom(), other.top(), other.bottom())
   @numerator.mul(other.denominator).compare(other.numerator.mul(@denominator)) > 0
 }
 
 pub fn Fraction.plus(self, other: Fraction) -> Fraction {
   claim is_sum(result, self, other)
+  claim result.value() == @value().plus(other.value())
 
+  proof ratio.by_cross_products(@top(), @bottom(), other.top(), other.bottom())
   in_lowest_terms(
     @numerator.mul(other.denominator).add(other.numerator.mul(@denominator)),
     @denominator.mul(other.denominator),
@@ -94,20 +113,38 @@ pub fn Fraction.plus(self, other: Fraction) -> Fraction {
 pub fn Fraction.minus(self, other: Fraction) -> Fraction? {
   claim (result is not none) == is_at_most(other, self)
   claim if result is some(rest) { is_sum(self, rest, other) }
+  claim (result is not none) == other.value().is_at_most(@value())
+  claim if result is some(rest) { rest.value() == @value().minus(other.value()) }
 
+  proof ratio.by_cross_products(@top(), @bottom(), other.top(), other.bottom())
+  proof ratio.by_cross_products(other.top(), other.bottom(), @top(), @bottom())
   difference = try @numerator.mul(other.denominator).checked_sub(other.numerator.mul(@denominator))
   in_lowest_terms(difference, @denominator.mul(other.denominator))
 }
 
 pub fn Fraction.times(self, other: Fraction) -> Fraction {
   claim is_product(result, self, other)
+  claim result.value() == @value().times(other.value())
 
+  proof ratio.by_cross_products(@top(), @bottom(), other.top(), other.bottom())
   in_lowest_terms(@numerator.mul(other.numerator), @denominator.mul(other.denominator))
 }
 
+pub spec fn sum_of(fractions: [Fraction]) -> Ratio {
+  last = fractions.last() else return Ratio.zero()
+  sum_of(fractions[..fractions.size - 1]).plus(last.value())
+}
+
 pub fn total(fractions: [Fraction]) -> Fraction {
+  claim result.value() == sum_of(fractions)
+
   var sum = Fraction.zero()
-  for fraction in fractions { sum = sum.plus(fraction) }
+  for at, fraction in fractions {
+    invariant sum.value() == sum_of(fractions[..at])
+
+    sum = sum.plus(fraction)
+  }
+
   sum
 }
 

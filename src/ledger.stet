@@ -1,7 +1,7 @@
 // Who holds one right in one parcel, and the moves that brought it to them. Shares change nowhere
 // else, so the rules about totals and tracing are stated here.
 import big
-import ./fraction { Fraction, is_at_most, is_same, is_sum }
+import ./fraction { Fraction, is_sum }
 
 part proofs/ledger
 

@@ -1,0 +1,209 @@
+// Why each number has one form, and the laws of arithmetic that the other proofs use.
+part of ratio
+
+proof fn least_divides(top: Int, bottom: Int, from: Int) {
+  require 0 < from <= bottom
+  decreases bottom - from
+  claim (top * least_bottom(top, bottom, from)) % bottom == 0
+
+  if from < bottom { least_divides(top, bottom, from + 1) }
+}
+
+proof fn cancel(a: Int, b: Int, factor: Int) {
+  require factor > 0
+  claim (a * factor == b * factor) == (a == b)
+  claim (a * factor <= b * factor) == (a <= b)
+
+  scaling_keeps_order(a, b, factor)
+}
+
+proof fn also_divides(a: Int, b: Int, c: Int, d: Int, n: Int) {
+  require b > 0, d > 0, a * d == c * b
+  claim if (a * n) % b == 0 { (c * n) % d == 0 }
+
+  if (a * n) % b == 0 {
+    count = a * n / b
+    multiply_both_sides(a * d, c * b, n)
+    multiply_both_sides(a * n, count * b, d)
+    cancel(c * n, count * d, b)
+  }
+}
+
+proof fn same_least(a: Int, b: Int, c: Int, d: Int, from: Int) {
+  require 0 < from <= b, from <= d, a * d == c * b
+  decreases b - from
+  claim least_bottom(a, b, from) == least_bottom(c, d, from)
+
+  also_divides(a, b, c, d, from)
+  also_divides(c, d, a, b, from)
+  if from < b and from < d { same_least(a, b, c, d, from + 1) }
+}
+
+proof fn one_form(a: Ratio, b: Ratio) {
+  require a.top * b.bottom == b.top * a.bottom
+  claim a == b
+
+  same_least(a.top, a.bottom, b.top, b.bottom, 1)
+  cancel(a.top, b.top, a.bottom)
+}
+
+// Whether `ratio` is top/bottom, which needn't be in lowest terms.
+spec fn is_written(ratio: Ratio, top: Int, bottom: Int) -> Bool {
+  bottom > 0 and ratio.top * bottom == top * ratio.bottom
+}
+
+// Cross products that are equal stay so when one side is written another way.
+proof fn rewrite(ratio: Ratio, a: Int, b: Int, c: Int, d: Int) {
+  require is_written(ratio, a, b), d > 0, a * d == c * b
+  claim is_written(ratio, c, d)
+
+  multiply_both_sides(ratio.top * b, a * ratio.bottom, d)
+  multiply_both_sides(a * d, c * b, ratio.bottom)
+  cancel(ratio.top * d, c * ratio.bottom, b)
+}
+
+pub proof fn equal_forms(a: Int, b: Int, c: Int, d: Int) {
+  require b > 0, d > 0, a * d == c * b
+  claim Ratio.of(a, b) == Ratio.of(c, d)
+
+  (left, right) = (Ratio.of(a, b), Ratio.of(c, d))
+  rewrite(left, a, b, c, d)
+  rewrite(left, c, d, right.top, right.bottom)
+  one_form(left, right)
+}
+
+proof fn own_form(ratio: Ratio) {
+  claim Ratio.of(ratio.top, ratio.bottom) == ratio
+
+  one_form(Ratio.of(ratio.top, ratio.bottom), ratio)
+}
+
+// The schoolbook rules hold for any way of writing the two numbers.
+pub proof fn by_cross_products(a: Int, b: Int, c: Int, d: Int) {
+  require b > 0, d > 0
+  claim Ratio.of(a, b).plus(Ratio.of(c, d)) == Ratio.of(a * d + c * b, b * d)
+  claim Ratio.of(a, b).minus(Ratio.of(c, d)) == Ratio.of(a * d - c * b, b * d)
+  claim Ratio.of(a, b).times(Ratio.of(c, d)) == Ratio.of(a * c, b * d)
+  claim Ratio.of(a, b).is_at_most(Ratio.of(c, d)) == (a * d <= c * b)
+
+  (x, y) = (Ratio.of(a, b), Ratio.of(c, d))
+  multiply_both_sides(x.top * b, a * x.bottom, y.bottom * d)
+  multiply_both_sides(y.top * d, c * y.bottom, x.bottom * b)
+  multiply_both_sides(x.top * b, a * x.bottom, y.top * d)
+  multiply_both_sides(y.top * d, c * y.bottom, a * x.bottom)
+  equal_forms(x.top * y.bottom + y.top * x.bottom, x.bottom * y.bottom, a * d + c * b, b * d)
+  equal_forms(x.top * y.bottom - y.top * x.bottom, x.bottom * y.bottom, a * d - c * b, b * d)
+  equal_forms(x.top * y.top, x.bottom * y.bottom, a * c, b * d)
+  cancel(x.top * y.bottom, y.top * x.bottom, b * d)
+  cancel(a * d, c * b, x.bottom * y.bottom)
+}
+
+// On one denominator, sums and comparisons are those of the numerators.
+proof fn on_one_bottom(a: Int, b: Int, bottom: Int) {
+  require bottom > 0
+  claim Ratio.of(a, bottom).plus(Ratio.of(b, bottom)) == Ratio.of(a + b, bottom)
+  claim Ratio.of(a, bottom).minus(Ratio.of(b, bottom)) == Ratio.of(a - b, bottom)
+  claim Ratio.of(a, bottom).is_at_most(Ratio.of(b, bottom)) == (a <= b)
+
+  by_cross_products(a, bottom, b, bottom)
+  equal_forms(a * bottom + b * bottom, bottom * bottom, a + b, bottom)
+  equal_forms(a * bottom - b * bottom, bottom * bottom, a - b, bottom)
+  cancel(a, b, bottom)
+}
+
+proof fn expand(ratio: Ratio, factor: Int, top: Int, bottom: Int) {
+  require factor > 0, top == ratio.top * factor, bottom == ratio.bottom * factor
+  claim bottom > 0 and Ratio.of(top, bottom) == ratio
+
+  own_form(ratio)
+  equal_forms(top, bottom, ratio.top, ratio.bottom)
+}
+
+// Three numbers' numerators over the product of their denominators, and that product.
+spec fn over_one_bottom(a: Ratio, b: Ratio, c: Ratio) -> (Int, Int, Int, Int) {
+  opaque
+
+  claim result.3 > 0
+  claim a == Ratio.of(result.0, result.3)
+  claim b == Ratio.of(result.1, result.3)
+  claim c == Ratio.of(result.2, result.3)
+
+  bottom = a.bottom * b.bottom * c.bottom
+  x = a.top * b.bottom * c.bottom
+  y = b.top * a.bottom * c.bottom
+  z = c.top * a.bottom * b.bottom
+  expand(a, b.bottom * c.bottom, x, bottom)
+  expand(b, a.bottom * c.bottom, y, bottom)
+  expand(c, a.bottom * b.bottom, z, bottom)
+  (x, y, z, bottom)
+}
+
+pub proof fn zero_and_one(a: Ratio) {
+  claim a.plus(Ratio.zero()) == a and Ratio.zero().plus(a) == a
+  claim a.minus(Ratio.zero()) == a and a.minus(a) == Ratio.zero()
+  claim a.times(Ratio.zero()) == Ratio.zero() and Ratio.zero().times(a) == Ratio.zero()
+  claim a.times(Ratio.one()) == a and Ratio.one().times(a) == a
+
+  own_form(a)
+  by_cross_products(a.top, a.bottom, 0, 1)
+  by_cross_products(0, 1, a.top, a.bottom)
+  by_cross_products(a.top, a.bottom, 1, 1)
+  by_cross_products(1, 1, a.top, a.bottom)
+  on_one_bottom(a.top, a.top, a.bottom)
+  equal_forms(0, a.bottom, 0, 1)
+}
+
+pub proof fn regroup(a: Ratio, b: Ratio, c: Ratio) {
+  claim a.plus(b) == b.plus(a)
+  claim a.plus(b).plus(c) == a.plus(b.plus(c))
+  claim a.minus(b).minus(c) == a.minus(b.plus(c))
+  claim a.plus(c).minus(b.plus(c)) == a.minus(b)
+  claim a.plus(b).minus(b) == a and a.minus(b).plus(b) == a
+
+  (x, y, z, bottom) = over_one_bottom(a, b, c)
+  on_one_bottom(x, y, bottom)
+  on_one_bottom(y, x, bottom)
+  on_one_bottom(y, z, bottom)
+  on_one_bottom(x, z, bottom)
+  on_one_bottom(x + y, z, bottom)
+  on_one_bottom(x - y, z, bottom)
+  on_one_bottom(x, y + z, bottom)
+  on_one_bottom(x + z, y + z, bottom)
+  on_one_bottom(x + y, y, bottom)
+  on_one_bottom(x - y, y, bottom)
+}
+
+pub proof fn compare(a: Ratio, b: Ratio, c: Ratio) {
+  claim a.is_at_most(b) or b.is_at_most(a)
+  claim (a.is_at_most(b) and b.is_at_most(a)) == (a == b)
+  claim if a.is_at_most(b) and b.is_at_most(c) { a.is_at_most(c) }
+  claim a.plus(b).is_at_most(c) == b.is_at_most(c.minus(a))
+  claim a.is_at_most(a.plus(b)) == Ratio.zero().is_at_most(b)
+
+  (x, y, z, bottom) = over_one_bottom(a, b, c)
+  equal_forms(0, bottom, 0, 1)
+  on_one_bottom(x, y, bottom)
+  on_one_bottom(y, x, bottom)
+  on_one_bottom(y, z, bottom)
+  on_one_bottom(x, z, bottom)
+  on_one_bottom(z, x, bottom)
+  on_one_bottom(x + y, z, bottom)
+  on_one_bottom(y, z - x, bottom)
+  on_one_bottom(x, x + y, bottom)
+  on_one_bottom(0, y, bottom)
+}
+
+pub proof fn multiply_out(a: Ratio, b: Ratio, c: Ratio) {
+  claim a.times(b.plus(c)) == a.times(b).plus(a.times(c))
+  claim if Ratio.zero().is_at_most(a) and b.is_at_most(c) { a.times(b).is_at_most(a.times(c)) }
+
+  (x, y, z, bottom) = over_one_bottom(a, b, c)
+  equal_forms(0, bottom, 0, 1)
+  on_one_bottom(0, x, bottom)
+  on_one_bottom(y, z, bottom)
+  by_cross_products(x, bottom, y, bottom)
+  by_cross_products(x, bottom, z, bottom)
+  by_cross_products(x, bottom, y + z, bottom)
+  on_one_bottom(x * y, x * z, bottom * bottom)
+  if x >= 0 { scaling_keeps_order(y, z, x) }
+}

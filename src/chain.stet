@@ -1,8 +1,9 @@
 // The chain of title to one right in one parcel: what each document passes there, and what's wrong
 // with it.
-import ./document { Receiver, Share, Tract }
+import ./document { Share, Tract }
 import ./fraction { Fraction, is_at_most, is_product }
 import ./ledger { Holder, Ledger }
+import ./receivers { Receivers }
 
 pub type Fault =
   | given_twice(earlier_rows: List<Size>)  // The giver has too little left after those rows.
@@ -33,7 +34,7 @@ pub fn stated_amount(share: Share, held: Fraction) -> Fraction {
 }
 
 // Passes what a document states, or as much of that as its giver holds.
-pub fn Chain.convey(edit self, row: Size, giver: Holder, share: Share, receivers: [Receiver]) {
+pub fn Chain.convey(edit self, row: Size, giver: Holder, share: Share, receivers: Receivers) {
   spec before = (old @ledger).share_of(giver)
   spec is_sound = before.top() > 0 and is_at_most(stated_amount(share, before), before)
 
@@ -59,8 +60,8 @@ pub fn Chain.convey(edit self, row: Size, giver: Holder, share: Share, receivers
   distribute(edit @ledger, row, giver, if is_short { held } else { stated }, receivers)
 }
 
-spec fn is_party(holder: Holder, giver: Holder, receivers: [Receiver]) -> Bool {
-  holder == giver or any receiver in receivers { holder == :person(receiver.name) }
+spec fn is_party(holder: Holder, giver: Holder, receivers: Receivers) -> Bool {
+  holder == giver or any receiver in receivers.list { holder == :person(receiver.name) }
 }
 
 fn distribute(
@@ -68,13 +69,13 @@ fn distribute(
   row: Size,
   giver: Holder,
   amount: Fraction,
-  receivers: [Receiver],
+  receivers: Receivers,
 ) {
   claim every other: Holder {
     is_party(other, giver, receivers) or ledger.shares.get(other) == (old ledger).shares.get(other)
   }
 
-  for receiver in receivers {
+  for receiver in receivers.list {
     holder = Holder.person(receiver.name)
     portion = amount.times(receiver.portion)
 

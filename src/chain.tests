@@ -1,8 +1,12 @@
 import ./document { Basis }
 import ./helpers { of }
+import ./receivers { Named }
 
 fn give(edit chain: Chain, row: Size, giver: Str, fraction: Str, basis: Basis, names: [Str]) {
-  receivers = names.map(name => Receiver { name, portion: Fraction.one_over(names.size) })
+  receivers = Receivers.of(names.map(name => Named { name, portion: none })) catch _ {
+    panic("nobody is named")
+  }
+
   holder: Holder = if giver.is_empty() { :unrooted } else { :person(giver) }
   chain.convey(row, holder, Share { fraction: of(fraction), basis }, receivers)
 }

@@ -2,6 +2,7 @@
 import time
 import ./fraction { Fraction }
 import ./ledger { Holder }
+import ./receivers { Receivers }
 
 pub table Kind | title: Str      | short_title: Str {
   deed         | "Deed"          | "Deed"
@@ -36,9 +37,6 @@ pub table Basis | title: Str {
 
 pub data Share { fraction: Fraction, basis: Basis }
 
-// `portion` is this receiver's part of whatever the document passes.
-pub data Receiver { name: Text, portion: Fraction }
-
 pub type Parcels = all_parcels | named(List<Text>)
 
 pub fn Parcels.has(self, parcel: Text) -> Bool {
@@ -48,7 +46,7 @@ pub fn Parcels.has(self, parcel: Text) -> Bool {
   }
 }
 
-pub data Grant { receivers: List<Receiver>, parcels: Parcels, rights: Rights, share: Share }
+pub data Grant { receivers: Receivers, parcels: Parcels, rights: Rights, share: Share }
 
 pub fn Grant.covers(self, tract: Tract) -> Bool {
   @rights.has(tract.right) and @parcels.has(tract.parcel)
@@ -71,7 +69,7 @@ pub fn Document.source(self) -> Holder {
 
 pub fn Document.people(self) -> List<Text> {
   grant = @grant else return [@giver]
-  [@giver] + grant.receivers.map(receiver => receiver.name)
+  [@giver] + grant.receivers.names()
 }
 
 // Old records often give only a year or a month. What's unknown is 0.

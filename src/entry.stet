@@ -1,8 +1,9 @@
 // A row as the examiner types it, and how that's read as a document.
 import json { Json }
 import unicode
-import ./document { Basis, Date, Document, Grant, Kind, Parcels, Receiver, Rights, Share }
+import ./document { Basis, Date, Document, Grant, Kind, Parcels, Rights, Share }
 import ./fraction { Fraction }
+import ./receivers { Named, Receivers }
 
 pub data Entry {
   date: Text = "",
@@ -119,43 +120,27 @@ fn check_name(name: Str, field: Field) {
 }
 
 // Reads a list such as "Mary 1/3, Ann, Bob". Those with no portion divide the rest equally.
-fn read_receivers(text: Str) -> List<Receiver> {
-  var names = List<Text>(), portions = List<Fraction?>()
+fn read_receivers(text: Str) -> Receivers {
+  var named = List<Named>()
   for item in items(text, :receivers) {
     (name, portion) = cut_portion(item)
     check_name(name, :receivers)
-    names.push(name)
-    portions.push(portion)
+    named.push(Named { name, portion })
   }
 
-  if names.is_empty() {
+  if named.is_empty() {
     fail Problem { field: :receivers, message: "Name who receives it." }
   }
 
-  check_distinct(names, :receivers)
-
-  stated = fraction.total(portions.filter_map(portion => portion))
-  sharers = portions.count(portion => portion is none)
-  some(rest) = Fraction.one().minus(stated) else fail Problem {
-    field: :receivers,
-    message: "The portions total {stated}, and have to total 1.",
-  }
-
-  if sharers == 0 and not rest.is_zero() {
-    fail Problem { field: :receivers, message: "The portions total {stated}, and have to total 1." }
-  }
-
-  var receivers = List<Receiver>()
-  for at, name in names {
-    portion = portions[at] else rest.times(Fraction.one_over(sharers))
-    if portion.is_zero() {
-      fail Problem { field: :receivers, message: "That leaves nothing for {name}." }
+  check_distinct(named.map(one => one.name), :receivers)
+  Receivers.of(named) catch e {
+    message = match e {
+      :wrong_total(stated) => "The portions total {stated}, and have to total 1."
+      :nothing_for(name) => "That leaves nothing for {name}."
     }
 
-    receivers.push(Receiver { name, portion })
+    fail Problem { field: :receivers, message }
   }
-
-  receivers
 }
 
 fn cut_portion(item: Str) -> (Str, Fraction?) {

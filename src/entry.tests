@@ -11,7 +11,7 @@ const deed = Entry {
 fn grant(entry: Entry) -> Grant { entry.read().grant else panic("it has no grant") }
 
 fn portions(receivers: Str) -> Text {
-  grant(Entry { ..deed, receivers }).receivers.map(one => "{one.name}={one.portion}").join(" ")
+  grant(Entry { ..deed, receivers }).receivers.list.map(one => "{one.name}={one.portion}").join(" ")
 }
 
 test portions {
@@ -40,6 +40,16 @@ test "receivers that can't be what the examiner meant are refused" {
     "Bob\x1b[2J",
   )
   expect Entry { ..deed, receivers }.read() fails Problem { field: :receivers, .. }
+}
+
+test "a refusal says what's wrong with the portions" {
+  (receivers, message) = each(
+    ("Bob 1/2", "The portions total 1/2, and have to total 1."),
+    ("Bob 2/3, Cy 2/3, Di", "The portions total 4/3, and have to total 1."),
+    ("Bob 1/1, Cy", "That leaves nothing for Cy."),
+  )
+  expect read_receivers(receivers) fails Problem { field: :receivers, message: said }
+    and said == message
 }
 
 test "a share is all, a fraction, or a fraction of a fraction" {
@@ -80,5 +90,5 @@ test "portions that are accepted total one" (stated: List<(u8, u8)?>) {
   }
 
   receivers = read_receivers(items.join(", ")) catch _ { return }
-  expect fraction.total(receivers.map(receiver => receiver.portion)) == of("1")
+  expect fraction.total(receivers.list.map(receiver => receiver.portion)) == of("1")
 }

@@ -83,7 +83,7 @@ fn claims_on(title: Title, chain: Chain) -> List<Claim> {
 
     if flagged.has(row) { _ = rows.add(row) }
     if rows.is_empty() { continue }
-    for receiver in grant.receivers {
+    for receiver in grant.receivers.list {
       claims.get_or_insert(:person(receiver.name), Set()).add_all(rows)
     }
   }

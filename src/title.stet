@@ -37,17 +37,20 @@ pub fn examine(take documents: List<Document>) -> Title {
 fn use_first_spellings(edit documents: List<Document>) {
   var people = Map<Text, Text>(), parcels = Map<Text, Text>()
   for edit document in documents {
-    respell(edit document.giver, edit people)
+    document.giver = first_spelling(document.giver, edit people)
     edit grant = document.grant else continue
-    for edit receiver in grant.receivers { respell(edit receiver.name, edit people) }
+    for at in 0..grant.receivers.list.size {
+      grant.receivers.rename(at, first_spelling(grant.receivers.list[at].name, edit people))
+    }
+
     if edit grant.parcels is :named(names) {
-      for edit name in names { respell(edit name, edit parcels) }
+      for edit name in names { name = first_spelling(name, edit parcels) }
     }
   }
 }
 
-fn respell(edit name: Text, edit spellings: Map<Text, Text>) {
-  name = spellings.get_or_insert(unicode.name_key(name), name)
+fn first_spelling(name: Text, edit spellings: Map<Text, Text>) -> Text {
+  spellings.get_or_insert(unicode.name_key(name), name)
 }
 
 fn named_parcels(documents: [Document]) -> List<Text> {

@@ -43,7 +43,7 @@ pub fn share_phrase(share: Share) -> Text {
 
 pub fn parties(document: Document) -> Text {
   grant = document.grant else return document.giver
-  "{document.giver} → {grant.receivers.map(receiver => receiver.name).join(", ")}"
+  "{document.giver} → {grant.receivers.names().join(", ")}"
 }
 
 // Says in full what a document does.
@@ -56,8 +56,8 @@ pub fn sentence(document: Document) -> Text {
 }
 
 fn receiver_list(grant: Grant) -> Text {
-  if grant.receivers is [only] { return only.name }
-  grant.receivers.map(receiver => "{receiver.name} ({receiver.portion})").join(", ")
+  if grant.receivers.list is [only] { return only.name }
+  grant.receivers.list.map(receiver => "{receiver.name} ({receiver.portion})").join(", ")
 }
 
 // Lists the holdings and adds them up, so that the reader can see that nothing is missing.

@@ -207,3 +207,13 @@ pub proof fn multiply_out(a: Ratio, b: Ratio, c: Ratio) {
   on_one_bottom(x * y, x * z, bottom * bottom)
   if x >= 0 { scaling_keeps_order(y, z, x) }
 }
+
+pub proof fn parts_make_the_whole(a: Ratio, count: Int) {
+  require count > 0
+  claim a.times(Ratio.of(1, count)).times(Ratio.of(count, 1)) == a
+
+  own_form(a)
+  by_cross_products(a.top, a.bottom, 1, count)
+  by_cross_products(a.top, a.bottom * count, count, 1)
+  expand(a, count, a.top * count, a.bottom * count)
+}

@@ -1,0 +1,52 @@
+// Why the portions total one.
+part of receivers
+
+spec fn is_filled_in(list: [Receiver], named: [Named], equal_part: Fraction) -> Bool {
+  list.size == named.size and every at, receiver in list {
+    receiver.name == named[at].name
+      and receiver.portion == (named[at].portion else equal_part)
+      and receiver.portion.top() > 0
+  }
+}
+
+proof fn filled_in_total(list: [Receiver], named: [Named], equal_part: Fraction) {
+  require is_filled_in(list, named, equal_part)
+  claim total_portion(list)
+    == stated_total(named).plus(equal_part.value().times(Ratio.of(sharer_count(named), 1)))
+
+  each_part = equal_part.value()
+  ratio.zero_and_one(each_part)
+  ratio.zero_and_one(Ratio.zero())
+  if list.last() is some(last) {
+    before = named[..named.size - 1]
+    count = sharer_count(before)
+    filled_in_total(list[..list.size - 1], before, equal_part)
+    (stated, shared_out, added) =
+      (stated_total(before), each_part.times(Ratio.of(count, 1)), last.portion.value())
+    ratio.by_cross_products(count, 1, 1, 1)
+    ratio.multiply_out(each_part, Ratio.of(count, 1), Ratio.one())
+    ratio.regroup(stated, shared_out, added)
+    ratio.regroup(stated, added, shared_out)
+    ratio.regroup(added, shared_out, stated)
+  }
+}
+
+proof fn parts_make_the_rest(stated: Ratio, count: Int) {
+  claim stated.plus(Ratio.one().minus(stated)) == Ratio.one()
+  claim if count > 0 {
+    Ratio.one().minus(stated).times(Ratio.of(1, count)).times(Ratio.of(count, 1))
+      == Ratio.one().minus(stated)
+  }
+
+  rest = Ratio.one().minus(stated)
+  ratio.regroup(Ratio.one(), stated, stated)
+  ratio.regroup(stated, rest, stated)
+  if count > 0 { ratio.parts_make_the_whole(rest, count) }
+}
+
+proof fn same_total(a: [Receiver], b: [Receiver]) {
+  require a.size == b.size, every at, receiver in a { receiver.portion == b[at].portion }
+  claim total_portion(a) == total_portion(b)
+
+  if a.size > 0 { same_total(a[..a.size - 1], b[..b.size - 1]) }
+}

@@ -1,9 +1,12 @@
 // The chain of title to one right in one parcel: what each document passes there, and what's wrong
 // with it.
 import ./document { Share, Tract }
-import ./fraction { Fraction, is_at_most, is_product }
+import ./fraction { Fraction }
 import ./ledger { Holder, Ledger }
-import ./receivers { Receivers }
+import ./ratio { Ratio }
+import ./receivers { Receivers, portion_of, total_portion }
+
+part proofs/chain
 
 pub type Fault =
   | given_twice(earlier_rows: List<Size>)  // The giver has too little left after those rows.
@@ -22,46 +25,106 @@ pub type Chain {
 
 pub fn Chain.new(tract: Tract) -> Chain { Chain { tract, ledger: Ledger.new(), flags: [] } }
 
+// Half of the whole is one half, and half of someone's share is half of what they hold.
+pub spec fn stated(share: Share, held: Ratio) -> Ratio {
+  if share.basis is :whole { share.fraction.value() } else { held.times(share.fraction.value()) }
+}
+
+pub spec fn is_sound(share: Share, held: Ratio) -> Bool {
+  held != Ratio.zero() and stated(share, held).is_at_most(held)
+}
+
+// What a document states, or as much of that as its giver holds.
+pub spec fn passed(share: Share, held: Ratio) -> Ratio {
+  if stated(share, held).is_at_most(held) { stated(share, held) } else { held }
+}
+
+// What someone who `had` a share holds once `giver` has passed `amount` to `receivers`.
+pub spec fn after_passing(
+  holder: Holder,
+  had: Ratio,
+  giver: Holder,
+  amount: Ratio,
+  receivers: Receivers,
+) -> Ratio {
+  with_gain = had.plus(amount.times(portion_of(holder, receivers.list)))
+  if holder == giver { with_gain.minus(amount) } else { with_gain }
+}
+
+spec fn is_harmless(
+  holder: Holder,
+  had: Ratio,
+  has: Ratio,
+  giver: Holder,
+  giver_had: Ratio,
+) -> Bool {
+  if holder == giver {
+    has.is_at_most(had)
+  } else {
+    had.is_at_most(has) and has.is_at_most(had.plus(giver_had))
+  }
+}
+
 // How much of the whole a document says that it gives.
 pub fn stated_amount(share: Share, held: Fraction) -> Fraction {
-  claim if share.basis is :whole { result == share.fraction }
-  claim if share.basis is :own_share { is_product(result, share.fraction, held) }
+  claim result.value() == stated(share, held.value())
 
   match share.basis {
     :whole => share.fraction
-    :own_share => share.fraction.times(held)
+    :own_share => held.times(share.fraction)
   }
 }
 
 // Passes what a document states, or as much of that as its giver holds.
 pub fn Chain.convey(edit self, row: Size, giver: Holder, share: Share, receivers: Receivers) {
-  spec before = (old @ledger).share_of(giver)
-  spec is_sound = before.top() > 0 and is_at_most(stated_amount(share, before), before)
+  spec before = (old @ledger).held_by(giver)
+
+  // The giver loses what passes, and each receiver gains their portion of it.
+  claim every holder: Holder {
+    @ledger.held_by(holder) == after_passing(
+      holder,
+      (old @ledger).held_by(holder),
+      giver,
+      passed(share, before),
+      receivers,
+    )
+  }
+
+  // Whatever it says, only its giver can lose by it, and nobody gains more than the giver had.
+  claim every holder: Holder {
+    is_harmless(holder, (old @ledger).held_by(holder), @ledger.held_by(holder), giver, before)
+  } by {
+    passing_is_harmless(holder, (old @ledger).held_by(holder), giver, before, share, receivers)
+  }
 
   // It's flagged exactly when its giver holds nothing, or less than it gives.
-  claim if is_sound { @flags == old @flags } else { @flags.size == (old @flags).size + 1 }
-  claim if not is_sound {
+  claim if is_sound(share, before) {
+    @flags == old @flags
+  } else {
+    @flags.size == (old @flags).size + 1
+  }
+
+  claim if not is_sound(share, before) {
     @flags[..@flags.size - 1] == old @flags and @flags[@flags.size - 1].row == row
   }
 
   // Whatever it says, it can't touch the share of anyone whom it doesn't name.
   claim every other: Holder {
-    is_party(other, giver, receivers)
+    other == giver
+      or receivers.has(other)
       or @ledger.shares.get(other) == (old @ledger).shares.get(other)
   }
 
   held = @ledger.share_of(giver)
-  stated = stated_amount(share, held)
-  is_short = held.is_zero() or stated.exceeds(held)
+  given = stated_amount(share, held)
+  is_short = held.is_zero() or given.exceeds(held)
+  proof ratio.compare(given.value(), held.value(), held.value())
+  proof ratio.compare(held.value(), held.value(), held.value())
   if is_short {
-    @flags.push(Flag { row, fault: why_short(@ledger, giver), stated, held })
+    @flags.push(Flag { row, fault: why_short(@ledger, giver), stated: given, held })
   }
 
-  distribute(edit @ledger, row, giver, if is_short { held } else { stated }, receivers)
-}
-
-spec fn is_party(holder: Holder, giver: Holder, receivers: Receivers) -> Bool {
-  holder == giver or any receiver in receivers.list { holder == :person(receiver.name) }
+  distribute(edit @ledger, row, giver, if is_short { held } else { given }, receivers)
 }
 
 fn distribute(
@@ -71,17 +134,34 @@ fn distribute(
   amount: Fraction,
   receivers: Receivers,
 ) {
-  claim every other: Holder {
-    is_party(other, giver, receivers) or ledger.shares.get(other) == (old ledger).shares.get(other)
+  proved require amount.value().is_at_most(ledger.held_by(giver))
+  claim every holder: Holder {
+    ledger.held_by(holder)
+      == after_passing(holder, (old ledger).held_by(holder), giver, amount.value(), receivers)
   }
 
-  for receiver in receivers.list {
+  claim every other: Holder {
+    other == giver
+      or receivers.has(other)
+      or ledger.shares.get(other) == (old ledger).shares.get(other)
+  }
+
+  spec start = ledger
+  proof before_any_receiver(start, giver, amount.value(), receivers)
+  for at, receiver in receivers.list {
+    invariant is_part_way(start, ledger, giver, amount.value(), receivers.list[..at])
+
     holder = Holder.person(receiver.name)
     portion = amount.times(receiver.portion)
+    spec so_far = ledger
+    proof enough_is_left(start.held_by(giver), giver, amount.value(), receivers, at)
 
     // A giver who is also a receiver just keeps that portion.
     if holder != giver and not portion.is_zero() { ledger.move(row, giver, holder, portion) }
+    proof one_more_receiver(start, so_far, ledger, giver, amount.value(), receivers.list[..at + 1])
   }
+
+  proof ratio.zero_and_one(amount.value())
 }
 
 fn why_short(ledger: Ledger, giver: Holder) -> Fault {

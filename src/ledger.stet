@@ -2,6 +2,7 @@
 // else, so the rules about totals and tracing are stated here.
 import big
 import ./fraction { Fraction, is_sum }
+import ./ratio { Ratio }
 
 part proofs/ledger
 
@@ -42,10 +43,18 @@ spec fn totals_one(shares: Map<Holder, Fraction>, whole: Int) -> Bool {
 }
 
 spec fn parts(share: Fraction, whole: Int) -> Int {
+  opaque
+
+  claim if share.top() == 0 { result == 0 }
+
   if share.bottom() > 0 { share.top() * whole / share.bottom() } else { 0 }
 }
 
 spec fn is_measured(share: Fraction, whole: Int) -> Bool {
+  opaque
+
+  claim if share.top() == 0 { result }
+
   parts(share, whole) * share.bottom() == share.top() * whole
 }
 
@@ -63,7 +72,15 @@ fn share_in(shares: Map<Holder, Fraction>, holder: Holder) -> Fraction {
   shares.get(holder) else Fraction.zero()
 }
 
-pub fn Ledger.share_of(self, holder: Holder) -> Fraction { share_in(@shares, holder) }
+pub spec fn Ledger.held_by(self, holder: Holder) -> Ratio {
+  if @shares.get(holder) is some(share) { share.value() } else { Ratio.zero() }
+}
+
+pub fn Ledger.share_of(self, holder: Holder) -> Fraction {
+  claim result.value() == @held_by(holder)
+
+  share_in(@shares, holder)
+}
 
 pub fn Ledger.holds(self, holder: Holder) -> Bool { not @share_of(holder).is_zero() }
 
@@ -97,11 +114,14 @@ pub fn History.after(self, row: Int) -> Fraction {
 }
 
 pub fn Ledger.move(edit self, row: Size, giver: Holder, receiver: Holder, amount: Fraction) {
-  require giver != receiver, not amount.is_zero()
+  proved require giver != receiver, amount.top() > 0
+
+  // No caller ever takes more than the giver holds.
+  proved require amount.value().is_at_most(@held_by(giver))
 
   // The giver loses exactly what the receiver gains, and nobody else is touched.
-  claim is_sum((old self).share_of(giver), @share_of(giver), amount)
-  claim is_sum(@share_of(receiver), (old self).share_of(receiver), amount)
+  claim @held_by(giver) == (old self).held_by(giver).minus(amount.value())
+  claim @held_by(receiver) == (old self).held_by(receiver).plus(amount.value())
   claim every other: Holder {
     other == giver or other == receiver or @shares.get(other) == (old @shares).get(other)
   }
@@ -119,8 +139,12 @@ pub fn Ledger.move(edit self, row: Size, giver: Holder, receiver: Holder, amount
       },
     ]
 
+  // The giver has a share, and so has a source. Saying so first keeps the proof quick.
+  proof ratio.compare(amount.value(), Ratio.zero(), Ratio.zero())
+  prove @shares.has(giver) and has_source(giver, @moves)
+
   (held, had) = (@share_of(giver), @share_of(receiver))
-  giver_share = held.minus(amount) else panic("nobody gives more than they hold")
+  giver_share = held.minus(amount) else never
   receiver_share = had.plus(amount)
 
   // A finer scale measures the amount as well as every share.
@@ -129,8 +153,25 @@ pub fn Ledger.move(edit self, row: Size, giver: Holder, receiver: Holder, amount
   proof measure_rest(held, giver_share, amount, whole)
   proof measure_sum(receiver_share, had, amount, whole)
 
-  @shares[giver] = giver_share
-  @shares[receiver] = receiver_share
-  @moves.push(Move { row, giver, receiver, amount, giver_share, receiver_share })
+  move = Move { row, giver, receiver, amount, giver_share, receiver_share }
   @scale = proof_only(Scale { whole })
+  set_shares(edit @shares, move, @scale)
+  @moves.push(move)
+}
+
+fn set_shares(edit shares: Map<Holder, Fraction>, move: Move, scale: ProofOnly<Scale>) {
+  spec whole = scale.whole
+  proved require move.giver != move.receiver, totals_one(shares, whole)
+  proved require is_measured(move.giver_share, whole), is_measured(move.receiver_share, whole)
+  proved require parts(move.giver_share, whole) + parts(move.receiver_share, whole)
+    == parts(share_in(shares, move.giver), whole) + parts(share_in(shares, move.receiver), whole)
+  claim totals_one(shares, whole)
+  claim shares.get(move.giver) == move.giver_share
+    and shares.get(move.receiver) == move.receiver_share
+  claim every other: Holder {
+    other == move.giver or other == move.receiver or shares.get(other) == (old shares).get(other)
+  }
+
+  shares[move.giver] = move.giver_share
+  shares[move.receiver] = move.receiver_share
 }

@@ -1,5 +1,6 @@
 // Who receives what a document passes, and in what portions.
 import ./fraction { Fraction }
+import ./ledger { Holder }
 import ./ratio { Ratio }
 
 part proofs/receivers
@@ -17,6 +18,17 @@ pub Receivers is Equal
 pub spec fn total_portion(list: [Receiver]) -> Ratio {
   last = list.last() else return Ratio.zero()
   total_portion(list[..list.size - 1]).plus(last.portion.value())
+}
+
+// The part that goes to `holder`, which is zero for anyone who isn't named.
+pub spec fn portion_of(holder: Holder, list: [Receiver]) -> Ratio {
+  last = list.last() else return Ratio.zero()
+  before = portion_of(holder, list[..list.size - 1])
+  if holder == :person(last.name) { before.plus(last.portion.value()) } else { before }
+}
+
+pub spec fn Receivers.has(self, holder: Holder) -> Bool {
+  any receiver in @list { holder == :person(receiver.name) }
 }
 
 // A receiver as a document names them, which may be without a portion.

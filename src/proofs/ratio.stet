@@ -193,6 +193,17 @@ pub proof fn compare(a: Ratio, b: Ratio, c: Ratio) {
   on_one_bottom(0, y, bottom)
 }
 
+pub proof fn add_in_order(a: Ratio, b: Ratio, c: Ratio) {
+  claim a.plus(c).is_at_most(b.plus(c)) == a.is_at_most(b)
+  claim if a.is_at_most(b) and Ratio.zero().is_at_most(c) { a.is_at_most(b.plus(c)) }
+
+  regroup(b, c, c)
+  regroup(a, c, c)
+  compare(c, a, b.plus(c))
+  compare(b, c, c)
+  compare(a, b, b.plus(c))
+}
+
 pub proof fn multiply_out(a: Ratio, b: Ratio, c: Ratio) {
   claim a.times(b.plus(c)) == a.times(b).plus(a.times(c))
   claim if Ratio.zero().is_at_most(a) and b.is_at_most(c) { a.times(b).is_at_most(a.times(c)) }

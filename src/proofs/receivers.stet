@@ -50,3 +50,30 @@ proof fn same_total(a: [Receiver], b: [Receiver]) {
 
   if a.size > 0 { same_total(a[..a.size - 1], b[..b.size - 1]) }
 }
+
+// The portions of the first `count` receivers total no more than all of them.
+pub proof fn total_grows(list: [Receiver], count: Int) {
+  require 0 <= count <= list.size
+  claim total_portion(list[..count]).is_at_most(total_portion(list))
+
+  ratio.compare(total_portion(list), total_portion(list), total_portion(list))
+  if count < list.size {
+    before = list[..list.size - 1]
+    total_grows(before, count)
+    ratio.compare(total_portion(before), list[list.size - 1].portion.value(), Ratio.zero())
+    ratio.compare(total_portion(list[..count]), total_portion(before), total_portion(list))
+  }
+}
+
+pub proof fn portion_is_a_part(holder: Holder, list: [Receiver]) {
+  claim Ratio.zero().is_at_most(portion_of(holder, list))
+  claim portion_of(holder, list).is_at_most(total_portion(list))
+
+  ratio.compare(Ratio.zero(), Ratio.zero(), Ratio.zero())
+  if list.last() is some(last) {
+    before = list[..list.size - 1]
+    portion_is_a_part(holder, before)
+    ratio.add_in_order(Ratio.zero(), portion_of(holder, before), last.portion.value())
+    ratio.add_in_order(portion_of(holder, before), total_portion(before), last.portion.value())
+  }
+}

@@ -2,7 +2,7 @@
 // with it.
 import ./document { Share, Tract }
 import ./fraction { Fraction }
-import ./ledger { Holder, Ledger }
+import ./ledger { Holder, Ledger, Move }
 import ./ratio { Ratio }
 import ./receivers { Receivers, portion_of, total_portion }
 
@@ -65,6 +65,23 @@ spec fn is_harmless(
   }
 }
 
+// The earlier moves are kept, and each new one is from `giver` to one of `receivers`, in `row`.
+pub spec fn adds_moves(
+  before: [Move],
+  after: [Move],
+  row: Int,
+  giver: Holder,
+  receivers: Receivers,
+) -> Bool {
+  before.is_prefix_of(after) and every at in before.size..after.size {
+    after[at].row == row and after[at].giver == giver and receivers.has(after[at].receiver)
+  }
+}
+
+pub spec fn adds_flag(before: [Flag], after: [Flag], row: Int) -> Bool {
+  after.size == before.size + 1 and before.is_prefix_of(after) and after[before.size].row == row
+}
+
 // How much of the whole a document says that it gives.
 pub fn stated_amount(share: Share, held: Fraction) -> Fraction {
   claim result.value() == stated(share, held.value())
@@ -77,6 +94,7 @@ pub fn stated_amount(share: Share, held: Fraction) -> Fraction {
 
 // Passes what a document states, or as much of that as its giver holds.
 pub fn Chain.convey(edit self, row: Size, giver: Holder, share: Share, receivers: Receivers) {
+  proved require every move in @ledger.moves { move.row <= row }
   spec before = (old @ledger).held_by(giver)
 
   // The giver loses what passes, and each receiver gains their portion of it.
@@ -101,11 +119,7 @@ pub fn Chain.convey(edit self, row: Size, giver: Holder, share: Share, receivers
   claim if is_sound(share, before) {
     @flags == old @flags
   } else {
-    @flags.size == (old @flags).size + 1
-  }
-
-  claim if not is_sound(share, before) {
-    @flags[..@flags.size - 1] == old @flags and @flags[@flags.size - 1].row == row
+    adds_flag(old @flags, @flags, row)
   }
 
   // Whatever it says, it can't touch the share of anyone whom it doesn't name.
@@ -114,6 +128,10 @@ pub fn Chain.convey(edit self, row: Size, giver: Holder, share: Share, receivers
       or receivers.has(other)
       or @ledger.shares.get(other) == (old @ledger).shares.get(other)
   }
+
+  // Each transfer is recorded under this document.
+  claim adds_moves((old @ledger).moves, @ledger.moves, row, giver, receivers)
+  claim @tract == old @tract
 
   held = @ledger.share_of(giver)
   given = stated_amount(share, held)
@@ -134,6 +152,7 @@ fn distribute(
   amount: Fraction,
   receivers: Receivers,
 ) {
+  proved require every move in ledger.moves { move.row <= row }
   proved require amount.value().is_at_most(ledger.held_by(giver))
   claim every holder: Holder {
     ledger.held_by(holder)
@@ -146,10 +165,13 @@ fn distribute(
       or ledger.shares.get(other) == (old ledger).shares.get(other)
   }
 
+  claim adds_moves((old ledger).moves, ledger.moves, row, giver, receivers)
+
   spec start = ledger
   proof before_any_receiver(start, giver, amount.value(), receivers)
   for at, receiver in receivers.list {
     invariant is_part_way(start, ledger, giver, amount.value(), receivers.list[..at])
+    invariant adds_moves(start.moves, ledger.moves, row, giver, receivers)
 
     holder = Holder.person(receiver.name)
     portion = amount.times(receiver.portion)
@@ -173,6 +195,9 @@ fn why_short(ledger: Ledger, giver: Holder) -> Fault {
 
 // Flags a deed whose signer had already died. It passes nothing.
 pub fn Chain.reject(edit self, row: Size, giver: Holder, share: Share, death_row: Size) {
+  claim identical(@ledger, old @ledger) and @tract == old @tract
+  claim adds_flag(old @flags, @flags, row)
+
   held = @ledger.share_of(giver)
   @flags.push(Flag {
     row,

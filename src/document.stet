@@ -48,7 +48,16 @@ pub fn Parcels.has(self, parcel: Text) -> Bool {
 
 pub data Grant { receivers: Receivers, parcels: Parcels, rights: Rights, share: Share }
 
+pub spec fn Grant.names(self, tract: Tract) -> Bool {
+  keeps_right = (@rights is :surface and tract.right is :minerals)
+    or (@rights is :minerals and tract.right is :surface)
+  keeps_parcel = @parcels is :named(names) and not names.has(tract.parcel)
+  not keeps_right and not keeps_parcel
+}
+
 pub fn Grant.covers(self, tract: Tract) -> Bool {
+  claim result == @names(tract)
+
   @rights.has(tract.right) and @parcels.has(tract.parcel)
 }
 
@@ -64,6 +73,9 @@ pub data Document {
 
 // Whose share it draws on. Whoever is named on a root of title, that's the share with no root yet.
 pub fn Document.source(self) -> Holder {
+  claim (result is :unrooted) == (@kind is :root)
+  claim if result is :person(name) { name == @giver }
+
   if @kind is :root { :unrooted } else { :person(@giver) }
 }
 

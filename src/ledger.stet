@@ -35,6 +35,45 @@ pub type Ledger {
   claim every holder, _ in @shares { has_source(holder, @moves) }
   claim every at, move in @moves { has_source(move.giver, @moves[..at]) }
 
+  // Each share is exactly what the moves add up to, now and after each of them.
+  claim every holder: Holder { value_in(@shares, holder) == balance(@moves, holder) }
+  claim every at, move in @moves { is_recorded_truly(move, @moves[..at]) }
+  claim is_in_order(@moves)
+
+// What someone has received, less what they've given.
+pub spec fn balance(moves: [Move], holder: Holder) -> Ratio {
+  last = moves.last() else return if holder is :unrooted { Ratio.one() } else { Ratio.zero() }
+  before = balance(moves[..moves.size - 1], holder)
+  if holder == last.giver { return before.minus(last.amount.value()) }
+  if holder == last.receiver { before.plus(last.amount.value()) } else { before }
+}
+
+// The same, once the document in `row` has taken effect.
+pub spec fn balance_after(row: Int, moves: [Move], holder: Holder) -> Ratio {
+  last = moves.last() else return balance(moves, holder)
+  if last.row <= row {
+    balance(moves, holder)
+  } else {
+    balance_after(row, moves[..moves.size - 1], holder)
+  }
+}
+
+spec fn is_recorded_truly(move: Move, earlier: [Move]) -> Bool {
+  move.giver != move.receiver
+    and move.giver_share.value() == balance(earlier, move.giver).minus(move.amount.value())
+    and move.receiver_share.value() == balance(earlier, move.receiver).plus(move.amount.value())
+}
+
+spec fn is_in_order(moves: [Move]) -> Bool {
+  every i in 0..moves.size {
+    every j in i..moves.size { moves[i].row <= moves[j].row }
+  }
+}
+
+pub spec fn value_in(shares: Map<Holder, Fraction>, holder: Holder) -> Ratio {
+  if shares.get(holder) is some(share) { share.value() } else { Ratio.zero() }
+}
+
 // Each share is an exact number of parts out of `whole`, and those numbers add up to `whole`.
 spec fn totals_one(shares: Map<Holder, Fraction>, whole: Int) -> Bool {
   whole > 0
@@ -72,9 +111,7 @@ fn share_in(shares: Map<Holder, Fraction>, holder: Holder) -> Fraction {
   shares.get(holder) else Fraction.zero()
 }
 
-pub spec fn Ledger.held_by(self, holder: Holder) -> Ratio {
-  if @shares.get(holder) is some(share) { share.value() } else { Ratio.zero() }
-}
+pub spec fn Ledger.held_by(self, holder: Holder) -> Ratio { value_in(@shares, holder) }
 
 pub fn Ledger.share_of(self, holder: Holder) -> Fraction {
   claim result.value() == @held_by(holder)
@@ -86,8 +123,16 @@ pub fn Ledger.holds(self, holder: Holder) -> Bool { not @share_of(holder).is_zer
 
 // The shares as they were after the document in `row`, in the order that their holders came in.
 pub fn Ledger.shares_after(self, row: Int) -> Map<Holder, Fraction> {
+  claim every holder: Holder {
+    value_in(result, holder) == balance_after(row, @moves, holder)
+  } by {
+    balance_up_to(row, @moves, @moves.partition_point(move => move.row <= row), holder)
+  }
+
   var shares = Ledger.new().shares
-  for move in @moves[..@moves.partition_point(move => move.row <= row)] {
+  for at, move in @moves[..@moves.partition_point(move => move.row <= row)] {
+    invariant every holder: Holder { value_in(shares, holder) == balance(@moves[..at], holder) }
+
     shares[move.giver] = move.giver_share
     shares[move.receiver] = move.receiver_share
   }
@@ -115,6 +160,8 @@ pub fn History.after(self, row: Int) -> Fraction {
 
 pub fn Ledger.move(edit self, row: Size, giver: Holder, receiver: Holder, amount: Fraction) {
   proved require giver != receiver, amount.top() > 0
+
+  proved require every move in @moves { move.row <= row }
 
   // No caller ever takes more than the giver holds.
   proved require amount.value().is_at_most(@held_by(giver))
@@ -154,6 +201,7 @@ pub fn Ledger.move(edit self, row: Size, giver: Holder, receiver: Holder, amount
   proof measure_sum(receiver_share, had, amount, whole)
 
   move = Move { row, giver, receiver, amount, giver_share, receiver_share }
+  proof one_more_move(@moves, move)
   @scale = proof_only(Scale { whole })
   set_shares(edit @shares, move, @scale)
   @moves.push(move)

@@ -1,9 +1,9 @@
 // The examination: every document applied in order, to a chain for each right in each parcel.
 import unicode
-import ./chain { Chain }
+import ./chain { Chain, adds_flag, adds_moves, after_passing, is_sound, passed }
 import ./document { Document, Grant, Right, Tract }
 import ./fraction { Fraction }
-import ./ledger { Holder }
+import ./ledger { Holder, Move }
 
 // A *row* is a position in `documents`. `deaths` has the row that first shows each person dead.
 pub type Title {
@@ -11,6 +11,22 @@ pub type Title {
   pub readonly parcels: List<Text>,
   pub readonly chains: List<Chain>,
   pub readonly deaths: Map<Text, Size>,
+}
+  // Each transfer belongs to a document that names its giver, its receiver, its parcel and its
+  // right.
+  claim every chain in @chains { is_documented(chain, @documents) }
+
+spec fn is_documented(chain: Chain, documents: [Document]) -> Bool {
+  every move in chain.ledger.moves {
+    move.row < documents.size and is_named_by(documents[move.row], move, chain.tract)
+  }
+}
+
+spec fn is_named_by(document: Document, move: Move, tract: Tract) -> Bool {
+  document.grant is some(grant)
+    and grant.names(tract)
+    and move.giver == document.source()
+    and grant.receivers.has(move.receiver)
 }
 
 // The documents have to be in the order in which they took effect.
@@ -21,6 +37,8 @@ pub fn examine(take documents: List<Document>) -> Title {
     parcels.flat_map(parcel => Right.all.map(right => Chain.new(Tract { parcel, right })))
   var deaths = Map<Text, Size>()
   for row, document in documents {
+    invariant every chain in chains { is_documented(chain, documents[..row]) }
+
     if document.grant is some(grant) {
       apply(edit chains, row, document, grant, deaths.get(document.giver))
     }
@@ -63,9 +81,32 @@ fn named_parcels(documents: [Document]) -> List<Text> {
 }
 
 fn apply(edit chains: List<Chain>, row: Size, document: Document, grant: Grant, death_row: Size?) {
+  proved require every chain in chains {
+    every move in chain.ledger.moves { move.row <= row }
+  }
+
+  claim chains.size == (old chains).size
+
+  // It leaves alone the parcels and rights that it doesn't name.
+  claim every at, before in old chains {
+    grant.names(before.tract) or identical(chains[at], before)
+  }
+
+  // In the others, it only adds transfers from its giver to its receivers.
+  claim every at, before in old chains {
+    chains[at].tract == before.tract
+      and adds_moves(
+        before.ledger.moves,
+        chains[at].ledger.moves,
+        row,
+        document.source(),
+        grant.receivers,
+      )
+  }
+
   giver = document.source()
 
-  // "My share of all parcels" doesn't say that there's a share in each, only that there's chain.
+  // "My share of all parcels" doesn't say that there's a share in each, only that there's one.
   is_catch_all = grant.parcels is :all_parcels
     and grant.share.basis is :own_share
     and chains.any(chain => grant.covers(chain.tract) and chain.ledger.holds(giver))

@@ -71,3 +71,20 @@ proof fn measure_rest(sum: Fraction, rest: Fraction, b: Fraction, whole: Int) {
   )
   has_parts(rest, whole, count)
 }
+
+proof fn one_more_move(moves: [Move], move: Move) {
+  require every at, earlier in moves { is_recorded_truly(earlier, moves[..at]) }
+  require is_recorded_truly(move, moves)
+  claim every at, each_move in moves + [move] {
+    is_recorded_truly(each_move, (moves + [move])[..at])
+  }
+}
+
+proof fn balance_up_to(row: Int, moves: [Move], count: Int, holder: Holder) {
+  require 0 <= count <= moves.size
+  require count == 0 or moves[count - 1].row <= row,
+    every at in count..moves.size { moves[at].row > row }
+  claim balance_after(row, moves, holder) == balance(moves[..count], holder)
+
+  if count < moves.size { balance_up_to(row, moves[..moves.size - 1], count, holder) }
+}

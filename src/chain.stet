@@ -25,6 +25,10 @@ pub type Chain {
 
 pub fn Chain.new(tract: Tract) -> Chain { Chain { tract, ledger: Ledger.new(), flags: [] } }
 
+pub spec fn Chain.has_flag(self, row: Int) -> Bool {
+  any flag in @flags { flag.row == row }
+}
+
 // Half of the whole is one half, and half of someone's share is half of what they hold.
 pub spec fn stated(share: Share, held: Ratio) -> Ratio {
   if share.basis is :whole { share.fraction.value() } else { held.times(share.fraction.value()) }

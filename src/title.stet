@@ -3,7 +3,10 @@ import unicode
 import ./chain { Chain, adds_flag, adds_moves, after_passing, is_sound, passed }
 import ./document { Document, Grant, Right, Tract }
 import ./fraction { Fraction }
-import ./ledger { Holder, Move }
+import ./ledger { Holder, Move, balance_after }
+import ./ratio { Ratio }
+
+part proofs/title
 
 // A *row* is a position in `documents`. `deaths` has the row that first shows each person dead.
 pub type Title {
@@ -15,6 +18,16 @@ pub type Title {
   // Each transfer belongs to a document that names its giver, its receiver, its parcel and its
   // right.
   claim every chain in @chains { is_documented(chain, @documents) }
+
+  // Each row changes each chain just as its document says, and is flagged if it gives too much.
+  claim every chain in @chains {
+    every row in 0..@documents.size {
+      took_effect(chain, row, @documents[row], is_void(@documents, row))
+    }
+  }
+
+  // Someone is dead from the first row that says so.
+  claim lists_deaths(@deaths, @documents)
 
 spec fn is_documented(chain: Chain, documents: [Document]) -> Bool {
   every move in chain.ledger.moves {
@@ -29,6 +42,79 @@ spec fn is_named_by(document: Document, move: Move, tract: Tract) -> Bool {
     and grant.receivers.has(move.receiver)
 }
 
+spec fn shows_dead(document: Document, name: Text) -> Bool {
+  document.kind is :death | :inheritance and document.giver == name
+}
+
+spec fn lists_deaths(deaths: Map<Text, Size>, documents: [Document]) -> Bool {
+  (every name, row in deaths { row < documents.size and shows_dead(documents[row], name) })
+    and every row, document in documents {
+      if shows_dead(document, document.giver) {
+        deaths.get(document.giver) is some(first) and first <= row
+      }
+    }
+}
+
+// A deed whose signer had already died.
+pub spec fn is_void(documents: [Document], row: Int) -> Bool {
+  0 <= row < documents.size
+    and documents[row].kind is :deed
+    and any earlier in 0..row { shows_dead(documents[earlier], documents[row].giver) }
+}
+
+pub spec fn held_after(row: Int, chain: Chain, holder: Holder) -> Ratio {
+  balance_after(row, chain.ledger.moves, holder)
+}
+
+spec fn took_effect(chain: Chain, row: Int, document: Document, is_void: Bool) -> Bool {
+  opaque
+  giver_had = held_after(row - 1, chain, document.source())
+  is_rightly_flagged(chain.has_flag(row), chain.tract, document, is_void, giver_had)
+    and every holder: Holder {
+      held_after(row, chain, holder) == due(
+        holder,
+        held_after(row - 1, chain, holder),
+        chain.tract,
+        document,
+        is_void,
+        giver_had,
+      )
+    }
+}
+
+// What someone who `had` a share of `tract` should hold after a document.
+spec fn due(
+  holder: Holder,
+  had: Ratio,
+  tract: Tract,
+  document: Document,
+  is_void: Bool,
+  giver_had: Ratio,
+) -> Ratio {
+  grant = document.grant else return had
+  if is_void or not grant.names(tract) { return had }
+  after_passing(holder, had, document.source(), passed(grant.share, giver_had), grant.receivers)
+}
+
+// Where the giver of "my share of all parcels" has none, the flag depends on the other chains. The
+// claims of `apply` cover that.
+spec fn is_rightly_flagged(
+  is_flagged: Bool,
+  tract: Tract,
+  document: Document,
+  is_void: Bool,
+  giver_had: Ratio,
+) -> Bool {
+  grant = document.grant else return not is_flagged
+  if not grant.names(tract) { return not is_flagged }
+  (is_sweeping(grant) and giver_had == Ratio.zero())
+    or is_flagged == (is_void or not is_sound(grant.share, giver_had))
+}
+
+spec fn is_sweeping(grant: Grant) -> Bool {
+  grant.parcels is :all_parcels and grant.share.basis is :own_share
+}
+
 // The documents have to be in the order in which they took effect.
 pub fn examine(take documents: List<Document>) -> Title {
   use_first_spellings(edit documents)
@@ -38,9 +124,17 @@ pub fn examine(take documents: List<Document>) -> Title {
   var deaths = Map<Text, Size>()
   for row, document in documents {
     invariant every chain in chains { is_documented(chain, documents[..row]) }
+    invariant every chain in chains { is_examined(chain, documents, row) }
+    invariant lists_deaths(deaths, documents[..row])
 
+    spec before = chains
+    prove is_void(documents, row) == (document.kind is :deed and deaths.has(document.giver))
     if document.grant is some(grant) {
       apply(edit chains, row, document, grant, deaths.get(document.giver))
+    }
+
+    prove every at, chain in chains { is_examined(chain, documents, row + 1) } by {
+      one_more_row(before[at], chain, documents, row)
     }
 
     if document.kind is :death | :inheritance and not deaths.has(document.giver) {
@@ -85,6 +179,7 @@ fn apply(edit chains: List<Chain>, row: Size, document: Document, grant: Grant, 
     every move in chain.ledger.moves { move.row <= row }
   }
 
+  proved require document.grant == some(grant)
   claim chains.size == (old chains).size
 
   // It leaves alone the parcels and rights that it doesn't name.
@@ -104,6 +199,22 @@ fn apply(edit chains: List<Chain>, row: Size, document: Document, grant: Grant, 
       )
   }
 
+  // It passes what's due, and is flagged if it gives too much.
+  claim every at, before in old chains {
+    is_applied(before, chains[at], row, document, document.kind is :deed and death_row is not none)
+  }
+
+  // "My share of all parcels" is flagged where its giver has none only if they have none anywhere.
+  claim every at, before in old chains {
+    if is_sweeping(grant)
+        and grant.names(before.tract)
+        and before.ledger.held_by(document.source()) == Ratio.zero() {
+      (chains[at].flags == before.flags) == any other in old chains {
+        grant.names(other.tract) and other.ledger.held_by(document.source()) != Ratio.zero()
+      }
+    }
+  }
+
   giver = document.source()
 
   // "My share of all parcels" doesn't say that there's a share in each, only that there's one.
@@ -112,6 +223,7 @@ fn apply(edit chains: List<Chain>, row: Size, document: Document, grant: Grant, 
     and chains.any(chain => grant.covers(chain.tract) and chain.ledger.holds(giver))
 
   for edit chain in chains {
+    proof nothing_passes(chain.ledger, giver, grant)
     if not grant.covers(chain.tract) or (is_catch_all and not chain.ledger.holds(giver)) {
       continue
     }

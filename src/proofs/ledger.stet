@@ -88,3 +88,12 @@ proof fn balance_up_to(row: Int, moves: [Move], count: Int, holder: Holder) {
 
   if count < moves.size { balance_up_to(row, moves[..moves.size - 1], count, holder) }
 }
+
+pub proof fn later_moves_change_nothing(row: Int, before: [Move], after: [Move], holder: Holder) {
+  require before.is_prefix_of(after), every at in before.size..after.size { after[at].row > row }
+  claim balance_after(row, after, holder) == balance_after(row, before, holder)
+
+  if after.size > before.size {
+    later_moves_change_nothing(row, before, after[..after.size - 1], holder)
+  }
+}

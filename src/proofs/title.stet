@@ -1,0 +1,120 @@
+// Why applying the documents in turn leaves every row as its document says.
+part of title
+
+import ../receivers
+
+// The first `count` documents have taken effect, and no others.
+spec fn is_examined(chain: Chain, documents: [Document], count: Int) -> Bool {
+  0 <= count <= documents.size
+    and (every move in chain.ledger.moves { move.row < count })
+    and (every flag in chain.flags { flag.row < count })
+    and every row in 0..count {
+      took_effect(chain, row, documents[row], is_void(documents, row))
+    }
+}
+
+// What one document does to one chain.
+spec fn is_applied(
+  before: Chain,
+  after: Chain,
+  row: Int,
+  document: Document,
+  is_void: Bool,
+) -> Bool {
+  giver_had = before.ledger.held_by(document.source())
+  after.tract == before.tract
+    and before.ledger.moves.is_prefix_of(after.ledger.moves)
+    and (every at in before.ledger.moves.size..after.ledger.moves.size {
+      after.ledger.moves[at].row == row
+    })
+    and (after.flags == before.flags or adds_flag(before.flags, after.flags, row))
+    and is_rightly_flagged(after.flags != before.flags, before.tract, document, is_void, giver_had)
+    and every holder: Holder {
+      after.ledger.held_by(holder)
+        == due(holder, before.ledger.held_by(holder), before.tract, document, is_void, giver_had)
+    }
+}
+
+proof fn nothing_passes(books: ledger.Ledger, giver: Holder, grant: Grant) {
+  claim if books.held_by(giver) == Ratio.zero() {
+    every holder: Holder {
+      after_passing(
+        holder,
+        books.held_by(holder),
+        giver,
+        passed(grant.share, Ratio.zero()),
+        grant.receivers,
+      ) == books.held_by(holder)
+    }
+  }
+
+  ratio.zero_and_one(grant.share.fraction.value())
+  ratio.compare(grant.share.fraction.value(), Ratio.zero(), Ratio.zero())
+  prove passed(grant.share, Ratio.zero()) == Ratio.zero()
+  prove every holder: Holder {
+    after_passing(holder, books.held_by(holder), giver, Ratio.zero(), grant.receivers)
+      == books.held_by(holder)
+  } by {
+    ratio.zero_and_one(books.held_by(holder))
+    ratio.zero_and_one(receivers.portion_of(holder, grant.receivers.list))
+  }
+}
+
+proof fn earlier_row_is_kept(
+  before: Chain,
+  after: Chain,
+  row: Int,
+  document: Document,
+  is_void: Bool,
+) {
+  require took_effect(before, row, document, is_void)
+  require after.tract == before.tract, after.has_flag(row) == before.has_flag(row)
+  require before.ledger.moves.is_prefix_of(after.ledger.moves)
+  require every at in before.ledger.moves.size..after.ledger.moves.size {
+    after.ledger.moves[at].row > row
+  }
+
+  claim took_effect(after, row, document, is_void)
+
+  prove every holder: Holder {
+    held_after(row, after, holder) == held_after(row, before, holder)
+      and held_after(row - 1, after, holder) == held_after(row - 1, before, holder)
+  } by {
+    ledger.later_moves_change_nothing(row, before.ledger.moves, after.ledger.moves, holder)
+    ledger.later_moves_change_nothing(row - 1, before.ledger.moves, after.ledger.moves, holder)
+  }
+}
+
+proof fn last_row_took_effect(
+  before: Chain,
+  after: Chain,
+  row: Int,
+  document: Document,
+  is_void: Bool,
+) {
+  require is_applied(before, after, row, document, is_void)
+  require every move in before.ledger.moves { move.row < row }
+  require every flag in before.flags { flag.row < row }
+  claim took_effect(after, row, document, is_void)
+
+  prove after.has_flag(row) == (after.flags != before.flags)
+  prove every holder: Holder {
+    held_after(row, after, holder) == after.ledger.held_by(holder)
+      and held_after(row - 1, after, holder) == before.ledger.held_by(holder)
+  } by {
+    ledger.later_moves_change_nothing(row - 1, before.ledger.moves, after.ledger.moves, holder)
+  }
+}
+
+proof fn one_more_row(before: Chain, after: Chain, documents: [Document], row: Int) {
+  require is_examined(before, documents, row), row < documents.size
+  require is_applied(before, after, row, documents[row], is_void(documents, row))
+  claim is_examined(after, documents, row + 1)
+
+  last_row_took_effect(before, after, row, documents[row], is_void(documents, row))
+  prove every earlier in 0..row {
+    took_effect(after, earlier, documents[earlier], is_void(documents, earlier))
+  } by {
+    earlier_row_is_kept(before, after, earlier, documents[earlier], is_void(documents, earlier))
+  }
+}

@@ -142,19 +142,50 @@ pub fn Ledger.shares_after(self, row: Int) -> Map<Holder, Fraction> {
 
 // One holder's share from the start, and from each row that changed it.
 pub type History { start: Fraction, changes: List<(Size, Fraction)> }
+  claim every i in 0..@changes.size {
+    every j in i..@changes.size { @changes[i].0 <= @changes[j].0 }
+  }
+
+pub spec fn History.value_after(self, row: Int) -> Ratio { latest(row, @start, @changes) }
+
+spec fn latest(row: Int, start: Fraction, changes: [(Size, Fraction)]) -> Ratio {
+  last = changes.last() else return start.value()
+  if last.0 <= row { last.1.value() } else { latest(row, start, changes[..changes.size - 1]) }
+}
 
 pub fn Ledger.history(self, holder: Holder) -> History {
+  claim every row: Int {
+    result.value_after(row) == balance_after(row, @moves, holder)
+  }
+
+  start = Ledger.new().share_of(holder)
   var changes = List<(Size, Fraction)>()
-  for move in @moves {
+  for at, move in @moves {
+    invariant every row: Int {
+      latest(row, start, changes) == balance_after(row, @moves[..at], holder)
+    }
+
+    invariant every change in changes {
+      every later in at..@moves.size { change.0 <= @moves[later].row }
+    }
+
+    invariant every i in 0..changes.size {
+      every j in i..changes.size { changes[i].0 <= changes[j].0 }
+    }
+
+    prove latest(move.row, start, changes) == balance(@moves[..at], holder)
     if move.giver == holder { changes.push((move.row, move.giver_share)) }
     if move.receiver == holder { changes.push((move.row, move.receiver_share)) }
   }
 
-  History { start: Ledger.new().share_of(holder), changes }
+  History { start, changes }
 }
 
 pub fn History.after(self, row: Int) -> Fraction {
+  claim result.value() == @value_after(row)
+
   count = @changes.partition_point(change => change.0 <= row)
+  proof latest_is_at(row, @start, @changes, count)
   if count == 0 { @start } else { @changes[count - 1].1 }
 }
 

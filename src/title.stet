@@ -29,6 +29,30 @@ pub type Title {
   // Someone is dead from the first row that says so.
   claim lists_deaths(@deaths, @documents)
 
+  // Each right in each parcel that a document names has one chain, and no more.
+  claim has_distinct_tracts(@chains)
+  claim every document in @documents {
+    every parcel in parcels_in(document) { @parcels.has(parcel) }
+  }
+  claim has_both_rights(@chains, @parcels)
+
+pub spec fn has_distinct_tracts(chains: [Chain]) -> Bool {
+  every i in 0..chains.size {
+    every j in 0..i { chains[i].tract != chains[j].tract }
+  }
+}
+
+spec fn parcels_in(document: Document) -> [Text] {
+  if document.grant is some(Grant { parcels: :named(names), .. }) { names } else { [] }
+}
+
+// Each parcel has two chains in a row: its surface, and then its minerals.
+spec fn has_both_rights(chains: [Chain], parcels: [Text]) -> Bool {
+  chains.size == 2 * parcels.size and every at, chain in chains {
+    chain.tract.parcel == parcels[at / 2] and (chain.tract.right is :surface) == (at % 2 == 0)
+  }
+}
+
 spec fn is_documented(chain: Chain, documents: [Document]) -> Bool {
   every move in chain.ledger.moves {
     move.row < documents.size and is_named_by(documents[move.row], move, chain.tract)
@@ -115,16 +139,36 @@ spec fn is_sweeping(grant: Grant) -> Bool {
   grant.parcels is :all_parcels and grant.share.basis is :own_share
 }
 
+// A share changes only in a row whose document names its holder, its parcel and its right.
+pub proof fn only_named_shares_change(title: Title, index: Int, row: Int, holder: Holder) {
+  require 0 <= index < title.chains.size, 0 <= row < title.documents.size
+
+  spec (chain, document) = (title.chains[index], title.documents[row])
+  spec (had, has) = (held_after(row - 1, chain, holder), held_after(row, chain, holder))
+  claim has == had
+    or (document.grant is some(grant)
+      and grant.names(chain.tract)
+      and (holder == document.source() or grant.receivers.has(holder)))
+
+  if document.grant is some(grant) {
+    receivers.no_portion_unless_named(holder, grant.receivers.list)
+    ratio.zero_and_one(had)
+    ratio.zero_and_one(passed(grant.share, held_after(row - 1, chain, document.source())))
+  }
+}
+
 // The documents have to be in the order in which they took effect.
 pub fn examine(take documents: List<Document>) -> Title {
+  claim are_respelled(old documents, result.documents)
+
   use_first_spellings(edit documents)
   parcels = named_parcels(documents)
-  var chains =
-    parcels.flat_map(parcel => Right.all.map(right => Chain.new(Tract { parcel, right })))
+  var chains = new_chains(parcels)
   var deaths = Map<Text, Size>()
   for row, document in documents {
     invariant every chain in chains { is_documented(chain, documents[..row]) }
     invariant every chain in chains { is_examined(chain, documents, row) }
+    invariant has_both_rights(chains, parcels)
     invariant lists_deaths(deaths, documents[..row])
 
     spec before = chains
@@ -145,8 +189,45 @@ pub fn examine(take documents: List<Document>) -> Title {
   Title { documents, parcels, chains, deaths }
 }
 
+fn new_chains(parcels: [Text]) -> List<Chain> {
+  claim has_both_rights(result, parcels)
+  claim every chain in result { chain.ledger.moves == [] and chain.flags == [] }
+
+  var chains = List<Chain>()
+  for at, parcel in parcels {
+    invariant has_both_rights(chains, parcels[..at])
+
+    chains.push(Chain.new(Tract { parcel, right: :surface }))
+    chains.push(Chain.new(Tract { parcel, right: :minerals }))
+  }
+
+  chains
+}
+
+// They say the same, except perhaps in their names.
+spec fn are_respelled(before: [Document], after: [Document]) -> Bool {
+  before.size == after.size and every row, document in before { is_respelled(document, after[row]) }
+}
+
+spec fn is_respelled(before: Document, after: Document) -> Bool {
+  if before.kind != after.kind or before.date != after.date or before.reference != after.reference {
+    return false
+  }
+
+  (some(a), some(b)) =
+    (before.grant, after.grant) else return before.grant is none and after.grant is none
+  a.share == b.share
+    and a.rights == b.rights
+    and (a.parcels is :all_parcels) == (b.parcels is :all_parcels)
+    and parcels_in(before).size == parcels_in(after).size
+    and a.receivers.list.size == b.receivers.list.size
+    and every at, receiver in a.receivers.list { receiver.portion == b.receivers.list[at].portion }
+}
+
 // Names that differ only in case are the same name. After this, `==` is enough to compare them.
 fn use_first_spellings(edit documents: List<Document>) {
+  claim are_respelled(old documents, documents)
+
   var people = Map<Text, Text>(), parcels = Map<Text, Text>()
   for edit document in documents {
     document.giver = first_spelling(document.giver, edit people)
@@ -166,8 +247,20 @@ fn first_spelling(name: Text, edit spellings: Map<Text, Text>) -> Text {
 }
 
 fn named_parcels(documents: [Document]) -> List<Text> {
+  claim every document in documents {
+    every parcel in parcels_in(document) { result.has(parcel) }
+  }
+
+  claim every i in 0..result.size {
+    every j in 0..i { result[i] != result[j] }
+  }
+
   var parcels = Set<Text>()
-  for document in documents {
+  for at, document in documents {
+    invariant every earlier in documents[..at] {
+      every parcel in parcels_in(earlier) { parcels.has(parcel) }
+    }
+
     if document.grant is some(Grant { parcels: :named(names), .. }) { parcels.extend(names) }
   }
 
@@ -239,8 +332,16 @@ fn apply(edit chains: List<Chain>, row: Size, document: Document, grant: Grant, 
 // Whether a holder can sign for a share. The last two are the *unresolved* shares.
 pub type Standing = living | estate(death_row: Size) | unrooted
 
+pub spec fn is_dead_after(row: Int, documents: [Document], holder: Holder) -> Bool {
+  holder is :person(name)
+    and any at, document in documents { at <= row and shows_dead(document, name) }
+}
+
 // The holder's standing once the document in `row` has taken effect.
 pub fn Title.standing_after(self, row: Int, holder: Holder) -> Standing {
+  claim (result is :unrooted) == (holder is :unrooted)
+  claim (result is :estate(_)) == is_dead_after(row, @documents, holder)
+
   :person(name) = holder else return :unrooted
   if @deaths.get(name) is some(death_row) and death_row <= row {
     :estate(death_row)
@@ -255,6 +356,15 @@ pub data Holding { holder: Holder, share: Fraction, standing: Standing }
 
 // The shares that aren't zero once the document in `row` has taken effect.
 pub fn Title.holdings_after(self, row: Int, chain: Chain) -> List<Holding> {
+  claim every holding in result {
+    holding.share.value() == held_after(row, chain, holding.holder) and holding.share.top() > 0
+  }
+
+  claim every holder: Holder {
+    held_after(row, chain, holder) == Ratio.zero()
+      or result.any(holding => holding.holder == holder)
+  }
+
   chain.ledger.shares_after(row).filter_map((holder, share) => {
     if share.is_zero() { return none }
     Holding { holder, share, standing: @standing_after(row, holder) }

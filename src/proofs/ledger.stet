@@ -97,3 +97,13 @@ pub proof fn later_moves_change_nothing(row: Int, before: [Move], after: [Move],
     later_moves_change_nothing(row, before, after[..after.size - 1], holder)
   }
 }
+
+proof fn latest_is_at(row: Int, start: Fraction, changes: [(Size, Fraction)], count: Int) {
+  require 0 <= count <= changes.size
+  require count == 0 or changes[count - 1].0 <= row,
+    every at in count..changes.size { changes[at].0 > row }
+  claim latest(row, start, changes)
+    == if count == 0 { start.value() } else { changes[count - 1].1.value() }
+
+  if count < changes.size { latest_is_at(row, start, changes[..changes.size - 1], count) }
+}

@@ -77,3 +77,8 @@ pub proof fn portion_is_a_part(holder: Holder, list: [Receiver]) {
     ratio.add_in_order(portion_of(holder, before), total_portion(before), last.portion.value())
   }
 }
+
+pub proof fn no_portion_unless_named(holder: Holder, list: [Receiver]) {
+  claim portion_of(holder, list) == Ratio.zero()
+    or any receiver in list { holder == :person(receiver.name) }
+}

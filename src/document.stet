@@ -79,6 +79,10 @@ pub fn Document.source(self) -> Holder {
   if @kind is :root { :unrooted } else { :person(@giver) }
 }
 
+pub spec fn parcels_in(document: Document) -> [Text] {
+  if document.grant is some(Grant { parcels: :named(names), .. }) { names } else { [] }
+}
+
 pub fn Document.people(self) -> List<Text> {
   grant = @grant else return [@giver]
   [@giver] + grant.receivers.names()

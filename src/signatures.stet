@@ -10,6 +10,8 @@ import ./wording { holder_name, of_the_whole, tract_name }
 pub data Sale { parcels: Parcels = :all_parcels, rights: Rights = :both }
 
 pub fn Sale.includes(self, tract: Tract) -> Bool {
+  claim result == is_sold(self, tract)
+
   @rights.has(tract.right) and @parcels.has(tract.parcel)
 }
 
@@ -29,9 +31,9 @@ fn after<T: Equal + Copy>(current: T, choices: [T]) -> T {
 pub data Interest { holder: Holder, tract: Tract, share: Fraction }
 
 // The present shares of what's being sold.
-pub fn interests(chains: [Chain], sale: Sale) -> List<Interest> {
+pub fn interests(title: Title, sale: Sale) -> List<Interest> {
   // No share is left out.
-  claim every chain in chains {
+  claim every chain in title.chains {
     every holder, share in chain.ledger.shares {
       if is_sold(sale, chain.tract) and share.top() > 0 {
         result.has(Interest { holder, tract: chain.tract, share })
@@ -42,15 +44,51 @@ pub fn interests(chains: [Chain], sale: Sale) -> List<Interest> {
   // Nobody is listed for nothing, or for something that isn't being sold.
   claim every interest in result { is_sold(sale, interest.tract) and interest.share.top() > 0 }
 
+  // Each share that's listed is really held, and none is listed twice.
+  claim every interest in result { is_held(interest, title.chains) }
+  claim has_no_repeats(result)
+
   var found = List<Interest>()
-  for chain in chains {
-    if not sale.includes(chain.tract) { continue }
-    for holder, share in chain.ledger.shares {
-      if not share.is_zero() { found.push(Interest { holder, tract: chain.tract, share }) }
-    }
+  for at, chain in title.chains {
+    invariant every interest in found { is_held(interest, title.chains[..at]) }
+    invariant has_no_repeats(found)
+
+    if sale.includes(chain.tract) { found += interests_in(chain) }
   }
 
   found
+}
+
+fn interests_in(chain: Chain) -> List<Interest> {
+  claim every holder, share in chain.ledger.shares {
+    share.top() == 0 or result.has(Interest { holder, tract: chain.tract, share })
+  }
+
+  claim every interest in result { is_held_in(chain, interest) and interest.share.top() > 0 }
+  claim has_no_repeats(result)
+
+  var found = List<Interest>()
+  for holder, share in chain.ledger.shares {
+    if not share.is_zero() { found.push(Interest { holder, tract: chain.tract, share }) }
+  }
+
+  found
+}
+
+spec fn is_held_in(chain: Chain, interest: Interest) -> Bool {
+  chain.tract == interest.tract and chain.ledger.shares.get(interest.holder) == interest.share
+}
+
+spec fn is_held(interest: Interest, chains: [Chain]) -> Bool {
+  any chain in chains { is_held_in(chain, interest) }
+}
+
+spec fn has_no_repeats(listed: [Interest]) -> Bool {
+  every i in 0..listed.size {
+    every j in 0..i {
+      listed[i].holder != listed[j].holder or listed[i].tract != listed[j].tract
+    }
+  }
 }
 
 spec fn is_sold(sale: Sale, tract: Tract) -> Bool {
@@ -101,7 +139,7 @@ data Party { holder: Holder, interests: List<Interest> = [], claims: List<Claim>
 
 fn parties(title: Title, sale: Sale) -> List<Party> {
   var found = Map<Holder, Party>()
-  for interest in interests(title.chains, sale) {
+  for interest in interests(title, sale) {
     found.get_or_insert(interest.holder, Party { holder: interest.holder }).interests.push(interest)
   }
 

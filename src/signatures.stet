@@ -1,5 +1,6 @@
 // Whose signatures a sale would need.
 import ./chain { Chain }
+import ./claimants { Claim, claims_on }
 import ./document { Parcels, Rights, Tract }
 import ./fraction { Fraction }
 import ./ledger { Holder }
@@ -96,42 +97,6 @@ spec fn is_sold(sale: Sale, tract: Tract) -> Bool {
     or (sale.rights is :minerals and tract.right is :surface)
   keeps_parcel = sale.parcels is :named(names) and not names.has(tract.parcel)
   not keeps_right and not keeps_parcel
-}
-
-// Someone who was promised a share by the flagged document in `row`, or who has succeeded to that.
-data Claim { holder: Holder, tract: Tract, row: Size }
-
-// A claim is passed on as a share is, except that it's never divided. Its holder is rid of it only
-// by giving everything away.
-fn claims_on(title: Title, chain: Chain) -> List<Claim> {
-  flagged = Set.of(chain.flags.map(flag => flag.row))
-  var claims = Map<Holder, Set<Size>>()
-  for row, document in title.documents {
-    grant = document.grant else continue
-    if not grant.covers(chain.tract) { continue }
-
-    var rows = Set<Size>()
-    is_void = document.kind is :deed and title.standing_after(row, document.source()) is :estate(_)
-    if not is_void and claims.get(document.source()) is some(held) {
-      rows.add_all(held)
-      if not Fraction.one().exceeds(grant.share.fraction) {
-        _ = claims.swap_remove(document.source())
-      }
-    }
-
-    if flagged.has(row) { _ = rows.add(row) }
-    if rows.is_empty() { continue }
-    for receiver in grant.receivers.list {
-      claims.get_or_insert(:person(receiver.name), Set()).add_all(rows)
-    }
-  }
-
-  var found = List<Claim>()
-  for holder, rows in claims {
-    for row in rows.keys().sorted() { found.push(Claim { holder, tract: chain.tract, row }) }
-  }
-
-  found
 }
 
 // Everything that one holder has or claims in a sale.

@@ -1,6 +1,6 @@
 // Whose signatures a sale would need.
 import ./chain { Chain }
-import ./claimants { Claim, claims_on }
+import ./claimants { Claim, claims_on, is_claimed }
 import ./document { Parcels, Rights, Tract }
 import ./fraction { Fraction }
 import ./ledger { Holder }
@@ -103,19 +103,108 @@ spec fn is_sold(sale: Sale, tract: Tract) -> Bool {
 data Party { holder: Holder, interests: List<Interest> = [], claims: List<Claim> = [] }
 
 fn parties(title: Title, sale: Sale) -> List<Party> {
-  var found = Map<Holder, Party>()
-  for interest in interests(title, sale) {
-    found.get_or_insert(interest.holder, Party { holder: interest.holder }).interests.push(interest)
-  }
-
-  for chain in title.chains {
-    if not sale.includes(chain.tract) { continue }
-    for claimed in claims_on(title, chain) {
-      found.get_or_insert(claimed.holder, Party { holder: claimed.holder }).claims.push(claimed)
+  // Every share and every claim in the sale is with its holder.
+  claim every chain in title.chains {
+    every holder, share in chain.ledger.shares {
+      if is_sold(sale, chain.tract) and share.top() > 0 {
+        any party in result {
+          party.holder == holder
+            and party.interests.has(Interest { holder, tract: chain.tract, share })
+        }
+      }
     }
   }
 
-  found.values().sorted_by(party => holder_name(party.holder))
+  claim every chain in title.chains {
+    every claimed: Claim {
+      if is_sold(sale, chain.tract) and is_claimed(title, chain, claimed) {
+        any party in result { party.holder == claimed.holder and party.claims.has(claimed) }
+      }
+    }
+  }
+
+  // Nobody is asked to sign for anything else, or asked twice.
+  claim every party in result { is_rightly_asked(party, title, sale) }
+  claim every i in 0..result.size {
+    every j in 0..i { result[i].holder != result[j].holder }
+  }
+
+  by_holder(interests(title, sale), claims_in_sale(title, sale))
+    .values()
+    .sorted_by(party => holder_name(party.holder))
+}
+
+spec fn is_rightly_asked(party: Party, title: Title, sale: Sale) -> Bool {
+  party.interests.size + party.claims.size > 0
+    and has_no_repeats(party.interests)
+    and (every interest in party.interests {
+      interest.holder == party.holder
+        and is_sold(sale, interest.tract)
+        and is_held(interest, title.chains)
+        and interest.share.top() > 0
+    })
+    and every claimed in party.claims {
+      claimed.holder == party.holder
+        and is_sold(sale, claimed.tract)
+        and any chain in title.chains { is_claimed(title, chain, claimed) }
+    }
+}
+
+fn claims_in_sale(title: Title, sale: Sale) -> List<Claim> {
+  claim every claimed: Claim {
+    result.has(claimed)
+      == (is_sold(sale, claimed.tract)
+        and any chain in title.chains { is_claimed(title, chain, claimed) })
+  }
+
+  var found = List<Claim>()
+  for at, chain in title.chains {
+    invariant every claimed: Claim {
+      found.has(claimed)
+        == (is_sold(sale, claimed.tract)
+          and any earlier in title.chains[..at] { is_claimed(title, earlier, claimed) })
+    }
+
+    if sale.includes(chain.tract) { found += claims_on(title, chain) }
+  }
+
+  found
+}
+
+spec fn is_grouped(found: Map<Holder, Party>, held: [Interest], claims: [Claim]) -> Bool {
+  (every interest in held {
+    found.get(interest.holder) is some(party) and party.interests.has(interest)
+  })
+    and (every claimed in claims {
+      found.get(claimed.holder) is some(party) and party.claims.has(claimed)
+    })
+    and every holder, party in found {
+      party.holder == holder
+        and party.interests.size + party.claims.size > 0
+        and has_no_repeats(party.interests)
+        and (every interest in party.interests { interest.holder == holder and held.has(interest) })
+        and every claimed in party.claims { claimed.holder == holder and claims.has(claimed) }
+    }
+}
+
+fn by_holder(held: [Interest], claims: [Claim]) -> Map<Holder, Party> {
+  proved require has_no_repeats(held)
+  claim is_grouped(result, held, claims)
+
+  var found = Map<Holder, Party>()
+  for at, interest in held {
+    invariant is_grouped(found, held[..at], [])
+
+    found.get_or_insert(interest.holder, Party { holder: interest.holder }).interests.push(interest)
+  }
+
+  for at, claimed in claims {
+    invariant is_grouped(found, held, claims[..at])
+
+    found.get_or_insert(claimed.holder, Party { holder: claimed.holder }).claims.push(claimed)
+  }
+
+  found
 }
 
 table Section | heading: Str {

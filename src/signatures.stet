@@ -225,6 +225,24 @@ fn section_of(party: Party, standing: Standing) -> Section {
 
 // The list, for the screen or for paper.
 pub fn lines(title: Title, sale: Sale) -> List<Line> {
+  // It has a line for everyone who holds or claims any of what's sold, and one for each share.
+  claim every chain in title.chains {
+    every holder, share in chain.ledger.shares {
+      if is_sold(sale, chain.tract) and share.top() > 0 {
+        result.has(name_line(title, holder))
+          and result.has(share_line(Interest { holder, tract: chain.tract, share }))
+      }
+    }
+  }
+
+  claim every chain in title.chains {
+    every claimed: Claim {
+      if is_sold(sale, chain.tract) and is_claimed(title, chain, claimed) {
+        result.has(name_line(title, claimed.holder))
+      }
+    }
+  }
+
   opening =
     "Signatures for a sale of the {sale.rights.title} in {wording.parcel_list(sale.parcels)}"
   var found: List<Line> = [Line { text: opening, tone: :heading }]
@@ -232,24 +250,57 @@ pub fn lines(title: Title, sale: Sale) -> List<Line> {
     return found + [Line { text: "No document names a parcel yet." }]
   }
 
-  everyone = parties(title, sale)
-  for section in Section.all {
-    members = everyone.filter(party => section_of(party, title.standing(party.holder)) == section)
-    if members.is_empty() { continue }
-    found += [Line { text: "" }, Line { text: section.heading, tone: :heading }]
-    found += members.flat_map(party => party_lines(title, party))
-  }
-
+  found += sections(title, parties(title, sale))
   found += [Line { text: "" }, Line { text: "What the owners can convey", tone: :heading }]
   found
     + title.chains.filter(chain => sale.includes(chain.tract)).map(chain => coverage(title, chain))
 }
 
+spec fn shows(lines: [Line], title: Title, party: Party) -> Bool {
+  lines.has(name_line(title, party.holder))
+    and every interest in party.interests { lines.has(share_line(interest)) }
+}
+
+fn sections(title: Title, everyone: [Party]) -> List<Line> {
+  claim every party in everyone { shows(result, title, party) }
+
+  section_lines(title, everyone, :owners)
+    + section_lines(title, everyone, :unresolved)
+    + section_lines(title, everyone, :claimants)
+}
+
+fn section_lines(title: Title, everyone: [Party], section: Section) -> List<Line> {
+  claim every party in everyone {
+    section_of(party, title.standing(party.holder)) != section or shows(result, title, party)
+  }
+
+  var found = List<Line>()
+  for party in everyone {
+    if section_of(party, title.standing(party.holder)) == section {
+      found += party_lines(title, party)
+    }
+  }
+
+  if found.is_empty() { return found }
+  [Line { text: "" }, Line { text: section.heading, tone: :heading }] + found
+}
+
 fn cite(title: Title, row: Size) -> Text { wording.citation(row, title.documents[row]) }
 
 fn party_lines(title: Title, party: Party) -> List<Line> {
-  name = holder_name(party.holder)
-  first = match title.standing(party.holder) {
+  claim shows(result, title, party)
+
+  [name_line(title, party.holder)]
+    + party.interests.map(held => share_line(held))
+    + party.claims.map(claimed => Line {
+      text: "{tract_name(claimed.tract)}: a claim under {cite(title, claimed.row)}",
+      indent: 3,
+    })
+}
+
+fn name_line(title: Title, holder: Holder) -> Line {
+  name = holder_name(holder)
+  match title.standing(holder) {
     :living => Line { text: "[ ] {name}", indent: 1 }
     :estate(row) => Line {
       text: "[?] The heirs of {name} (see {cite(title, row)})",
@@ -262,16 +313,10 @@ fn party_lines(title: Title, party: Party) -> List<Line> {
       indent: 1,
     }
   }
+}
 
-  [first]
-    + party.interests.map(held => Line {
-      text: "{tract_name(held.tract)}: {held.share}",
-      indent: 3,
-    })
-    + party.claims.map(claimed => Line {
-      text: "{tract_name(claimed.tract)}: a claim under {cite(title, claimed.row)}",
-      indent: 3,
-    })
+fn share_line(held: Interest) -> Line {
+  Line { text: "{tract_name(held.tract)}: {held.share}", indent: 3 }
 }
 
 fn coverage(title: Title, chain: Chain) -> Line {

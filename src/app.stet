@@ -1,5 +1,5 @@
 // The state of the interface, and what the examiner can do to it.
-import ./case_file { CaseFile }
+import ./case_file { CaseFile, FileError }
 import ./casebook { Casebook }
 import ./chain { Chain }
 import ./entry { Entry, Field }
@@ -139,7 +139,7 @@ pub fn App.submit(edit self, form: Form) -> Field? {
   }
 
   @commit(Frozen.of(changed), row) catch e {
-    @screen = :form(Form { ..form, error: "Not saved: {e.message}." })
+    @screen = :form(Form { ..form, error: why_not("saved", e) })
     return none
   }
 
@@ -152,7 +152,7 @@ pub fn App.submit(edit self, form: Form) -> Field? {
 pub fn App.delete_row(edit self) {
   @screen = :table
   @commit(Frozen.of(@casebook.value.without(@row)), @row) catch e {
-    @notice = "Not deleted: {e.message}."
+    @notice = why_not("deleted", e)
   }
 }
 
@@ -162,7 +162,7 @@ pub fn App.move_row(edit self, step: Int) {
     return
   }
 
-  @commit(Frozen.of(changed), @row + step) catch e { @notice = "Not moved: {e.message}." }
+  @commit(Frozen.of(changed), @row + step) catch e { @notice = why_not("moved", e) }
 }
 
 pub fn App.undo(edit self) {
@@ -172,7 +172,7 @@ pub fn App.undo(edit self) {
   }
 
   @file.save(version.entries.value) catch e {
-    @notice = "Not undone: {e.message}."
+    @notice = why_not("undone", e)
     return
   }
 
@@ -189,6 +189,14 @@ pub fn App.reload(edit self) {
 
   (@file, @earlier, @notice) = (file, [], "Read the file again.")
   @replace_casebook(Frozen.of(casebook), @row)
+}
+
+fn why_not(done: Str, error: FileError) -> Text {
+  if error.may_be_saved {
+    "The file may have this change, so press r in the table to see: {error.message}."
+  } else {
+    "Not {done}: {error.message}."
+  }
 }
 
 // The table only ever shows what has been saved.

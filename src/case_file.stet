@@ -10,15 +10,16 @@ Saved is Json { is_saved = true }
 // `contents` is what the file held when it was last read or written, or none if it was missing.
 pub type CaseFile { pub readonly path: Path, contents: Frozen<List<u8>?> }
 
-pub data FileError { message: Text }
+// A save can fail after it has replaced the file, if the disk doesn't confirm that.
+pub data FileError { message: Text, may_be_saved: Bool = false }
+
+fn read_if_any(path: Path) -> List<u8>? {
+  io.read(path) catch io.Error { reason: :missing, .. } { none }
+}
 
 // A missing file is an empty casebook, and is created by the first save.
 pub fn open(path: Path) -> (CaseFile, Casebook) {
-  contents: List<u8>? = io.read(path) catch e {
-    if e.reason is not :missing { fail FileError { message: "{e.unquoted()}" } }
-    none
-  }
-
+  contents = read_if_any(path) catch e { fail FileError { message: "{e.unquoted()}" } }
   casebook = (if contents is some(bytes) { decode(bytes) } else { Casebook.of([]) }) catch e {
     reason = match e {
       json.Error(error) => "{error}"
@@ -38,6 +39,7 @@ pub fn CaseFile.exists(self) -> Bool { @contents.value is not none }
 // Refuses to replace what another run or an editor has written since.
 pub fn CaseFile.save(edit self, entries: [Entry]) {
   bytes = (json.pretty(json.encode(Saved { documents: entries })) + "\n").into_bytes()
+  var has_started = false
   io.update(@path, wait: 5s, current => {
     // The file has the new bytes already if an earlier try failed only at its last step.
     if current != @contents.value and current != some(bytes) {
@@ -46,10 +48,16 @@ pub fn CaseFile.save(edit self, entries: [Entry]) {
       }
     }
 
+    has_started = true
     bytes
   }) catch io.Error(e) {
-    fail FileError { message: "{e.unquoted()}" }
+    fail FileError { message: "{e.unquoted()}", may_be_saved: has_started and not @is_unchanged() }
   }
 
   @contents = Frozen.of(some(bytes))
+}
+
+fn CaseFile.is_unchanged(self) -> Bool {
+  current = read_if_any(@path) catch _ { return false }
+  current == @contents.value
 }

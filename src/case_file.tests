@@ -54,6 +54,19 @@ test "a save can be tried again, wherever it failed" {
   expect saved_entries() == [root("Ann")]
 }
 
+test "a save that fails says whether the file may have changed" {
+  var file = open("farm.json").0
+  if each(true, false) { file.save([root("Ann")]) }
+  before = saved_entries()
+  Disk.syncs_before_failure = each(0..4)
+  file.save([root("Bob")]) catch e {
+    expect e.may_be_saved == (saved_entries() != before)
+    return
+  }
+
+  expect saved_entries() == [root("Bob")]
+}
+
 test "a file that can't be read isn't taken for a new one" {
   Fs.files["farm.json"] = copy `{"documents":[]}`.bytes
   Fs.denied = ["farm.json"]

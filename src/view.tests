@@ -273,3 +273,26 @@ test "a file that's been damaged since it was opened is neither loaded nor overw
   expect desk.press("r").contains("Not reloaded") and desk.press("dy").contains("Not deleted")
   expect desk.app.row_count() == 14 and Fs.files["farm.json"] == "oops"
 }
+
+test "wherever a save fails, the table is what the file holds, or else says to read it again" {
+  var desk = empty_desk()
+  _ = desk.press(
+    add_root + half_deed("1900", "Ann", "Cy") + save + half_deed("1900", "Ann", "Di") + save
+  )
+  before = copy desk.app.casebook.entries
+  keys = each("dy", "[", "u", half_deed("1910", "Bob", "Ed") + save, "e{erase}1901{save}")
+  Fs.failing_changes = [each(0..8)]
+  screen = desk.press(keys)
+  Fs.failing_changes = []
+
+  in_file = case_file.open("farm.json").1.entries
+  if screen.contains("The file may have this change") {
+    expect desk.app.casebook.entries == before and in_file != before
+    _ = desk.press(escape)
+    expect desk.press("r").contains("Read the file again")
+  } else {
+    expect (in_file == before) == screen.contains("Not ")
+  }
+
+  expect desk.app.casebook.entries == in_file
+}

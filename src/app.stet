@@ -26,18 +26,20 @@ pub data Version { entries: Frozen<List<Entry>>, row: Size }
 
 // The table shows one chain at a time. `row` and `holder` are its selected cell. `row` and
 // `chain_index` are 0 if there's nothing to select.
-pub data App {
-  file: CaseFile,
-  casebook: Frozen<Casebook>,
-  row: Size = 0,
-  chain_index: Size = 0,
-  holder: Holder = :unrooted,
-  screen: Screen = :table,
-  earlier: List<Version> = [],
-  notice: Text = "",
+pub type App {
+  pub readonly file: CaseFile,
+  pub readonly casebook: Frozen<Casebook>,
+  pub row: Size = 0,
+  pub chain_index: Size = 0,
+  pub holder: Holder = :unrooted,
+  pub screen: Screen = :table,
+  pub earlier: List<Version> = [],
+  pub notice: Text = "",
   // What to print once the terminal has been put back.
-  printout: Text = "",
+  pub printout: Text = "",
 }
+  // The table shows just the rows that were last read from the file or saved to it.
+  claim @casebook.entries == @file.rows
 
 pub fn App.open(path: Path) -> App {
   (file, casebook) = case_file.open(path)
@@ -171,12 +173,12 @@ pub fn App.undo(edit self) {
     return
   }
 
-  @file.save(version.entries.value) catch e {
+  (earlier, row) = (casebook.rearranged(version.entries.value), version.row)
+  @save_and_show(Frozen.of(earlier), row) catch e {
     @notice = why_not("undone", e)
     return
   }
 
-  @replace_casebook(Frozen.of(casebook.rearranged(version.entries.value)), version.row)
   _ = @earlier.pop()
 }
 
@@ -187,8 +189,8 @@ pub fn App.reload(edit self) {
     return
   }
 
-  (@file, @earlier, @notice) = (file, [], "Read the file again.")
-  @replace_casebook(Frozen.of(casebook), @row)
+  (@earlier, @notice) = ([], "Read the file again.")
+  @show(file, Frozen.of(casebook), @row)
 }
 
 fn why_not(done: Str, error: FileError) -> Text {
@@ -199,18 +201,25 @@ fn why_not(done: Str, error: FileError) -> Text {
   }
 }
 
-// The table only ever shows what has been saved.
 fn App.commit(edit self, take changed: Frozen<Casebook>, row: Size) {
-  @file.save(changed.entries)
-  @earlier.push(Version { entries: Frozen.of(@casebook.entries), row: @row })
-  @replace_casebook(changed, row)
+  version = Version { entries: Frozen.of(@casebook.entries), row: @row }
+  @save_and_show(changed, row)
+  @earlier.push(version)
+}
+
+fn App.save_and_show(edit self, take changed: Frozen<Casebook>, row: Size) {
+  var file = @file
+  file.save(changed.entries)
+  @show(file, changed, row)
 }
 
 // Keeps the same chain on the screen, if it's still there.
-fn App.replace_casebook(edit self, take casebook: Frozen<Casebook>, row: Size) {
+fn App.show(edit self, take file: CaseFile, take casebook: Frozen<Casebook>, row: Size) {
+  proved require casebook.entries == file.rows
+
   shown = @chain()?.tract
   @chain_index = casebook.title.chains.find_where(chain => some(chain.tract) == shown) else 0
-  @casebook = casebook
+  (@file, @casebook) = (file, casebook)
   @select_row(row)
 }
 

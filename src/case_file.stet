@@ -8,7 +8,12 @@ data Saved { documents: List<Entry> }
 Saved is Json { is_saved = true }
 
 // `contents` is what the file held when it was last read or written, or none if it was missing.
-pub type CaseFile { pub readonly path: Path, contents: Frozen<List<u8>?> }
+// `rows` are the rows in that.
+pub type CaseFile {
+  pub readonly path: Path,
+  contents: Frozen<List<u8>?>,
+  pub readonly rows: ProofOnly<List<Entry>>,
+}
 
 // A save can fail after it has replaced the file, if the disk doesn't confirm that.
 pub data FileError { message: Text, may_be_saved: Bool = false }
@@ -19,6 +24,9 @@ fn read_if_any(path: Path) -> List<u8>? {
 
 // A missing file is an empty casebook, and is created by the first save.
 pub fn open(path: Path) -> (CaseFile, Casebook) {
+  claim if succeeds { result.0.rows == result.1.entries }
+  claim never uses files except [io.read]
+
   contents = read_if_any(path) catch e { fail FileError { message: "{e.unquoted()}" } }
   casebook = (if contents is some(bytes) { decode(bytes) } else { Casebook.of([]) }) catch e {
     reason = match e {
@@ -29,7 +37,7 @@ pub fn open(path: Path) -> (CaseFile, Casebook) {
     fail FileError { message: "{path.display()} isn't a table of documents: {reason}" }
   }
 
-  (CaseFile { path, contents: Frozen.of(contents) }, casebook)
+  (CaseFile { path, contents: Frozen.of(contents), rows: proof_only(casebook.entries) }, casebook)
 }
 
 pub fn decode(bytes: [u8]) -> Casebook { Casebook.of(json.decode_saved<Saved>(bytes).documents) }
@@ -38,9 +46,16 @@ pub fn CaseFile.exists(self) -> Bool { @contents.value is not none }
 
 // Refuses to replace what another run or an editor has written since.
 pub fn CaseFile.save(edit self, entries: [Entry]) {
+  claim if succeeds { io.update returned _ and @rows == entries } else { identical(self, old self) }
+  claim never uses files except [io.read, io.update]
+
   bytes = (json.pretty(json.encode(Saved { documents: entries })) + "\n").into_bytes()
   var has_started = false
   io.update(@path, wait: 5s, current => {
+    claim if succeeds {
+      result == bytes and (current == @contents.value or current == some(bytes))
+    }
+
     // The file has the new bytes already if an earlier try failed only at its last step.
     if current != @contents.value and current != some(bytes) {
       fail FileError {
@@ -55,6 +70,7 @@ pub fn CaseFile.save(edit self, entries: [Entry]) {
   }
 
   @contents = Frozen.of(some(bytes))
+  @rows = proof_only(entries)
 }
 
 fn CaseFile.is_unchanged(self) -> Bool {

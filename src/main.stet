@@ -9,6 +9,7 @@ import terminal
 import unicode
 import extra/term_ui as ui
 import ./app { App }
+import ./case_file
 import ./document { Parcels, Rights }
 import ./report
 import ./signatures { Sale }
@@ -27,6 +28,9 @@ data Options {
 Options is cli.Cli {
   file as "FILE", parcels as "--parcel NAME", rights as "--rights"
 }
+
+// The file is only ever replaced by a save, which first sees that it's as it was when it was read.
+claim never uses files except [io.read, case_file.CaseFile.save]
 
 // How long the program has to finish after a signal such as SIGTERM.
 const time_to_stop = 5s

@@ -10,13 +10,29 @@ pub type Casebook {
   pub readonly title: Title,
   pub readonly findings: List<Finding>,
 }
+  claim @entries.size == @title.documents.size
+
+  // No document takes effect before one that's certainly older.
+  claim is_in_order(@title.documents)
+
+spec fn is_in_order(documents: [Document]) -> Bool {
+  every later in 0..documents.size {
+    every row in 0..later { not documents[later].date.is_before(documents[row].date) }
+  }
+}
 
 pub data BadRow { row: Size, problem: Problem }
 
 // Rows keep their order wherever their dates allow it.
 pub fn Casebook.of(unsorted: [Entry]) -> Casebook {
+  // No row is lost or repeated.
+  claim if succeeds { is_permutation(result.entries, unsorted) }
+
   var entries = List<Entry>(), documents = List<Document>()
   for row, typed in unsorted {
+    invariant is_permutation(entries, unsorted[..row]) and documents.size == row
+    invariant is_in_order(documents)
+
     document = typed.read() catch problem { fail BadRow { row, problem } }
     place = place_for(document.date, documents)
     entries.insert(place, typed)

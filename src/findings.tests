@@ -1,5 +1,6 @@
 import ./entry { Entry }
 import ./helpers { death, deed, examined, root, will }
+import ./model { Events, Model, Person }
 
 fn described(entries: [Entry]) -> List<Text> {
   title = examined(entries)
@@ -52,4 +53,34 @@ test "unresolved shares are findings until a document passes them on" {
   ]
 
   expect described(start + [will("Ann", "Cy"), Entry { ..root("Cy"), rights: :minerals }]) == []
+}
+
+test "there's a finding for just the flags and unresolved shares that the model has" (
+  events: Events,
+) {
+  history = model.with_roots(events)
+  var state = Model.new()
+  for row, event in history { state.apply(row, event) }
+
+  found = of(examined(history.map(event => model.typed(event))))
+  expect found.map(finding => finding.row).is_sorted()
+  for tract, parts in state.parts {
+    var flagged = List<Int>(), unresolved = List<Text>()
+    for finding in found.filter(finding => finding.chains.has(tract)) {
+      if finding.text.starts_with("Never passed on") or finding.text.starts_with("No root") {
+        unresolved.push(wording.holder_name(finding.holder))
+      } else {
+        flagged.push(finding.row)
+      }
+    }
+
+    expect flagged
+      == List.filled_by(history.size, row => row).filter(row => state.flagged.has((row, tract)))
+
+    var expected = Person.all
+      .filter(person => state.is_dead(Int(person)) and parts[Int(person)] > 0)
+      .map(person => Text(person.name))
+    if parts[model.unrooted] > 0 { expected.push("No root") }
+    expect unresolved.sorted() == expected.sorted()
+  }
 }

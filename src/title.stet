@@ -205,6 +205,12 @@ pub fn Title.holdings_after(self, row: Int, chain: Chain) -> List<Holding> {
 
 // The present shares that aren't zero. They come straight from the ledger, whose total is proved.
 pub fn Title.holdings(self, chain: Chain) -> List<Holding> {
+  claim every holder, share in chain.ledger.shares {
+    share.top() == 0 or result.has(Holding { holder, share, standing: @standing(holder) })
+  }
+
+  claim every holding in result { chain.ledger.shares.get(holding.holder) == holding.share }
+
   chain.ledger.shares.filter_map((holder, share) => {
     if share.is_zero() { return none }
     Holding { holder, share, standing: @standing(holder) }

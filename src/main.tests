@@ -86,6 +86,29 @@ test "--signatures prints the list with no terminal" {
     """
 }
 
+test "a sale of every parcel lists the same, however it's asked for" {
+  run_as_written()
+  Fs.files["farm.json"] = copy hale_farm
+  whole_farm = signatures.lines(case_file.decode(hale_farm).title, Sale {})
+  (options, keys) = each(
+    ("", "so"),
+    ("--signatures", ""),
+    ("--signatures,--parcel,Creek Forty,--parcel,Home Place,--parcel,creek forty", ""),
+  )
+  Env.arguments = ["farm.json"]
+  if options != "" {
+    Env.arguments += options.split(',').map(option => Text(option))
+  }
+
+  if keys != "" { Stdin.after(1s, keys) }
+  parcels = if options.contains("--parcel") { "Creek Forty, Home Place" } else { "all parcels" }
+  expect main() == 0
+  expect Stdout.out.ends_with(
+    "Signatures for a sale of the surface and minerals in {parcels}\n"
+      + report.for_paper(whole_farm[1..])
+  )
+}
+
 test "a mistyped file or parcel is an error, and not a list with nobody on it" {
   Terminal.attached = false
   Fs.files["farm.json"] = copy hale_farm

@@ -75,6 +75,11 @@ test "case and spacing don't make another person or parcel" {
   expect title.parcels == ["North"] and present(title) == ["Bob 1", "Bob 1"]
 }
 
+test "a receiver who is spelled two ways has one share, and a parcel keeps its own spelling" {
+  title = examined([root("Ann, NORTH"), deed("ann", "north")])
+  expect title.parcels == ["North"] and present(title) == ["NORTH 1", "NORTH 1"]
+}
+
 test "there may be no documents, or no parcels" {
   expect examined([]).chains.is_empty()
   expect examined([will("Ann", "Bob"), death("Bob")]).chains.is_empty()

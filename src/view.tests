@@ -296,3 +296,18 @@ test "wherever a save fails, the table is what the file holds, or else says to r
 
   expect desk.app.casebook.entries == in_file
 }
+
+test "a share is traced as it stood after the selected row" {
+  var desk = hale_desk()
+  expect desk.press("{home}t").contains("After #1, Elias Hale holds the whole.")
+}
+
+test "a row shows each of its flags" {
+  var desk = empty_desk((120, 40))
+  _ = desk.press("a1871\r\rPatent 1\rThe State\rAnn\rNorth\r{right}\r1/2{save}")
+  screen = desk.press("v")
+  expect screen.contains(
+    "! North surface. No root of title: no root accounts for 1/2 of the whole."
+  )
+  expect screen.contains("! North minerals. No root of title: no root accounts for the whole.")
+}

@@ -30,9 +30,6 @@ pub fn Casebook.of(unsorted: [Entry]) -> Casebook {
 
   var entries = List<Entry>(), documents = List<Document>()
   for row, typed in unsorted {
-    invariant is_permutation(entries, unsorted[..row]) and documents.size == row
-    invariant is_in_order(documents)
-
     document = typed.read() catch problem { fail BadRow { row, problem } }
     place = place_for(document.date, documents)
     entries.insert(place, typed)

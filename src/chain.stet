@@ -141,7 +141,6 @@ pub fn Chain.convey(edit self, row: Size, giver: Holder, share: Share, receivers
   given = stated_amount(share, held)
   is_short = held.is_zero() or given.exceeds(held)
   proof ratio.compare(given.value(), held.value(), held.value())
-  proof ratio.compare(held.value(), held.value(), held.value())
   if is_short {
     @flags.push(Flag { row, fault: why_short(@ledger, giver), stated: given, held })
   }
@@ -175,7 +174,6 @@ fn distribute(
   proof before_any_receiver(start, giver, amount.value(), receivers)
   for at, receiver in receivers.list {
     invariant is_part_way(start, ledger, giver, amount.value(), receivers.list[..at])
-    invariant adds_moves(start.moves, ledger.moves, row, giver, receivers)
 
     holder = Holder.person(receiver.name)
     portion = amount.times(receiver.portion)

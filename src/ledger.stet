@@ -169,10 +169,6 @@ pub fn Ledger.history(self, holder: Holder) -> History {
       every later in at..@moves.size { change.0 <= @moves[later].row }
     }
 
-    invariant every i in 0..changes.size {
-      every j in i..changes.size { changes[i].0 <= changes[j].0 }
-    }
-
     prove latest(move.row, start, changes) == balance(@moves[..at], holder)
     if move.giver == holder { changes.push((move.row, move.giver_share)) }
     if move.receiver == holder { changes.push((move.row, move.receiver_share)) }

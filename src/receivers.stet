@@ -72,9 +72,7 @@ pub fn Receivers.of(named: [Named]) -> Receivers {
   proof ratio.zero_and_one(rest.value())
   equal_part = if sharers == 0 { rest } else { rest.times(Fraction.one_over(sharers)) }
   var list = List<Receiver>()
-  for at, one in named {
-    invariant is_filled_in(list, named[..at], equal_part)
-
+  for one in named {
     portion = one.portion else equal_part
     if portion.is_zero() { fail BadPortions.nothing_for(one.name) }
     list.push(Receiver { name: one.name, portion })
@@ -92,5 +90,4 @@ pub fn Receivers.rename(edit self, at: Size, take name: Text) {
   claim @list == (old @list).with_item_at(at, Receiver { name, portion: (old @list)[at].portion })
 
   @list[at].name = name
-  proof same_total(@list, old @list)
 }

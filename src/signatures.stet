@@ -52,7 +52,6 @@ pub fn interests(title: Title, sale: Sale) -> List<Interest> {
   var found = List<Interest>()
   for at, chain in title.chains {
     invariant every interest in found { is_held(interest, title.chains[..at]) }
-    invariant has_no_repeats(found)
 
     if sale.includes(chain.tract) { found += interests_in(chain) }
   }
@@ -158,13 +157,7 @@ fn claims_in_sale(title: Title, sale: Sale) -> List<Claim> {
   }
 
   var found = List<Claim>()
-  for at, chain in title.chains {
-    invariant every claimed: Claim {
-      found.has(claimed)
-        == (is_sold(sale, claimed.tract)
-          and any earlier in title.chains[..at] { is_claimed(title, earlier, claimed) })
-    }
-
+  for chain in title.chains {
     if sale.includes(chain.tract) { found += claims_on(title, chain) }
   }
 

@@ -47,7 +47,6 @@ pub fn examine(take documents: List<Document>) -> Title {
   for row, document in documents {
     invariant every chain in chains { is_documented(chain, documents[..row]) }
     invariant every chain in chains { is_examined(chain, documents, row) }
-    invariant has_both_rights(chains, parcels)
     invariant lists_deaths(deaths, documents[..row])
 
     spec before = chains

@@ -45,7 +45,8 @@ proof fn enough_is_left(held: Ratio, giver: Holder, amount: Ratio, all: Receiver
     (total_portion(all.list[..at]), all.list[at].portion.value(), portion_of(giver, all.list[..at]))
   receivers.total_grows(all.list, at + 1)
   receivers.portion_is_a_part(giver, all.list[..at])
-  prove all.list[..at + 1][..at] == all.list[..at]
+
+  // This is where it matters that the portions total one.
   prove paid.plus(next).is_at_most(Ratio.one())
   ratio.zero_and_one(amount)
   ratio.multiply_out(amount, paid, next)
@@ -106,7 +107,6 @@ proof fn one_more_for(
   ratio.regroup(had, gain, payment)
   ratio.regroup(had.plus(gain), loss, payment)
   ratio.zero_and_one(gain)
-  ratio.zero_and_one(loss)
 }
 
 proof fn one_more_receiver(
@@ -157,9 +157,7 @@ proof fn passing_is_harmless(
 
   (amount, portion) = (passed(share, held), portion_of(holder, all.list))
   gain = amount.times(portion)
-  ratio.zero_and_one(held)
   ratio.multiply_out(held, Ratio.zero(), share.fraction.value())
-  ratio.compare(held, held, held)
   prove Ratio.zero().is_at_most(amount) and amount.is_at_most(held)
 
   receivers.portion_is_a_part(holder, all.list)
@@ -170,8 +168,6 @@ proof fn passing_is_harmless(
 
   ratio.compare(gain, amount, held)
   ratio.compare(had, gain, gain)
-  ratio.regroup(had, gain, gain)
-  ratio.regroup(had, held, held)
   ratio.regroup(had, amount, amount)
   ratio.add_in_order(gain, held, had)
   ratio.add_in_order(gain, amount, had)

@@ -13,8 +13,6 @@ proof fn cancel(a: Int, b: Int, factor: Int) {
   require factor > 0
   claim (a * factor == b * factor) == (a == b)
   claim (a * factor <= b * factor) == (a <= b)
-
-  scaling_keeps_order(a, b, factor)
 }
 
 proof fn also_divides(a: Int, b: Int, c: Int, d: Int, n: Int) {
@@ -23,9 +21,7 @@ proof fn also_divides(a: Int, b: Int, c: Int, d: Int, n: Int) {
 
   if (a * n) % b == 0 {
     count = a * n / b
-    multiply_both_sides(a * d, c * b, n)
     multiply_both_sides(a * n, count * b, d)
-    cancel(c * n, count * d, b)
   }
 }
 
@@ -44,22 +40,6 @@ proof fn one_form(a: Ratio, b: Ratio) {
   claim a == b
 
   same_least(a.top, a.bottom, b.top, b.bottom, 1)
-  cancel(a.top, b.top, a.bottom)
-}
-
-// Whether `ratio` is top/bottom, which needn't be in lowest terms.
-spec fn is_written(ratio: Ratio, top: Int, bottom: Int) -> Bool {
-  bottom > 0 and ratio.top * bottom == top * ratio.bottom
-}
-
-// Cross products that are equal stay so when one side is written another way.
-proof fn rewrite(ratio: Ratio, a: Int, b: Int, c: Int, d: Int) {
-  require is_written(ratio, a, b), d > 0, a * d == c * b
-  claim is_written(ratio, c, d)
-
-  multiply_both_sides(ratio.top * b, a * ratio.bottom, d)
-  multiply_both_sides(a * d, c * b, ratio.bottom)
-  cancel(ratio.top * d, c * ratio.bottom, b)
 }
 
 pub proof fn equal_forms(a: Int, b: Int, c: Int, d: Int) {
@@ -67,16 +47,10 @@ pub proof fn equal_forms(a: Int, b: Int, c: Int, d: Int) {
   claim Ratio.of(a, b) == Ratio.of(c, d)
 
   (left, right) = (Ratio.of(a, b), Ratio.of(c, d))
-  rewrite(left, a, b, c, d)
-  rewrite(left, c, d, right.top, right.bottom)
   one_form(left, right)
 }
 
-proof fn own_form(ratio: Ratio) {
-  claim Ratio.of(ratio.top, ratio.bottom) == ratio
-
-  one_form(Ratio.of(ratio.top, ratio.bottom), ratio)
-}
+proof fn own_form(ratio: Ratio) { claim Ratio.of(ratio.top, ratio.bottom) == ratio }
 
 // The schoolbook rules hold for any way of writing the two numbers.
 pub proof fn by_cross_products(a: Int, b: Int, c: Int, d: Int) {
@@ -87,10 +61,6 @@ pub proof fn by_cross_products(a: Int, b: Int, c: Int, d: Int) {
   claim Ratio.of(a, b).is_at_most(Ratio.of(c, d)) == (a * d <= c * b)
 
   (x, y) = (Ratio.of(a, b), Ratio.of(c, d))
-  multiply_both_sides(x.top * b, a * x.bottom, y.bottom * d)
-  multiply_both_sides(y.top * d, c * y.bottom, x.bottom * b)
-  multiply_both_sides(x.top * b, a * x.bottom, y.top * d)
-  multiply_both_sides(y.top * d, c * y.bottom, a * x.bottom)
   equal_forms(x.top * y.bottom + y.top * x.bottom, x.bottom * y.bottom, a * d + c * b, b * d)
   equal_forms(x.top * y.bottom - y.top * x.bottom, x.bottom * y.bottom, a * d - c * b, b * d)
   equal_forms(x.top * y.top, x.bottom * y.bottom, a * c, b * d)
@@ -108,7 +78,6 @@ proof fn on_one_bottom(a: Int, b: Int, bottom: Int) {
   by_cross_products(a, bottom, b, bottom)
   equal_forms(a * bottom + b * bottom, bottom * bottom, a + b, bottom)
   equal_forms(a * bottom - b * bottom, bottom * bottom, a - b, bottom)
-  cancel(a, b, bottom)
 }
 
 proof fn expand(ratio: Ratio, factor: Int, top: Int, bottom: Int) {
@@ -146,9 +115,6 @@ pub proof fn zero_and_one(a: Ratio) {
 
   own_form(a)
   by_cross_products(a.top, a.bottom, 0, 1)
-  by_cross_products(0, 1, a.top, a.bottom)
-  by_cross_products(a.top, a.bottom, 1, 1)
-  by_cross_products(1, 1, a.top, a.bottom)
   on_one_bottom(a.top, a.top, a.bottom)
   equal_forms(0, a.bottom, 0, 1)
 }
@@ -162,7 +128,6 @@ pub proof fn regroup(a: Ratio, b: Ratio, c: Ratio) {
 
   (x, y, z, bottom) = over_one_bottom(a, b, c)
   on_one_bottom(x, y, bottom)
-  on_one_bottom(y, x, bottom)
   on_one_bottom(y, z, bottom)
   on_one_bottom(x, z, bottom)
   on_one_bottom(x + y, z, bottom)
@@ -181,16 +146,11 @@ pub proof fn compare(a: Ratio, b: Ratio, c: Ratio) {
   claim a.is_at_most(a.plus(b)) == Ratio.zero().is_at_most(b)
 
   (x, y, z, bottom) = over_one_bottom(a, b, c)
-  equal_forms(0, bottom, 0, 1)
   on_one_bottom(x, y, bottom)
-  on_one_bottom(y, x, bottom)
-  on_one_bottom(y, z, bottom)
-  on_one_bottom(x, z, bottom)
   on_one_bottom(z, x, bottom)
   on_one_bottom(x + y, z, bottom)
   on_one_bottom(y, z - x, bottom)
   on_one_bottom(x, x + y, bottom)
-  on_one_bottom(0, y, bottom)
 }
 
 pub proof fn add_in_order(a: Ratio, b: Ratio, c: Ratio) {
@@ -198,7 +158,6 @@ pub proof fn add_in_order(a: Ratio, b: Ratio, c: Ratio) {
   claim if a.is_at_most(b) and Ratio.zero().is_at_most(c) { a.is_at_most(b.plus(c)) }
 
   regroup(b, c, c)
-  regroup(a, c, c)
   compare(c, a, b.plus(c))
   compare(b, c, c)
   compare(a, b, b.plus(c))

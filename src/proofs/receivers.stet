@@ -16,7 +16,6 @@ proof fn filled_in_total(list: [Receiver], named: [Named], equal_part: Fraction)
 
   each_part = equal_part.value()
   ratio.zero_and_one(each_part)
-  ratio.zero_and_one(Ratio.zero())
   if list.last() is some(last) {
     before = named[..named.size - 1]
     count = sharer_count(before)
@@ -40,15 +39,7 @@ proof fn parts_make_the_rest(stated: Ratio, count: Int) {
 
   rest = Ratio.one().minus(stated)
   ratio.regroup(Ratio.one(), stated, stated)
-  ratio.regroup(stated, rest, stated)
   if count > 0 { ratio.parts_make_the_whole(rest, count) }
-}
-
-proof fn same_total(a: [Receiver], b: [Receiver]) {
-  require a.size == b.size, every at, receiver in a { receiver.portion == b[at].portion }
-  claim total_portion(a) == total_portion(b)
-
-  if a.size > 0 { same_total(a[..a.size - 1], b[..b.size - 1]) }
 }
 
 // The portions of the first `count` receivers total no more than all of them.
@@ -56,7 +47,6 @@ pub proof fn total_grows(list: [Receiver], count: Int) {
   require 0 <= count <= list.size
   claim total_portion(list[..count]).is_at_most(total_portion(list))
 
-  ratio.compare(total_portion(list), total_portion(list), total_portion(list))
   if count < list.size {
     before = list[..list.size - 1]
     total_grows(before, count)
@@ -69,7 +59,6 @@ pub proof fn portion_is_a_part(holder: Holder, list: [Receiver]) {
   claim Ratio.zero().is_at_most(portion_of(holder, list))
   claim portion_of(holder, list).is_at_most(total_portion(list))
 
-  ratio.compare(Ratio.zero(), Ratio.zero(), Ratio.zero())
   if list.last() is some(last) {
     before = list[..list.size - 1]
     portion_is_a_part(holder, before)

@@ -50,7 +50,6 @@ proof fn nothing_passes(books: ledger.Ledger, giver: Holder, grant: Grant) {
 
   ratio.zero_and_one(grant.share.fraction.value())
   ratio.compare(grant.share.fraction.value(), Ratio.zero(), Ratio.zero())
-  prove passed(grant.share, Ratio.zero()) == Ratio.zero()
   prove every holder: Holder {
     after_passing(holder, books.held_by(holder), giver, Ratio.zero(), grant.receivers)
       == books.held_by(holder)
@@ -81,7 +80,6 @@ proof fn earlier_row_is_kept(
       and held_after(row - 1, after, holder) == held_after(row - 1, before, holder)
   } by {
     ledger.later_moves_change_nothing(row, before.ledger.moves, after.ledger.moves, holder)
-    ledger.later_moves_change_nothing(row - 1, before.ledger.moves, after.ledger.moves, holder)
   }
 }
 
@@ -97,7 +95,6 @@ proof fn last_row_took_effect(
   require every flag in before.flags { flag.row < row }
   claim took_effect(after, row, document, is_void)
 
-  prove after.has_flag(row) == (after.flags != before.flags)
   prove every holder: Holder {
     held_after(row, after, holder) == after.ledger.held_by(holder)
       and held_after(row - 1, after, holder) == before.ledger.held_by(holder)

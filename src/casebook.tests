@@ -36,6 +36,7 @@ test "rows stay in order of date, and end up where they're said to" (
 
     documents = changed.title.documents
     for i, document in documents {
+      expect document == changed.entries[i].read()
       expect not documents[i..].any(later => later.date.is_before(document.date))
     }
 

@@ -50,16 +50,39 @@ Enter goes to the next field, Ctrl-N finishes a known name, and Ctrl-S saves. Th
 A share is *unresolved* if it's still in a dead person's estate, or if no root of title accounts for it. The program does the arithmetic of shares, and not the law of any state. NOTES.md says what it assumes.
 
 ## What's proved
-- Adding, subtracting, multiplying and comparing fractions is exact, at any size.
-- The shares in each right of each parcel total exactly one after every transfer, counting unresolved shares. None is negative, and a receiver gains just what the giver loses.
-- Everyone who holds a share received some by a recorded transfer, and so did each giver before giving, back to a root of title.
-- A fraction of the whole is that fraction, and a fraction of someone's share is that fraction times what they hold.
-- When a document is applied to a right, it's flagged exactly if its giver holds nothing there or less than it gives, and it leaves alone the share of anyone it doesn't name. Setting aside a deed that's dated after its signer's death is only tested.
-- The shares from which the list of signatures is made are all of the present shares in what's being sold, with none from any other parcel or right.
+The proofs start from the documents as they were read from the rows. They cover every call that returns, and don't rule out a crash.
 
-Two things are checked on every call, and not proved: that reducing a fraction leaves no remainder, and that no transfer takes more than its giver holds.
+**Shares**
+- Adding, subtracting, multiplying and comparing fractions is exact, at any size.
+- Each right in each parcel that a document names has one chain of title. Its shares total exactly one after every transfer, counting unresolved shares, and none is negative.
+- A document's receivers have portions that total exactly one. Those with no stated portion share the rest equally.
+- No transfer takes more than its giver holds.
+
+**What each row does**
+- A document passes what it states, or all that its giver holds if that's less. A fraction of the whole is that fraction, and a fraction of someone's share is that fraction of what they held just before the row. The giver loses that much, and each receiver gains their portion of it.
+- It changes no share but those of its own giver and receivers, in the parcels and rights that it names. Only its giver can lose by it.
+- Someone is dead from the first death or inheritance that names them as the giver. A later deed of theirs passes nothing.
+- In each right that it names, a document is flagged exactly if its giver holds nothing, holds less than it gives, or signed a deed after dying. But one that gives the giver's share of `all` parcels isn't flagged where they hold nothing, if they hold some of another right that it names. Showing the flags is only tested.
+- The shares that are looked up for an earlier row are those that were held after it.
+- No row is lost or repeated when the rows are put in order, and none comes before a row with an earlier date. Comparing two dates is only tested.
+
+**Tracing**
+- Every share is exactly what the recorded transfers add up to. Each giver had received some before giving, back to a root of title.
+- Each transfer belongs to a document that names its giver, its receiver, its parcel and its right. Choosing the transfers that a trace shows is only tested.
+
+**Signatures**
+- The list is made from every present share in what's being sold, each once and under its holder, and from no other share.
+- Its claimants are just those whom the rule in NOTES.md gives, in what's being sold. A flagged document always has one, and no other document has any.
+- The list has a line for each of those holders and claimants, and one for each share. Their wording, order and headings, and the totals at the end, are only tested.
+
+**Saving**
+- The table has just the rows that were last read from the file, or saved to it with success. Turning rows into JSON and back is only tested.
+- Nothing but a save writes the file, and a save goes ahead only if it finds the file as it was last read or written, or with the new rows already.
+
+One thing is checked on every call, and not proved: that reducing a fraction leaves no remainder.
 
 ## What's only tested
-- Which rights a document applies to, how much each receiver gets, deaths and estates, and the holdings shown for earlier rows. These are compared with a plain model on generated histories, and the final shares of 3,000 documents are compared with Python's fractions.
-- Reading what's typed, the order of rows, the kind and wording of each flag, the documents listed in a trace, claimants, and grouping and printing the signatures.
-- The screens and keys, and saving, including a power cut, a full disk and several copies saving at once.
+- The holdings and flags after every row, the list of flags, and the whole list of signatures for every choice of parcels and rights are compared with a plain model, on generated histories. The final shares of 3,000 documents are compared with Python's fractions.
+- Reading what's typed, that fractions are shown in lowest terms, and the kind and wording of each flag.
+- That two spellings of a name become one. It's proved that respelling changes nothing else.
+- The screens and keys, printing, and saving on a simulated disk, with a power cut, a full disk, an error at each step and several copies saving at once.

@@ -62,7 +62,7 @@ The proofs start from the documents as they were read from the rows. They cover 
 - A document passes what it states, or all that its giver holds if that's less. A fraction of the whole is that fraction, and a fraction of someone's share is that fraction of what they held just before the row. The giver loses that much, and each receiver gains their portion of it.
 - It changes no share but those of its own giver and receivers, in the parcels and rights that it names. Only its giver can lose by it.
 - Someone is dead from the first death or inheritance that names them as the giver. A later deed of theirs passes nothing.
-- In each right that it names, a document is flagged exactly if its giver holds nothing, holds less than it gives, or signed a deed after dying. But one that gives the giver's share of `all` parcels isn't flagged where they hold nothing, if they hold some of another right that it names. Showing the flags is only tested.
+- In each right that it names, a document is flagged exactly if its giver holds nothing, holds less than it gives, or signed a deed after dying. But one that gives the giver's share of `all` parcels isn't flagged where they hold nothing, if they hold some of another right that it names. That exception is proved of the step that applies one document, and only tested of a whole examination. Showing the flags is only tested too.
 - The shares that are looked up for an earlier row are those that were held after it.
 - No row is lost or repeated when the rows are put in order, and none comes before a row with an earlier date. Comparing two dates is only tested.
 

@@ -10,6 +10,14 @@ test "a death that's dated only by its year can go on either side of a deed in t
   expect died_first.swapped(1, 0) is none and died_first.swapped(2, 3) is none
 }
 
+test "filling in the day of the first of two sales leaves it first" {
+  (first, second) = (deed("Ann", "Bob"), deed("Ann", "Cy"))
+  exact = Entry { ..first, date: "1900-03-02" }
+  (changed, row) = Casebook.of([root("Ann"), first, second]).with_entry(exact, 1)
+  expect changed.entries == [root("Ann"), exact, second] and row == 1
+  expect changed.title.chains[0].ledger.holds(:person("Bob"))
+}
+
 type Small = Int where 0 <= it <= 2
 
 fn dated(numbers: (Small, Small, Small), reference: Str) -> Entry {

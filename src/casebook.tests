@@ -51,3 +51,28 @@ test "rows stay in order of date, and end up where they're said to" (
     casebook = changed
   }
 }
+
+// Order decides who wins a share that's sold twice, so only a date may change it.
+test "an edited row passes another only if the dates put them in order, before or after" (
+  dates: List<(Small, Small, Small)>,
+  numbers: (Small, Small, Small),
+) {
+  var entries = List<Entry>()
+  for at, one in dates.first_items(8) { entries.push(dated(one, "Book {at}")) }
+
+  casebook = Casebook.of(entries)
+  typed = dated(numbers, "Edited")
+  now = typed.read().date
+  for row in 0..entries.size {
+    var others = casebook.title.documents.map(document => document.date)
+    was = others.remove(row)
+    place = casebook.with_entry(typed, row).1
+    for at in row..place {
+      expect was.is_before(others[at]) or others[at..].any(other => other.is_before(now))
+    }
+
+    for at in place..row {
+      expect others[at].is_before(was) or others[..at + 1].any(other => now.is_before(other))
+    }
+  }
+}

@@ -19,7 +19,7 @@ The spec is silent on these points of law. Each has been decided as follows, and
 7. A row that the table shows has been saved, and a file that can't be read is never overwritten.
 
 ## Other rules
-- Rows take effect in order of date. Where the dates leave that open, as with one day twice or 1938 and 1938-03-02, the row entered later goes later until it's moved.
+- Rows take effect in order of date. Where the dates leave that open, as with one day twice or 1938 and 1938-03-02, the row entered later goes later until it's moved. Editing a date keeps that order, unless the new date rules it out.
 - "The giver's share" is what they hold just before that row. So two rows that each give half of it leave a quarter.
 - When a document gives too much, what the giver held still passes, and the receivers divide it by their portions.
 - A share above one is accepted and flagged. A share of zero is refused, and so are portions that don't total one.

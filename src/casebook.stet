@@ -45,6 +45,18 @@ fn place_for(date: Date, documents: [Document]) -> Size {
   documents.find_where(other => date.is_before(other.date)) else documents.size
 }
 
+// An edited row also stays ahead of those that followed it only by being entered later, unless its
+// new date rules that out. `others` are the rest of the rows.
+fn place_after_edit(row: Size, was: Date, date: Date, others: [Document]) -> Size {
+  latest = place_for(date, others)
+  last_older = others.find_last_where(other => other.date.is_before(date)) else -1
+  for at in max(row, last_older + 1)..latest {
+    if not was.is_before(others[at].date) { return at }
+  }
+
+  latest
+}
+
 // For entries that came from a Casebook, and so can't fail.
 pub fn rearranged(entries: [Entry]) -> Casebook {
   Casebook.of(entries) catch _ { panic("each of these rows has been read before") }
@@ -57,7 +69,7 @@ pub fn Casebook.with_entry(self, typed: Entry, replacing: Size?) -> (Casebook, S
   if replacing is some(row) {
     _ = entries.remove(row)
     others = @title.documents[..row] + @title.documents[row + 1..]
-    place = if @title.documents[row].date == date { row } else { place_for(date, others) }
+    place = place_after_edit(row, @title.documents[row].date, date, others)
   }
 
   entries.insert(place, typed)

@@ -274,6 +274,20 @@ test "a file that's been damaged since it was opened is neither loaded nor overw
   expect desk.app.row_count() == 14 and Fs.files["farm.json"] == "oops"
 }
 
+test "a file that's been removed since it was opened doesn't take the table with it" {
+  var desk = hale_desk()
+  _ = desk.press("dy")
+  rows = saved_rows()
+  _ = Fs.files.swap_remove("farm.json")
+  expect desk.press("dy").contains("Press r")
+
+  screen = desk.press("r")
+  expect desk.app.row_count() == 13 and saved_rows() == rows
+  expect screen.contains("The file was gone")
+  _ = desk.press("u")
+  expect saved_rows().size == 14
+}
+
 test "wherever a save fails, the table is what the file holds, or else says to read it again" {
   var desk = empty_desk()
   _ = desk.press(

@@ -41,6 +41,9 @@ pub type App {
   // The table shows just the rows that were last read from the file or saved to it.
   claim @casebook.entries == @file.rows
 
+  // It may be their only copy, so it gives them up only for rows that a file holds.
+  claim every method { @file.exists() or @casebook.entries == (old @casebook).entries }
+
 pub fn App.open(path: Path) -> App {
   (file, casebook) = case_file.open(path)
   var app = App { file, casebook: Frozen.of(casebook) }
@@ -215,7 +218,7 @@ fn App.save_and_show(edit self, take changed: Frozen<Casebook>, row: Size) {
 
 // Keeps the same chain on the screen, if it's still there.
 fn App.show(edit self, take file: CaseFile, take casebook: Frozen<Casebook>, row: Size) {
-  proved require casebook.entries == file.rows
+  proved require file.exists(), casebook.entries == file.rows
 
   shown = @chain()?.tract
   @chain_index = casebook.title.chains.find_where(chain => some(chain.tract) == shown) else 0

@@ -32,4 +32,4 @@ The spec is silent on these points of law. Each has been decided as follows, and
 - Each receiver of a flagged document is a claimant. A claim follows its holder's later deeds and inheritances, and leaves them only when a document gives `all`, or more. One that gives 1/2 of the whole leaves them the claim, even if that's all they hold. The flag itself always stays.
 - A row's number is its place in the table, so it changes when an earlier row is added.
 - If the disk fails just as a save ends, the file may have a change that the table doesn't. The program then says so, and `r` shows what the file holds.
-- If something else changes the file, saves are refused until `r` reads it again. That also forgets what could be undone.
+- If something else changes the file, saves are refused until `r` reads it again. That also forgets what could be undone. If the file is gone, `r` keeps the table and saves it again.

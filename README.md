@@ -77,6 +77,7 @@ The proofs start from the documents as they were read from the rows. They cover 
 
 **Saving**
 - The table has just the rows that were last read from the file, or saved to it with success. Turning rows into JSON and back is only tested.
+- The table never gives up its rows because their file is missing.
 - Nothing but a save writes the file, and a save goes ahead only if it finds the file as it was last read or written, or with the new rows already.
 
 One thing is checked on every call, and not proved: that reducing a fraction leaves no remainder.

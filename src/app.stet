@@ -42,7 +42,9 @@ pub type App {
   claim @casebook.entries == @file.rows
 
   // It may be their only copy, so it gives them up only for rows that a file holds.
-  claim every method { @file.exists() or @casebook.entries == (old @casebook).entries }
+  claim every method {
+    @file.exists() or @casebook.entries == (old @casebook).entries
+  }
 
 pub fn App.open(path: Path) -> App {
   (file, casebook) = case_file.open(path)
@@ -192,8 +194,25 @@ pub fn App.reload(edit self) {
     return
   }
 
-  (@earlier, @notice) = ([], "Read the file again.")
-  @show(file, Frozen.of(casebook), @row)
+  if file.exists() {
+    (@earlier, @notice) = ([], "Read the file again.")
+    @show(file, Frozen.of(casebook), @row)
+  } else if @file.exists() {
+    @put_back(file)
+  } else {
+    @notice = "There's no file to read yet."
+  }
+}
+
+fn App.put_back(edit self, take missing: CaseFile) {
+  var file = missing
+  file.save(@casebook.entries) catch e {
+    @notice = "The file is gone, so don't quit until r has saved these rows again: {e.message}."
+    return
+  }
+
+  @notice = "The file was gone, so these rows have been saved to it again."
+  @show(file, @casebook, @row)
 }
 
 fn why_not(done: Str, error: FileError) -> Text {

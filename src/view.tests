@@ -288,6 +288,24 @@ test "a file that's been removed since it was opened doesn't take the table with
   expect saved_rows().size == 14
 }
 
+test "wherever putting a removed file back fails, the rows are kept and r tries again" {
+  var desk = hale_desk()
+  rows = saved_rows()
+  _ = Fs.files.swap_remove("farm.json")
+  Fs.failing_changes = [each(0..8)]
+  screen = desk.press("r")
+  Fs.failing_changes = []
+  expect desk.app.row_count() == 14 and (screen.contains("don't quit") or saved_rows() == rows)
+
+  _ = desk.press("r")
+  expect desk.app.row_count() == 14 and saved_rows() == rows
+}
+
+test "r doesn't create the file of a new table" {
+  var desk = empty_desk()
+  expect desk.press("r").contains("no file to read yet") and not Fs.files.has("farm.json")
+}
+
 test "wherever a save fails, the table is what the file holds, or else says to read it again" {
   var desk = empty_desk()
   _ = desk.press(

@@ -246,6 +246,12 @@ test "a fraction that's too long for its column is never shown in part" {
   expect screen.contains("(long) (long)") and screen.contains("Ann 1/1234567890123456789")
 }
 
+test "a narrow screen doesn't cut the end off a share" {
+  var desk = empty_desk((40, 24))
+  _ = desk.press("a1871\r\rPatent 1\rThe State\rConsolidated-Petroleum\rNorth\r\r1/16{save}")
+  expect desk.press("").contains("… 1/16 ╭")
+}
+
 test "a short screen leaves half of its rows for the table" {
   var desk = hale_desk((80, 14))
   expect desk.press(home).contains("4 1921 Deed")

@@ -10,8 +10,6 @@ import ./wording
 const heading_rows = 2
 const gap = 2
 
-// A longer name ends in an ellipsis. A longer fraction is left out, since part of one would
-// mislead.
 const widest_column = 16
 
 // From this width on, there's room for whole dates and for each document's share.
@@ -135,10 +133,11 @@ fn columns_that_fit(
   room: Int,
 ) -> (Size, List<Column>) {
   selected = holders.find(app.holder) else panic("the selected holder has a column")
-  var columns: List<Column> = [column_of(app, chain, app.holder, rows)]
+  max_width = (room - gap).clamp(0, widest_column)
+  var columns: List<Column> = [column_of(app, chain, app.holder, rows, max_width)]
   var start = selected, used = gap + columns[0].width
   for at in List.filled_by(holders.size, at => at).sorted_by(at => (at - selected).abs())[1..] {
-    column = column_of(app, chain, holders[at], rows)
+    column = column_of(app, chain, holders[at], rows, max_width)
     used += gap + column.width
     if used > room { break }
     columns.insert(if at < selected { 0 } else { columns.size }, column)
@@ -148,13 +147,17 @@ fn columns_that_fit(
   (start, columns)
 }
 
-fn column_of(app: App, chain: Chain, holder: Holder, rows: [Size]) -> Column {
+// A name that's too long ends in an ellipsis. A fraction is left out, since part of one would
+// mislead.
+fn column_of(app: App, chain: Chain, holder: Holder, rows: [Size], max_width: Size) -> Column {
   heading = in_two_lines(wording.holder_name(holder))
   history = chain.ledger.history(holder)
-  cells = rows.map(row => cell_of(app, holder, row, history.after(row - 1), history.after(row)))
+  cells = rows.map(
+    row => cell_of(app, holder, row, history.after(row - 1), history.after(row), max_width)
+  )
   widest =
     (cells.map(cell => cell.text) + heading).map(text => unicode.display_width(text)).max() else 0
-  Column { heading, cells, width: min(widest, widest_column), is_selected: holder == app.holder }
+  Column { heading, cells, width: min(widest, max_width), is_selected: holder == app.holder }
 }
 
 // Breaks a name at the space nearest to its middle.
@@ -165,7 +168,14 @@ fn in_two_lines(name: Str) -> [Text; 2] {
 }
 
 // A share that the row changed is bold, and one that's unresolved is yellow.
-fn cell_of(app: App, holder: Holder, row: Size, before: Fraction, share: Fraction) -> Cell {
+fn cell_of(
+  app: App,
+  holder: Holder,
+  row: Size,
+  before: Fraction,
+  share: Fraction,
+  max_width: Size,
+) -> Cell {
   reverse_video = row == app.row and holder == app.holder
   has_changed = share != before
   if share.is_zero() {
@@ -176,7 +186,7 @@ fn cell_of(app: App, holder: Holder, row: Size, before: Fraction, share: Fractio
   }
 
   style = Style { bold: has_changed, reverse: reverse_video }
-  text = if "{share}".size < widest_column { "{share}" } else { "(long)" }
+  text = if "{share}".size < max_width { "{share}" } else { "(long)" }
   match app.title().standing_after(row, holder) {
     :living => Cell {
       text,

@@ -36,6 +36,9 @@ test "receivers that can't be what the examiner meant are refused" {
     "Bob (1/4), Cy",
     "1/4 Bob, Cy",
     "Bob, 1/4",
+    "Bob 1/2,560, Cy",
+    "Bob 1 / 4, Cy",
+    "Bob 25 %, Cy",
     "Bob Hale, Jr.",
     "Bob\x1b[2J",
   )

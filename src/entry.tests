@@ -95,3 +95,30 @@ test "portions that are accepted total one" (stated: List<(u8, u8)?>) {
   receivers = read_receivers(items.join(", ")) catch _ { return }
   expect fraction.total(receivers.list.map(receiver => receiver.portion)) == of("1")
 }
+
+type Denominator = Int where 2 <= it <= 99_999
+
+test "however a fraction is written in figures, it's read exactly or refused" (
+  bottom: Denominator,
+) {
+  for slash in ["/", "\\", "\u{2044}", "\u{2215}", "\u{ff0f}"] {
+    for bar in ["{slash}", " {slash}", "{slash} ", " {slash} "] {
+      for below in ["{bottom}", bottom.with_commas()] {
+        typed = "Mary 1{bar}{below}, Ann"
+        read_as = portions(typed) catch _ { continue }
+        expect (typed, read_as) == (typed, "Mary=1/{bottom} Ann={bottom - 1}/{bottom}")
+      }
+    }
+  }
+}
+
+test "a percentage or a decimal is refused" (number: u16) {
+  for portion in ["{number}%", "{number} %", "0.{number}", "0,{number}", "1,{number} %"] {
+    expect read_receivers("Mary {portion}, Ann") fails Problem { field: :receivers, .. }
+  }
+}
+
+test "a name can have figures or slashes that aren't a portion" {
+  name = each("Trust No. 2", "3M Co", "Ann a/k/a Annie", "Hale Trust u/a/d 1990", "?", "山田")
+  expect portions("{name} 1/4, Bob") == "{name}=1/4 Bob=3/4"
+}

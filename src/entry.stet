@@ -108,15 +108,29 @@ fn check_name(name: Str, field: Field) {
     fail Problem { field, message: "Leave out the comma before {name}" }
   }
 
-  for word in unicode.nfkc(name).words() {
-    if word.bytes.any(byte => byte.is_digit())
-        and word.chars.any(char => char is '/' | '\u{2044}' | '%' | '.') {
-      fail Problem {
-        field,
-        message: "In \"{name}\", a portion goes after a receiver, as in Ann 1/3.",
-      }
+  if name.bytes.all(byte => byte.is_digit()) {
+    fail Problem { field, message: "{name} isn't a name. Write a portion with no comma in it." }
+  }
+
+  if has_portion(name) {
+    fail Problem {
+      field,
+      message: "In \"{name}\", a portion goes after a receiver, as in Ann 1/3.",
     }
   }
+}
+
+const other_slashes: List<Text> = ["\\", "\u{2044}", "\u{2215}"]
+
+// Whether any of it looks like a fraction, a percentage or a decimal.
+fn has_portion(name: Str) -> Bool {
+  var plain = unicode.nfkc(name)
+  for slash in other_slashes { plain = plain.replace(slash, "/") }
+
+  closed_up = plain.replace(" /", "/").replace("/ ", "/").replace(" %", "%")
+  closed_up.words().any(word => {
+    word.bytes.any(byte => byte.is_digit()) and word.chars.any(char => char is '/' | '%' | '.')
+  })
 }
 
 // Reads a list such as "Mary 1/3, Ann, Bob". Those with no portion divide the rest equally.

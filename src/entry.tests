@@ -40,6 +40,11 @@ test "receivers that can't be what the examiner meant are refused" {
     "Bob 1 / 4, Cy",
     "Bob 25 %, Cy",
     "Bob Hale, Jr.",
+    "First National Bank, N.A.",
+    "Redbud Oil, Co.",
+    "Bob Hale, et ux.",
+    "Bob Hale, Esq.",
+    "Ann Hale, his wife",
     "Bob\x1b[2J",
   )
   expect Entry { ..deed, receivers }.read() fails Problem { field: :receivers, .. }

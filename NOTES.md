@@ -29,7 +29,7 @@ The spec is silent on these points of law. Each has been decided as follows, and
 - An inheritance shows that its giver is dead from that row on. A later inheritance can pass on what's left in the estate.
 - Nobody is presumed dead, however long ago they last appeared.
 - Names of people and parcels ignore case and spacing, and are shown as they first appear. Two people with one name need something to tell them apart, such as Sr. and Jr. A name can't have a comma or a semicolon.
-- A person's name is refused if it's just a number, or if part of it looks like a fraction, a percentage or a decimal. A file with such a row doesn't open, and the message gives the row to mend.
+- A person's name is refused if it's just a number or a usual ending such as Jr., N.A. or et ux., or if part of it looks like a fraction, a percentage or a decimal. A file with such a row doesn't open, and the message gives the row to mend.
 - Each receiver of a flagged document is a claimant. A claim follows its holder's later deeds and inheritances, and leaves them only when a document gives `all`, or more. One that gives 1/2 of the whole leaves them the claim, even if that's all they hold. The flag itself always stays.
 - A row's number is its place in the table, so it changes when an earlier row is added.
 - If the disk fails just as a save ends, the file may have a change that the table doesn't. The program then says so, and `r` shows what the file holds.

@@ -37,7 +37,10 @@ pub data Problem { field: Field, message: Text }
 
 // After a comma, one of these would be read as another person, and be given a share.
 const name_suffixes: List<Text> = [
-  "jr", "sr", "ii", "iii", "iv", "inc", "llc", "ltd", "lp", "trustee",
+  "jr", "sr", "ii", "iii", "iv", "esq", "md", "inc", "incorporated", "co", "company", "corp",
+  "corporation", "llc", "llp", "pllc", "ltd", "limited", "lp", "pc", "na", "trustee", "trustees",
+  "executor", "executrix", "administrator", "administratrix", "guardian", "deceased", "et al",
+  "et ux", "et vir", "his wife", "her husband", "husband and wife", "a widow", "a widower",
 ]
 
 // Fails with the first field that's wrong.

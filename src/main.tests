@@ -109,6 +109,14 @@ test "a sale of every parcel lists the same, however it's asked for" {
   )
 }
 
+test "--parcel ignores extra spaces, as a row does" {
+  Terminal.attached = false
+  Fs.files["farm.json"] = copy hale_farm
+  Env.arguments = ["farm.json", "--signatures", "--parcel"]
+  Env.arguments.push(each(" Home  Place ", "Home\u{a0}Place"))
+  expect main() == 0 and Stdout.out.contains("minerals in Home Place\n")
+}
+
 test "a mistyped file or parcel is an error, and not a list with nobody on it" {
   Terminal.attached = false
   Fs.files["farm.json"] = copy hale_farm

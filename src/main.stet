@@ -62,8 +62,8 @@ fn print_signatures(app: App, options: Options) -> u8 {
 
   var names = List<Text>()
   for typed in options.parcels {
-    name = app.title().parcels
-        .first_where(parcel => unicode.name_key(parcel) == unicode.name_key(typed))
+    key = unicode.name_key(unicode.words(typed).join(" "))
+    name = app.title().parcels.first_where(parcel => unicode.name_key(parcel) == key)
       else return complain("no document names the parcel {typed}")
     names.push_unique(name)
   }

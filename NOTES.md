@@ -8,6 +8,16 @@ The spec is silent on these points of law. Each has been decided as follows, and
 - **What does a deed dated after its signer's death pass?** Nothing. An executor's deed is entered as an inheritance.
 - **Who gets a share that's left to someone who has already died?** That person's estate, where it stays unresolved. Nothing lapses, and heirs are never guessed.
 - **Do spouses, life tenants, lenders or lessees sign?** Only if a row gives them a share. The program knows about shares alone.
+- **Is a share sold twice if a deed of `all` parcels follows the sale of one?** No. It passes what its giver still holds, with no flag, and its buyer has no claim to the parcel that was sold.
+- **Does a claimant who deeds 1/2 of the whole, which is all they hold, still sign a release?** Yes, as well as their buyer. Only a document that gives `all` takes a claim away.
+
+It's also silent on these mistakes, none of which is flagged. Should any be?
+
+- **A death under a misspelled name.** The real holder stays on the list as a living signer. The form does say that the name is new. `T.J. Mercer` and `T. J. Mercer` are two names.
+- **One document entered twice.** Two rows of 1/2 of the giver's share pass 3/4. Rows may share a reference, since one document can take several.
+- **Receivers that are written in words.** `Ann, Bob and Cy` is two receivers with a half each, since a firm's name can have "and" in it. `Mary one-third` is a name, and so is an unusual ending after a comma. The form lists each new name.
+- **A date in the future,** such as 2920 for 1920. The row takes effect, and the list of signatures counts it.
+- **A stray `u`.** It takes back the last change and saves at once. It doesn't say what it undid, and there's no redo.
 
 ## Rules that must always hold
 1. Each right in each parcel always totals exactly one, counting unresolved shares. Nothing is ever rounded.
@@ -28,7 +38,7 @@ The spec is silent on these points of law. Each has been decided as follows, and
 - A root of title gives a share of the whole, out of what no earlier root accounts for.
 - An inheritance shows that its giver is dead from that row on. A later inheritance can pass on what's left in the estate.
 - Nobody is presumed dead, however long ago they last appeared.
-- Names of people and parcels ignore case and spacing, and are shown as they first appear. Two people with one name need something to tell them apart, such as Sr. and Jr. A name can't have a comma or a semicolon.
+- Names of people and parcels ignore case and extra spaces, and are shown as they first appear. Two people with one name need something to tell them apart, such as Sr. and Jr. A name can't have a comma or a semicolon.
 - A person's name is refused if it's just a number or a usual ending such as Jr., N.A. or et ux., or if part of it looks like a fraction, a percentage or a decimal. A file with such a row doesn't open, and the message gives the row to mend.
 - Each receiver of a flagged document is a claimant. A claim follows its holder's later deeds and inheritances, and leaves them only when a document gives `all`, or more. One that gives 1/2 of the whole leaves them the claim, even if that's all they hold. The flag itself always stays.
 - A row's number is its place in the table, so it changes when an earlier row is added.

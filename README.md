@@ -50,7 +50,7 @@ Enter goes to the next field, Ctrl-N finishes a known name, and Ctrl-S saves. Th
 A share is *unresolved* if it's still in a dead person's estate, or if no root of title accounts for it. The program does the arithmetic of shares, and not the law of any state. NOTES.md says what it assumes.
 
 ## What's proved
-The proofs start from the documents as they were read from the rows. They cover every call that returns, and don't rule out a crash.
+The proofs start from the documents as they were read from the rows. That each document says what its row does is only tested. The proofs cover every call that returns, and don't rule out a crash.
 
 **Shares**
 - Adding, subtracting, multiplying and comparing fractions is exact, at any size.
@@ -64,7 +64,7 @@ The proofs start from the documents as they were read from the rows. They cover 
 - Someone is dead from the first death or inheritance that names them as the giver. A later deed of theirs passes nothing.
 - In each right that it names, a document is flagged exactly if its giver holds nothing, holds less than it gives, or signed a deed after dying. But one that gives the giver's share of `all` parcels isn't flagged where they hold nothing, if they hold some of another right that it names. That exception is proved of the step that applies one document, and only tested of a whole examination. Showing the flags is only tested too.
 - The shares that are looked up for an earlier row are those that were held after it.
-- No row is lost or repeated when the rows are put in order, and none comes before a row with an earlier date. Comparing two dates is only tested.
+- No row is lost or repeated when the rows are put in order, and none comes before a row with an earlier date. Comparing two dates is only tested. So is the order where dates leave it open, and that adding, editing, moving or deleting a row keeps the others.
 
 **Tracing**
 - Every share is exactly what the recorded transfers add up to. Each giver had received some before giving, back to a root of title.
@@ -73,7 +73,7 @@ The proofs start from the documents as they were read from the rows. They cover 
 **Signatures**
 - The list is made from every present share in what's being sold, each once and under its holder, and from no other share.
 - Its claimants are just those whom the rule in NOTES.md gives, in what's being sold. A flagged document always has one, and no other document has any.
-- The list has a line for each of those holders and claimants, and one for each share. Their wording, order and headings, and the totals at the end, are only tested.
+- The list has a line for each of those holders and claimants. That the right shares and claims are printed under each name is only tested, as are the wording, the headings and the totals at the end.
 
 **Saving**
 - The table has just the rows that were last read from the file, or saved to it with success. Turning rows into JSON and back is only tested.

@@ -1,23 +1,7 @@
 # Notes
 
 ## Open questions
-The spec is silent on these points of law. Each has been decided as follows, and the owner should confirm it.
-
-- **Who wins when a share is sold twice?** The earlier date. Recording acts, notice and adverse possession aren't applied. The later buyer is listed as a claimant, who should sign a release.
-- **Does a share that's acquired later mend an earlier deed that gave too much?** No. After-acquired title isn't applied, and the flag stays.
-- **What does a deed dated after its signer's death pass?** Nothing. An executor's deed is entered as an inheritance.
-- **Who gets a share that's left to someone who has already died?** That person's estate, where it stays unresolved. Nothing lapses, and heirs are never guessed.
-- **Do spouses, life tenants, lenders or lessees sign?** Only if a row gives them a share. The program knows about shares alone.
-- **Is a share sold twice if a deed of `all` parcels follows the sale of one?** No. It passes what its giver still holds, with no flag, and its buyer has no claim to the parcel that was sold.
-- **Does a claimant who deeds 1/2 of the whole, which is all they hold, still sign a release?** Yes, as well as their buyer. Only a document that gives `all` takes a claim away.
-
-It's also silent on these mistakes, none of which is flagged. Should any be?
-
-- **A death under a misspelled name.** The real holder stays on the list as a living signer. The form does say that the name is new. `T.J. Mercer` and `T. J. Mercer` are two names.
-- **One document entered twice.** Two rows of 1/2 of the giver's share pass 3/4. Rows may share a reference, since one document can take several.
-- **Receivers that are written in words.** `Ann, Bob and Cy` is two receivers with a half each, since a firm's name can have "and" in it. `Mary one-third` is a name, and so is an unusual ending after a comma. The form lists each new name.
-- **A date in the future,** such as 2920 for 1920. The row takes effect, and the list of signatures counts it.
-- **A stray `u`.** It takes back the last change and saves at once. It doesn't say what it undid, and there's no redo.
+None.
 
 ## Rules that must always hold
 1. Each right in each parcel always totals exactly one, counting unresolved shares. Nothing is ever rounded.
@@ -28,8 +12,21 @@ It's also silent on these mistakes, none of which is flagged. Should any be?
 6. The list of signatures leaves out nobody who holds a share, and shows every share that nobody can sign for.
 7. A row that the table shows has been saved, and a file that can't be read is never overwritten.
 
+## Points of law
+The owner has confirmed each of these.
+
+- A share that's sold twice goes by the earlier date. Recording acts, notice and adverse possession aren't applied. The later buyer is listed as a claimant, who should sign a release.
+- A share that's acquired later doesn't mend an earlier deed that gave too much, and the flag stays.
+- A deed dated after its signer's death passes nothing. An executor's deed is entered as an inheritance.
+- A share that's left to someone who has already died goes to their estate, where it stays unresolved. Nothing lapses, and heirs are never guessed.
+- Spouses, life tenants, lenders and lessees sign only if a row gives them a share. The program knows about shares alone.
+- A deed of `all` parcels that follows the sale of one doesn't sell it twice. It passes what its giver still holds, with no flag, and its buyer has no claim to the parcel that was sold.
+- A claimant who deeds 1/2 of the whole, which is all they hold, still signs a release, as well as their buyer. Only a document that gives `all` takes a claim away.
+
 ## Other rules
 - Rows take effect in order of date. Where the dates leave that open, as with one day twice or 1938 and 1938-03-02, the row entered later goes later until it's moved. Editing a date keeps that order, unless the new date rules it out.
+- A deed that's entered after a death which could be of the same date is flagged, and passes nothing, until it's moved.
+- A date in the future is accepted. Its row takes effect, and the list of signatures counts it.
 - "The giver's share" is what they hold just before that row. So two rows that each give half of it leave a quarter.
 - When a document gives too much, what the giver held still passes, and the receivers divide it by their portions.
 - A share above one is accepted and flagged. A share of zero is refused, and so are portions that don't total one.
@@ -40,6 +37,7 @@ It's also silent on these mistakes, none of which is flagged. Should any be?
 - Nobody is presumed dead, however long ago they last appeared.
 - Names of people and parcels ignore case and extra spaces, and are shown as they first appear. Two people with one name need something to tell them apart, such as Sr. and Jr. A name can't have a comma or a semicolon.
 - A person's name is refused if it's just a number or a usual ending such as Jr., N.A. or et ux., or if part of it looks like a fraction, a percentage or a decimal. A file with such a row doesn't open, and the message gives the row to mend.
+- A portion in words, as in `Mary one-third`, stays a name, and so does an unusual ending after a comma. The form lists each new name.
 - Each receiver of a flagged document is a claimant. A claim follows its holder's later deeds and inheritances, and leaves them only when a document gives `all`, or more. One that gives 1/2 of the whole leaves them the claim, even if that's all they hold. The flag itself always stays.
 - A row's number is its place in the table, so it changes when an earlier row is added.
 - If the disk fails just as a save ends, the file may have a change that the table doesn't. The program then says so, and `r` shows what the file holds.

@@ -55,6 +55,12 @@ test "unresolved shares are findings until a document passes them on" {
   expect described(start + [will("Ann", "Cy"), Entry { ..root("Cy"), rights: :minerals }]) == []
 }
 
+test "the death of someone whom only a later row names as a receiver isn't a break in the chain" {
+  expect described([root("Ann"), death("bob"), will("Ann", "Bob, Cy")]) == [
+    "#2 North surface and minerals. Never passed on: bob has died, and no document passes on 1/2 of the whole.",
+  ]
+}
+
 test "there's a finding for just the flags and unresolved shares that the model has" (
   events: Events,
 ) {

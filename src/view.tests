@@ -349,3 +349,45 @@ test "a row shows each of its flags" {
   )
   expect screen.contains("! North minerals. No root of title: no root accounts for the whole.")
 }
+
+// The keys that add a root of title of 1900, for all of Farm.
+fn farm_root(receivers: Str) -> Text {
+  "a1900\r\rPatent 1\rThe State\r{receivers}\rFarm\r\rall{save}"
+}
+
+test "a death under a misspelled name is flagged and cited until it's mended" {
+  var desk = empty_desk((120, 30))
+  screen =
+    desk.press(farm_root("T. J. Mercer") + "a1950\r{right}{right}\rObituary\rT.J. Mercer{save}")
+  expect screen.contains("1 flag ") and screen.contains("! 2 1950 Death")
+  expect screen.contains("Total 1: T. J. Mercer 1")
+  expect desk.press("f").contains(
+    "#2 Death, 1950, Obituary Break in the chain: no document gives T.J. Mercer anything. Check the spelling."
+  )
+
+  heading = "Deaths of people to whom no document gives anything"
+  for keys in ["\rs", "mm"] {
+    list = desk.press(keys)
+    expect list.contains("Owners who must sign [ ] T. J. Mercer") and not list.contains("Claimants")
+    expect list.contains(
+      "{heading} [!] T.J. Mercer: check the spelling in #2 Death, 1950, Obituary"
+    )
+  }
+
+  _ = desk.press("qe{down.repeat(3)}{erase}T. J. Mercer{save}")
+  flags = desk.press("f")
+  expect flags.contains("1 flag ") and not flags.contains("Break in the chain")
+  expect flags.contains(
+    "Never passed on: T. J. Mercer has died, and no document passes on the whole."
+  )
+  expect not desk.press("qs").contains(heading)
+}
+
+test "a death is flagged and cited even if it's the only row" {
+  var desk = empty_desk()
+  screen = desk.press("a1900\r{left}\rObituary\rZed{save}")
+  expect screen.contains("1 flag ") and screen.contains("Zed died. ! Break in the chain")
+  expect desk.press("f").contains("no document gives Zed anything")
+  expect desk.press("\r").contains("! 1 1900 Death") and desk.app.screen is :table
+  expect desk.press("s").contains("Zed: check the spelling in #1 Death")
+}

@@ -70,6 +70,11 @@ test "there's a finding for just the flags and unresolved shares that the model 
 
   found = of(examined(history.map(event => model.typed(event))))
   expect found.map(finding => finding.row).is_sorted()
+
+  // An inheritance from such a person is flagged in its chains, below.
+  expect found.filter(finding => finding.chains.is_empty()).map(finding => Int(finding.row))
+    == model.unmatched_deaths(history).filter(row => history[row].kind is :death)
+
   for tract, parts in state.parts {
     var flagged = List<Int>(), unresolved = List<Text>()
     for finding in found.filter(finding => finding.chains.has(tract)) {

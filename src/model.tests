@@ -157,6 +157,14 @@ fn receivers(event: Event) -> List<Person> {
   if event.split is :sole { [event.receiver] } else { [event.receiver, next(event.receiver)] }
 }
 
+// The rows that show the death of someone who's a receiver in no row.
+pub fn unmatched_deaths(history: [Event]) -> List<Int> {
+  named = history.filter(event => event.kind is not :death).flat_map(event => receivers(event))
+  List
+    .filled_by(history.size, row => row)
+    .filter(row => history[row].kind is :death | :inheritance and not named.has(history[row].giver))
+}
+
 fn Model.pass_claims(edit self, event: Event, tract: Int) {
   passed = @claims.filter(promise => promise.person == event.giver and promise.tract == tract)
   if event.amount is :entire | :too_much { @claims.retain(promise => not passed.has(promise)) }

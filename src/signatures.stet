@@ -5,7 +5,7 @@ import ./document { Parcels, Rights, Tract }
 import ./fraction { Fraction }
 import ./ledger { Holder }
 import ./report { Line }
-import ./title { Standing, Title }
+import ./title { Standing, Title, is_unmatched_death }
 import ./wording { holder_name, of_the_whole, tract_name }
 
 pub data Sale { parcels: Parcels = :all_parcels, rights: Rights = :both }
@@ -233,6 +233,14 @@ pub fn lines(title: Title, sale: Sale) -> List<Line> {
       if is_sold(sale, chain.tract) and is_claimed(title, chain, claimed) {
         result.has(name_line(title, claimed.holder))
       }
+    }
+  }
+
+  // Whatever is sold, it isn't silent about the death of someone to whom no document gives
+  // anything.
+  claim every row in 0..title.documents.size {
+    if is_unmatched_death(title.documents, row) {
+      any line in result { line.text.contains(cite(title, row)) }
     }
   }
 

@@ -134,7 +134,12 @@ fn model_sheet(history: [Event], state: Model, tracts: [Int]) -> List<Text> {
     }
   }
 
-  headed("Owners who must sign", owners)
+  deaths = model.unmatched_deaths(history).map(row => {
+    "[!] {history[row].giver.name}: check the spelling in {model_citation(history, row)}"
+  })
+
+  headed("Deaths of people to whom no document gives anything", deaths)
+    + headed("Owners who must sign", owners)
     + headed("Unresolved shares, which nobody can sign for yet", unresolved)
     + headed("Claimants under flagged documents, who should sign a release", releases)
     + headed("What the owners can convey", tracts.map(tract => model_coverage(state, tract)))

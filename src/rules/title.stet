@@ -45,6 +45,15 @@ pub spec fn is_dead_after(row: Int, documents: [Document], holder: Holder) -> Bo
     and any at, document in documents { at <= row and shows_dead(document, name) }
 }
 
+// The row shows the death of someone whom no document, earlier or later, names as a receiver.
+pub spec fn is_unmatched_death(documents: [Document], row: Int) -> Bool {
+  0 <= row < documents.size
+    and documents[row].kind is :death | :inheritance
+    and not any other in documents {
+      other.grant is some(grant) and grant.receivers.has(:person(documents[row].giver))
+    }
+}
+
 // A deed whose signer had already died.
 pub spec fn is_void(documents: [Document], row: Int) -> Bool {
   0 <= row < documents.size

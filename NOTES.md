@@ -1,7 +1,7 @@
 # Notes
 
 ## Open questions
-None.
+- **Should the list of signatures cite an inheritance from someone to whom no document gives anything?** It does, with the deaths, since an inheritance shows a death too and rule 8 would fail without it. The row gets no second flag.
 
 ## Rules that must always hold
 1. Each right in each parcel always totals exactly one, counting unresolved shares. Nothing is ever rounded.
@@ -11,6 +11,7 @@ None.
 5. Every present share traces back through named documents to a root of title.
 6. The list of signatures leaves out nobody who holds a share, and shows every share that nobody can sign for.
 7. A row that the table shows has been saved, and a file that can't be read is never overwritten.
+8. No list of signatures is silent about the death of someone to whom no document gives anything.
 
 ## Points of law
 The owner has confirmed each of these.
@@ -34,6 +35,7 @@ The owner has confirmed each of these.
 - `all` parcels means every parcel that some row names. A root of title has to name its own.
 - A root of title gives a share of the whole, out of what no earlier root accounts for.
 - An inheritance shows that its giver is dead from that row on. A later inheritance can pass on what's left in the estate.
+- The flag on a death that matches no receiver belongs to no parcel, so its mark is red in all of them. It changes no share and makes no claimant.
 - Nobody is presumed dead, however long ago they last appeared.
 - Names of people and parcels ignore case and extra spaces, and are shown as they first appear. Two people with one name need something to tell them apart, such as Sr. and Jr. A name can't have a comma or a semicolon.
 - A person's name is refused if it's just a number or a usual ending such as Jr., N.A. or et ux., or if part of it looks like a fraction, a percentage or a decimal. A file with such a row doesn't open, and the message gives the row to mend.

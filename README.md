@@ -47,6 +47,8 @@ Enter goes to the next field, Ctrl-N finishes a known name, and Ctrl-S saves. Th
 | Parcels, Rights | `Home Place, Creek Forty` or `all`; and surface, minerals or both |
 | Share, Of | `all`, `1/2` or `1/2 of 1/3`; and whether that's of the giver's share or of the whole |
 
+A death is flagged as a break in the chain if no row, earlier or later, names that person as a receiver, and every list of signatures cites it at the top. That catches `T.J. Mercer` for `T. J. Mercer`, since names match only if they differ in nothing but case and extra spaces. It can't catch a misspelling that some row also has as a receiver: another person's name, such as `John Hale` for `John Hale Jr.`, or the same slip made twice.
+
 A share is *unresolved* if it's still in a dead person's estate, or if no root of title accounts for it. The program does the arithmetic of shares, and not the law of any state. NOTES.md says what it assumes.
 
 ## What's proved
@@ -73,6 +75,7 @@ The proofs start from the documents as they were read from the rows. That each d
 **Signatures**
 - The list is made from every present share in what's being sold, each once and under its holder, and from no other share.
 - Its claimants are just those whom the rule in NOTES.md gives, in what's being sold. A flagged document always has one, and no other document has any.
+- Whatever is being sold, the list cites each death or inheritance of someone whom no document names as a receiver. That such a death is flagged, and that no other is cited with them, is only tested.
 - The list has a line for each of those holders and claimants. That the right shares and claims are printed under each name is only tested, as are the wording, the headings and the totals at the end.
 
 **Saving**

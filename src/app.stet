@@ -122,11 +122,11 @@ pub fn App.show_signatures(edit self, sale: Sale) {
   @screen = :signatures(sale, Frozen.of(signatures.lines(@title(), sale)))
 }
 
-// Shows the row and the chain that a finding is about.
+// Shows the row and any chain that a finding is about.
 pub fn App.go_to_finding(edit self, index: Size) {
   finding = @casebook.findings.get(index) else return
   (@row, @holder, @screen) = (finding.row, finding.holder, :table)
-  @select_chain(finding.chains[0])
+  @select_chain(finding.chains.first() else @chain_index)
 }
 
 pub fn App.start_adding(edit self) {

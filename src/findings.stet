@@ -5,7 +5,8 @@ import ./ledger { Holder }
 import ./title { Holding, Title }
 import ./wording { of_the_whole, row_number }
 
-// `chains` has the position in the title of each chain that the finding applies to.
+// `chains` has the position in the title of each chain that the finding applies to. It's empty for
+// a death that matches no receiver, which could belong in any of them.
 pub data Finding { row: Size, text: Text, holder: Holder, chains: List<Size> }
 
 // Returns them in the order of their rows. One that's the same in several chains comes once.
@@ -19,7 +20,16 @@ pub fn of(title: Title) -> List<Finding> {
     }
   }
 
-  found.values().sorted_by(finding => finding.row)
+  // An inheritance from such a person is already flagged in the chains that it names.
+  deaths = title.unmatched_deaths().filter(row => title.documents[row].kind is :death)
+  (found.values() + deaths.map(row => of_death(title.documents[row], row))).sorted_by(
+    finding => finding.row
+  )
+}
+
+fn of_death(document: Document, row: Size) -> Finding {
+  text = "Break in the chain: no document gives {document.giver} anything. Check the spelling."
+  Finding { row, text, holder: document.source(), chains: [] }
 }
 
 fn of_flag(document: Document, flag: Flag) -> Finding {
@@ -70,8 +80,12 @@ fn first_mention(title: Title, parcel: Text) -> Size {
   }) else panic("each parcel is named by some document")
 }
 
+pub fn Finding.with_place(self, title: Title) -> Text {
+  if @chains.is_empty() { @text } else { "{@place(title)}. {@text}" }
+}
+
 // Such as "North minerals, South surface and minerals".
-pub fn Finding.place(self, title: Title) -> Text {
+fn Finding.place(self, title: Title) -> Text {
   tracts = @chains.map(index => title.chains[index].tract)
   tracts
     .chunks_by(tract => tract.parcel)

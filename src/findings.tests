@@ -4,7 +4,7 @@ import ./model { Events, Model, Person }
 
 fn described(entries: [Entry]) -> List<Text> {
   title = examined(entries)
-  of(title).map(finding => "#{finding.row + 1} {finding.place(title)}. {finding.text}")
+  of(title).map(finding => "#{finding.row + 1} {finding.with_place(title)}")
 }
 
 fn giving(share: Str, entry: Entry) -> Entry { Entry { ..entry, share, basis: :whole } }
@@ -35,8 +35,10 @@ test "each other kind of flag has its own words" {
       "Granted twice: this root gives the whole, but nothing was left after #1. Nothing passes.",
     ),
   )
-  expect described([root("Ann, Bob"), deed("Ann", "Cy"), death("Flo"), entry])
-    == ["#4 North surface and minerals. {text}"]
+  expect described([root("Ann, Bob"), deed("Ann", "Cy"), death("Flo"), entry]) == [
+    "#3 Break in the chain: no document gives Flo anything. Check the spelling.",
+    "#4 North surface and minerals. {text}",
+  ]
 }
 
 test "a root can't give more than the whole" {

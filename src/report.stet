@@ -12,7 +12,7 @@ fn sentence_and_flags(casebook: Casebook, row: Size) -> List<Line> {
   var lines: List<Line> = [Line { text: wording.sentence(casebook.title.documents[row]) }]
   for finding in casebook.findings {
     if finding.row != row { continue }
-    lines.push(Line { text: "! {finding.place(casebook.title)}. {finding.text}", tone: :warning })
+    lines.push(Line { text: "! {finding.with_place(casebook.title)}", tone: :warning })
   }
 
   lines

@@ -247,14 +247,36 @@ pub fn lines(title: Title, sale: Sale) -> List<Line> {
   opening =
     "Signatures for a sale of the {sale.rights.title} in {wording.parcel_list(sale.parcels)}"
   var found: List<Line> = [Line { text: opening, tone: :heading }]
-  if title.chains.is_empty() {
-    return found + [Line { text: "No document names a parcel yet." }]
-  }
+  if title.chains.is_empty() { found.push(Line { text: "No document names a parcel yet." }) }
+  found += death_lines(title)
+  if title.chains.is_empty() { return found }
 
   found += sections(title, parties(title, sale))
   found += [Line { text: "" }, Line { text: "What the owners can convey", tone: :heading }]
   found
     + title.chains.filter(chain => sale.includes(chain.tract)).map(chain => coverage(title, chain))
+}
+
+// These come first, since any of the owners below may be the one who died.
+fn death_lines(title: Title) -> List<Line> {
+  claim every row in 0..title.documents.size {
+    if is_unmatched_death(title.documents, row) {
+      any line in result { line.text.contains(cite(title, row)) }
+    }
+  }
+
+  found = title.unmatched_deaths().map(row => Line {
+    text: "[!] {title.documents[row].giver}: check the spelling in {cite(title, row)}",
+    tone: :warning,
+    indent: 1,
+  })
+
+  headed("Deaths of people to whom no document gives anything", found)
+}
+
+fn headed(heading: Str, below: [Line]) -> List<Line> {
+  if below.is_empty() { return [] }
+  [Line { text: "" }, Line { text: heading, tone: :heading }] + below
 }
 
 spec fn shows(lines: [Line], title: Title, party: Party) -> Bool {
@@ -282,8 +304,7 @@ fn section_lines(title: Title, everyone: [Party], section: Section) -> List<Line
     }
   }
 
-  if found.is_empty() { return found }
-  [Line { text: "" }, Line { text: section.heading, tone: :heading }] + found
+  headed(section.heading, found)
 }
 
 fn cite(title: Title, row: Size) -> Text { wording.citation(row, title.documents[row]) }

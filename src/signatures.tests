@@ -86,6 +86,16 @@ test "a claim stays with someone who gives only a stated part of the whole" {
   expect claimants([root("Ann, Bob"), deed("Ed", "Bob"), half]) == ["Bob"]
 }
 
+test "an inheritance under a misspelled name is cited even for a right that it doesn't name" {
+  entries = [root("T. J. Mercer"), Entry { ..will("T.J. Mercer", "Ann"), rights: :surface }]
+  expect sheet(entries, Sale { rights: :minerals })[1..5] == [
+    "Deaths of people to whom no document gives anything",
+    "[!] T.J. Mercer: check the spelling in #2 Inheritance, 1900, Book 1",
+    "Owners who must sign",
+    "[ ] T. J. Mercer",
+  ]
+}
+
 const tract_names: List<Text> = [
   "north surface", "north minerals", "south surface", "south minerals",
 ]
@@ -138,14 +148,14 @@ fn model_sheet(history: [Event], state: Model, tracts: [Int]) -> List<Text> {
     "[!] {history[row].giver.name}: check the spelling in {model_citation(history, row)}"
   })
 
-  headed("Deaths of people to whom no document gives anything", deaths)
-    + headed("Owners who must sign", owners)
-    + headed("Unresolved shares, which nobody can sign for yet", unresolved)
-    + headed("Claimants under flagged documents, who should sign a release", releases)
-    + headed("What the owners can convey", tracts.map(tract => model_coverage(state, tract)))
+  model_section("Deaths of people to whom no document gives anything", deaths)
+    + model_section("Owners who must sign", owners)
+    + model_section("Unresolved shares, which nobody can sign for yet", unresolved)
+    + model_section("Claimants under flagged documents, who should sign a release", releases)
+    + model_section("What the owners can convey", tracts.map(tract => model_coverage(state, tract)))
 }
 
-fn headed(heading: Text, below: List<Text>) -> List<Text> {
+fn model_section(heading: Text, below: List<Text>) -> List<Text> {
   if below.is_empty() { [] } else { [heading] + below }
 }
 

@@ -94,11 +94,12 @@ fn draw_documents(edit frame: Frame, app: App, rows: [Size]) -> Int {
   1 + width
 }
 
-// The mark is red if the row is flagged in the chain that's shown, and dim if it's in another.
+// The mark is dim if the row is flagged only in other chains than the one that's shown, or else
+// red.
 fn flag_mark(app: App, row: Size) -> List<Run> {
   flagged = app.casebook.findings.filter(finding => finding.row == row)
   if flagged.is_empty() { return [] }
-  is_here = flagged.any(finding => finding.chains.has(app.chain_index))
+  is_here = flagged.any(finding => finding.chains.is_empty() or finding.chains.has(app.chain_index))
   [
     Run {
       text: "!",

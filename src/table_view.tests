@@ -16,6 +16,14 @@ test "a flag's mark is red only in the chain that it's about" {
   expect flag_mark(app, 4).is_empty()
 }
 
+test "the mark of a death that matches no receiver is red in every chain" {
+  var file = case_file.open("farm.json").0
+  file.save([root("Ann"), death("Anne")])
+  var app = App.open("farm.json")
+  if each(false, true) { app.switch_right() }
+  expect flag_mark(app, 1).map(run => run.style) == [Style { color: :red, bold: true }]
+}
+
 type Digits = Int where 1 <= it <= 20
 
 test "at every width, a share is shown whole or not at all" (digits: Digits, letters: Digits) {

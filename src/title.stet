@@ -222,3 +222,36 @@ pub fn Title.people(self) -> List<Text> {
   for document in @documents { people.extend(document.people()) }
   people.keys()
 }
+
+// The rows that show the death of someone whom no document names as a receiver. The name may be
+// misspelled, and the real holder still taken to be alive.
+pub fn Title.unmatched_deaths(self) -> List<Size> {
+  claim every row: Size { result.has(row) == is_unmatched_death(@documents, row) }
+
+  receivers = named_receivers(@documents)
+  var rows = List<Size>()
+  for row, document in @documents {
+    invariant every at: Size {
+      rows.has(at) == (at < row and is_unmatched_death(@documents, at))
+    }
+
+    if document.kind is :death | :inheritance and not receivers.has(document.giver) {
+      rows.push(row)
+    }
+  }
+
+  rows
+}
+
+fn named_receivers(documents: [Document]) -> Set<Text> {
+  claim every name: Text { result.has(name) == is_receiver(name, documents) }
+
+  var names = Set<Text>()
+  for at, document in documents {
+    invariant every name: Text { names.has(name) == is_receiver(name, documents[..at]) }
+
+    if document.grant is some(grant) { names.extend(grant.receivers.names()) }
+  }
+
+  names
+}

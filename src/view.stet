@@ -102,10 +102,7 @@ fn findings_screen(edit app: App, selected: Size) {
         bold: true,
       })
 
-      page_view.show_line(Line {
-        text: "{finding.place(casebook.title)}. {finding.text}",
-        indent: 1,
-      })
+      page_view.show_line(Line { text: finding.with_place(casebook.title), indent: 1 })
     }))
   })
 

@@ -90,6 +90,11 @@ test "the list of flags leads to the row and the chain" {
   expect desk.app.holder == :person("Silas Hale")
 }
 
+test "an empty list of flags says so, and Enter does nothing there" {
+  var desk = empty_desk()
+  expect desk.press("{add_root}f\r").contains("Nothing is flagged")
+}
+
 test "a row can be read in full on a page of its own" {
   var desk = hale_desk()
   page = desk.press("{home}{down.repeat(8)}v")
@@ -269,8 +274,8 @@ test "a death is typed without receivers, and an inheritance then resolves the s
 test "a table that names no parcel yet still takes every key" {
   var desk = empty_desk()
   expect desk.press("a1900\r{left}\rObituary\rAnn{save}{right}pmtv").contains("Ann died.")
-  expect desk.press("qf\r").contains("Nothing is flagged")
-  expect desk.press("qsp").contains("No document names a parcel yet.")
+  expect desk.press("qf").contains("no document gives Ann anything")
+  expect desk.press("\rsp").contains("No document names a parcel yet.")
 }
 
 test "a file that's been damaged since it was opened is neither loaded nor overwritten" {
@@ -359,7 +364,7 @@ test "a death under a misspelled name is flagged and cited until it's mended" {
   var desk = empty_desk((120, 30))
   screen =
     desk.press(farm_root("T. J. Mercer") + "a1950\r{right}{right}\rObituary\rT.J. Mercer{save}")
-  expect screen.contains("1 flag ") and screen.contains("! 2 1950 Death")
+  expect screen.contains("1 flag ") and screen.contains("!2 1950 Death")
   expect screen.contains("Total 1: T. J. Mercer 1")
   expect desk.press("f").contains(
     "#2 Death, 1950, Obituary Break in the chain: no document gives T.J. Mercer anything. Check the spelling."
@@ -388,6 +393,6 @@ test "a death is flagged and cited even if it's the only row" {
   screen = desk.press("a1900\r{left}\rObituary\rZed{save}")
   expect screen.contains("1 flag ") and screen.contains("Zed died. ! Break in the chain")
   expect desk.press("f").contains("no document gives Zed anything")
-  expect desk.press("\r").contains("! 1 1900 Death") and desk.app.screen is :table
+  expect desk.press("\r").contains("!1 1900 Death") and desk.app.screen is :table
   expect desk.press("s").contains("Zed: check the spelling in #1 Death")
 }

@@ -49,9 +49,13 @@ pub spec fn is_dead_after(row: Int, documents: [Document], holder: Holder) -> Bo
 pub spec fn is_unmatched_death(documents: [Document], row: Int) -> Bool {
   0 <= row < documents.size
     and documents[row].kind is :death | :inheritance
-    and not any other in documents {
-      other.grant is some(grant) and grant.receivers.has(:person(documents[row].giver))
-    }
+    and not is_receiver(documents[row].giver, documents)
+}
+
+spec fn is_receiver(name: Text, documents: [Document]) -> Bool {
+  any document in documents {
+    document.grant is some(grant) and grant.receivers.has(:person(name))
+  }
 }
 
 // A deed whose signer had already died.

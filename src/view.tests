@@ -1,6 +1,7 @@
 import system { FakeDisk }
 import ./case_file
-import ./helpers { hale_farm }
+import ./entry { Entry }
+import ./helpers { hale_farm, root }
 
 with Fs, Disk, FileInfo, FileControl = FakeDisk.new()
 
@@ -395,4 +396,34 @@ test "a death is flagged and cited even if it's the only row" {
   expect desk.press("f").contains("no document gives Zed anything")
   expect desk.press("\r").contains("!1 1900 Death") and desk.app.screen is :table
   expect desk.press("s").contains("Zed: check the spelling in #1 Death")
+}
+
+test "the form refuses receivers that are joined by and" {
+  var desk = empty_desk()
+  screen = desk.press(farm_root(each("Ann, Bob and Cy", "Ann AND Bob", "Ann, Bob, and Cy")))
+  expect screen.contains("Not saved") and not Fs.files.has("farm.json")
+  expect screen.contains("Put commas between receivers, and write & in a firm's name.")
+  expect desk.session.focused_name() == "receivers"
+}
+
+test "commas part receivers, and & doesn't" {
+  (receivers, shares) = each(
+    ("Ann, Bob, Cy", "Ann 1/3, Bob 1/3, Cy 1/3"),
+    ("Sandy Anderson, Farmers Bank & Trust", "Sandy Anderson 1/2, Farmers Bank & Trust 1/2"),
+  )
+  var desk = empty_desk()
+  expect desk.press(farm_root(receivers)).contains("Total 1: {shares}")
+}
+
+fn desk_with(entries: [Entry]) -> Desk {
+  var file = case_file.open("farm.json").0
+  file.save(entries)
+  empty_desk()
+}
+
+test "a saved name with and in it still opens, and can be used in the form" {
+  var desk = desk_with([Entry { ..root("Farmers Bank and Trust"), parcels: "Farm" }])
+  expect desk.press("").contains("Total 1: Farmers Bank and Trust 1")
+  screen = desk.press("a1920\r\rBook 4\rFarmers Bank and Trust\rAnn\rFarm\r\rall{save}")
+  expect screen.contains("Total 1: Ann 1") and saved_rows().size == 2
 }

@@ -1,4 +1,6 @@
-import ./helpers { death, deed, root }
+import unicode
+import ./entry { Field }
+import ./helpers { death, deed, root, will }
 
 test "a death that's dated only by its year can go on either side of a deed in that year" {
   sale = Entry { ..deed("Ann", "Bob"), date: "1938-03-02" }
@@ -75,4 +77,60 @@ test "an edited row passes another only if the dates put them in order, before o
       expect others[at].is_before(was) or others[..at + 1].any(other => now.is_before(other))
     }
   }
+}
+
+// Words that a name may be made of. The first three are the word "and".
+table Word  | text: Str {
+  lower     | "and"
+  upper     | "AND"
+  and_or    | "And/or"
+  ann       | "Ann"
+  ampersand | "&"
+  at_start  | "Anderson"
+  inside    | "Sandy"
+  at_end    | "Roland"
+  accented  | "Andé"
+}
+
+type Name = List<Word> where 1 <= it.size <= 4
+
+// Each place where a row can name a person.
+fn naming(name: Str) -> List<(Entry, Field)> {
+  [
+    (deed(name, "Bob"), :giver),
+    (death(name), :giver),
+    (Entry { ..root("Bob"), giver: name }, :giver),
+    (root(name), :receivers),
+    (will("Bob", "Cy; {name} 1/3, Di"), :receivers),
+  ]
+}
+
+test "a name is refused just if it has the word and, and no saved row has it" (words: Name) {
+  name = words.map(word => word.text).join(" ")
+  has_and = words.any(word => word is :lower | :upper | :and_or)
+  replacing: Size? = each(none, some(0))
+  for (typed, field) in naming(name) {
+    expect refused_field(Casebook.of([root("Zed")]), typed, replacing)
+      == if has_and { some(field) } else { none }
+
+    // A file may have the name in any place, in any case and with extra spaces.
+    for (saved, _) in naming(unicode.upper(name).replace(" ", "  ")) {
+      casebook = Casebook.of([Entry { ..saved, reference: "Book 2" }])
+      expect refused_field(casebook, typed, replacing) is none
+    }
+  }
+}
+
+test "and is allowed wherever it isn't in a person's name" {
+  (words, casebook) = ("North and South", Casebook.of([]))
+  typed = each(
+    Entry { ..root("Ann"), reference: words, parcels: words, note: words },
+    Entry { ..death("Ann"), receivers: words },
+  )
+  expect refused_field(casebook, typed, none) is none
+}
+
+fn refused_field(casebook: Casebook, typed: Entry, replacing: Size?) -> Field? {
+  _ = casebook.with_entry(typed, replacing) catch problem { return problem.field }
+  none
 }

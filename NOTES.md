@@ -12,6 +12,7 @@
 6. The list of signatures leaves out nobody who holds a share, and shows every share that nobody can sign for.
 7. A row that the table shows has been saved, and a file that can't be read is never overwritten.
 8. No list of signatures is silent about the death of someone to whom no document gives anything.
+9. What only the form refuses never stops a file from opening, or changes its shares.
 
 ## Points of law
 The owner has confirmed each of these.
@@ -39,6 +40,7 @@ The owner has confirmed each of these.
 - Nobody is presumed dead, however long ago they last appeared.
 - Names of people and parcels ignore case and extra spaces, and are shown as they first appear. Two people with one name need something to tell them apart, such as Sr. and Jr. A name can't have a comma or a semicolon.
 - A person's name is refused if it's just a number or a usual ending such as Jr., N.A. or et ux., or if part of it looks like a fraction, a percentage or a decimal. A file with such a row doesn't open, and the message gives the row to mend.
+- In a name, "and" is a word wherever no letter touches it, as in `Bob and/or Cy`. The row that's being edited counts as a saved row, so it can keep such a name.
 - A portion in words, as in `Mary one-third`, stays a name, and so does an unusual ending after a comma. The form lists each new name.
 - Each receiver of a flagged document is a claimant. A claim follows its holder's later deeds and inheritances, and leaves them only when a document gives `all`, or more. One that gives 1/2 of the whole leaves them the claim, even if that's all they hold. The flag itself always stays.
 - A row's number is its place in the table, so it changes when an earlier row is added.

@@ -47,6 +47,8 @@ Enter goes to the next field, Ctrl-N finishes a known name, and Ctrl-S saves. Th
 | Parcels, Rights | `Home Place, Creek Forty` or `all`; and surface, minerals or both |
 | Share, Of | `all`, `1/2` or `1/2 of 1/3`; and whether that's of the giver's share or of the whole |
 
+The form refuses a giver or receiver with the word "and" in their name, unless a saved row already has that name. Put commas between receivers, and write `&` in a firm's name. So `Bob & Cy` is one owner, even if you meant two.
+
 A death is flagged as a break in the chain if no row, earlier or later, names that person as a receiver, and every list of signatures cites it at the top. That catches `T.J. Mercer` for `T. J. Mercer`, since names match only if they differ in nothing but case and extra spaces. It can't catch a misspelling that some row also has as a receiver: another person's name, such as `John Hale` for `John Hale Jr.`, or the same slip made twice.
 
 A share is *unresolved* if it's still in a dead person's estate, or if no root of title accounts for it. The program does the arithmetic of shares, and not the law of any state. NOTES.md says what it assumes.
@@ -87,6 +89,6 @@ One thing is checked on every call, and not proved: that reducing a fraction lea
 
 ## What's only tested
 - The holdings and flags after every row, the list of flags, and the whole list of signatures for every choice of parcels and rights are compared with a plain model, on generated histories. The final shares of 3,000 documents are compared with Python's fractions.
-- Reading what's typed, that fractions are shown in lowest terms, and the kind and wording of each flag.
+- Reading what's typed, what the form refuses, that fractions are shown in lowest terms, and the kind and wording of each flag.
 - That two spellings of a name become one. It's proved that respelling changes nothing else.
 - The screens and keys, printing, and saving on a simulated disk, with a power cut, a full disk, an error at each step and several copies saving at once.

@@ -2,6 +2,7 @@
 import ./document { Date, Document }
 import ./entry { Entry, Problem }
 import ./findings { Finding }
+import ./slips
 import ./title { Title }
 
 // `entries[row]` is how `title.documents[row]` was typed.
@@ -62,9 +63,13 @@ pub fn rearranged(entries: [Entry]) -> Casebook {
   Casebook.of(entries) catch _ { panic("each of these rows has been read before") }
 }
 
-// Adds a row or replaces one, and says where it ends up. It only moves if its date has changed.
+// Adds the form's row or replaces one with it, and says where it ends up. It only moves if its date
+// has changed.
 pub fn Casebook.with_entry(self, typed: Entry, replacing: Size?) -> (Casebook, Size) {
-  date = typed.read().date
+  document = typed.read()
+  slips.check(document, @title)
+
+  date = document.date
   var entries = @entries, place = place_for(date, @title.documents)
   if replacing is some(row) {
     _ = entries.remove(row)

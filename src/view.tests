@@ -1,7 +1,7 @@
 import system { FakeDisk }
 import ./case_file
 import ./entry { Entry }
-import ./helpers { hale_farm, root }
+import ./helpers { deed, hale_farm, root }
 
 with Fs, Disk, FileInfo, FileControl = FakeDisk.new()
 
@@ -426,4 +426,34 @@ test "a saved name with and in it still opens, and can be used in the form" {
   expect desk.press("").contains("Total 1: Farmers Bank and Trust 1")
   screen = desk.press("a1920\r\rBook 4\rFarmers Bank and Trust\rAnn\rFarm\r\rall{save}")
   expect screen.contains("Total 1: Ann 1") and saved_rows().size == 2
+}
+
+// The keys that fill in Ann's deed to Bob of half her share of one right, as far as its note.
+fn half_of_right(reference: Str, rights_key: Str) -> Text {
+  "a1920\r\r{reference}\rAnn\rBob\rFarm\r{rights_key}\r1/2\r\r"
+}
+
+test "the form refuses a deed that's entered twice, but not another under its reference" {
+  var desk = empty_desk()
+  (surface, minerals) = (right, right.repeat(2))
+  _ = desk.press(farm_root("Ann") + half_of_right("Book 4 p. 9", minerals) + save)
+  refusal = desk.press(half_of_right("book 4  p. 9", minerals) + "Again{save}")
+  expect refusal.contains("Not saved") and refusal.contains("a repeat of #2")
+  expect saved_rows().size == 2
+
+  _ = desk.press(escape)
+  screen = desk.press(half_of_right("Book 4 p. 9", surface) + save)
+  expect screen.contains("Farm surface. Total 1: Ann 1/2, Bob 1/2")
+  expect desk.press("m").contains("Farm minerals. Total 1: Ann 1/2, Bob 1/2")
+
+  _ = desk.press("{up}e{down.repeat(9)}Checked{save}")
+  expect case_file.open("farm.json").1.entries.map(entry => entry.note) == ["", "Checked", ""]
+}
+
+test "a file that has a deed twice opens with the shares that it had, and either can be deleted" {
+  sale = Entry { ..deed("Ann", "Bob"), rights: :minerals, share: "1/2" }
+  var desk = desk_with([root("Ann"), sale, sale])
+  expect desk.press("m").contains("North minerals. Total 1: Ann 1/4, Bob 3/4")
+  expect desk.press("dy").contains("Ann 1/2, Bob 1/2")
+  expect desk.press("u").contains("Ann 1/4, Bob 3/4")
 }

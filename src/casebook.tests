@@ -1,6 +1,8 @@
 import unicode
+import ./document { Basis, Rights }
 import ./entry { Field }
 import ./helpers { death, deed, root, will }
+import ./model { Events }
 
 test "a death that's dated only by its year can go on either side of a deed in that year" {
   sale = Entry { ..deed("Ann", "Bob"), date: "1938-03-02" }
@@ -133,4 +135,66 @@ test "and is allowed wherever it isn't in a person's name" {
 fn refused_field(casebook: Casebook, typed: Entry, replacing: Size?) -> Field? {
   _ = casebook.with_entry(typed, replacing) catch problem { return problem.field }
   none
+}
+
+// The same row as it might be typed again. What's in the fields that the form hides doesn't count.
+fn retyped(row: Entry) -> Entry {
+  again = Entry {
+    ..row,
+    date: loosely(row.date),
+    reference: loosely(row.reference),
+    giver: loosely(row.giver),
+    receivers: loosely(row.receivers),
+    parcels: loosely(row.parcels),
+    share: loosely(row.share),
+    note: "Again",
+  }
+
+  match row.kind {
+    :death => Entry { ..again, receivers: "Zed", parcels: "", rights: :both, share: "" }
+    :root => Entry { ..again, basis: :own_share }
+    :deed | :inheritance => again
+  }
+}
+
+fn loosely(text: Str) -> Text { " {unicode.upper(text).replace(" ", "  ")} " }
+
+// Rows that differ from it in just one field that the form shows.
+fn near_misses(row: Entry) -> List<Entry> {
+  var rows: List<Entry> = [
+    Entry { ..row, date: "{row.date}-03" },
+    Entry { ..row, kind: if row.kind is :deed { :inheritance } else { :deed } },
+    Entry { ..row, reference: "Book 2" },
+    Entry { ..row, giver: "Zed" },
+  ]
+  if row.kind is :death { return rows }
+
+  rows += [
+    Entry { ..row, receivers: "Zed" },
+    Entry { ..row, receivers: row.receivers.replace("1/3", "2/3") },
+    Entry { ..row, parcels: "East" },
+    Entry { ..row, share: "1/7" },
+  ]
+  rows += Rights.all.map(rights => Entry { ..row, rights })
+  if row.kind is not :root { rows += Basis.all.map(basis => Entry { ..row, basis }) }
+  rows.filter(other => other != row)
+}
+
+test "a row is refused just if it repeats another, whose number is given" (events: Events) {
+  var entries = List<Entry>()
+  for at, event in model.with_roots(events.first_items(4)) {
+    entries.push(Entry { ..model.typed(event), date: "{1900 + at}" })
+  }
+
+  casebook = Casebook.of(entries)
+  for row, saved in entries {
+    other: Size = (row + 1) % entries.size
+    for replacing in [none, some(other)] {
+      expect casebook.with_entry(retyped(saved), replacing) fails Problem { message, .. }
+        and message.contains("#{row + 1},")
+    }
+
+    expect refused_field(casebook, retyped(saved), row) is none
+    for typed in near_misses(saved) { expect refused_field(casebook, typed, none) is none }
+  }
 }

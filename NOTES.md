@@ -41,6 +41,8 @@ The owner has confirmed each of these.
 - Names of people and parcels ignore case and extra spaces, and are shown as they first appear. Two people with one name need something to tell them apart, such as Sr. and Jr. A name can't have a comma or a semicolon.
 - A person's name is refused if it's just a number or a usual ending such as Jr., N.A. or et ux., or if part of it looks like a fraction, a percentage or a decimal. A file with such a row doesn't open, and the message gives the row to mend.
 - In a name, "and" is a word wherever no letter touches it, as in `Bob and/or Cy`. The row that's being edited counts as a saved row, so it can keep such a name.
+- To find a repeated row, fields are compared as they're read. So `2/4` repeats `1/2`, and a field that the form hides doesn't count. Receivers or parcels in another order make another row.
+- If a file already has a row twice, either can be deleted or made to differ, but the form won't save a change to just its note.
 - A portion in words, as in `Mary one-third`, stays a name, and so does an unusual ending after a comma. The form lists each new name.
 - Each receiver of a flagged document is a claimant. A claim follows its holder's later deeds and inheritances, and leaves them only when a document gives `all`, or more. One that gives 1/2 of the whole leaves them the claim, even if that's all they hold. The flag itself always stays.
 - A row's number is its place in the table, so it changes when an earlier row is added.

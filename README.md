@@ -49,6 +49,8 @@ Enter goes to the next field, Ctrl-N finishes a known name, and Ctrl-S saves. Th
 
 The form refuses a giver or receiver with the word "and" in their name, unless a saved row already has that name. Put commas between receivers, and write `&` in a firm's name. So `Bob & Cy` is one owner, even if you meant two.
 
+It also refuses a row that's the same as another in every field but the note, ignoring case and extra spaces, and gives that row's number. Rows that differ may share a reference. Neither refusal applies to a saved file, which opens with the rows that it has.
+
 A death is flagged as a break in the chain if no row, earlier or later, names that person as a receiver, and every list of signatures cites it at the top. That catches `T.J. Mercer` for `T. J. Mercer`, since names match only if they differ in nothing but case and extra spaces. It can't catch a misspelling that some row also has as a receiver: another person's name, such as `John Hale` for `John Hale Jr.`, or the same slip made twice.
 
 A share is *unresolved* if it's still in a dead person's estate, or if no root of title accounts for it. The program does the arithmetic of shares, and not the law of any state. NOTES.md says what it assumes.

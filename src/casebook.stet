@@ -67,7 +67,7 @@ pub fn rearranged(entries: [Entry]) -> Casebook {
 // has changed.
 pub fn Casebook.with_entry(self, typed: Entry, replacing: Size?) -> (Casebook, Size) {
   document = typed.read()
-  slips.check(document, @title)
+  slips.check(document, replacing, @title)
 
   date = document.date
   var entries = @entries, place = place_for(date, @title.documents)

@@ -4,9 +4,11 @@ import unicode
 import ./document { Document }
 import ./entry { Field, Problem }
 import ./title { Title }
+import ./wording { row_number }
 
-// Fails if `typed` shouldn't join the rows that are `saved`.
-pub fn check(typed: Document, saved: Title) {
+// Fails if `typed` shouldn't join the rows that are `saved`. `replacing` is any row being edited.
+pub fn check(typed: Document, replacing: Size?, saved: Title) {
+  check_not_repeated(typed, replacing, saved)
   check_no_new_and(typed.giver, :giver, saved)
   grant = typed.grant else return
   for name in grant.receivers.names() { check_no_new_and(name, :receivers, saved) }
@@ -23,4 +25,32 @@ fn check_no_new_and(name: Str, field: Field, saved: Title) {
         + "Put commas between receivers, and write & in a firm's name.",
     }
   }
+}
+
+fn check_not_repeated(typed: Document, replacing: Size?, saved: Title) {
+  key = key_of(typed)
+  for row, other in saved.documents {
+    if replacing != row and other.date == typed.date and key_of(other) == key {
+      fail Problem {
+        field: :reference,
+        message: "This is a repeat of {row_number(row)}, in every field but the note.",
+      }
+    }
+  }
+}
+
+// What a document says, apart from its note and its case. Reading it took out any extra spaces, and
+// whatever was left in the fields that the form hides.
+fn key_of(take document: Document) -> Document {
+  document.note = ""
+  document.reference = unicode.name_key(document.reference)
+  document.giver = unicode.name_key(document.giver)
+  if edit document.grant is some(grant) {
+    for at, name in grant.receivers.names() { grant.receivers.rename(at, unicode.name_key(name)) }
+    if edit grant.parcels is :named(names) {
+      for edit name in names { name = unicode.name_key(name) }
+    }
+  }
+
+  document
 }

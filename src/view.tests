@@ -457,3 +457,20 @@ test "a file that has a deed twice opens with the shares that it had, and either
   expect desk.press("dy").contains("Ann 1/2, Bob 1/2")
   expect desk.press("u").contains("Ann 1/4, Bob 3/4")
 }
+
+fn whole_deed(receiver: Str) -> Text { "a1920\r\rBook 4 p. 9\rAnn\r{receiver}\rFarm\r\rall{save}" }
+
+test "u says what it took back, and U puts it back until there's a new change" {
+  var desk = empty_desk()
+  _ = desk.press(farm_root("Ann") + whole_deed("Bob"))
+  expect desk.press("u").contains("Took back adding #2 Deed, 1920, Book 4 p. 9.")
+  expect saved_rows() == ["1900 Ann"]
+
+  screen = desk.press("U")
+  expect screen.contains("Put back adding #2 Deed, 1920, Book 4 p. 9.")
+  expect screen.contains("Total 1: Bob 1") and saved_rows() == ["1900 Ann", "1920 Bob"]
+  expect desk.press("U").contains("There's nothing to put back.")
+  expect desk.press("u{whole_deed("Cy")}U").contains("There's nothing to put back.")
+  expect saved_rows() == ["1900 Ann", "1920 Cy"]
+  expect desk.press("?").contains("u U undo, or put back")
+}

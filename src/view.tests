@@ -1,7 +1,7 @@
 import system { FakeDisk }
 import ./case_file
 import ./entry { Entry }
-import ./helpers { deed, hale_farm, root }
+import ./helpers { death, deed, hale_farm, root }
 
 with Fs, Disk, FileInfo, FileControl = FakeDisk.new()
 
@@ -473,4 +473,67 @@ test "u says what it took back, and U puts it back until there's a new change" {
   expect desk.press("u{whole_deed("Cy")}U").contains("There's nothing to put back.")
   expect saved_rows() == ["1900 Ann", "1920 Cy"]
   expect desk.press("?").contains("u U undo, or put back")
+}
+
+type Step = add(Year) | redate(Year) | delete | move_up | move_down | go_up | undo | redo | reload
+type Year = Int where 1900 <= it <= 1902
+type Steps = List<Step> where it.size <= 16
+
+// The rows after a change, and what u and U should call that change.
+data Stage { rows: List<Entry>, change: Text }
+
+fn Desk.cite_selected(self) -> Text {
+  selected = @app.casebook.entries.get(@app.row) else return ""
+  "#{@app.row + 1} {selected.kind.title}, {selected.date}, {selected.reference}"
+}
+
+// Returns what to call the change that it made, if it made one.
+fn Desk.try_change(edit self, step: Step, reference: Str) -> Text? {
+  (rows, was_selected) = (copy @app.casebook.entries, @cite_selected())
+  if rows.is_empty() and step is not :add(_) { return none }
+  (keys, verb) = match step {
+    :add(year) => ("a{year}\r\r{reference}\rAnn\rBob\rNorth\r\rall{save}", "adding")
+    :redate(year) => ("e{erase}{year}\r\r{erase}{reference}{save}", "editing")
+    :delete => ("dy", "deleting")
+    :move_up => ("[", "moving")
+    :move_down => ("]", "moving")
+    else => (up, "")
+  }
+
+  _ = @press(keys)
+  if @app.casebook.entries == rows { return none }
+  "{verb} {if step is :delete { was_selected } else { @cite_selected() }}."
+}
+
+test "u and U walk back and forth through every change, and name each" (steps: Steps) {
+  var desk = desk_with([root("Ann"), Entry { ..deed("Ann", "Cy"), date: "1900-03" }, death("Cy")])
+  var stages: List<Stage> = [Stage { rows: desk.app.casebook.entries, change: "" }], at = 0
+
+  // However it went, it ends by undoing all that it can, and putting all of that back.
+  ending = List.filled(steps.size, Step.undo) + List.filled(steps.size, Step.redo)
+  for number, step in steps + ending {
+    match step {
+      :undo if at == 0 => expect desk.press("u").contains("nothing to undo")
+      :undo => {
+        expect desk.press("u").contains("Took back {stages[at].change}")
+        at -= 1
+      }
+      :redo if at == stages.size - 1 => expect desk.press("U").contains("nothing to put back")
+      :redo => {
+        at += 1
+        expect desk.press("U").contains("Put back {stages[at].change}")
+      }
+      :reload => {
+        _ = desk.press("r")
+        (stages, at) = ([stages[at]], 0)
+      }
+      else => if desk.try_change(step, "Page {number}") is some(change) {
+        stages = stages[..at + 1] + [Stage { rows: desk.app.casebook.entries, change }]
+        at += 1
+      }
+    }
+
+    expect desk.app.casebook.entries == stages[at].rows
+    expect case_file.open("farm.json").1.entries == stages[at].rows
+  }
 }

@@ -13,6 +13,7 @@
 7. A row that the table shows has been saved, and a file that can't be read is never overwritten.
 8. No list of signatures is silent about the death of someone to whom no document gives anything.
 9. What only the form refuses never stops a file from opening, or changes its shares.
+10. `u` and then `U` leave the table and the file with just the rows that they had, in the same order.
 
 ## Points of law
 The owner has confirmed each of these.
@@ -46,5 +47,6 @@ The owner has confirmed each of these.
 - A portion in words, as in `Mary one-third`, stays a name, and so does an unusual ending after a comma. The form lists each new name.
 - Each receiver of a flagged document is a claimant. A claim follows its holder's later deeds and inheritances, and leaves them only when a document gives `all`, or more. One that gives 1/2 of the whole leaves them the claim, even if that's all they hold. The flag itself always stays.
 - A row's number is its place in the table, so it changes when an earlier row is added.
+- `u` and `U` cite a document as the change left it, or a deleted one as it last stood. A new change forgets what could be put back, once it's saved.
 - If the disk fails just as a save ends, the file may have a change that the table doesn't. The program then says so, and `r` shows what the file holds.
-- If something else changes the file, saves are refused until `r` reads it again. That also forgets what could be undone. If the file is gone, `r` keeps the table and saves it again.
+- If something else changes the file, saves are refused until `r` reads it again. That also forgets what could be undone or put back. If the file is gone, `r` keeps the table and saves it again.

@@ -24,7 +24,8 @@ Name a file that doesn't exist to start a new table. Each change is saved to it 
 |-|-|
 | arrows | Choose a document and a holder |
 | `p`, `m` | Show the next parcel, or switch between surface and minerals |
-| `a`, `e`, `d`, `u` | Add, edit or delete a document, or undo |
+| `a`, `e`, `d` | Add, edit or delete a document |
+| `u`, `U` | Take back the last change, or put it back. Each says which change, and saves |
 | `f` | List the flags |
 | `t` | Trace the chosen share |
 | `s` | List the signatures for a sale. There, `o` quits and prints the list |
@@ -85,6 +86,7 @@ The proofs start from the documents as they were read from the rows. That each d
 **Saving**
 - The table has just the rows that were last read from the file, or saved to it with success. Turning rows into JSON and back is only tested.
 - The table never gives up its rows because their file is missing.
+- The rows that `u` takes back are kept for `U`. That `U` restores them, in their order, is only tested.
 - Nothing but a save writes the file, and a save goes ahead only if it finds the file as it was last read or written, or with the new rows already.
 
 One thing is checked on every call, and not proved: that reducing a fraction leaves no remainder.

@@ -21,8 +21,9 @@ pub type Screen =
   | confirm_delete
   | signatures(Sale, Frozen<List<Line>>)
 
-// The rows before a change, and the one that was selected.
-pub data Version { entries: Frozen<List<Entry>>, row: Size }
+// The rows on the other side of a change, and the one that was selected. `change` names it, as in
+// "adding #2 Deed, 1920, Book 4".
+pub data Version { entries: Frozen<List<Entry>>, row: Size, change: Text }
 
 // The table shows one chain at a time. `row` and `holder` are its selected cell. `row` and
 // `chain_index` are 0 if there's nothing to select.
@@ -33,7 +34,9 @@ pub type App {
   pub chain_index: Size = 0,
   pub holder: Holder = :unrooted,
   pub screen: Screen = :table,
+  // What u and U would go to, with the nearest last.
   pub earlier: List<Version> = [],
+  pub later: List<Version> = [],
   pub notice: Text = "",
   // What to print once the terminal has been put back.
   pub printout: Text = "",
@@ -145,7 +148,9 @@ pub fn App.submit(edit self, form: Form) -> Field? {
     return problem.field
   }
 
-  @commit(Frozen.of(changed), row) catch e {
+  verb = if form.replacing is none { "adding" } else { "editing" }
+  change = describe(verb, changed.title, row)
+  @commit(Frozen.of(changed), row, change) catch e {
     @screen = :form(Form { ..form, error: why_not("saved", e) })
     return none
   }
@@ -158,7 +163,8 @@ pub fn App.submit(edit self, form: Form) -> Field? {
 
 pub fn App.delete_row(edit self) {
   @screen = :table
-  @commit(Frozen.of(@casebook.value.without(@row)), @row) catch e {
+  change = describe("deleting", @title(), @row)
+  @commit(Frozen.of(@casebook.value.without(@row)), @row, change) catch e {
     @notice = why_not("deleted", e)
   }
 }
@@ -169,25 +175,56 @@ pub fn App.move_row(edit self, step: Int) {
     return
   }
 
-  @commit(Frozen.of(changed), @row + step) catch e { @notice = why_not("moved", e) }
+  change = describe("moving", changed.title, @row + step)
+  @commit(Frozen.of(changed), @row + step, change) catch e { @notice = why_not("moved", e) }
+}
+
+fn describe(verb: Str, title: Title, row: Size) -> Text {
+  "{verb} {wording.citation(row, title.documents[row])}"
 }
 
 pub fn App.undo(edit self) {
+  // The rows that it takes back are kept for U.
+  claim @casebook.entries == (old @casebook).entries
+    or @later.last()?.entries.value == (old @casebook).entries
+
   version = @earlier.last() else {
     @notice = "There's nothing to undo."
     return
   }
 
-  (earlier, row) = (casebook.rearranged(version.entries.value), version.row)
-  @save_and_show(Frozen.of(earlier), row) catch e {
+  left = @restore(version) catch e {
     @notice = why_not("undone", e)
     return
   }
 
+  @notice = "Took back {left.change}. Press U to put it back."
   _ = @earlier.pop()
+  @later.push(left)
 }
 
-// Forgets what could be undone, since undoing it would also erase the other writer's changes.
+pub fn App.redo(edit self) {
+  version = @later.last() else {
+    @notice = "There's nothing to put back."
+    return
+  }
+
+  left = @restore(version) catch e {
+    @notice = why_not("put back", e)
+    return
+  }
+
+  @notice = "Put back {left.change}."
+  _ = @later.pop()
+  @earlier.push(left)
+}
+
+fn App.restore(edit self, version: Version) -> Version {
+  @save_and_show(Frozen.of(casebook.rearranged(version.entries.value)), version.row, version.change)
+}
+
+// Forgets what could be undone or put back, since either would also erase the other writer's
+// changes.
 pub fn App.reload(edit self) {
   (file, casebook) = case_file.open(@file.path) catch e {
     @notice = "Not reloaded: {e.message}"
@@ -195,16 +232,16 @@ pub fn App.reload(edit self) {
   }
 
   if file.exists() {
-    (@earlier, @notice) = ([], "Read the file again.")
+    (@earlier, @later, @notice) = ([], [], "Read the file again.")
     @show(file, Frozen.of(casebook), @row)
   } else if @file.exists() {
-    @put_back(file)
+    @save_again(file)
   } else {
     @notice = "There's no file to read yet."
   }
 }
 
-fn App.put_back(edit self, take missing: CaseFile) {
+fn App.save_again(edit self, take missing: CaseFile) {
   var file = missing
   file.save(@casebook.entries) catch e {
     @notice = "The file is gone, so don't quit until r has saved these rows again: {e.message}."
@@ -223,16 +260,19 @@ fn why_not(done: Str, error: FileError) -> Text {
   }
 }
 
-fn App.commit(edit self, take changed: Frozen<Casebook>, row: Size) {
-  version = Version { entries: Frozen.of(@casebook.entries), row: @row }
-  @save_and_show(changed, row)
-  @earlier.push(version)
+fn App.commit(edit self, take changed: Frozen<Casebook>, row: Size, change: Str) {
+  left = @save_and_show(changed, row, change)
+  @earlier.push(left)
+  @later.clear()
 }
 
-fn App.save_and_show(edit self, take changed: Frozen<Casebook>, row: Size) {
+// Returns the version that it leaves.
+fn App.save_and_show(edit self, take changed: Frozen<Casebook>, row: Size, change: Str) -> Version {
+  left = Version { entries: Frozen.of(@casebook.entries), row: @row, change }
   var file = @file
   file.save(changed.entries)
   @show(file, changed, row)
+  left
 }
 
 // Keeps the same chain on the screen, if it's still there.

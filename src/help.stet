@@ -9,7 +9,7 @@ const text = """
   m                        switch between surface and minerals
   a e d                    add, edit or delete a document
   [ ]                      move it, where the dates leave the order open
-  u                        undo
+  u U                      undo, or put back what was undone
   v                        view the document, its flags and all holdings
   t Enter                  trace the chosen share back to its root
   f                        list the flags

@@ -77,6 +77,7 @@ fn table_screen(edit app: App) {
   }
 
   if ui.is_pressed(:char('u')) { app.undo() }
+  if ui.is_pressed(:char('U')) { app.redo() }
   if ui.is_pressed(:char('r')) { app.reload() }
   if ui.is_pressed(:char('q'), help: "quit") { ui.quit() }
 }

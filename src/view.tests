@@ -185,16 +185,17 @@ test "rows of one date can change places, and no others can" {
 
 test "two examiners don't overwrite each other's rows" {
   var first = empty_desk()
-  _ = first.press(add_root)
+  _ = first.press("{add_root}dyu")
   var second = empty_desk()
   _ = second.press(half_deed("1900", "Ann", "Cy") + save)
 
-  for keys in ["u", "dy", half_deed("1910", "Bob", "Di") + save] {
+  for keys in ["u", "U", "dy", half_deed("1910", "Bob", "Di") + save] {
     expect first.press(keys).contains("something else changed the file")
   }
 
   _ = first.press(escape)
   expect first.press("ru").contains("nothing to undo")
+  expect first.press("U").contains("nothing to put back")
   _ = first.press(half_deed("1910", "Bob", "Di") + save)
   expect saved_rows() == ["1871 Ann, Bob", "1900 Cy", "1910 Di"]
 }
@@ -298,6 +299,10 @@ test "a file that's been removed since it was opened doesn't take the table with
   expect screen.contains("The file was gone")
   _ = desk.press("u")
   expect saved_rows().size == 14
+
+  _ = Fs.files.swap_remove("farm.json")
+  expect desk.press("U").contains("Not put back") and desk.press("rU").contains("Put back deleting")
+  expect saved_rows() == rows
 }
 
 test "wherever putting a removed file back fails, the rows are kept and r tries again" {
@@ -323,8 +328,9 @@ test "wherever a save fails, the table is what the file holds, or else says to r
   _ = desk.press(
     add_root + half_deed("1900", "Ann", "Cy") + save + half_deed("1900", "Ann", "Di") + save
   )
+  _ = desk.press("dyu")
   before = copy desk.app.casebook.entries
-  keys = each("dy", "[", "u", half_deed("1910", "Bob", "Ed") + save, "e{erase}1901{save}")
+  keys = each("dy", "[", "u", "U", half_deed("1910", "Bob", "Ed") + save, "e{erase}1901{save}")
   Fs.failing_changes = [each(0..8)]
   screen = desk.press(keys)
   Fs.failing_changes = []
@@ -473,6 +479,16 @@ test "u says what it took back, and U puts it back until there's a new change" {
   expect desk.press("u{whole_deed("Cy")}U").contains("There's nothing to put back.")
   expect saved_rows() == ["1900 Ann", "1920 Cy"]
   expect desk.press("?").contains("u U undo, or put back")
+}
+
+test "a change that isn't saved doesn't forget what could be put back" {
+  var desk = empty_desk()
+  _ = desk.press(farm_root("Ann") + whole_deed("Bob") + "u")
+  Fs.free_bytes = 0
+  expect desk.press(each("U", "dy", "u", whole_deed("Cy"))).contains("Not ")
+  Fs.free_bytes = 1_000_000
+  _ = desk.press(escape)
+  expect desk.press("U").contains("Put back") and saved_rows() == ["1900 Ann", "1920 Bob"]
 }
 
 type Step = add(Year) | redate(Year) | delete | move_up | move_down | go_up | undo | redo | reload

@@ -553,3 +553,16 @@ test "u and U walk back and forth through every change, and name each" (steps: S
     expect case_file.open("farm.json").1.entries == stages[at].rows
   }
 }
+
+fn tracts(count: Size, name: Str = "Tract") -> Text {
+  List.filled_by(count, at => "{name} {at + 1}").join(", ")
+}
+
+test "the reason for a flag with 80 parcels is on the screen" {
+  parcels = tracts(80)
+  var desk = desk_with([
+    Entry { ..root("Ann"), parcels },
+    Entry { ..deed("Zed", "Bob"), date: "1920", parcels },
+  ])
+  expect desk.press("f").contains("no earlier document gives Zed a share")
+}

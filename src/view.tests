@@ -13,6 +13,7 @@ const escape = "\x1b"
 const save = "\x13"
 const erase = "\x15"
 const home = "\x1b[H"
+const end = "\x1b[F"
 
 // The program on a screen, with no terminal.
 data Desk { app: App, session: ui.Session }
@@ -34,7 +35,7 @@ fn Desk.press(edit self, keys: Str) -> Text {
   @session.send_keys(keys, uses_alt: false)
   Desk { app, session } = edit self
   frame = session.render((edit provider) => with ui.View = edit provider { show(edit app) })
-  frame.text().replace("│", " ").words().list().join(" ")
+  frame.text().replace("│", " ").replace("┃", " ").words().list().join(" ")
 }
 
 test "a new file starts with an empty table" {
@@ -421,10 +422,10 @@ test "commas part receivers, and & doesn't" {
   expect desk.press(farm_root(receivers)).contains("Total 1: {shares}")
 }
 
-fn desk_with(entries: [Entry]) -> Desk {
+fn desk_with(entries: [Entry], size: (Int, Int) = (80, 24)) -> Desk {
   var file = case_file.open("farm.json").0
   file.save(entries)
-  empty_desk()
+  empty_desk(size)
 }
 
 test "a saved name with and in it still opens, and can be used in the form" {
@@ -565,4 +566,25 @@ test "the reason for a flag with 80 parcels is on the screen" {
     Entry { ..deed("Zed", "Bob"), date: "1920", parcels },
   ])
   expect desk.press("f").contains("no earlier document gives Zed a share")
+}
+
+type ParcelCount = Int where 1 <= it <= 120
+type WordCount = Int where 1 <= it <= 30
+
+test "a chosen flag's document and reason are on the screen, whatever its parcels" (
+  counts: [ParcelCount; 3],
+  words: WordCount,
+) {
+  name = "Lot ".repeat(words)
+  var entries: List<Entry> = [Entry { ..root("Ann"), parcels: tracts(counts.max() else 0, name) }]
+  for at, count in counts {
+    entries.push(Entry { ..deed("Zed{at}", "Bob"), parcels: tracts(count, name) })
+  }
+
+  var desk = desk_with(entries, each((80, 24), (40, 12)))
+  for (keys, at) in [("f", 0), (down, 1), (down, 2), (up, 1), (home, 0), (end, 2)] {
+    screen = desk.press(keys)
+    expect screen.contains("#{at + 2} Deed, 1900, Book 1")
+    expect screen.contains("no earlier document gives Zed{at} a share. Nothing passes.")
+  }
 }

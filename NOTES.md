@@ -46,6 +46,7 @@ The owner has confirmed each of these.
 - If a file already has a row twice, either can be deleted or made to differ, but the form won't save a change to just its note.
 - A portion in words, as in `Mary one-third`, stays a name, and so does an unusual ending after a comma. The form lists each new name.
 - Each receiver of a flagged document is a claimant. A claim follows its holder's later deeds and inheritances, and leaves them only when a document gives `all`, or more. One that gives 1/2 of the whole leaves them the claim, even if that's all they hold. The flag itself always stays.
+- The list of flags gives each reason before its parcels, which are cut off if they don't fit on the screen. The row's own page, `v`, has them all.
 - A row's number is its place in the table, so it changes when an earlier row is added.
 - `u` and `U` cite a document as the change left it, or a deleted one as it last stood. A new change forgets what could be put back, once it's saved.
 - If the disk fails just as a save ends, the file may have a change that the table doesn't. The program then says so, and `r` shows what the file holds.

@@ -85,7 +85,7 @@ pub fn Finding.with_place(self, title: Title) -> Text {
 }
 
 // Such as "North minerals, South surface and minerals".
-fn Finding.place(self, title: Title) -> Text {
+pub fn Finding.place(self, title: Title) -> Text {
   tracts = @chains.map(index => title.chains[index].tract)
   tracts
     .chunks_by(tract => tract.parcel)

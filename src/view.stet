@@ -103,7 +103,11 @@ fn findings_screen(edit app: App, selected: Size) {
         bold: true,
       })
 
-      page_view.show_line(Line { text: finding.with_place(casebook.title), indent: 1 })
+      // The list can't scroll within a flag, so the parcels come last, where they may be cut off.
+      page_view.show_line(Line { text: finding.text, indent: 1 })
+      if not finding.chains.is_empty() {
+        page_view.show_line(Line { text: finding.place(casebook.title), indent: 1 })
+      }
     }))
   })
 

@@ -84,7 +84,7 @@ test "the list of flags leads to the row and the chain" {
     "Sold twice: Silas Hale gives 1/4 of the whole, but had only 1/6 left after #4."
   )
   expect listed.contains(
-    "Creek Forty surface. Break in the chain: no earlier document gives Harold Boyd"
+    "Break in the chain: no earlier document gives Harold Boyd a share. Nothing passes. Creek Forty surface"
   )
 
   screen = desk.press("{down}\r")
@@ -566,6 +566,10 @@ test "the reason for a flag with 80 parcels is on the screen" {
     Entry { ..deed("Zed", "Bob"), date: "1920", parcels },
   ])
   expect desk.press("f").contains("no earlier document gives Zed a share")
+
+  // The row's own page scrolls, and has the parcels that didn't fit.
+  _ = desk.press("\rv")
+  expect desk.press(end).contains("Tract 80 surface and minerals. Break in the chain")
 }
 
 type ParcelCount = Int where 1 <= it <= 120

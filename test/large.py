@@ -75,6 +75,9 @@ def check_screens():
         press("qs", "Owners who must sign")
         press("qa2020\r\rLast book\rNobody\rSomebody\rLot 1\r\rall", "Break in the chain")
         press("\r\rA note that goes on for a while\x13", "#3001 ")
+        press("u", "Took back adding #3001 ")
+        press("f", "Flags")  # Only changed cells are sent, so clear one notice before the next.
+        press("qU", "Put back adding #3001 ")
     finally:
         child.kill()
         child.wait()

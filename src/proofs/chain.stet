@@ -157,7 +157,6 @@ proof fn passing_is_harmless(
 
   (amount, portion) = (passed(share, held), portion_of(holder, all.list))
   gain = amount.times(portion)
-  ratio.multiply_out(held, Ratio.zero(), share.fraction.value())
   prove Ratio.zero().is_at_most(amount) and amount.is_at_most(held)
 
   receivers.portion_is_a_part(holder, all.list)
@@ -168,7 +167,6 @@ proof fn passing_is_harmless(
 
   ratio.compare(gain, amount, held)
   ratio.compare(had, gain, gain)
-  ratio.regroup(had, amount, amount)
   ratio.add_in_order(gain, held, had)
   ratio.add_in_order(gain, amount, had)
   ratio.regroup(had.plus(gain), amount, amount)

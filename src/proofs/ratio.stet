@@ -115,7 +115,6 @@ pub proof fn zero_and_one(a: Ratio) {
 
   own_form(a)
   by_cross_products(a.top, a.bottom, 0, 1)
-  on_one_bottom(a.top, a.top, a.bottom)
   equal_forms(0, a.bottom, 0, 1)
 }
 

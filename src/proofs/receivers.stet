@@ -62,7 +62,6 @@ pub proof fn portion_is_a_part(holder: Holder, list: [Receiver]) {
   if list.last() is some(last) {
     before = list[..list.size - 1]
     portion_is_a_part(holder, before)
-    ratio.add_in_order(Ratio.zero(), portion_of(holder, before), last.portion.value())
     ratio.add_in_order(portion_of(holder, before), total_portion(before), last.portion.value())
   }
 }

@@ -28,7 +28,7 @@ The owner has confirmed each of these.
 
 ## Other rules
 - Rows take effect in order of date. Where the dates leave that open, as with one day twice or 1938 and 1938-03-02, the row entered later goes later until it's moved. Editing a date keeps that order, unless the new date rules it out.
-- A deed that's entered after a death which could be of the same date is flagged, and passes nothing, until it's moved.
+- A deed that's entered after its signer's death, and could be of the same date, is flagged and passes nothing until it's moved.
 - A date in the future is accepted. Its row takes effect, and the list of signatures counts it.
 - "The giver's share" is what they hold just before that row. So two rows that each give half of it leave a quarter.
 - When a document gives too much, what the giver held still passes, and the receivers divide it by their portions.

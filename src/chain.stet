@@ -2,7 +2,7 @@
 // with it.
 import ./document { Share, Tract }
 import ./fraction { Fraction }
-import ./ledger { Holder, Ledger, Move }
+import ./ledger { Holder, Ledger, Move, are_distinct, pooled }
 import ./ratio { Ratio }
 import ./receivers { Receivers, portion_of, total_portion }
 
@@ -14,7 +14,7 @@ pub type Fault =
   | no_title                               // The giver never had anything.
   | after_death(death_row: Size)
 
-// The document in `row` says that it gives `stated` of the whole, and its giver held `held`.
+// The document in `row` says that it gives `stated` of the whole, and its givers held `held`.
 pub data Flag { row: Size, fault: Fault, stated: Fraction, held: Fraction }
 
 pub type Chain {
@@ -38,47 +38,48 @@ pub spec fn is_sound(share: Share, held: Ratio) -> Bool {
   held != Ratio.zero() and stated(share, held).is_at_most(held)
 }
 
-// What a document states, or as much of that as its giver holds.
+// What a document states, or as much of that as its givers hold.
 pub spec fn passed(share: Share, held: Ratio) -> Ratio {
   if stated(share, held).is_at_most(held) { stated(share, held) } else { held }
 }
 
-// What someone who `had` a share holds once `giver` has passed `amount` to `receivers`.
+// The part of `amount` that comes from a giver who `had` a share of the `pool`.
+pub spec fn contribution(had: Ratio, amount: Ratio, pool: Ratio) -> Ratio {
+  had.times(amount.over(pool))
+}
+
+// What someone who `had` a share holds once `givers` have passed `amount` of their `pool`.
 pub spec fn after_passing(
   holder: Holder,
   had: Ratio,
-  giver: Holder,
+  givers: [Holder],
   amount: Ratio,
+  pool: Ratio,
   receivers: Receivers,
 ) -> Ratio {
   with_gain = had.plus(amount.times(portion_of(holder, receivers.list)))
-  if holder == giver { with_gain.minus(amount) } else { with_gain }
+  if givers.has(holder) { with_gain.minus(contribution(had, amount, pool)) } else { with_gain }
 }
 
-spec fn is_harmless(
-  holder: Holder,
-  had: Ratio,
-  has: Ratio,
-  giver: Holder,
-  giver_had: Ratio,
-) -> Bool {
-  if holder == giver {
-    has.is_at_most(had)
+spec fn is_harmless(holder: Holder, had: Ratio, has: Ratio, givers: [Holder], pool: Ratio) -> Bool {
+  if givers.has(holder) {
+    has.is_at_most(pool)
   } else {
-    had.is_at_most(has) and has.is_at_most(had.plus(giver_had))
+    had.is_at_most(has) and has.is_at_most(had.plus(pool))
   }
 }
 
-// The earlier moves are kept, and each new one is from `giver` to one of `receivers`, in `row`.
+// The earlier moves are kept, and each new one is from one of `givers` to one of `receivers`, in
+// `row`.
 pub spec fn adds_moves(
   before: [Move],
   after: [Move],
   row: Int,
-  giver: Holder,
+  givers: [Holder],
   receivers: Receivers,
 ) -> Bool {
   before.is_prefix_of(after) and every at in before.size..after.size {
-    after[at].row == row and after[at].giver == giver and receivers.has(after[at].receiver)
+    after[at].row == row and givers.has(after[at].giver) and receivers.has(after[at].receiver)
   }
 }
 
@@ -96,30 +97,47 @@ pub fn stated_amount(share: Share, held: Fraction) -> Fraction {
   }
 }
 
-// Passes what a document states, or as much of that as its giver holds.
-pub fn Chain.convey(edit self, row: Size, giver: Holder, share: Share, receivers: Receivers) {
-  proved require every move in @ledger.moves { move.row <= row }
-  spec before = (old @ledger).held_by(giver)
+// How much of `amount` comes from a giver who `held` some of the `pool`.
+pub fn part_from(held: Fraction, amount: Fraction, pool: Fraction) -> Fraction {
+  claim result.value() == contribution(held.value(), amount.value(), pool.value())
 
-  // The giver loses what passes, and each receiver gains their portion of it.
+  if pool.is_zero() { Fraction.zero() } else { held.times(amount.over(pool)) }
+}
+
+// Passes what a document states, or as much of that as its givers hold together. `signers` also has
+// any who can't give.
+pub fn Chain.convey(
+  edit self,
+  row: Size,
+  givers: [Holder],
+  signers: [Holder],
+  share: Share,
+  receivers: Receivers,
+) {
+  proved require every move in @ledger.moves { move.row <= row }
+  proved require are_distinct(givers)
+  spec before = pooled((old @ledger).moves, givers)
+
+  // The givers lose what passes, in proportion to what they held, and each receiver gains their
+  // portion of it.
   claim every holder: Holder {
     @ledger.held_by(holder) == after_passing(
       holder,
       (old @ledger).held_by(holder),
-      giver,
+      givers,
       passed(share, before),
+      before,
       receivers,
     )
   }
 
-  // Whatever it says, only its giver can lose by it, and nobody gains more than the giver had.
+  // Whatever it says, only its givers can lose by it, and nobody gains more than they had. None of
+  // them ends up with more than they all had.
   claim every holder: Holder {
-    is_harmless(holder, (old @ledger).held_by(holder), @ledger.held_by(holder), giver, before)
-  } by {
-    passing_is_harmless(holder, (old @ledger).held_by(holder), giver, before, share, receivers)
+    is_harmless(holder, (old @ledger).held_by(holder), @ledger.held_by(holder), givers, before)
   }
 
-  // It's flagged exactly when its giver holds nothing, or less than it gives.
+  // It's flagged exactly when its givers hold nothing, or less than it gives.
   claim if is_sound(share, before) {
     @flags == old @flags
   } else {
@@ -128,24 +146,26 @@ pub fn Chain.convey(edit self, row: Size, giver: Holder, share: Share, receivers
 
   // Whatever it says, it can't touch the share of anyone whom it doesn't name.
   claim every other: Holder {
-    other == giver
+    givers.has(other)
       or receivers.has(other)
       or @ledger.shares.get(other) == (old @ledger).shares.get(other)
   }
 
   // Each transfer is recorded under this document.
-  claim adds_moves((old @ledger).moves, @ledger.moves, row, giver, receivers)
+  claim adds_moves((old @ledger).moves, @ledger.moves, row, givers, receivers)
   claim @tract == old @tract
 
-  held = @ledger.share_of(giver)
-  given = stated_amount(share, held)
-  is_short = held.is_zero() or given.exceeds(held)
-  proof ratio.compare(given.value(), held.value(), held.value())
+  pool = @ledger.pool_of(givers)
+  given = stated_amount(share, pool)
+  is_short = pool.is_zero() or given.exceeds(pool)
   if is_short {
-    @flags.push(Flag { row, fault: why_short(@ledger, giver), stated: given, held })
+    @flags.push(Flag { row, fault: why_short(@ledger, givers, signers), stated: given, held: pool })
   }
 
-  distribute(edit @ledger, row, giver, if is_short { held } else { given }, receivers)
+  // Every part is worked out before any is paid, since one giver may receive from another.
+  amount = if is_short { pool } else { given }
+  parts = givers.map(giver => part_from(@ledger.share_of(giver), amount, pool))
+  for at, giver in givers { distribute(edit @ledger, row, giver, parts[at], receivers) }
 }
 
 fn distribute(
@@ -159,7 +179,7 @@ fn distribute(
   proved require amount.value().is_at_most(ledger.held_by(giver))
   claim every holder: Holder {
     ledger.held_by(holder)
-      == after_passing(holder, (old ledger).held_by(holder), giver, amount.value(), receivers)
+      == part_way(holder, (old ledger).held_by(holder), giver, amount.value(), receivers.list)
   }
 
   claim every other: Holder {
@@ -168,7 +188,7 @@ fn distribute(
       or ledger.shares.get(other) == (old ledger).shares.get(other)
   }
 
-  claim adds_moves((old ledger).moves, ledger.moves, row, giver, receivers)
+  claim adds_moves((old ledger).moves, ledger.moves, row, [giver], receivers)
 
   spec start = ledger
   proof before_any_receiver(start, giver, amount.value(), receivers)
@@ -188,11 +208,14 @@ fn distribute(
   proof ratio.zero_and_one(amount.value())
 }
 
-fn why_short(ledger: Ledger, giver: Holder) -> Fault {
-  var earlier_rows = ledger.moves.filter(move => move.giver == giver).map(move => move.row)
+// What went to another of the `signers` isn't given twice, since they join in giving it.
+fn why_short(ledger: Ledger, givers: [Holder], signers: [Holder]) -> Fault {
+  var earlier_rows = ledger.moves
+    .filter(move => givers.has(move.giver) and not signers.has(move.receiver))
+    .map(move => move.row)
   earlier_rows.dedup()
   if not earlier_rows.is_empty() { return :given_twice(earlier_rows) }
-  if ledger.share_of(giver).is_zero() { :no_title } else { :more_than_held }
+  if givers.any(giver => ledger.holds(giver)) { :more_than_held } else { :no_title }
 }
 
 // Flags a deed whose signer had already died. It passes nothing.

@@ -2,13 +2,14 @@ import ./document { Basis }
 import ./helpers { of }
 import ./receivers { Named }
 
-fn give(edit chain: Chain, row: Size, giver: Str, fraction: Str, basis: Basis, names: [Str]) {
+fn give(edit chain: Chain, row: Size, givers: Str, fraction: Str, basis: Basis, names: [Str]) {
   receivers = Receivers.of(names.map(name => Named { name, portion: none })) catch _ {
     panic("nobody is named")
   }
 
-  holder: Holder = if giver.is_empty() { :unrooted } else { :person(giver) }
-  chain.convey(row, holder, Share { fraction: of(fraction), basis }, receivers)
+  holders = givers.split_text(", ")
+    .map(name => if name.is_empty() { Holder.unrooted } else { Holder.person(name) })
+  chain.convey(row, holders, holders, Share { fraction: of(fraction), basis }, receivers)
 }
 
 fn shares(chain: Chain) -> Text {
@@ -56,4 +57,36 @@ test "a giver can be one of the receivers" {
   var chain = halves()
   give(edit chain, 1, "Ann", "1", :own_share, ["Ann", "Cy"])
   expect shares(chain) == "1/4 1/2 1/4 0" and chain.flags.is_empty()
+}
+
+// Ann holds a half, and Bob and Cy a quarter each.
+fn uneven() -> Chain {
+  var chain = halves()
+  give(edit chain, 1, "Bob", "1/2", :own_share, ["Cy"])
+  chain
+}
+
+test "several givers give once, in proportion to what they hold" {
+  (basis, expected) = each((Basis.whole, "1/6 1/12 1/4 1/2"), (Basis.own_share, "1/4 1/8 1/4 3/8"))
+  var chain = uneven()
+  give(edit chain, 2, "Ann, Bob", "1/2", basis, ["Di"])
+  expect shares(chain) == expected and chain.flags.is_empty()
+}
+
+test "a giver doesn't pass on what they receive from another in the same document" {
+  var chain = uneven()
+  give(edit chain, 2, each("Ann, Bob", "Bob, Ann"), "1/2", :own_share, ["Bob", "Di"])
+  expect shares(chain) == "1/4 5/16 1/4 3/16"
+}
+
+test "givers who fall short are flagged once, citing only what went to someone else" {
+  (givers, fault, held) = each(
+    ("Ann, Bob", Fault.given_twice([1]), "3/4"),
+    ("Bob, Cy", Fault.more_than_held, "1/2"),
+    ("Di, Ed", Fault.no_title, "0"),
+  )
+  var chain = uneven()
+  give(edit chain, 2, givers, "1", :whole, ["Flo"])
+  expect chain.flags == [Flag { row: 2, fault, stated: of("1"), held: of(held) }]
+  expect chain.ledger.share_of(:person("Flo")) == of(held)
 }

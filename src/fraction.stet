@@ -130,6 +130,13 @@ pub fn Fraction.times(self, other: Fraction) -> Fraction {
   in_lowest_terms(@numerator.mul(other.numerator), @denominator.mul(other.denominator))
 }
 
+pub fn Fraction.over(self, other: Fraction) -> Fraction {
+  proved require other.top() > 0
+  claim result.value() == @value().over(other.value())
+
+  in_lowest_terms(@numerator.mul(other.denominator), @denominator.mul(other.numerator))
+}
+
 pub spec fn sum_of(fractions: [Fraction]) -> Ratio {
   last = fractions.last() else return Ratio.zero()
   sum_of(fractions[..fractions.size - 1]).plus(last.value())

@@ -29,6 +29,7 @@ test "arithmetic agrees with plain integers" (a: u8, b: Denominator, c: u8, d: D
   (ad, cb, bd) = (Int(a) * d, Int(c) * b, Int(b) * d)
   expect left.plus(right) == of("{ad + cb}/{bd}")
   expect left.times(right) == of("{Int(a) * c}/{bd}")
+  if not right.is_zero() { expect left.over(right) == of("{ad}/{cb}") }
   expect left.exceeds(right) == (ad > cb)
   expect left.minus(right) == if ad < cb { none } else { some(of("{ad - cb}/{bd}")) }
 }

@@ -58,6 +58,18 @@ pub spec fn balance_after(row: Int, moves: [Move], holder: Holder) -> Ratio {
   }
 }
 
+// What these holders have together.
+pub spec fn pooled(moves: [Move], holders: [Holder]) -> Ratio {
+  last = holders.last() else return Ratio.zero()
+  pooled(moves, holders[..holders.size - 1]).plus(balance(moves, last))
+}
+
+pub spec fn are_distinct(holders: [Holder]) -> Bool {
+  every i in 0..holders.size {
+    every j in 0..i { holders[i] != holders[j] }
+  }
+}
+
 spec fn is_recorded_truly(move: Move, earlier: [Move]) -> Bool {
   move.giver != move.receiver
     and move.giver_share.value() == balance(earlier, move.giver).minus(move.amount.value())
@@ -120,6 +132,12 @@ pub fn Ledger.share_of(self, holder: Holder) -> Fraction {
 }
 
 pub fn Ledger.holds(self, holder: Holder) -> Bool { not @share_of(holder).is_zero() }
+
+pub fn Ledger.pool_of(self, holders: [Holder]) -> Fraction {
+  claim result.value() == pooled(@moves, holders)
+
+  fraction.total(holders.map(holder => @share_of(holder)))
+}
 
 // The shares as they were after the document in `row`, in the order that their holders came in.
 pub fn Ledger.shares_after(self, row: Int) -> Map<Holder, Fraction> {

@@ -49,6 +49,12 @@ pub spec fn Ratio.times(self, other: Ratio) -> Ratio {
   Ratio.of(@top * other.top, @bottom * other.bottom)
 }
 
+// It's zero unless `other` is above zero.
+pub spec fn Ratio.over(self, other: Ratio) -> Ratio {
+  opaque
+  if other.top > 0 { Ratio.of(@top * other.bottom, @bottom * other.top) } else { Ratio.zero() }
+}
+
 pub spec fn Ratio.is_at_most(self, other: Ratio) -> Bool {
   opaque
   @top * other.bottom <= other.top * @bottom

@@ -123,7 +123,7 @@ fn apply(edit chains: List<Chain>, row: Size, document: Document, grant: Grant, 
         before.ledger.moves,
         chains[at].ledger.moves,
         row,
-        document.source(),
+        [document.source()],
         grant.receivers,
       )
   }
@@ -160,7 +160,7 @@ fn apply(edit chains: List<Chain>, row: Size, document: Document, grant: Grant, 
     if document.kind is :deed and death_row is some(died) {
       chain.reject(row, giver, grant.share, died)
     } else {
-      chain.convey(row, giver, grant.share, grant.receivers)
+      chain.convey(row, [giver], [giver], grant.share, grant.receivers)
     }
   }
 }

@@ -137,38 +137,3 @@ proof fn one_more_receiver(
     one_more_for(holder, start.held_by(holder), now.held_by(holder), giver, amount, paid)
   }
 }
-
-proof fn passing_is_harmless(
-  holder: Holder,
-  had: Ratio,
-  giver: Holder,
-  held: Ratio,
-  share: Share,
-  all: Receivers,
-) {
-  require Ratio.zero().is_at_most(held)
-  claim is_harmless(
-    holder,
-    had,
-    after_passing(holder, had, giver, passed(share, held), all),
-    giver,
-    held,
-  )
-
-  (amount, portion) = (passed(share, held), portion_of(holder, all.list))
-  gain = amount.times(portion)
-  prove Ratio.zero().is_at_most(amount) and amount.is_at_most(held)
-
-  receivers.portion_is_a_part(holder, all.list)
-  ratio.zero_and_one(amount)
-  ratio.multiply_out(amount, Ratio.zero(), portion)
-  ratio.multiply_out(amount, portion, Ratio.one())
-  prove Ratio.zero().is_at_most(gain) and gain.is_at_most(amount)
-
-  ratio.compare(gain, amount, held)
-  ratio.compare(had, gain, gain)
-  ratio.add_in_order(gain, held, had)
-  ratio.add_in_order(gain, amount, had)
-  ratio.regroup(had.plus(gain), amount, amount)
-  ratio.add_in_order(had.plus(gain).minus(amount), had, amount)
-}

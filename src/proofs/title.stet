@@ -41,8 +41,9 @@ proof fn nothing_passes(books: ledger.Ledger, giver: Holder, grant: Grant) {
       after_passing(
         holder,
         books.held_by(holder),
-        giver,
+        [giver],
         passed(grant.share, Ratio.zero()),
+        Ratio.zero(),
         grant.receivers,
       ) == books.held_by(holder)
     }
@@ -51,8 +52,14 @@ proof fn nothing_passes(books: ledger.Ledger, giver: Holder, grant: Grant) {
   ratio.zero_and_one(grant.share.fraction.value())
   ratio.compare(grant.share.fraction.value(), Ratio.zero(), Ratio.zero())
   prove every holder: Holder {
-    after_passing(holder, books.held_by(holder), giver, Ratio.zero(), grant.receivers)
-      == books.held_by(holder)
+    after_passing(
+      holder,
+      books.held_by(holder),
+      [giver],
+      Ratio.zero(),
+      Ratio.zero(),
+      grant.receivers,
+    ) == books.held_by(holder)
   } by {
     ratio.zero_and_one(books.held_by(holder))
     ratio.zero_and_one(receivers.portion_of(holder, grant.receivers.list))

@@ -96,7 +96,8 @@ spec fn due(
 ) -> Ratio {
   grant = document.grant else return had
   if is_void or not grant.names(tract) { return had }
-  after_passing(holder, had, document.source(), passed(grant.share, giver_had), grant.receivers)
+  amount = passed(grant.share, giver_had)
+  after_passing(holder, had, [document.source()], amount, giver_had, grant.receivers)
 }
 
 // Where the giver of "my share of all parcels" has none, the flag depends on the other chains. The

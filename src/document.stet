@@ -1,6 +1,7 @@
 // What one row of the table says.
 import time
 import ./fraction { Fraction }
+import ./givers { Givers }
 import ./ledger { Holder }
 import ./receivers { Receivers }
 
@@ -66,17 +67,20 @@ pub data Document {
   date: Date,
   kind: Kind,
   reference: Text,
-  giver: Text,
+  givers: Givers,
   grant: Grant?,
   note: Text,
-}
+} where kind is :deed or givers.list.size == 1
+
+// The only giver, or the first of a deed's several signers.
+pub fn Document.giver(self) -> read Text { @givers.list[0].name }
 
 // Whose share it draws on. Whoever is named on a root of title, that's the share with no root yet.
 pub fn Document.source(self) -> Holder {
   claim (result is :unrooted) == (@kind is :root)
-  claim if result is :person(name) { name == @giver }
+  claim if result is :person(name) { name == @giver() }
 
-  if @kind is :root { :unrooted } else { :person(@giver) }
+  if @kind is :root { :unrooted } else { :person(@giver()) }
 }
 
 pub spec fn parcels_in(document: Document) -> [Text] {
@@ -84,8 +88,8 @@ pub spec fn parcels_in(document: Document) -> [Text] {
 }
 
 pub fn Document.people(self) -> List<Text> {
-  grant = @grant else return [@giver]
-  [@giver] + grant.receivers.names()
+  grant = @grant else return @givers.names()
+  @givers.names() + grant.receivers.names()
 }
 
 // Old records often give only a year or a month. What's unknown is 0.

@@ -3,6 +3,7 @@ import json { Json }
 import unicode
 import ./document { Basis, Date, Document, Grant, Kind, Parcels, Rights, Share }
 import ./fraction { Fraction }
+import ./givers { Givers }
 import ./receivers { Named, Receivers }
 
 pub data Entry {
@@ -57,8 +58,9 @@ pub fn Entry.read(self) -> Document {
     else fail Problem { field: :giver, message: "Name one person, with no comma." }
 
   check_name(giver, :giver)
+  givers = Givers.one(giver)
   grant = if @kind is :death { none } else { some(@read_grant()) }
-  Document { date, kind: @kind, reference, giver, grant, note: tidy(@note, :note) }
+  Document { date, kind: @kind, reference, givers, grant, note: tidy(@note, :note) }
 }
 
 fn Entry.read_grant(self) -> Grant {

@@ -28,12 +28,12 @@ pub fn of(title: Title) -> List<Finding> {
 }
 
 fn of_death(document: Document, row: Size) -> Finding {
-  text = "Break in the chain: no document gives {document.giver} anything. Check the spelling."
+  text = "Break in the chain: no document gives {document.giver()} anything. Check the spelling."
   Finding { row, text, holder: document.source(), chains: [] }
 }
 
 fn of_flag(document: Document, flag: Flag) -> Finding {
-  giver = document.giver
+  giver = document.giver()
   gives = if flag.stated.is_zero() { "" } else { "gives {of_the_whole(flag.stated)}, but " }
   holds = if flag.held.is_zero() { "nothing" } else { "only {flag.held}" }
   outcome = if flag.held.is_zero() { "Nothing passes." } else { "Only that passes." }

@@ -266,7 +266,7 @@ fn death_lines(title: Title) -> List<Line> {
   }
 
   found = title.unmatched_deaths().map(row => Line {
-    text: "[!] {title.documents[row].giver}: check the spelling in {cite(title, row)}",
+    text: "[!] {title.documents[row].giver()}: check the spelling in {cite(title, row)}",
     tone: :warning,
     indent: 1,
   })

@@ -3,13 +3,14 @@
 import unicode
 import ./document { Document }
 import ./entry { Field, Problem }
+import ./givers { Givers }
 import ./title { Title }
 import ./wording { row_number }
 
 // Fails if `typed` shouldn't join the rows that are `saved`. `replacing` is any row being edited.
 pub fn check(typed: Document, replacing: Size?, saved: Title) {
   check_not_repeated(typed, replacing, saved)
-  check_no_new_and(typed.giver, :giver, saved)
+  for name in typed.givers.names() { check_no_new_and(name, :giver, saved) }
   grant = typed.grant else return
   for name in grant.receivers.names() { check_no_new_and(name, :receivers, saved) }
 }
@@ -44,7 +45,7 @@ fn check_not_repeated(typed: Document, replacing: Size?, saved: Title) {
 fn key_of(take document: Document) -> Document {
   document.note = ""
   document.reference = unicode.name_key(document.reference)
-  document.giver = unicode.name_key(document.giver)
+  document.givers = Givers.one(unicode.name_key(document.giver()))
   if edit document.grant is some(grant) {
     for at, name in grant.receivers.names() { grant.receivers.rename(at, unicode.name_key(name)) }
     if edit grant.parcels is :named(names) {

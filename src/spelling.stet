@@ -2,6 +2,7 @@
 // compare them.
 import unicode
 import ./document { Document, Grant, Parcels }
+import ./givers { Givers }
 import ./receivers { Receivers }
 
 // The first spelling of each name, by its key.
@@ -16,13 +17,19 @@ pub spec fn are_respelled(before: [Document], after: [Document]) -> Bool {
 }
 
 spec fn is_respelled(before: Document, after: Document) -> Bool {
-  after == Document { ..before, giver: after.giver, grant: after.grant }
-    and is_same_name(before.giver, after.giver)
+  after == Document { ..before, givers: after.givers, grant: after.grant }
+    and are_same_givers(before.givers, after.givers)
     and if before.grant is some(a) {
       after.grant is some(b) and is_same_grant(a, b)
     } else {
       after.grant is none
     }
+}
+
+spec fn are_same_givers(a: Givers, b: Givers) -> Bool {
+  a.list.size == b.list.size and every at, giver in a.list {
+    is_same_name(giver.name, b.list[at].name) and giver.is_spouse == b.list[at].is_spouse
+  }
 }
 
 spec fn is_same_grant(a: Grant, b: Grant) -> Bool {
@@ -53,12 +60,18 @@ pub fn use_first_spellings(edit documents: List<Document>) {
 fn respell(edit document: Document, edit people: Spellings, edit parcels: Spellings) {
   claim is_respelled(old document, document)
 
-  document.giver = people.of(document.giver)
+  respell_givers(edit document.givers, edit people)
   edit grant = document.grant else return
   respell_receivers(edit grant.receivers, edit people)
   if edit grant.parcels is :named(names) {
     for edit name in names { name = parcels.of(name) }
   }
+}
+
+fn respell_givers(edit givers: Givers, edit people: Spellings) {
+  claim are_same_givers(old givers, givers)
+
+  for at in 0..givers.list.size { givers.respell(at, people.of(givers.list[at].name)) }
 }
 
 fn respell_receivers(edit receivers: Receivers, edit people: Spellings) {

@@ -50,17 +50,17 @@ pub fn examine(take documents: List<Document>) -> Title {
     invariant lists_deaths(deaths, documents[..row])
 
     spec before = chains
-    prove is_void(documents, row) == (document.kind is :deed and deaths.has(document.giver))
+    prove is_void(documents, row) == (document.kind is :deed and deaths.has(document.giver()))
     if document.grant is some(grant) {
-      apply(edit chains, row, document, grant, deaths.get(document.giver))
+      apply(edit chains, row, document, grant, deaths.get(document.giver()))
     }
 
     prove every at, chain in chains { is_examined(chain, documents, row + 1) } by {
       one_more_row(before[at], chain, documents, row)
     }
 
-    if document.kind is :death | :inheritance and not deaths.has(document.giver) {
-      deaths[document.giver] = row
+    if document.kind is :death | :inheritance and not deaths.has(document.giver()) {
+      deaths[document.giver()] = row
     }
   }
 
@@ -235,7 +235,7 @@ pub fn Title.unmatched_deaths(self) -> List<Size> {
       rows.has(at) == (at < row and is_unmatched_death(@documents, at))
     }
 
-    if document.kind is :death | :inheritance and not receivers.has(document.giver) {
+    if document.kind is :death | :inheritance and not receivers.has(document.giver()) {
       rows.push(row)
     }
   }

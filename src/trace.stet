@@ -41,7 +41,7 @@ pub fn lines(title: Title, chain: Chain, holder: Holder, row: Size) -> List<Line
     document = title.documents[moves[0].row]
     found.push(Line { text: wording.citation(moves[0].row, document), tone: :heading })
     for move in moves {
-      found.push(Line { text: describe(move, document.giver, holder), indent: 1 })
+      found.push(Line { text: describe(move, document.giver(), holder), indent: 1 })
     }
 
     if chain.flags.first_where(flag => flag.row == moves[0].row) is some(flag) {

@@ -42,16 +42,16 @@ pub fn share_phrase(share: Share) -> Text {
 }
 
 pub fn parties(document: Document) -> Text {
-  grant = document.grant else return document.giver
-  "{document.giver} → {grant.receivers.names().join(", ")}"
+  grant = document.grant else return document.giver()
+  "{document.giver()} → {grant.receivers.names().join(", ")}"
 }
 
 // Says in full what a document does.
 pub fn sentence(document: Document) -> Text {
-  grant = document.grant else return "{document.giver} died."
+  grant = document.grant else return "{document.giver()} died."
   verb = if document.kind is :inheritance { "leaves" } else { "gives" }
   parcels = parcel_list(grant.parcels)
-  "{document.giver} {verb} {share_phrase(grant.share)} of the {grant.rights.title} in {parcels} "
+  "{document.giver()} {verb} {share_phrase(grant.share)} of the {grant.rights.title} in {parcels} "
     + "to {receiver_list(grant)}."
 }
 

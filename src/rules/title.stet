@@ -28,14 +28,14 @@ spec fn is_named_by(document: Document, move: Move, tract: Tract) -> Bool {
 }
 
 spec fn shows_dead(document: Document, name: Text) -> Bool {
-  document.kind is :death | :inheritance and document.giver == name
+  document.kind is :death | :inheritance and document.giver() == name
 }
 
 spec fn lists_deaths(deaths: Map<Text, Size>, documents: [Document]) -> Bool {
   (every name, row in deaths { row < documents.size and shows_dead(documents[row], name) })
     and every row, document in documents {
-      if shows_dead(document, document.giver) {
-        deaths.get(document.giver) is some(first) and first <= row
+      if shows_dead(document, document.giver()) {
+        deaths.get(document.giver()) is some(first) and first <= row
       }
     }
 }
@@ -49,7 +49,7 @@ pub spec fn is_dead_after(row: Int, documents: [Document], holder: Holder) -> Bo
 pub spec fn is_unmatched_death(documents: [Document], row: Int) -> Bool {
   0 <= row < documents.size
     and documents[row].kind is :death | :inheritance
-    and not is_receiver(documents[row].giver, documents)
+    and not is_receiver(documents[row].giver(), documents)
 }
 
 spec fn is_receiver(name: Text, documents: [Document]) -> Bool {
@@ -62,7 +62,7 @@ spec fn is_receiver(name: Text, documents: [Document]) -> Bool {
 pub spec fn is_void(documents: [Document], row: Int) -> Bool {
   0 <= row < documents.size
     and documents[row].kind is :deed
-    and any earlier in 0..row { shows_dead(documents[earlier], documents[row].giver) }
+    and any earlier in 0..row { shows_dead(documents[earlier], documents[row].giver()) }
 }
 
 pub spec fn held_after(row: Int, chain: Chain, holder: Holder) -> Ratio {

@@ -14,8 +14,9 @@ pub type Fault =
   | no_title                               // The giver never had anything.
   | after_death(death_row: Size)
 
-// The document in `row` says that it gives `stated` of the whole, and its givers held `held`.
-pub data Flag { row: Size, fault: Fault, stated: Fraction, held: Fraction }
+// The document in `row` says that it gives `stated` of the whole, and its givers held `held`. A
+// flag with a `signer` is about that one alone.
+pub data Flag { row: Size, fault: Fault, stated: Fraction, held: Fraction, signer: Holder? = none }
 
 pub type Chain {
   pub readonly tract: Tract,
@@ -83,8 +84,12 @@ pub spec fn adds_moves(
   }
 }
 
+pub spec fn adds_flags(before: [Flag], after: [Flag], row: Int) -> Bool {
+  before.is_prefix_of(after) and every at in before.size..after.size { after[at].row == row }
+}
+
 pub spec fn adds_flag(before: [Flag], after: [Flag], row: Int) -> Bool {
-  after.size == before.size + 1 and before.is_prefix_of(after) and after[before.size].row == row
+  after.size == before.size + 1 and adds_flags(before, after, row)
 }
 
 // How much of the whole a document says that it gives.
@@ -218,7 +223,7 @@ fn why_short(ledger: Ledger, givers: [Holder], signers: [Holder]) -> Fault {
   if givers.any(giver => ledger.holds(giver)) { :more_than_held } else { :no_title }
 }
 
-// Flags a deed whose signer had already died. It passes nothing.
+// Flags a deed whose signer had already died. They give nothing.
 pub fn Chain.reject(edit self, row: Size, giver: Holder, share: Share, death_row: Size) {
   claim identical(@ledger, old @ledger) and @tract == old @tract
   claim adds_flag(old @flags, @flags, row)
@@ -229,5 +234,6 @@ pub fn Chain.reject(edit self, row: Size, giver: Holder, share: Share, death_row
     fault: :after_death(death_row),
     stated: stated_amount(share, held),
     held,
+    signer: giver,
   })
 }

@@ -6,7 +6,7 @@ import ./fraction { Fraction }
 import ./ledger { Holder }
 import ./ratio { Ratio }
 import ./receivers { Receivers }
-import ./title { Title, is_void }
+import ./title { Title, able_at }
 
 // Someone who was promised a share by the flagged document in `row`, or who has succeeded to that.
 pub data Claim { holder: Holder, tract: Tract, row: Size }
@@ -22,10 +22,10 @@ pub spec fn has_claim(title: Title, chain: Chain, holder: Holder, origin: Int, c
   grant = title.documents[row].grant else return had
   if not grant.names(chain.tract) { return had }
 
-  (giver, is_valid) = (title.documents[row].source(), not is_void(title.documents, row))
+  givers = able_at(title.documents, row)
   is_promised = origin == row and chain.has_flag(row)
-  is_passed_on = is_valid and has_claim(title, chain, giver, origin, row)
-  gives_all = is_valid and holder == giver and Ratio.one().is_at_most(grant.share.fraction.value())
+  is_passed_on = any giver in givers { has_claim(title, chain, giver, origin, row) }
+  gives_all = givers.has(holder) and Ratio.one().is_at_most(grant.share.fraction.value())
   (grant.receivers.has(holder) and (is_promised or is_passed_on)) or (had and not gives_all)
 }
 
@@ -97,19 +97,14 @@ fn follow(
     is_in(claims, holder, origin) == has_claim(title, chain, holder, origin, row + 1)
   }
 
-  document = title.documents[row]
-  grant = document.grant else return
+  grant = title.documents[row].grant else return
   if not grant.covers(chain.tract) { return }
 
   var rows = Set<Size>()
-  is_too_late =
-    document.kind is :deed and title.standing_after(row, document.source()) is :estate(_)
-  prove is_too_late == is_void(title.documents, row)
-  if not is_too_late and claims.get(document.source()) is some(held) {
+  for giver in title.able_givers(row) {
+    held = claims.get(giver) else continue
     rows.add_all(held)
-    if not Fraction.one().exceeds(grant.share.fraction) {
-      _ = claims.swap_remove(document.source())
-    }
+    if not Fraction.one().exceeds(grant.share.fraction) { _ = claims.swap_remove(giver) }
   }
 
   if is_flagged { _ = rows.add(row) }

@@ -2,7 +2,7 @@
 import time
 import ./fraction { Fraction }
 import ./givers { Givers }
-import ./ledger { Holder }
+import ./ledger { Holder, are_distinct }
 import ./receivers { Receivers }
 
 pub table Kind | title: Str      | short_title: Str {
@@ -72,15 +72,17 @@ pub data Document {
   note: Text,
 } where kind is :deed or givers.list.size == 1
 
-// The only giver, or the first of a deed's several signers.
+// For a document that has only one.
 pub fn Document.giver(self) -> read Text { @givers.list[0].name }
 
-// Whose share it draws on. Whoever is named on a root of title, that's the share with no root yet.
-pub fn Document.source(self) -> Holder {
-  claim (result is :unrooted) == (@kind is :root)
-  claim if result is :person(name) { name == @giver() }
+// Whose shares it draws on. Whoever is named on a root of title, that's the share with no root yet.
+pub fn Document.sources(self) -> List<Holder> {
+  claim result.size == @givers.list.size and are_distinct(result)
+  claim every at, source in result {
+    source == if @kind is :root { Holder.unrooted } else { Holder.person(@givers.list[at].name) }
+  }
 
-  if @kind is :root { :unrooted } else { :person(@giver()) }
+  if @kind is :root { [:unrooted] } else { @givers.list.map(giver => Holder.person(giver.name)) }
 }
 
 pub spec fn parcels_in(document: Document) -> [Text] {

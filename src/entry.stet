@@ -3,7 +3,7 @@ import json { Json }
 import unicode
 import ./document { Basis, Date, Document, Grant, Kind, Parcels, Rights, Share }
 import ./fraction { Fraction }
-import ./givers { Givers }
+import ./givers { Giver, Givers }
 import ./receivers { Named, Receivers }
 
 pub data Entry {
@@ -54,11 +54,7 @@ pub fn Entry.read(self) -> Document {
     fail Problem { field: :reference, message: "Name the document, as in Book 12 p. 40." }
   }
 
-  [giver] = items(@giver, :giver)
-    else fail Problem { field: :giver, message: "Name one person, with no comma." }
-
-  check_name(giver, :giver)
-  givers = Givers.one(giver)
+  givers = read_givers(@giver, @kind)
   grant = if @kind is :death { none } else { some(@read_grant()) }
   Document { date, kind: @kind, reference, givers, grant, note: tidy(@note, :note) }
 }
@@ -136,6 +132,23 @@ fn has_portion(name: Str) -> Bool {
   closed_up.words().any(word => {
     word.bytes.any(byte => byte.is_digit()) and word.chars.any(char => char is '/' | '%' | '.')
   })
+}
+
+fn read_givers(text: Str, kind: Kind) -> Givers {
+  names = items(text, :giver)
+  if kind is not :deed and names.size != 1 {
+    fail Problem { field: :giver, message: "Name one person, with no comma." }
+  }
+
+  for name in names { check_name(name, :giver) }
+  Givers.of(names.map(name => Giver { name })) catch e {
+    message = match e {
+      :named_twice(name) => "{name} is named twice."
+      :no_owner => "Name who signed it."
+    }
+
+    fail Problem { field: :giver, message }
+  }
 }
 
 // Reads a list such as "Mary 1/3, Ann, Bob". Those with no portion divide the rest equally.

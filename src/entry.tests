@@ -68,7 +68,7 @@ test "a share is all, a fraction, or a fraction of a fraction" {
 test "each other field is checked" {
   expect Entry { ..deed, date: "May" }.read() fails Problem { field: :date, .. }
   expect Entry { ..deed, reference: " " }.read() fails Problem { field: :reference, .. }
-  for giver in ["", "Ann, Al", "Ann 1/2"] {
+  for giver in ["", "Ann 1/2"] {
     expect Entry { ..deed, giver }.read() fails Problem { field: :giver, .. }
   }
 
@@ -79,6 +79,20 @@ test "each other field is checked" {
   for share in ["", "0", "half", "1/2 of"] {
     expect Entry { ..deed, share }.read() fails Problem { field: :share, .. }
   }
+}
+
+test "only a deed can have several givers" {
+  several = Entry { ..deed, giver: " Ann  Hale,Al; Cy, " }
+  expect several.read().givers.names() == ["Ann Hale", "Al", "Cy"]
+  expect Entry {
+    ..several,
+    kind: each(Kind.root, Kind.death, Kind.inheritance),
+  }.read() fails Problem { field: :giver, .. }
+}
+
+test "each signer is checked as a lone giver is, and none is named twice" {
+  giver = each("Ann, ann", "Ann 1/2, Bob", "Ann, Bob 50%", "Ann, 7", "John Hale, Jr.", ",")
+  expect Entry { ..deed, giver }.read() fails Problem { field: :giver, .. }
 }
 
 test "a root of title names its parcels, and its share is of the whole" {

@@ -1,5 +1,5 @@
 // What's wrong with a title, in words: the flagged documents, and the shares that are unresolved.
-import ./chain { Chain, Flag }
+import ./chain { Chain, Fault, Flag }
 import ./document { Document, Grant }
 import ./ledger { Holder }
 import ./title { Holding, Title }
@@ -13,7 +13,10 @@ pub data Finding { row: Size, text: Text, holder: Holder, chains: List<Size> }
 pub fn of(title: Title) -> List<Finding> {
   var found = Map<(Size, Text), Finding>()
   for index, chain in title.chains {
-    flagged = chain.flags.map(flag => of_flag(title.documents[flag.row], flag))
+    // Flags on signers go by name, so that it doesn't matter in what order those were typed.
+    flagged = chain.flags
+      .sorted_by(flag => if flag.signer is some(:person(name)) { name[..] } else { "" })
+      .map(flag => of_flag(title, flag))
     unresolved = title.holdings(chain).filter_map(holding => of_holding(title, chain, holding))
     for finding in flagged + unresolved {
       found.get_or_insert((finding.row, finding.text), finding).chains.push(index)
@@ -29,15 +32,28 @@ pub fn of(title: Title) -> List<Finding> {
 
 fn of_death(document: Document, row: Size) -> Finding {
   text = "Break in the chain: no document gives {document.giver()} anything. Check the spelling."
-  Finding { row, text, holder: document.source(), chains: [] }
+  Finding { row, text, holder: :person(document.giver()), chains: [] }
 }
 
-fn of_flag(document: Document, flag: Flag) -> Finding {
+fn of_flag(title: Title, flag: Flag) -> Finding {
+  document = title.documents[flag.row]
+  text = if not document.givers.are_several() {
+    about_lone_giver(document, flag)
+  } else if flag.signer is some(signer) {
+    about_signer(wording.holder_name(signer), flag.fault)
+  } else {
+    about_pool(title, flag)
+  }
+
+  Finding { row: flag.row, text, holder: flag.signer else document.sources()[0], chains: [] }
+}
+
+fn about_lone_giver(document: Document, flag: Flag) -> Text {
   giver = document.giver()
   gives = if flag.stated.is_zero() { "" } else { "gives {of_the_whole(flag.stated)}, but " }
   holds = if flag.held.is_zero() { "nothing" } else { "only {flag.held}" }
   outcome = if flag.held.is_zero() { "Nothing passes." } else { "Only that passes." }
-  text = match flag.fault {
+  match flag.fault {
     :given_twice(rows) if document.kind is :root =>
       "Granted twice: this root {gives}{holds} was left after {row_list(rows)}. {outcome}"
     :more_than_held if document.kind is :root =>
@@ -51,8 +67,34 @@ fn of_flag(document: Document, flag: Flag) -> Finding {
     :after_death(row) =>
       "Break in the chain: {giver} had died, according to {row_number(row)}. Nothing passes."
   }
+}
 
-  Finding { row: flag.row, text, holder: document.source(), chains: [] }
+// The others' shares may still pass, so it doesn't say that nothing does.
+fn about_signer(name: Str, fault: Fault) -> Text {
+  :after_death(row) = fault else panic("only a signer who had died is flagged by name")
+  "Break in the chain: {name} had died, according to {row_number(row)}. {name} gives nothing."
+}
+
+fn about_pool(title: Title, flag: Flag) -> Text {
+  document = title.documents[flag.row]
+  grant = document.grant else panic("a deed has a grant")
+  gives = if flag.stated.is_zero() {
+    wording.share_phrase(grant.share)
+  } else {
+    of_the_whole(flag.stated)
+  }
+
+  holds = if flag.held.is_zero() { "nothing" } else { "only {flag.held}" }
+  outcome = if flag.held.is_zero() { "Nothing passes." } else { "Only that passes." }
+  are_all_alive = title.able_givers(flag.row).size == document.givers.list.size
+  signers = if are_all_alive { "signers" } else { "living signers" }
+  shortfall = "this deed gives {gives}, but its {signers} held {holds}"
+  match flag.fault {
+    :given_twice(rows) => "Sold twice: {shortfall} after {row_list(rows)}. {outcome}"
+    :more_than_held => "More than held: {shortfall}. {outcome}"
+    :no_title => "Break in the chain: {shortfall}. {outcome}"
+    :after_death(_) => panic("a signer who had died is flagged by name")
+  }
 }
 
 fn row_list(rows: [Size]) -> Text { rows.map(row => row_number(row)).join(", ") }

@@ -58,6 +58,16 @@ pub spec fn balance_after(row: Int, moves: [Move], holder: Holder) -> Ratio {
   }
 }
 
+// The moves that had been made before the document in `row` took effect.
+pub spec fn moves_before(row: Int, moves: [Move]) -> [Move] {
+  claim every holder: Holder {
+    balance(result, holder) == balance_after(row - 1, moves, holder)
+  }
+
+  last = moves.last() else return moves
+  if last.row < row { moves } else { moves_before(row, moves[..moves.size - 1]) }
+}
+
 // What these holders have together.
 pub spec fn pooled(moves: [Move], holders: [Holder]) -> Ratio {
   last = holders.last() else return Ratio.zero()

@@ -40,12 +40,13 @@ fn check_not_repeated(typed: Document, replacing: Size?, saved: Title) {
   }
 }
 
-// What a document says, apart from its note and its case. Reading it took out any extra spaces, and
-// whatever was left in the fields that the form hides.
-fn key_of(take document: Document) -> Document {
+// Who gives by a document, in any order, and what else it says, apart from its note and its case.
+// Reading it took out any extra spaces, and whatever was left in the fields that the form hides.
+fn key_of(take document: Document) -> (Set<Text>, Document) {
+  givers = Set.of(document.givers.names().map(name => unicode.name_key(name)))
+  document.givers = Givers.one("")
   document.note = ""
   document.reference = unicode.name_key(document.reference)
-  document.givers = Givers.one(unicode.name_key(document.giver()))
   if edit document.grant is some(grant) {
     for at, name in grant.receivers.names() { grant.receivers.rename(at, unicode.name_key(name)) }
     if edit grant.parcels is :named(names) {
@@ -53,5 +54,5 @@ fn key_of(take document: Document) -> Document {
     }
   }
 
-  document
+  (givers, document)
 }

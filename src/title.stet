@@ -1,8 +1,8 @@
 // The examination: every document applied in order, to a chain for each right in each parcel.
-import ./chain { Chain, adds_flag, adds_moves, after_passing, is_sound, passed }
-import ./document { Document, Grant, Tract, parcels_in }
+import ./chain { Chain, adds_flags, adds_moves, after_passing, is_sound, passed }
+import ./document { Document, Grant, Kind, Tract, parcels_in }
 import ./fraction { Fraction }
-import ./ledger { Holder, Move, balance_after }
+import ./ledger { Holder, Move, are_distinct, balance, balance_after, moves_before, pooled }
 import ./ratio { Ratio }
 import ./spelling { are_respelled, use_first_spellings }
 
@@ -22,7 +22,7 @@ pub type Title {
   // Each row changes each chain just as its document says, and is flagged if it gives too much.
   claim every chain in @chains {
     every row in 0..@documents.size {
-      took_effect(chain, row, @documents[row], is_void(@documents, row))
+      took_effect(chain, row, @documents[row], able_at(@documents, row))
     }
   }
 
@@ -50,10 +50,7 @@ pub fn examine(take documents: List<Document>) -> Title {
     invariant lists_deaths(deaths, documents[..row])
 
     spec before = chains
-    prove is_void(documents, row) == (document.kind is :deed and deaths.has(document.giver()))
-    if document.grant is some(grant) {
-      apply(edit chains, row, document, grant, deaths.get(document.giver()))
-    }
+    if document.grant is some(grant) { apply(edit chains, documents, row, grant, deaths) }
 
     prove every at, chain in chains { is_examined(chain, documents, row + 1) } by {
       one_more_row(before[at], chain, documents, row)
@@ -103,12 +100,42 @@ fn named_parcels(documents: [Document]) -> List<Text> {
   parcels.keys()
 }
 
-fn apply(edit chains: List<Chain>, row: Size, document: Document, grant: Grant, death_row: Size?) {
+// The row that shows that a signer of the deed in `row` had already died.
+fn died_before(row: Size, kind: Kind, giver: Holder, deaths: Map<Text, Size>) -> Size? {
+  (:deed, :person(name)) = (kind, giver) else return none
+  death_row = try deaths.get(name)
+  if death_row < row { death_row } else { none }
+}
+
+fn able_givers(documents: [Document], row: Size, deaths: Map<Text, Size>) -> List<Holder> {
+  proved require row < documents.size, knows_deaths(deaths, documents, row)
+  claim result == able_at(documents, row) and are_distinct(result)
+
+  document = documents[row]
+  document.sources().filter(giver => died_before(row, document.kind, giver, deaths) is none)
+}
+
+// The givers in `row`, apart from any who had died before they're said to have signed a deed.
+pub fn Title.able_givers(self, row: Size) -> List<Holder> {
+  require row < @documents.size
+  claim result == able_at(@documents, row)
+
+  able_givers(@documents, row, @deaths)
+}
+
+fn apply(
+  edit chains: List<Chain>,
+  documents: [Document],
+  row: Size,
+  grant: Grant,
+  deaths: Map<Text, Size>,
+) {
   proved require every chain in chains {
     every move in chain.ledger.moves { move.row <= row }
   }
 
-  proved require document.grant == some(grant)
+  proved require row < documents.size, documents[row].grant == some(grant)
+  proved require knows_deaths(deaths, documents, row)
   claim chains.size == (old chains).size
 
   // It leaves alone the parcels and rights that it doesn't name.
@@ -116,53 +143,68 @@ fn apply(edit chains: List<Chain>, row: Size, document: Document, grant: Grant, 
     grant.names(before.tract) or identical(chains[at], before)
   }
 
-  // In the others, it only adds transfers from its giver to its receivers.
+  // In the others, it only adds transfers from its givers to its receivers.
   claim every at, before in old chains {
     chains[at].tract == before.tract
       and adds_moves(
         before.ledger.moves,
         chains[at].ledger.moves,
         row,
-        [document.source()],
+        documents[row].sources(),
         grant.receivers,
       )
   }
 
   // It passes what's due, and is flagged if it gives too much.
   claim every at, before in old chains {
-    is_applied(before, chains[at], row, document, document.kind is :deed and death_row is not none)
+    is_applied(before, chains[at], row, documents[row], able_at(documents, row))
   }
 
-  // "My share of all parcels" is flagged where its giver has none only if they have none anywhere.
+  // It's flagged just where it should be, even where that depends on the other chains.
   claim every at, before in old chains {
-    if is_sweeping(grant)
-        and grant.names(before.tract)
-        and before.ledger.held_by(document.source()) == Ratio.zero() {
-      (chains[at].flags == before.flags) == any other in old chains {
-        grant.names(other.tract) and other.ledger.held_by(document.source()) != Ratio.zero()
-      }
-    }
+    (chains[at].flags.size > before.flags.size)
+      == is_flag_due(old chains, before, documents[row], able_at(documents, row))
   }
 
-  giver = document.source()
+  document = documents[row]
+  (signers, able) = (document.sources(), able_givers(documents, row, deaths))
+  is_excused = is_catch_all(chains, grant, able)
 
-  // "My share of all parcels" doesn't say that there's a share in each, only that there's one.
-  is_catch_all = grant.parcels is :all_parcels
-    and grant.share.basis is :own_share
-    and chains.any(chain => grant.covers(chain.tract) and chain.ledger.holds(giver))
+  // A lone giver who had died is flagged for that, and for nothing else.
+  has_pool = document.givers.are_several() or not able.is_empty()
+  doubts = signers.filter_map(signer => {
+    death_row = try died_before(row, document.kind, signer, deaths)
+    Doubt { signer, death_row, is_excused: is_catch_all(chains, grant, [signer]) }
+  })
 
   for edit chain in chains {
-    proof nothing_passes(chain.ledger, giver, grant)
-    if not grant.covers(chain.tract) or (is_catch_all and not chain.ledger.holds(giver)) {
-      continue
+    if not grant.covers(chain.tract) { continue }
+    for doubt in doubts {
+      if not doubt.is_excused or chain.ledger.holds(doubt.signer) {
+        chain.reject(row, doubt.signer, grant.share, doubt.death_row)
+      }
     }
 
-    if document.kind is :deed and death_row is some(died) {
-      chain.reject(row, giver, grant.share, died)
-    } else {
-      chain.convey(row, [giver], [giver], grant.share, grant.receivers)
+    if has_pool and (not is_excused or able.any(giver => chain.ledger.holds(giver))) {
+      chain.convey(row, able, signers, grant.share, grant.receivers)
     }
   }
+}
+
+// A signer who's flagged by name. If they're excused, that's only where they hold a share.
+data Doubt { signer: Holder, death_row: Size, is_excused: Bool }
+
+// "My share of all parcels" doesn't say that there's a share in each, only that there's one.
+fn is_catch_all(chains: [Chain], grant: Grant, givers: [Holder]) -> Bool {
+  grant.parcels is :all_parcels
+    and grant.share.basis is :own_share
+    and givers.any(giver => holds_any(chains, grant, giver))
+}
+
+fn holds_any(chains: [Chain], grant: Grant, giver: Holder) -> Bool {
+  claim result == has_stake(chains, grant, giver)
+
+  chains.any(chain => grant.covers(chain.tract) and chain.ledger.holds(giver))
 }
 
 // Whether a holder can sign for a share. The last two are the *unresolved* shares.

@@ -43,15 +43,23 @@ pub fn share_phrase(share: Share) -> Text {
 
 pub fn parties(document: Document) -> Text {
   grant = document.grant else return document.giver()
-  "{document.giver()} → {grant.receivers.names().join(", ")}"
+  "{document.givers.names().join(", ")} → {grant.receivers.names().join(", ")}"
 }
 
 // Says in full what a document does.
 pub fn sentence(document: Document) -> Text {
   grant = document.grant else return "{document.giver()} died."
-  verb = if document.kind is :inheritance { "leaves" } else { "gives" }
+  givers = document.givers.names().join(", ")
+  verb = if document.kind is :inheritance {
+    "leaves"
+  } else if document.givers.are_several() {
+    "give"
+  } else {
+    "gives"
+  }
+
   parcels = parcel_list(grant.parcels)
-  "{document.giver()} {verb} {share_phrase(grant.share)} of the {grant.rights.title} in {parcels} "
+  "{givers} {verb} {share_phrase(grant.share)} of the {grant.rights.title} in {parcels} "
     + "to {receiver_list(grant)}."
 }
 

@@ -9,7 +9,7 @@ spec fn is_examined(chain: Chain, documents: [Document], count: Int) -> Bool {
     and (every move in chain.ledger.moves { move.row < count })
     and (every flag in chain.flags { flag.row < count })
     and every row in 0..count {
-      took_effect(chain, row, documents[row], is_void(documents, row))
+      took_effect(chain, row, documents[row], able_at(documents, row))
     }
 }
 
@@ -19,51 +19,23 @@ spec fn is_applied(
   after: Chain,
   row: Int,
   document: Document,
-  is_void: Bool,
+  able: [Holder],
 ) -> Bool {
-  giver_had = before.ledger.held_by(document.source())
+  earlier = before.ledger.moves
   after.tract == before.tract
-    and before.ledger.moves.is_prefix_of(after.ledger.moves)
-    and (every at in before.ledger.moves.size..after.ledger.moves.size {
-      after.ledger.moves[at].row == row
-    })
-    and (after.flags == before.flags or adds_flag(before.flags, after.flags, row))
-    and is_rightly_flagged(after.flags != before.flags, before.tract, document, is_void, giver_had)
+    and earlier.is_prefix_of(after.ledger.moves)
+    and (every at in earlier.size..after.ledger.moves.size { after.ledger.moves[at].row == row })
+    and adds_flags(before.flags, after.flags, row)
+    and is_rightly_flagged(
+      after.flags.size > before.flags.size,
+      before.tract,
+      earlier,
+      document,
+      able,
+    )
     and every holder: Holder {
-      after.ledger.held_by(holder)
-        == due(holder, before.ledger.held_by(holder), before.tract, document, is_void, giver_had)
+      after.ledger.held_by(holder) == due(holder, before.tract, earlier, document, able)
     }
-}
-
-proof fn nothing_passes(books: ledger.Ledger, giver: Holder, grant: Grant) {
-  claim if books.held_by(giver) == Ratio.zero() {
-    every holder: Holder {
-      after_passing(
-        holder,
-        books.held_by(holder),
-        [giver],
-        passed(grant.share, Ratio.zero()),
-        Ratio.zero(),
-        grant.receivers,
-      ) == books.held_by(holder)
-    }
-  }
-
-  ratio.zero_and_one(grant.share.fraction.value())
-  ratio.compare(grant.share.fraction.value(), Ratio.zero(), Ratio.zero())
-  prove every holder: Holder {
-    after_passing(
-      holder,
-      books.held_by(holder),
-      [giver],
-      Ratio.zero(),
-      Ratio.zero(),
-      grant.receivers,
-    ) == books.held_by(holder)
-  } by {
-    ratio.zero_and_one(books.held_by(holder))
-    ratio.zero_and_one(receivers.portion_of(holder, grant.receivers.list))
-  }
 }
 
 proof fn earlier_row_is_kept(
@@ -71,16 +43,16 @@ proof fn earlier_row_is_kept(
   after: Chain,
   row: Int,
   document: Document,
-  is_void: Bool,
+  able: [Holder],
 ) {
-  require took_effect(before, row, document, is_void)
+  require took_effect(before, row, document, able)
   require after.tract == before.tract, after.has_flag(row) == before.has_flag(row)
   require before.ledger.moves.is_prefix_of(after.ledger.moves)
   require every at in before.ledger.moves.size..after.ledger.moves.size {
     after.ledger.moves[at].row > row
   }
 
-  claim took_effect(after, row, document, is_void)
+  claim took_effect(after, row, document, able)
 
   prove every holder: Holder {
     held_after(row, after, holder) == held_after(row, before, holder)
@@ -95,12 +67,12 @@ proof fn last_row_took_effect(
   after: Chain,
   row: Int,
   document: Document,
-  is_void: Bool,
+  able: [Holder],
 ) {
-  require is_applied(before, after, row, document, is_void)
+  require is_applied(before, after, row, document, able)
   require every move in before.ledger.moves { move.row < row }
   require every flag in before.flags { flag.row < row }
-  claim took_effect(after, row, document, is_void)
+  claim took_effect(after, row, document, able)
 
   prove every holder: Holder {
     held_after(row, after, holder) == after.ledger.held_by(holder)
@@ -112,13 +84,13 @@ proof fn last_row_took_effect(
 
 proof fn one_more_row(before: Chain, after: Chain, documents: [Document], row: Int) {
   require is_examined(before, documents, row), row < documents.size
-  require is_applied(before, after, row, documents[row], is_void(documents, row))
+  require is_applied(before, after, row, documents[row], able_at(documents, row))
   claim is_examined(after, documents, row + 1)
 
-  last_row_took_effect(before, after, row, documents[row], is_void(documents, row))
+  last_row_took_effect(before, after, row, documents[row], able_at(documents, row))
   prove every earlier in 0..row {
-    took_effect(after, earlier, documents[earlier], is_void(documents, earlier))
+    took_effect(after, earlier, documents[earlier], able_at(documents, earlier))
   } by {
-    earlier_row_is_kept(before, after, earlier, documents[earlier], is_void(documents, earlier))
+    earlier_row_is_kept(before, after, earlier, documents[earlier], able_at(documents, earlier))
   }
 }

@@ -23,7 +23,7 @@ spec fn is_documented(chain: Chain, documents: [Document]) -> Bool {
 spec fn is_named_by(document: Document, move: Move, tract: Tract) -> Bool {
   document.grant is some(grant)
     and grant.names(tract)
-    and move.giver == document.source()
+    and document.sources().has(move.giver)
     and grant.receivers.has(move.receiver)
 }
 
@@ -58,61 +58,98 @@ spec fn is_receiver(name: Text, documents: [Document]) -> Bool {
   }
 }
 
-// A deed whose signer had already died.
-pub spec fn is_void(documents: [Document], row: Int) -> Bool {
-  0 <= row < documents.size
-    and documents[row].kind is :deed
-    and any earlier in 0..row { shows_dead(documents[earlier], documents[row].giver()) }
+spec fn is_dead_before(row: Int, documents: [Document], name: Text) -> Bool {
+  any at, document in documents { at < row and shows_dead(document, name) }
+}
+
+spec fn knows_deaths(deaths: Map<Text, Size>, documents: [Document], row: Int) -> Bool {
+  every name: Text {
+    (deaths.get(name) is some(first) and first < row) == is_dead_before(row, documents, name)
+  }
+}
+
+// The givers in `row` who are able to give. Someone who has died can't sign a deed.
+pub spec fn able_at(documents: [Document], row: Int) -> [Holder] {
+  document = documents.get(row) else return []
+  document.sources().filter(giver => {
+    not (document.kind is :deed and giver is :person(name) and is_dead_before(row, documents, name))
+  })
 }
 
 pub spec fn held_after(row: Int, chain: Chain, holder: Holder) -> Ratio {
   balance_after(row, chain.ledger.moves, holder)
 }
 
-spec fn took_effect(chain: Chain, row: Int, document: Document, is_void: Bool) -> Bool {
+spec fn took_effect(chain: Chain, row: Int, document: Document, able: [Holder]) -> Bool {
   opaque
-  giver_had = held_after(row - 1, chain, document.source())
-  is_rightly_flagged(chain.has_flag(row), chain.tract, document, is_void, giver_had)
+  earlier = moves_before(row, chain.ledger.moves)
+  is_rightly_flagged(chain.has_flag(row), chain.tract, earlier, document, able)
     and every holder: Holder {
-      held_after(row, chain, holder) == due(
-        holder,
-        held_after(row - 1, chain, holder),
-        chain.tract,
-        document,
-        is_void,
-        giver_had,
-      )
+      held_after(row, chain, holder) == due(holder, chain.tract, earlier, document, able)
     }
 }
 
-// What someone who `had` a share of `tract` should hold after a document.
+// What someone should hold of `tract` after the `earlier` moves, and then a document.
 spec fn due(
   holder: Holder,
-  had: Ratio,
   tract: Tract,
+  earlier: [Move],
   document: Document,
-  is_void: Bool,
-  giver_had: Ratio,
+  able: [Holder],
 ) -> Ratio {
+  (had, pool) = (balance(earlier, holder), pooled(earlier, able))
   grant = document.grant else return had
-  if is_void or not grant.names(tract) { return had }
-  amount = passed(grant.share, giver_had)
-  after_passing(holder, had, [document.source()], amount, giver_had, grant.receivers)
+  if able.is_empty() or not grant.names(tract) { return had }
+  after_passing(holder, had, able, passed(grant.share, pool), pool, grant.receivers)
 }
 
-// Where the giver of "my share of all parcels" has none, the flag depends on the other chains. The
-// claims of `apply` cover that.
+// Where someone holds nothing, a flag can depend on the other chains. `is_flag_due` covers that.
 spec fn is_rightly_flagged(
   is_flagged: Bool,
   tract: Tract,
+  earlier: [Move],
   document: Document,
-  is_void: Bool,
-  giver_had: Ratio,
+  able: [Holder],
 ) -> Bool {
   grant = document.grant else return not is_flagged
   if not grant.names(tract) { return not is_flagged }
-  (is_sweeping(grant) and giver_had == Ratio.zero())
-    or is_flagged == (is_void or not is_sound(grant.share, giver_had))
+
+  pool = pooled(earlier, able)
+  is_short = not is_sound(grant.share, pool)
+  if is_flagged {
+    return is_short or any signer in document.sources() { not able.has(signer) }
+  }
+
+  (not is_short or (is_sweeping(grant) and pool == Ratio.zero()))
+    and every signer in document.sources() {
+      able.has(signer) or (is_sweeping(grant) and balance(earlier, signer) == Ratio.zero())
+    }
+}
+
+// Whether a document should be flagged in `chain`, given all the chains as they were before it.
+spec fn is_flag_due(chains: [Chain], chain: Chain, document: Document, able: [Holder]) -> Bool {
+  grant = document.grant else return false
+  pool = pooled(chain.ledger.moves, able)
+  is_short = (document.givers.list.size > 1 or able.size > 0)
+    and not is_sound(grant.share, pool)
+    and not (pool == Ratio.zero() and any giver in able { is_swept(chains, grant, giver) })
+
+  grant.names(chain.tract)
+    and (is_short or any signer in document.sources() {
+      holds_nothing = chain.ledger.held_by(signer) == Ratio.zero()
+      not able.has(signer) and not (holds_nothing and is_swept(chains, grant, signer))
+    })
+}
+
+// They hold some of a right that the grant names.
+spec fn has_stake(chains: [Chain], grant: Grant, holder: Holder) -> Bool {
+  any chain in chains {
+    grant.names(chain.tract) and chain.ledger.held_by(holder) != Ratio.zero()
+  }
+}
+
+spec fn is_swept(chains: [Chain], grant: Grant, holder: Holder) -> Bool {
+  is_sweeping(grant) and has_stake(chains, grant, holder)
 }
 
 spec fn is_sweeping(grant: Grant) -> Bool {
@@ -128,11 +165,12 @@ pub proof fn only_named_shares_change(title: Title, index: Int, row: Int, holder
   claim has == had
     or (document.grant is some(grant)
       and grant.names(chain.tract)
-      and (holder == document.source() or grant.receivers.has(holder)))
+      and (document.sources().has(holder) or grant.receivers.has(holder)))
 
   if document.grant is some(grant) {
     receivers.no_portion_unless_named(holder, grant.receivers.list)
     ratio.zero_and_one(had)
-    ratio.zero_and_one(passed(grant.share, held_after(row - 1, chain, document.source())))
+    pool = pooled(moves_before(row, chain.ledger.moves), able_at(title.documents, row))
+    ratio.zero_and_one(passed(grant.share, pool))
   }
 }

@@ -1,0 +1,153 @@
+// Deeds with several signers, from the rows as they're typed to the shares, flags and claims.
+import ./casebook { Casebook }
+import ./claimants
+import ./entry { Entry, Problem }
+import ./helpers
+import ./wording
+
+fn root(receivers: Str, parcels: Str = "Farm") -> Entry {
+  Entry { ..helpers.root(receivers), parcels }
+}
+
+fn deed(giver: Str, receivers: Str, date: Str = "1950") -> Entry {
+  Entry { ..helpers.deed(giver, receivers), date, parcels: "Farm" }
+}
+
+fn death(giver: Str, date: Str = "1920") -> Entry { Entry { ..helpers.death(giver), date } }
+
+fn of_the_whole(entry: Entry) -> Entry { Entry { ..entry, basis: :whole } }
+
+// The shares and claims are those in one chain, and the flags are those in any.
+data Outcome { shares: Text, claims: Text = "", flags: List<Text> = [] }
+
+fn outcome(entries: [Entry], chain_index: Size = 0) -> Outcome {
+  casebook = Casebook.of(entries) catch e { panic("{e.problem.message}") }
+  title = casebook.title
+  chain = title.chains[chain_index]
+  shares = title.holdings(chain).map(held => "{wording.holding_name(held)} {held.share}")
+  claims = claimants.claims_on(title, chain)
+    .map(claimed => "{wording.holder_name(claimed.holder)} #{claimed.row + 1}")
+  Outcome {
+    shares: shares.join(", "),
+    claims: claims.sorted().join(", "),
+    flags: casebook.findings.map(finding => "#{finding.row + 1} {finding.text}"),
+  }
+}
+
+test "four heirs give the whole together" {
+  entries = [root("Ann, Bob, Cy, Dee"), of_the_whole(deed("Ann, Bob, Cy, Dee", "Eve"))]
+  expect outcome(entries, each(0, 1)) == Outcome { shares: "Eve 1" }
+}
+
+test "a deed of the whole that an heir never signed is flagged once" {
+  (start, sale) = (root("Ann, Bob, Cy, Dee"), deed("Ann, Bob, Cy", "Eve"))
+  expect outcome([start, sale]) == Outcome { shares: "Dee 1/4, Eve 3/4" }
+  expect outcome([start, of_the_whole(sale)]) == Outcome {
+    shares: "Dee 1/4, Eve 3/4",
+    claims: "Eve #2",
+    flags: [
+      "#2 More than held: this deed gives the whole, but its signers held only 3/4. Only that passes.",
+    ],
+  }
+}
+
+test "half of the whole is given once, and half of their share is half of the pool" {
+  start = root("Ann 1/2, Bob 1/4, Cy")
+  lease = Entry { ..deed("Ann, Bob", "Oil Co"), rights: :minerals, share: "1/2" }
+  (sale, shares) = each(
+    (of_the_whole(lease), "Ann 1/6, Bob 1/12, Cy 1/4, Oil Co 1/2"),
+    (lease, "Ann 1/4, Bob 1/8, Cy 1/4, Oil Co 3/8"),
+  )
+  expect outcome([start, sale], 1) == Outcome { shares }
+  expect outcome([start, sale], 0) == Outcome { shares: "Ann 1/2, Bob 1/4, Cy 1/4" }
+}
+
+test "a signer may be a receiver, and the same signers in another order make a repeat" {
+  sale = Entry { ..deed(each("Ann, Bob", "Bob, Ann"), "Bob, Eve"), share: "1/2" }
+  entries = [root("Ann 1/2, Bob 1/4, Cy"), sale]
+  expect outcome(entries) == Outcome { shares: "Ann 1/4, Bob 5/16, Cy 1/4, Eve 3/16" }
+
+  saved = Casebook.of(entries)
+  expect saved.with_entry(Entry { ..sale, giver: "bob, Ann" }, none) fails Problem { message, .. }
+    and message.contains("a repeat of #2")
+  for giver in ["Ann", "Bob", "Ann, Cy", "Ann, Bob, Cy"] {
+    expect saved.with_entry(Entry { ..sale, giver }, none).1 == 2
+  }
+}
+
+test "a signer who had died gives nothing, and the others' shares pass" {
+  (start, sale) = (root("Ann, Bob, Cy"), deed("Ann, Bob, Cy", "Eve"))
+  expect outcome([start, death("Cy", "1960"), sale]) == Outcome { shares: "Eve 1" }
+  expect outcome([start, death("Cy"), sale]) == Outcome {
+    shares: "Estate of Cy 1/3, Eve 2/3",
+    claims: "Eve #3",
+    flags: [
+      "#2 Never passed on: Cy has died, and no document passes on 1/3 of the whole.",
+      "#3 Break in the chain: Cy had died, according to #2. Cy gives nothing.",
+    ],
+  }
+}
+
+test "a deed whose signers had all died has a flag for each, one for its pool, and one claim" {
+  found = outcome([
+    root("Ann, Bob"),
+    death("Ann"),
+    death("Bob"),
+    deed(each("Ann, Bob", "Bob, Ann"), "Eve"),
+  ])
+  expect found.claims == "Eve #4"
+    and found.flags[2..] == [
+      "#4 Break in the chain: this deed gives all their share, but its living signers held nothing. Nothing passes.",
+      "#4 Break in the chain: Ann had died, according to #2. Ann gives nothing.",
+      "#4 Break in the chain: Bob had died, according to #3. Bob gives nothing.",
+    ]
+}
+
+test "a short pool is sold twice only if some of it went to someone who didn't sign" {
+  (buyer, reason) = each(
+    ("Max", "Sold twice: this deed gives the whole, but its signers held only 1/2 after #2."),
+    ("Bob", "More than held: this deed gives the whole, but its signers held only 2/3."),
+  )
+  earlier = Entry { ..deed("Ann", buyer, "1920"), share: "1/2" }
+  expect outcome([root("Ann, Bob, Cy"), earlier, of_the_whole(deed("Ann, Bob", "Eve"))]).flags
+    == ["#3 {reason} Only that passes."]
+}
+
+test "each signer's claim follows the deed, and leaves them if it gives all" {
+  (start, stray) = (root("Ann, Bob, Cy"), deed("Zed", "Ann", "1920"))
+  sale = deed(each("Ann, Bob, Cy", "Cy, Bob, Ann"), "Eve")
+  expect outcome([start, stray, sale]) == Outcome {
+    shares: "Eve 1",
+    claims: "Eve #2",
+    flags: ["#2 Break in the chain: no earlier document gives Zed a share. Nothing passes."],
+  }
+
+  expect outcome([start, stray, Entry { ..sale, share: "1/2" }]).claims == "Ann #2, Eve #2"
+  expect outcome([start, stray, Entry { ..sale, receivers: "Bob" }]).claims == "Bob #2"
+  expect outcome([start, stray, death("Ann", "1930"), sale]).claims == "Ann #2, Eve #4"
+}
+
+fn three_parcels() -> List<Entry> {
+  [root("Ann", "North"), root("Bob", "South"), root("Cy", "East")]
+}
+
+test "the owners of different parcels sign one deed" {
+  sale = Entry { ..deed("Ann, Bob", "Eve"), parcels: "all" }
+  (last, is_flagged) = each(
+    (of_the_whole(Entry { ..sale, parcels: "North, South" }), false),
+    (sale, false),
+    (of_the_whole(sale), true),
+  )
+  flag = "#4 Break in the chain: this deed gives the whole, but its signers held nothing. Nothing passes."
+  (entries, index) = (three_parcels() + [last], each(0..6))
+  expect outcome(entries, index) == Outcome {
+    shares: if index < 4 { "Eve 1" } else { "Cy 1" },
+    claims: if index >= 4 and is_flagged { "Eve #4" } else { "" },
+    flags: if is_flagged { [flag] } else { [] },
+  }
+}
+
+test "in a deed of their share of all parcels, a dead signer is flagged just where the estate holds" {
+  entries = three_parcels() + [death("Bob"), Entry { ..deed("Ann, Bob", "Eve"), parcels: "all" }]
+  expect [0, 2, 4].map(index => outcome(entries, index).claims) == ["", "Eve #5", ""]
+}

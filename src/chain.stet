@@ -223,17 +223,17 @@ fn why_short(ledger: Ledger, givers: [Holder], signers: [Holder]) -> Fault {
   if givers.any(giver => ledger.holds(giver)) { :more_than_held } else { :no_title }
 }
 
-// Flags a deed whose signer had already died. They give nothing.
-pub fn Chain.reject(edit self, row: Size, giver: Holder, share: Share, death_row: Size) {
+// Flags a signer who gives nothing, because they had died or else because they hold nothing.
+pub fn Chain.flag_signer(edit self, row: Size, signer: Holder, share: Share, death_row: Size?) {
   claim identical(@ledger, old @ledger) and @tract == old @tract
   claim adds_flag(old @flags, @flags, row)
 
-  held = @ledger.share_of(giver)
-  @flags.push(Flag {
-    row,
-    fault: :after_death(death_row),
-    stated: stated_amount(share, held),
-    held,
-    signer: giver,
-  })
+  held = @ledger.share_of(signer)
+  fault: Fault = if death_row is some(died) {
+    :after_death(died)
+  } else {
+    why_short(@ledger, [signer], [signer])
+  }
+
+  @flags.push(Flag { row, fault, stated: stated_amount(share, held), held, signer })
 }

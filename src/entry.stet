@@ -3,7 +3,7 @@ import json { Json }
 import unicode
 import ./document { Basis, Date, Document, Grant, Kind, Parcels, Rights, Share }
 import ./fraction { Fraction }
-import ./givers { Giver, Givers }
+import ./givers { Giver, Givers, spouse_mark }
 import ./receivers { Named, Receivers }
 
 pub data Entry {
@@ -140,15 +140,29 @@ fn read_givers(text: Str, kind: Kind) -> Givers {
     fail Problem { field: :giver, message: "Name one person, with no comma." }
   }
 
-  for name in names { check_name(name, :giver) }
-  Givers.of(names.map(name => Giver { name })) catch e {
+  // A lone giver has no mark, since a saved file may have someone whose name ends that way.
+  list = names.map(name => if names.size == 1 { Giver { name } } else { read_signer(name) })
+  for giver in list { check_name(giver.name, :giver) }
+  Givers.of(list) catch e {
     message = match e {
       :named_twice(name) => "{name} is named twice."
-      :no_owner => "Name who signed it."
+      :no_owner if list.is_empty() => "Name who signed it."
+      :no_owner => "At least one signer has to be without {spouse_mark}."
     }
 
     fail Problem { field: :giver, message }
   }
+}
+
+fn read_signer(item: Str) -> Giver {
+  if not item.lower_ascii().ends_with(spouse_mark) { return Giver { name: item } }
+
+  name = item[..item.size - spouse_mark.size].trim()
+  if name.is_empty() {
+    fail Problem { field: :giver, message: "Leave out the comma before {item}" }
+  }
+
+  Giver { name, is_spouse: true }
 }
 
 // Reads a list such as "Mary 1/3, Ann, Bob". Those with no portion divide the rest equally.

@@ -91,8 +91,26 @@ test "only a deed can have several givers" {
 }
 
 test "each signer is checked as a lone giver is, and none is named twice" {
-  giver = each("Ann, ann", "Ann 1/2, Bob", "Ann, Bob 50%", "Ann, 7", "John Hale, Jr.", ",")
+  giver = each(
+    "Ann, ann",
+    "Ann 1/2, Bob",
+    "Ann, Bob 50%",
+    "Ann, 7",
+    "John Hale, Jr.",
+    ",",
+    "Ann, Ann (spouse)",
+    "Ann, Jr. (spouse)",
+    "Ann, Tom, (spouse)",
+    "Ann (spouse), Bob (spouse)",
+  )
   expect Entry { ..deed, giver }.read() fails Problem { field: :giver, .. }
+}
+
+test "the mark of a spouse is no part of a signer's name, but is part of a lone giver's" {
+  giver = each("Zoë (spouse), Ann", "Zoë  (SPOUSE) ;Ann", "Zoë(Spouse), Ann")
+  expect Entry { ..deed, giver }.read().givers.list
+    == [Giver { name: "Zoë", is_spouse: true }, Giver { name: "Ann" }]
+  expect Entry { ..deed, giver: "Mary (spouse)," }.read().givers == Givers.one("Mary (spouse)")
 }
 
 test "a root of title names its parcels, and its share is of the whole" {

@@ -71,8 +71,14 @@ fn about_lone_giver(document: Document, flag: Flag) -> Text {
 
 // The others' shares may still pass, so it doesn't say that nothing does.
 fn about_signer(name: Str, fault: Fault) -> Text {
-  :after_death(row) = fault else panic("only a signer who had died is flagged by name")
-  "Break in the chain: {name} had died, according to {row_number(row)}. {name} gives nothing."
+  reason = match fault {
+    :given_twice(rows) => "Sold twice: {name} had nothing left after {row_list(rows)}"
+    :no_title => "Break in the chain: no earlier document gives {name} a share"
+    :after_death(row) => "Break in the chain: {name} had died, according to {row_number(row)}"
+    :more_than_held => panic("a living signer who holds a share isn't flagged by name")
+  }
+
+  "{reason}. {name} gives nothing."
 }
 
 fn about_pool(title: Title, flag: Flag) -> Text {

@@ -4,6 +4,8 @@ import unicode
 // A spouse may sign without owning anything.
 pub data Giver { name: Text, is_spouse: Bool = false }
 
+pub const spouse_mark = "(spouse)"
+
 pub type Givers { pub readonly list: List<Giver> }
   // Somebody signs as an owner, and nobody is named twice, however their name is spelled.
   claim any giver in @list { not giver.is_spouse }

@@ -70,6 +70,7 @@ test "a signer may be a receiver, and the same signers in another order make a r
   saved = Casebook.of(entries)
   expect saved.with_entry(Entry { ..sale, giver: "bob, Ann" }, none) fails Problem { message, .. }
     and message.contains("a repeat of #2")
+  expect saved.with_entry(Entry { ..sale, giver: "Ann, Bob (spouse)" }, none) fails Problem { .. }
   for giver in ["Ann", "Bob", "Ann, Cy", "Ann, Bob, Cy"] {
     expect saved.with_entry(Entry { ..sale, giver }, none).1 == 2
   }
@@ -150,4 +151,44 @@ test "the owners of different parcels sign one deed" {
 test "in a deed of their share of all parcels, a dead signer is flagged just where the estate holds" {
   entries = three_parcels() + [death("Bob"), Entry { ..deed("Ann, Bob", "Eve"), parcels: "all" }]
   expect [0, 2, 4].map(index => outcome(entries, index).claims) == ["", "Eve #5", ""]
+}
+
+test "a signer who holds nothing is flagged, unless they're a spouse or the pool is the whole" {
+  start = root("Ann, Bob, Cy")
+  for giver in ["Ann, Tom (spouse), Bob", "Ann, Bob (Spouse)"] {
+    expect outcome([start, deed(giver, "Eve")]) == Outcome { shares: "Cy 1/3, Eve 2/3" }
+  }
+
+  expect outcome([start, deed("Ann, Tom, Bob, Cy", "Eve")]) == Outcome { shares: "Eve 1" }
+  expect outcome([start, deed("Ann, Tom, Bob", "Eve")]) == Outcome {
+    shares: "Cy 1/3, Eve 2/3",
+    claims: "Eve #2",
+    flags: ["#2 Break in the chain: no earlier document gives Tom a share. Tom gives nothing."],
+  }
+}
+
+test "a signer who had already sold is flagged, unless the buyer signs and the pool is the whole" {
+  (start, sale) = (root("Ann, Bob, Cy"), deed("Ann, Bob, Cy", "Eve"))
+  expect outcome([start, deed("Ann", "Bob", "1920"), sale]) == Outcome { shares: "Eve 1" }
+  expect outcome([start, deed("Ann", "Max", "1920"), sale]) == Outcome {
+    shares: "Max 1/3, Eve 2/3",
+    claims: "Eve #3",
+    flags: ["#3 Sold twice: Ann had nothing left after #2. Ann gives nothing."],
+  }
+}
+
+test "the mark doesn't excuse a spouse who had died" {
+  found = outcome([root("Ann, Tom"), death("Tom"), deed("Ann, Tom (spouse)", "Eve")])
+  expect found.flags.last()
+    == "#3 Break in the chain: Tom had died, according to #2. Tom gives nothing."
+}
+
+test "a name that may be a misspelling is flagged in each parcel where the pool isn't the whole" {
+  entries = three_parcels() + [Entry { ..deed("Ann, Bob, Sy", "Eve"), parcels: "all" }]
+  expect [0, 2, 4].map(index => outcome(entries, index).claims) == ["", "", "Eve #4"]
+}
+
+test "a saved name that ends like the mark is still a lone giver's name" {
+  expect outcome([root("Mary (spouse)"), deed("Mary (spouse)", "Amos")])
+    == Outcome { shares: "Amos 1" }
 }

@@ -2,7 +2,8 @@
 import ./chain { Chain, adds_flags, adds_moves, after_passing, is_sound, passed }
 import ./document { Document, Grant, Kind, Tract, parcels_in }
 import ./fraction { Fraction }
-import ./ledger { Holder, Move, are_distinct, balance, balance_after, moves_before, pooled }
+import ./givers { Giver }
+import ./ledger { Holder, Ledger, Move, are_distinct, balance, balance_after, moves_before, pooled }
 import ./ratio { Ratio }
 import ./spelling { are_respelled, use_first_spellings }
 
@@ -172,16 +173,15 @@ fn apply(
 
   // A lone giver who had died is flagged for that, and for nothing else.
   has_pool = document.givers.are_several() or not able.is_empty()
-  doubts = signers.filter_map(signer => {
-    death_row = try died_before(row, document.kind, signer, deaths)
-    Doubt { signer, death_row, is_excused: is_catch_all(chains, grant, [signer]) }
+  doubts = document.givers.list.filter_map(giver => {
+    doubt_about(giver, chains, row, document, grant, deaths)
   })
 
   for edit chain in chains {
     if not grant.covers(chain.tract) { continue }
     for doubt in doubts {
-      if not doubt.is_excused or chain.ledger.holds(doubt.signer) {
-        chain.reject(row, doubt.signer, grant.share, doubt.death_row)
+      if doubt.applies(chain.ledger, able) {
+        chain.flag_signer(row, doubt.signer, grant.share, doubt.death_row)
       }
     }
 
@@ -191,8 +191,45 @@ fn apply(
   }
 }
 
-// A signer who's flagged by name. If they're excused, that's only where they hold a share.
-data Doubt { signer: Holder, death_row: Size, is_excused: Bool }
+// A signer who's flagged by name, because they had died or else because they hold nothing.
+data Doubt { signer: Holder, death_row: Size?, scope: Scope }
+
+type Scope = everywhere | where_they_hold | where_the_pool_is_not_whole
+
+fn doubt_about(
+  giver: Giver,
+  chains: [Chain],
+  row: Size,
+  document: Document,
+  grant: Grant,
+  deaths: Map<Text, Size>,
+) -> Doubt? {
+  signer = Holder.person(giver.name)
+  if died_before(row, document.kind, signer, deaths) is some(death_row) {
+    scope: Scope = if is_catch_all(chains, grant, [signer]) {
+      :where_they_hold
+    } else {
+      :everywhere
+    }
+
+    return Doubt { signer, death_row, scope }
+  }
+
+  // A lone giver who holds nothing is flagged for an empty pool.
+  if not document.givers.are_several() or giver.is_spouse or holds_any(chains, grant, signer) {
+    return none
+  }
+
+  Doubt { signer, death_row: none, scope: :where_the_pool_is_not_whole }
+}
+
+fn Doubt.applies(self, ledger: Ledger, able: [Holder]) -> Bool {
+  match @scope {
+    :everywhere => true
+    :where_they_hold => ledger.holds(@signer)
+    :where_the_pool_is_not_whole => Fraction.one().exceeds(ledger.pool_of(able))
+  }
+}
 
 // "My share of all parcels" doesn't say that there's a share in each, only that there's one.
 fn is_catch_all(chains: [Chain], grant: Grant, givers: [Holder]) -> Bool {

@@ -1,6 +1,7 @@
 // How holders, tracts and documents are put into words, on the screen and on paper.
 import ./document { Document, Grant, Parcels, Share, Tract }
 import ./fraction { Fraction }
+import ./givers { spouse_mark }
 import ./ledger { Holder }
 import ./title { Holding }
 
@@ -49,7 +50,9 @@ pub fn parties(document: Document) -> Text {
 // Says in full what a document does.
 pub fn sentence(document: Document) -> Text {
   grant = document.grant else return "{document.giver()} died."
-  givers = document.givers.names().join(", ")
+  givers = document.givers.list
+    .map(giver => if giver.is_spouse { "{giver.name} {spouse_mark}" } else { giver.name })
+    .join(", ")
   verb = if document.kind is :inheritance {
     "leaves"
   } else if document.givers.are_several() {

@@ -117,7 +117,12 @@ spec fn is_rightly_flagged(
   pool = pooled(earlier, able)
   is_short = not is_sound(grant.share, pool)
   if is_flagged {
-    return is_short or any signer in document.sources() { not able.has(signer) }
+    return is_short
+      or (any signer in document.sources() { not able.has(signer) })
+      or any giver in document.givers.list {
+        needs_a_share(giver, document, pool)
+          and balance(earlier, :person(giver.name)) == Ratio.zero()
+      }
   }
 
   (not is_short or (is_sweeping(grant) and pool == Ratio.zero()))
@@ -134,11 +139,21 @@ spec fn is_flag_due(chains: [Chain], chain: Chain, document: Document, able: [Ho
     and not is_sound(grant.share, pool)
     and not (pool == Ratio.zero() and any giver in able { is_swept(chains, grant, giver) })
 
-  grant.names(chain.tract)
-    and (is_short or any signer in document.sources() {
-      holds_nothing = chain.ledger.held_by(signer) == Ratio.zero()
-      not able.has(signer) and not (holds_nothing and is_swept(chains, grant, signer))
-    })
+  has_dead_signer = any signer in document.sources() {
+    holds_nothing = chain.ledger.held_by(signer) == Ratio.zero()
+    not able.has(signer) and not (holds_nothing and is_swept(chains, grant, signer))
+  }
+
+  has_stranger = any giver in document.givers.list {
+    needs_a_share(giver, document, pool) and not has_stake(chains, grant, :person(giver.name))
+  }
+
+  grant.names(chain.tract) and (is_short or has_dead_signer or has_stranger)
+}
+
+// One of several signers should hold something, unless they're a spouse or the pool is the whole.
+spec fn needs_a_share(giver: Giver, document: Document, pool: Ratio) -> Bool {
+  document.givers.list.size > 1 and not giver.is_spouse and not Ratio.one().is_at_most(pool)
 }
 
 // They hold some of a right that the grant names.

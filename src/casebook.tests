@@ -143,7 +143,7 @@ fn retyped(row: Entry) -> Entry {
     ..row,
     date: loosely(row.date),
     reference: loosely(row.reference),
-    giver: loosely(row.giver),
+    giver: loosely(row.giver.split_text(", ").list().reversed().join(", ")),
     receivers: loosely(row.receivers),
     parcels: loosely(row.parcels),
     share: loosely(row.share),
@@ -163,10 +163,16 @@ fn loosely(text: Str) -> Text { " {unicode.upper(text).replace(" ", "  ")} " }
 fn near_misses(row: Entry) -> List<Entry> {
   var rows: List<Entry> = [
     Entry { ..row, date: "{row.date}-03" },
-    Entry { ..row, kind: if row.kind is :deed { :inheritance } else { :deed } },
     Entry { ..row, reference: "Book 2" },
     Entry { ..row, giver: "Zed" },
   ]
+
+  // Several signers can only be on a deed.
+  if not row.giver.has(',') {
+    rows.push(Entry { ..row, kind: if row.kind is :deed { :inheritance } else { :deed } })
+  }
+
+  if row.kind is :deed { rows.push(Entry { ..row, giver: "{row.giver}, Zed" }) }
   if row.kind is :death { return rows }
 
   rows += [

@@ -77,7 +77,7 @@ test "there's a finding for just the flags and unresolved shares that the model 
   expect found.filter(finding => finding.chains.is_empty()).map(finding => Int(finding.row))
     == model.unmatched_deaths(history).filter(row => history[row].kind is :death)
 
-  for tract, parts in state.parts {
+  for tract in 0..state.parts.size {
     var flagged = List<Int>(), unresolved = List<Text>()
     for finding in found.filter(finding => finding.chains.has(tract)) {
       if finding.text.starts_with("Never passed on") or finding.text.starts_with("No root") {
@@ -87,13 +87,12 @@ test "there's a finding for just the flags and unresolved shares that the model 
       }
     }
 
-    expect flagged
-      == List.filled_by(history.size, row => row).filter(row => state.flagged.has((row, tract)))
+    expect flagged == state.flags.filter(flag => flag.tract == tract).map(flag => flag.row)
 
     var expected = Person.all
-      .filter(person => state.is_dead(Int(person)) and parts[Int(person)] > 0)
+      .filter(person => state.is_dead(Int(person)) and state.holds(tract, Int(person)))
       .map(person => Text(person.name))
-    if parts[model.unrooted] > 0 { expected.push("No root") }
+    if state.holds(tract, model.unrooted) { expected.push("No root") }
     expect unresolved.sorted() == expected.sorted()
   }
 }

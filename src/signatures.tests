@@ -100,16 +100,14 @@ const tract_names: List<Text> = [
   "north surface", "north minerals", "south surface", "south minerals",
 ]
 
-fn in_parts(parts: i128) -> Text { "{of("{parts}/{model.whole()}")}" }
-
 fn model_citation(history: [Event], row: Int) -> Text {
   "#{row + 1} {history[row].kind.title}, 1900, Book 1"
 }
 
 fn model_shares(state: Model, holder: Int, tracts: [Int]) -> List<Text> {
   tracts
-    .filter(tract => state.parts[tract][holder] > 0)
-    .map(tract => "{tract_names[tract]}: {in_parts(state.parts[tract][holder])}")
+    .filter(tract => state.holds(tract, holder))
+    .map(tract => "{tract_names[tract]}: {of(state.share(tract, [holder]))}")
 }
 
 // The whole list below its first line, as the model would have it.
@@ -160,14 +158,10 @@ fn model_section(heading: Text, below: List<Text>) -> List<Text> {
 }
 
 fn model_coverage(state: Model, tract: Int) -> Text {
-  var parts: i128 = 0
-  for at in 0..4 {
-    if not state.is_dead(at) { parts += state.parts[tract][at] }
-  }
-
-  if parts == 0 { return "{tract_names[tract]}: nothing" }
-  if parts == model.whole() { return "{tract_names[tract]}: the whole" }
-  "{tract_names[tract]}: {in_parts(parts)} of the whole"
+  share = of(state.share(tract, [0, 1, 2, 3].filter(at => not state.is_dead(at))))
+  if share == of("0") { return "{tract_names[tract]}: nothing" }
+  if share == of("1") { return "{tract_names[tract]}: the whole" }
+  "{tract_names[tract]}: {share} of the whole"
 }
 
 test "the whole list agrees with the model, for every sale" (events: Events) {

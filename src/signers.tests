@@ -1,8 +1,11 @@
 // Deeds with several signers, from the rows as they're typed to the shares, flags and claims.
+import random
 import ./casebook { Casebook }
 import ./claimants
 import ./entry { Entry, Problem }
 import ./helpers
+import ./ledger { Holder }
+import ./model { Event, Events, Model, Person, Warning }
 import ./wording
 
 fn root(receivers: Str, parcels: Str = "Farm") -> Entry {
@@ -191,4 +194,56 @@ test "a name that may be a misspelling is flagged in each parcel where the pool 
 test "a saved name that ends like the mark is still a lone giver's name" {
   expect outcome([root("Mary (spouse)"), deed("Mary (spouse)", "Amos")])
     == Outcome { shares: "Amos 1" }
+}
+
+// A generated history, in which roots and inheritances become deeds too.
+fn mostly_deeds(events: [Event]) -> List<Event> {
+  model.with_roots(events.map(event => if event.kind is :death {
+    event
+  } else {
+    Event { ..event, kind: :deed }
+  }))
+}
+
+fn position(holder: Holder) -> Int {
+  :person(name) = holder else return model.unrooted
+  Int(Person.from_name(name) else panic("{name} isn't in the model"))
+}
+
+test "the shares, and whom each flag names and what it cites, agree with the model" (
+  events: Events,
+) {
+  for history in [model.with_roots(events), mostly_deeds(events)] {
+    var expected = Model.new()
+    for row, event in history { expected.apply(row, event) }
+
+    for tract, chain in helpers.examined(history.map(event => model.typed(event))).chains {
+      flags = chain.flags.map(flag => Warning {
+        row: flag.row,
+        tract,
+        signer: flag.signer.map(signer => position(signer)),
+        cites: if flag.fault is :given_twice(rows) { rows.map(row => Int(row)) } else { [] },
+      })
+
+      expect flags.sorted_by(flag => (flag.row, flag.signer else -1))
+        == expected.flags
+          .filter(flag => flag.tract == tract)
+          .sorted_by(flag => (flag.row, flag.signer else -1))
+      for holder, share in chain.ledger.shares {
+        expect share == helpers.of(expected.share(tract, [position(holder)]))
+      }
+    }
+  }
+}
+
+test "the order of the signers changes no share, flag or claim" (events: Events, seed: u64) {
+  var rng = random.new(seed)
+  entries = mostly_deeds(events).map(event => model.typed(event))
+  shuffled = entries.map(typed => {
+    var names = typed.giver.split_text(", ").list()
+    rng.shuffle(edit names)
+    Entry { ..typed, giver: names.join(", ") }
+  })
+
+  for index in 0..4 { expect outcome(shuffled, index) == outcome(entries, index) }
 }

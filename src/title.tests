@@ -92,15 +92,15 @@ test "every row's holdings and flags agree with the model" (events: Events) {
   for row, event in history {
     expected.apply(row, event)
     for tract, chain in title.chains {
-      expect chain.flags.any(flag => flag.row == row) == expected.flagged.has((row, tract))
+      expect chain.flags.any(flag => flag.row == row) == expected.is_flagged(row, tract)
 
       holdings = title.holdings_after(row, chain)
       expect fraction.total(holdings.map(holding => holding.share)) == of("1")
-      for at, parts in expected.parts[tract] {
+      for at in 0..=model.unrooted {
         holder: Holder = if at == model.unrooted { :unrooted } else { :person(Person.all[at].name) }
         found = holdings.first_where(holding => holding.holder == holder)
-        expect (found?.share else of("0")) == of("{parts}/{model.whole()}")
-        expect chain.ledger.history(holder).after(row) == of("{parts}/{model.whole()}")
+        expect (found?.share else of("0")) == of(expected.share(tract, [at]))
+        expect chain.ledger.history(holder).after(row) == of(expected.share(tract, [at]))
         if found is some(holding) and at != model.unrooted {
           expect (holding.standing is :estate(_)) == expected.is_dead(at)
         }

@@ -2,6 +2,7 @@
 import unicode
 import ./casebook { Casebook }
 import ./chain { Chain }
+import ./signers
 import ./wording
 
 pub type Tone = plain | heading | warning | holdings | aside
@@ -28,6 +29,7 @@ pub fn of_row(casebook: Casebook, row: Size, chain: read Chain?) -> List<Line> {
     lines.push(Line { text, tone: :holdings })
   }
 
+  lines += signers.lines(title, row)
   if not document.note.is_empty() { lines.push(Line { text: document.note, tone: :aside }) }
   lines
 }
@@ -39,6 +41,10 @@ pub fn of_change(before: Casebook, after: Casebook, row: Size) -> List<Line> {
     + new_names(before.title.parcels, after.title.parcels)
   if not names.is_empty() {
     lines.push(Line { text: "New to the table: {names.join(", ")}", tone: :aside })
+  }
+
+  if after.title.documents[row].givers.are_several() {
+    return lines + signers.lines(after.title, row)
   }
 
   for chain in after.title.chains {

@@ -592,3 +592,47 @@ test "a chosen flag's document and reason are on the screen, whatever its parcel
     expect screen.contains("no earlier document gives Zed{at} a share. Nothing passes.")
   }
 }
+
+// The keys that fill in a deed of 1950 for Farm, as far as the choice of what its share is of.
+fn joint_deed(signers: Str, receiver: Str, share: Str = "all", rights_keys: Str = "") -> Text {
+  "a1950\r\rBook 7\r{signers}\r{receiver}\rFarm\r{rights_keys}\r{share}\r"
+}
+
+test "the preview and the row's page say how much each signer gives" {
+  var desk = empty_desk()
+  _ = desk.press(farm_root("Ann 1/2, Bob 1/4, Cy"))
+  preview =
+    desk.press(joint_deed("Ann, Tom (SPOUSE), bob", "Oil Co", "1/2", right.repeat(2)) + right)
+  expect preview.contains("New to the table: Tom, Oil Co")
+  expect desk.press(save).contains("1950 Deed Ann, Tom, Bob → Oil Co")
+
+  // The page says so even when the table shows another right.
+  for screen in [preview, desk.press("mv")] {
+    expect screen.contains(
+      "Ann, Tom (spouse), Bob give 1/2 of the whole of the minerals in Farm to Oil Co."
+    )
+    expect screen.contains(
+      "Farm minerals: Ann gives 1/3, Tom gives nothing, Bob gives 1/6; Oil Co gets 1/2"
+    )
+    expect not screen.contains("Farm surface:")
+  }
+}
+
+test "the row's page says who didn't sign a deed of the whole" {
+  var desk = empty_desk()
+  screen =
+    desk.press(farm_root("Ann, Bob, Cy, Dee") + joint_deed("Ann, Bob, Cy", "Eve") + right + save)
+  expect screen.contains("1 flag ") and screen.contains("Total 1: Dee 1/4, Eve 3/4")
+  expect desk.press("v").contains("Farm minerals, signatures lacking: Dee held 1/4 and didn't sign")
+  expect desk.press("qs")
+    .contains("[ ] Eve Farm surface: 3/4 Farm minerals: 3/4 Farm surface: a claim under #2")
+}
+
+test "the table shows the signers as far as they fit, and the row's page has them all" {
+  heirs = tracts(40, "Heir")
+  var desk = desk_with([root(heirs), deed(heirs, "Eve")])
+  expect desk.press("").contains("Deed Heir 1, Heir 2, Heir 3, Heir 4…")
+  page = desk.press("v")
+  expect page.contains("Heir 39, Heir 40 give all")
+    and page.contains("Heir 40 gives 1/40; Eve gets 1")
+}

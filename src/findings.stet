@@ -35,7 +35,7 @@ fn of_death(document: Document, row: Size) -> Finding {
   Finding { row, text, holder: :person(document.giver()), chains: [] }
 }
 
-fn of_flag(title: Title, flag: Flag) -> Finding {
+pub fn of_flag(title: Title, flag: Flag) -> Finding {
   document = title.documents[flag.row]
   text = if not document.givers.are_several() {
     about_lone_giver(document, flag)

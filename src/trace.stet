@@ -1,5 +1,7 @@
 // How a share came down from the root of title.
 import ./chain { Chain }
+import ./document { Document }
+import ./findings
 import ./ledger { Holder, Move }
 import ./report { Line }
 import ./title { Title }
@@ -12,15 +14,23 @@ pub fn moves_behind(chain: Chain, holder: Holder, row: Size) -> List<Move> {
   if chain.ledger.history(holder).after(row).is_zero() { return [] }
 
   var to_explain = Set.of([holder]), found = List<Move>()
-  for _, move in reverse chain.ledger.moves {
-    if move.row > row { continue }
-    if to_explain.has(move.receiver) {
-      if move.receiver_share == move.amount { _ = to_explain.swap_remove(move.receiver) }
-      _ = to_explain.add(move.giver)
-      found.push(move)
-    } else if move.giver == holder and to_explain.has(holder) {
-      found.push(move)
+  for _, moves in reverse chain.ledger.moves.chunks_by(move => move.row).list() {
+    if moves[0].row > row { continue }
+
+    // Signers give what they held before the row, so what they receive in it isn't a source of
+    // that.
+    var givers = Set<Holder>()
+    for _, move in reverse moves {
+      if to_explain.has(move.receiver) {
+        if move.receiver_share == move.amount { _ = to_explain.swap_remove(move.receiver) }
+        _ = givers.add(move.giver)
+        found.push(move)
+      } else if move.giver == holder and (to_explain.has(holder) or givers.has(holder)) {
+        found.push(move)
+      }
     }
+
+    to_explain.add_all(givers)
   }
 
   found.reversed()
@@ -41,19 +51,25 @@ pub fn lines(title: Title, chain: Chain, holder: Holder, row: Size) -> List<Line
     document = title.documents[moves[0].row]
     found.push(Line { text: wording.citation(moves[0].row, document), tone: :heading })
     for move in moves {
-      found.push(Line { text: describe(move, document.giver(), holder), indent: 1 })
+      found.push(Line { text: describe(move, document, holder), indent: 1 })
     }
 
-    if chain.flags.first_where(flag => flag.row == moves[0].row) is some(flag) {
-      text = "! It gives {of_the_whole(flag.stated)}, but only {flag.held} was there to give."
-      found.push(Line { text, tone: :warning, indent: 1 })
+    for flag in chain.flags.filter(flag => flag.row == moves[0].row) {
+      text = if flag.signer is none {
+        "It gives {of_the_whole(flag.stated)}, but only {flag.held} was there to give."
+      } else {
+        findings.of_flag(title, flag).text
+      }
+
+      found.push(Line { text: "! {text}", tone: :warning, indent: 1 })
     }
   }
 
   found
 }
 
-fn describe(move: Move, giver: Str, traced: Holder) -> Text {
+fn describe(move: Move, document: Document, traced: Holder) -> Text {
+  giver = if move.giver is :person(name) { name } else { document.giver() }
   receiver = holder_name(move.receiver)
   passed = "{giver} → {receiver}: {of_the_whole(move.amount)}"
   if move.giver == traced { return "{passed}, leaving {move.giver_share}" }

@@ -50,6 +50,42 @@ test "a trace stops at its row, and says when a share is unresolved" {
   expect moves_behind(title.chains[0], holder, row).size == count
 }
 
+fn steps(name: Str, entries: [Entry]) -> List<Text> {
+  title = examined(entries)
+  lines(title, title.chains[0], :person(name), entries.size - 1)[2..].map(line => line.text)
+}
+
+test "a trace shows what came from each signer, and follows each back to the root" {
+  heirs = ["Ann", "Bob", "Cy", "Dee"]
+  sale = Entry { ..deed(heirs.join(", "), "Eve"), basis: :whole }
+  expect steps("Eve", [root(heirs.join(", ")), sale]) == [
+    "#1 Root of title, 1900, Book 1",
+    "The State → Ann: 1/4 of the whole",
+    "The State → Bob: 1/4 of the whole",
+    "The State → Cy: 1/4 of the whole",
+    "The State → Dee: 1/4 of the whole",
+    "#2 Deed, 1900, Book 1",
+    "Ann → Eve: 1/4 of the whole",
+    "Bob → Eve: 1/4 of the whole, making 1/2",
+    "Cy → Eve: 1/4 of the whole, making 3/4",
+    "Dee → Eve: 1/4 of the whole, making 1",
+  ]
+}
+
+test "what one signer gives another isn't a source of what that one gives" {
+  entries = [root("Ann, Bob"), deed(each("Ann, Bob", "Bob, Ann"), "Bob, Eve")]
+  expect moves_behind(examined(entries).chains[0], :person("Eve"), 1)
+      .map(move => holder_name(move.receiver))
+    == ["Ann", "Bob", "Eve", "Eve"]
+}
+
+test "a trace gives a signer's flag in its own words, since the deed didn't fall short" {
+  expect steps("Eve", [root("Ann, Bob"), deed("Ann, Tom", "Eve")])[3..] == [
+    "Ann → Eve: 1/2 of the whole",
+    "! Break in the chain: no earlier document gives Tom a share. Tom gives nothing.",
+  ]
+}
+
 // Nobody can be paid from nothing, so the moves of a trace have to be enough to produce the share.
 test "replaying a trace by itself yields at least the whole share" (events: Events) {
   title = examined(model.with_roots(events).map(event => model.typed(event)))

@@ -100,6 +100,8 @@ type Name = List<Word> where 1 <= it.size <= 4
 fn naming(name: Str) -> List<(Entry, Field)> {
   [
     (deed(name, "Bob"), :giver),
+    (deed("Cy, {name}, Di", "Bob"), :giver),
+    (deed("{name} (spouse), Cy", "Bob"), :giver),
     (death(name), :giver),
     (Entry { ..root("Bob"), giver: name }, :giver),
     (root(name), :receivers),

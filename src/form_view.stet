@@ -17,7 +17,8 @@ table hint(field: Field, kind: Kind) -> Str {
   :kind      | :root                  => "The patent or earliest deed, which is taken as good."
   :reference | _                      => "Where it's recorded, such as Book 12 p. 40."
   :giver     | :death or :inheritance => "The person who died."
-  :giver     | _                      => "The person who signed. Give each signer a row."
+  :giver     | :deed                  => "Signers, with commas between. In Ann, Tom (spouse), Tom may own nothing."
+  :giver     | :root                  => "The person who signed. Give each signer a row."
   :receivers | _                      => "Ann, Bob share equally. In Mary 1/3, Ann, Bob the last two share the rest."
   :parcels   | _                      => "Their names, with commas between, or the word all."
   :rights    | _                      => "Choose with ← and →."

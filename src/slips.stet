@@ -1,7 +1,7 @@
 // Likely slips, which only the form refuses. They can't be checked as a row is read, since a file
 // that has them still has to open.
 import unicode
-import ./document { Document }
+import ./document { Document, Kind }
 import ./entry { Field, Problem }
 import ./givers { Givers }
 import ./title { Title }
@@ -10,20 +10,21 @@ import ./wording { row_number }
 // Fails if `typed` shouldn't join the rows that are `saved`. `replacing` is any row being edited.
 pub fn check(typed: Document, replacing: Size?, saved: Title) {
   check_not_repeated(typed, replacing, saved)
-  for name in typed.givers.names() { check_no_new_and(name, :giver, saved) }
+  for name in typed.givers.names() { check_no_new_and(name, :giver, typed.kind, saved) }
   grant = typed.grant else return
-  for name in grant.receivers.names() { check_no_new_and(name, :receivers, saved) }
+  for name in grant.receivers.names() { check_no_new_and(name, :receivers, typed.kind, saved) }
 }
 
 // "Bob and Cy" could be two people or one firm, so the examiner has to say which.
-fn check_no_new_and(name: Str, field: Field, saved: Title) {
+fn check_no_new_and(name: Str, field: Field, kind: Kind, saved: Title) {
   key = unicode.name_key(name)
   words = unicode.split_where(key, char => not unicode.is_letter(char))
   if words.has("and") and not saved.people().any(known => unicode.name_key(known) == key) {
+    people = if field is :giver and kind is :deed { "signers" } else { "receivers" }
     fail Problem {
       field,
       message: "\"{name}\" may be two people. "
-        + "Put commas between receivers, and write & in a firm's name.",
+        + "Put commas between {people}, and write & in a firm's name.",
     }
   }
 }

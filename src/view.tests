@@ -636,3 +636,39 @@ test "the table shows the signers as far as they fit, and the row's page has the
   expect page.contains("Heir 39, Heir 40 give all")
     and page.contains("Heir 40 gives 1/40; Eve gets 1")
 }
+
+test "the form explains several signers, and finishes each one's name" {
+  var desk = hale_desk()
+  expect desk.press("a2020\r\rBook 9\r")
+    .contains("Signers, with commas between. In Ann, Tom (spouse), Tom may own nothing.")
+  expect desk.press("ben\x0e (spouse), no").contains("Known: Nora Diaz")
+  expect desk.press("\x0e\rZoë\rall\r\rall").contains("Ben Hale (spouse), Nora Diaz give all")
+}
+
+test "the form refuses signers who can't be what the examiner meant" {
+  (signers, reason) = each(
+    ("Ann, ann", "ann is named twice."),
+    ("Ann, Ann (spouse)", "Ann is named twice."),
+    ("Ann 1/2, Bob", "a portion goes after a receiver"),
+    ("Ann, Bob and Cy", "Put commas between signers, and write & in a firm's name."),
+    ("John Hale, Jr.", "Leave out the comma before Jr."),
+    ("Ann (spouse), Bob (spouse)", "At least one signer has to be without (spouse)."),
+    ("", "Name who signed it."),
+  )
+  var desk = empty_desk()
+  screen = desk.press(farm_root("Ann, Bob") + joint_deed(signers, "Eve") + save)
+  expect screen.contains("Not saved") and screen.contains(reason)
+  expect desk.session.focused_name() == "giver" and saved_rows().size == 1
+}
+
+test "the form refuses several givers of a root, a death or an inheritance" {
+  var desk = empty_desk()
+  screen = desk.press("a1900\r{left.repeat(each(0..3))}\rBook 1\rAnn, Bob{save}")
+  expect screen.contains("Name one person, with no comma.") and not Fs.files.has("farm.json")
+}
+
+test "a file from before the mark of a spouse opens as it did" {
+  var desk = desk_with([root("Mary (spouse)"), deed("Mary (spouse)", "Amos")])
+  expect desk.press("").contains("Total 1: Amos 1")
+  expect desk.press("f").contains("Nothing is flagged")
+}

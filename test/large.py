@@ -9,7 +9,7 @@ PARCELS = [f"Lot {n}" for n in range(1, 7)]
 RIGHTS = ["surface", "minerals"]
 
 
-def make_title(count):
+def make_title(count, most_signers):
     """Returns the rows, and everyone's share of each tract after them."""
     rng = random.Random(1)
     shares = {(p, r): defaultdict(Fraction, {"Heir 0": Fraction(1)}) for p in PARCELS for r in RIGHTS}
@@ -18,6 +18,7 @@ def make_title(count):
                  receivers="Heir 0", parcels=", ".join(PARCELS))]
     for n in range(1, count):
         giver = rng.choice(living)
+        givers = [giver]
         if n < 5 or rng.random() < 0.2:
             living.remove(giver)
             receivers = [f"Heir {n}{letter}" for letter in "abc"[: rng.randint(2, 3)]]
@@ -27,14 +28,18 @@ def make_title(count):
             receivers, kind, parcels = [rng.choice(living)], "deed", rng.sample(PARCELS, 2)
             rights = rng.choice(RIGHTS + ["both"])
             share, basis = rng.choice([(Fraction(1, rng.randint(2, 13)), "own_share")] * 9 + [(Fraction(1, 640), "whole")])
+            if most_signers > 1 and n % 10 == 0:
+                givers = rng.sample(living, min(len(living), rng.randint(2, most_signers)))
 
-        rows.append(dict(date=str(1800 + n // 15), kind=kind, reference=f"Book {n}", giver=giver,
+        rows.append(dict(date=str(1800 + n // 15), kind=kind, reference=f"Book {n}", giver=", ".join(givers),
                          receivers=", ".join(receivers), parcels=", ".join(parcels), rights=rights,
                          share=str(share), basis=basis))
         for (parcel, right), held in shares.items():
             if parcel in parcels and rights in (right, "both"):
-                passed = min(held[giver], share if basis == "whole" else share * held[giver])
-                held[giver] -= passed
+                pool = sum(held[giver] for giver in givers)
+                passed = min(pool, share if basis == "whole" else share * pool)
+                for giver in givers if pool else []:
+                    held[giver] -= passed * held[giver] / pool
                 for receiver in receivers:
                     held[receiver] += passed / len(receivers)
     return rows, shares
@@ -53,7 +58,7 @@ def check_signatures(shares):
                       for (parcel, right), held in shares.items() for name, share in held.items() if share}
 
 
-def check_screens():
+def check_screens(signers):
     master, slave = pty.openpty()
     fcntl.ioctl(slave, termios.TIOCSWINSZ, struct.pack("HHHH", 50, 200, 0, 0))
     child = subprocess.Popen([PROGRAM, "farm.json"], stdin=slave, stdout=slave, start_new_session=True,
@@ -78,15 +83,19 @@ def check_screens():
         press("u", "Took back adding #3001 ")
         press("f", "Flags")  # Only changed cells are sent, so clear one notice before the next.
         press("qU", "Put back adding #3001 ")
+        press(f"a2021\r\rJoint book\r{', '.join(signers)}\rBuyer\rall\r\r1/2\r\x1b[C\x13", "#3002 ")
+        press("t", "Trace:")
+        press("qv\x1b[F", "didn't")
     finally:
         child.kill()
         child.wait()
     with open("farm.json") as saved:
-        assert json.load(saved)["documents"][-1]["reference"] == "Last book"
+        assert [row["reference"] for row in json.load(saved)["documents"][-2:]] == ["Last book", "Joint book"]
 
 
-rows, shares = make_title(3000)
-with open("farm.json", "w") as file:
-    json.dump({"documents": rows}, file)
-check_signatures(shares)
-check_screens()
+for most_signers in (1, 12):
+    rows, shares = make_title(3000, most_signers)
+    with open("farm.json", "w") as file:
+        json.dump({"documents": rows}, file)
+    check_signatures(shares)
+    check_screens([name for name, share in shares["Lot 1", "surface"].items() if share][-8:])

@@ -106,7 +106,10 @@ pub fn stated_amount(share: Share, held: Fraction) -> Fraction {
 pub fn part_from(held: Fraction, amount: Fraction, pool: Fraction) -> Fraction {
   claim result.value() == contribution(held.value(), amount.value(), pool.value())
 
-  if pool.is_zero() { Fraction.zero() } else { held.times(amount.over(pool)) }
+  if pool.is_zero() { return Fraction.zero() }
+
+  // Most documents have one giver, and this saves them the arithmetic.
+  if held == pool { amount } else { held.times(amount.over(pool)) }
 }
 
 // Passes what a document states, or as much of that as its givers hold together. `signers` also has

@@ -146,6 +146,7 @@ pub fn Ledger.holds(self, holder: Holder) -> Bool { not @share_of(holder).is_zer
 pub fn Ledger.pool_of(self, holders: [Holder]) -> Fraction {
   claim result.value() == pooled(@moves, holders)
 
+  if holders is [only] { return @share_of(only) }
   fraction.total(holders.map(holder => @share_of(holder)))
 }
 

@@ -39,7 +39,8 @@ fn gifts(chain: Chain, row: Size, able: [Holder], share: Share) -> List<Fraction
     gift.value() == contribution(held_after(row - 1, chain, able[at]), passed(share, had), had)
   }
 
-  shares = able.map(giver => chain.ledger.history(giver).after(row - 1))
+  before = chain.ledger.shares_after(row - 1)
+  shares = able.map(giver => before.get(giver) else Fraction.zero())
   pool = fraction.total(shares)
   given = stated_amount(share, pool)
   shares.map(held => part_from(held, if given.exceeds(pool) { pool } else { given }, pool))

@@ -104,8 +104,11 @@ pub fn stated_amount(share: Share, held: Fraction) -> Fraction {
 
 // How much of `amount` comes from a giver who `held` some of the `pool`.
 pub fn part_from(held: Fraction, amount: Fraction, pool: Fraction) -> Fraction {
+  proved require amount.value().is_at_most(pool.value())
   claim result.value() == contribution(held.value(), amount.value(), pool.value())
 
+  proof ratio.divide(amount.value(), pool.value())
+  proof ratio.zero_and_one(held.value())
   if pool.is_zero() { return Fraction.zero() }
 
   // Most documents have one giver, and this saves them the arithmetic.
@@ -143,6 +146,8 @@ pub fn Chain.convey(
   // them ends up with more than they all had.
   claim every holder: Holder {
     is_harmless(holder, (old @ledger).held_by(holder), @ledger.held_by(holder), givers, before)
+  } by {
+    passing_is_harmless(holder, old @ledger, givers, share, receivers)
   }
 
   // It's flagged exactly when its givers hold nothing, or less than it gives.
@@ -166,14 +171,60 @@ pub fn Chain.convey(
   pool = @ledger.pool_of(givers)
   given = stated_amount(share, pool)
   is_short = pool.is_zero() or given.exceeds(pool)
+  proof ratio.compare(given.value(), pool.value(), pool.value())
+  proof ratio.compare(pool.value(), pool.value(), pool.value())
+  proof ratio.compare(given.value(), Ratio.zero(), Ratio.zero())
   if is_short {
     @flags.push(Flag { row, fault: why_short(@ledger, givers, signers), stated: given, held: pool })
   }
 
+  pay_out(edit @ledger, row, givers, if is_short { pool } else { given }, pool, receivers)
+}
+
+fn pay_out(
+  edit ledger: Ledger,
+  row: Size,
+  givers: [Holder],
+  amount: Fraction,
+  pool: Fraction,
+  receivers: Receivers,
+) {
+  proved require every move in ledger.moves { move.row <= row }
+  proved require are_distinct(givers), pool.value() == pooled(ledger.moves, givers)
+  proved require amount.value().is_at_most(pool.value())
+  claim every holder: Holder {
+    ledger.held_by(holder) == after_passing(
+      holder,
+      (old ledger).held_by(holder),
+      givers,
+      amount.value(),
+      pool.value(),
+      receivers,
+    )
+  }
+
+  claim every other: Holder {
+    givers.has(other)
+      or receivers.has(other)
+      or ledger.shares.get(other) == (old ledger).shares.get(other)
+  }
+
+  claim adds_moves((old ledger).moves, ledger.moves, row, givers, receivers)
+
   // Every part is worked out before any is paid, since one giver may receive from another.
-  amount = if is_short { pool } else { given }
-  parts = givers.map(giver => part_from(@ledger.share_of(giver), amount, pool))
-  for at, giver in givers { distribute(edit @ledger, row, giver, parts[at], receivers) }
+  parts = givers.map(giver => part_from(ledger.share_of(giver), amount, pool))
+  spec (start, rate) = (ledger, amount.value().over(pool.value()))
+  proof ratio.divide(amount.value(), pool.value())
+  proof before_any_giver(start, givers[..0], rate, receivers)
+  for at, giver in givers {
+    invariant have_given(start, ledger, givers[..at], rate, receivers)
+    invariant adds_moves(start.moves, ledger.moves, row, givers, receivers)
+
+    spec so_far = ledger
+    proof giver_has_enough(start, giver, givers[..at], rate, receivers)
+    distribute(edit ledger, row, giver, parts[at], receivers)
+    proof one_more_giver(start, so_far, ledger, givers[..at + 1], rate, receivers)
+  }
 }
 
 fn distribute(
@@ -212,8 +263,6 @@ fn distribute(
     if holder != giver and not portion.is_zero() { ledger.move(row, giver, holder, portion) }
     proof one_more_receiver(start, so_far, ledger, giver, amount.value(), receivers.list[..at + 1])
   }
-
-  proof ratio.zero_and_one(amount.value())
 }
 
 // What went to another of the `signers` isn't given twice, since they join in giving it.

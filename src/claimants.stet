@@ -100,15 +100,40 @@ fn follow(
   grant = title.documents[row].grant else return
   if not grant.covers(chain.tract) { return }
 
-  var rows = Set<Size>()
-  for giver in title.able_givers(row) {
-    held = claims.get(giver) else continue
-    rows.add_all(held)
-    if not Fraction.one().exceeds(grant.share.fraction) { _ = claims.swap_remove(giver) }
-  }
-
+  gives_all = not Fraction.one().exceeds(grant.share.fraction)
+  var rows = collect(edit claims, title.able_givers(row), gives_all)
   if is_flagged { _ = rows.add(row) }
   if not rows.is_empty() { give(edit claims, grant.receivers, rows) }
+}
+
+// Returns the rows under which any of the givers has a claim.
+fn collect(edit claims: Map<Holder, Set<Size>>, givers: [Holder], gives_all: Bool) -> Set<Size> {
+  claim every origin: Size {
+    result.has(origin) == any giver in givers { is_in(old claims, giver, origin) }
+  }
+
+  claim every holder: Holder, origin: Size {
+    is_in(claims, holder, origin)
+      == (is_in(old claims, holder, origin) and not (gives_all and givers.has(holder)))
+  }
+
+  var rows = Set<Size>()
+  for at, giver in givers {
+    invariant every origin: Size {
+      rows.has(origin) == any earlier in givers[..at] { is_in(old claims, earlier, origin) }
+    }
+
+    invariant every holder: Holder, origin: Size {
+      is_in(claims, holder, origin)
+        == (is_in(old claims, holder, origin) and not (gives_all and givers[..at].has(holder)))
+    }
+
+    held = claims.get(giver) else continue
+    rows.add_all(held)
+    if gives_all { _ = claims.swap_remove(giver) }
+  }
+
+  rows
 }
 
 fn give(edit claims: Map<Holder, Set<Size>>, receivers: Receivers, rows: Set<Size>) {

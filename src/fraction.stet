@@ -134,6 +134,7 @@ pub fn Fraction.over(self, other: Fraction) -> Fraction {
   proved require other.top() > 0
   claim result.value() == @value().over(other.value())
 
+  proof ratio.divide_across(@top(), @bottom(), other.top(), other.bottom())
   in_lowest_terms(@numerator.mul(other.denominator), @denominator.mul(other.numerator))
 }
 

@@ -146,8 +146,14 @@ pub fn Ledger.holds(self, holder: Holder) -> Bool { not @share_of(holder).is_zer
 pub fn Ledger.pool_of(self, holders: [Holder]) -> Fraction {
   claim result.value() == pooled(@moves, holders)
 
-  if holders is [only] { return @share_of(only) }
-  fraction.total(holders.map(holder => @share_of(holder)))
+  if holders is [only] {
+    proof ratio.zero_and_one(@held_by(only))
+    return @share_of(only)
+  }
+
+  shares = holders.map(holder => @share_of(holder))
+  proof shares_make_the_pool(shares, @moves, holders)
+  fraction.total(shares)
 }
 
 // The shares as they were after the document in `row`, in the order that their holders came in.

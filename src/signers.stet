@@ -3,6 +3,7 @@ import ./chain { Chain, contribution, part_from, passed, stated_amount }
 import ./document { Grant, Share }
 import ./fraction { Fraction }
 import ./ledger { Holder, moves_before, pooled }
+import ./ratio
 import ./report { Line }
 import ./title { Holding, Title, held_after }
 import ./wording { holder_name, tract_name }
@@ -43,6 +44,8 @@ fn gifts(chain: Chain, row: Size, able: [Holder], share: Share) -> List<Fraction
   shares = able.map(giver => before.get(giver) else Fraction.zero())
   pool = fraction.total(shares)
   given = stated_amount(share, pool)
+  proof ledger.shares_make_the_pool(shares, moves_before(row, chain.ledger.moves), able)
+  proof ratio.compare(pool.value(), pool.value(), pool.value())
   shares.map(held => part_from(held, if given.exceeds(pool) { pool } else { given }, pool))
 }
 

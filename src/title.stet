@@ -1,13 +1,13 @@
 // The examination: every document applied in order, to a chain for each right in each parcel.
 import ./chain { Chain, adds_flags, adds_moves, after_passing, is_sound, passed }
-import ./document { Document, Grant, Kind, Tract, parcels_in }
+import ./document { Document, Grant, Kind, Share, Tract, parcels_in }
 import ./fraction { Fraction }
 import ./givers { Giver }
 import ./ledger { Holder, Ledger, Move, are_distinct, balance, balance_after, moves_before, pooled }
 import ./ratio { Ratio }
 import ./spelling { are_respelled, use_first_spellings }
 
-part rules/title, proofs/title
+part doubts, rules/title, proofs/title
 
 // A *row* is a position in `documents`. `deaths` has the row that first shows each person dead.
 pub type Title {
@@ -168,71 +168,64 @@ fn apply(
   }
 
   document = documents[row]
-  (signers, able) = (document.sources(), able_givers(documents, row, deaths))
+  able = able_givers(documents, row, deaths)
   is_excused = is_catch_all(chains, grant, able)
-
-  // A lone giver who had died is flagged for that, and for nothing else.
-  has_pool = document.givers.are_several() or not able.is_empty()
-  doubts = document.givers.list.filter_map(giver => {
-    doubt_about(giver, chains, row, document, grant, deaths)
-  })
-
-  for edit chain in chains {
-    if not grant.covers(chain.tract) { continue }
-    for doubt in doubts {
-      if doubt.applies(chain.ledger, able) {
-        chain.flag_signer(row, doubt.signer, grant.share, doubt.death_row)
-      }
+  doubts = doubts_about(documents, row, grant, chains, deaths)
+  spec start = chains
+  for at in 0..chains.size {
+    invariant chains.size == start.size
+    invariant every later in at..start.size { identical(chains[later], start[later]) }
+    invariant every done in 0..at {
+      is_settled(start, start[done], chains[done], row, document, grant, able)
     }
 
-    if has_pool and (not is_excused or able.any(giver => chain.ledger.holds(giver))) {
-      chain.convey(row, able, signers, grant.share, grant.receivers)
+    if grant.covers(chains[at].tract) {
+      apply_to(edit chains[at], row, document, grant, able, is_excused, doubts)
     }
+
+    proof due_flags_are_right(start, at, document, able)
+    prove is_settled(start, start[at], chains[at], row, document, grant, able)
   }
 }
 
-// A signer who's flagged by name, because they had died or else because they hold nothing.
-data Doubt { signer: Holder, death_row: Size?, scope: Scope }
-
-type Scope = everywhere | where_they_hold | where_the_pool_is_not_whole
-
-fn doubt_about(
-  giver: Giver,
-  chains: [Chain],
+// If the document `is_excused`, it isn't flagged for an empty pool.
+fn apply_to(
+  edit chain: Chain,
   row: Size,
   document: Document,
   grant: Grant,
-  deaths: Map<Text, Size>,
-) -> Doubt? {
-  signer = Holder.person(giver.name)
-  if died_before(row, document.kind, signer, deaths) is some(death_row) {
-    scope: Scope = if is_catch_all(chains, grant, [signer]) {
-      :where_they_hold
-    } else {
-      :everywhere
-    }
-
-    return Doubt { signer, death_row, scope }
+  able: [Holder],
+  is_excused: Bool,
+  doubts: [Doubt],
+) {
+  proved require every move in chain.ledger.moves { move.row <= row }
+  proved require document.grant == some(grant), grant.names(chain.tract), are_distinct(able)
+  spec before = old chain
+  spec pool = pooled(before.ledger.moves, able)
+  claim chain.tract == before.tract and adds_flags(before.flags, chain.flags, row)
+  claim adds_moves(before.ledger.moves, chain.ledger.moves, row, able, grant.receivers)
+  claim every holder: Holder {
+    chain.ledger.held_by(holder) == due(holder, before.tract, before.ledger.moves, document, able)
   }
 
-  // A lone giver who holds nothing is flagged for an empty pool.
-  if not document.givers.are_several() or giver.is_spouse or holds_any(chains, grant, signer) {
-    return none
-  }
+  claim (chain.flags.size > before.flags.size)
+    == (has_short_pool(document, grant, able, pool, is_excused)
+      or any doubt in doubts { is_raised(doubt, before.ledger, able) })
 
-  Doubt { signer, death_row: none, scope: :where_the_pool_is_not_whole }
-}
+  proof ledger.pool_has_each_share(chain.ledger, able)
+  proof nothing_passes(chain.ledger, able, grant)
+  flag_signers(edit chain, row, grant.share, able, doubts)
 
-fn Doubt.applies(self, ledger: Ledger, able: [Holder]) -> Bool {
-  match @scope {
-    :everywhere => true
-    :where_they_hold => ledger.holds(@signer)
-    :where_the_pool_is_not_whole => Fraction.one().exceeds(ledger.pool_of(able))
-  }
+  // A lone giver who had died is flagged for that, and for nothing else.
+  if able.is_empty() and not document.givers.are_several() { return }
+  if is_excused and not able.any(giver => chain.ledger.holds(giver)) { return }
+  chain.convey(row, able, document.sources(), grant.share, grant.receivers)
 }
 
 // "My share of all parcels" doesn't say that there's a share in each, only that there's one.
 fn is_catch_all(chains: [Chain], grant: Grant, givers: [Holder]) -> Bool {
+  claim result == any giver in givers { is_swept(chains, grant, giver) }
+
   grant.parcels is :all_parcels
     and grant.share.basis is :own_share
     and givers.any(giver => holds_any(chains, grant, giver))

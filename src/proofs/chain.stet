@@ -1,4 +1,5 @@
-// Why paying the receivers one at a time gives each their portion, and never runs short.
+// Why paying from one giver to one receiver at a time gives each their portion, and never runs
+// short.
 part of chain
 
 // What someone who `had` a share holds once the receivers in `paid` have their portions.
@@ -136,4 +137,195 @@ proof fn one_more_receiver(
   } by {
     one_more_for(holder, start.held_by(holder), now.held_by(holder), giver, amount, paid)
   }
+}
+
+// What someone holds once each of the givers in `done` has given `rate` of their share in `start`.
+spec fn after_givers(
+  holder: Holder,
+  start: Ledger,
+  done: [Holder],
+  rate: Ratio,
+  all: Receivers,
+) -> Ratio {
+  had = start.held_by(holder)
+  with_gain = had.plus(pooled(start.moves, done).times(rate).times(portion_of(holder, all.list)))
+  if done.has(holder) { with_gain.minus(had.times(rate)) } else { with_gain }
+}
+
+spec fn have_given(
+  start: Ledger,
+  now: Ledger,
+  done: [Holder],
+  rate: Ratio,
+  all: Receivers,
+) -> Bool {
+  every holder: Holder {
+    now.held_by(holder) == after_givers(holder, start, done, rate, all)
+  }
+}
+
+proof fn before_any_giver(start: Ledger, done: [Holder], rate: Ratio, all: Receivers) {
+  require done.is_empty()
+  claim have_given(start, start, done, rate, all)
+
+  ratio.zero_and_one(rate)
+  prove every holder: Holder {
+    start.held_by(holder) == after_givers(holder, start, done, rate, all)
+  } by {
+    ratio.zero_and_one(start.held_by(holder))
+    ratio.zero_and_one(portion_of(holder, all.list))
+  }
+}
+
+// Some of a number that isn't negative is between zero and all of it.
+proof fn takes_a_part(amount: Ratio, rate: Ratio) {
+  require Ratio.zero().is_at_most(amount),
+    Ratio.zero().is_at_most(rate),
+    rate.is_at_most(Ratio.one())
+  claim Ratio.zero().is_at_most(amount.times(rate)) and amount.times(rate).is_at_most(amount)
+
+  ratio.zero_and_one(amount)
+  ratio.multiply_out(amount, Ratio.zero(), rate)
+  ratio.multiply_out(amount, rate, Ratio.one())
+}
+
+proof fn giver_has_enough(
+  start: Ledger,
+  giver: Holder,
+  done: [Holder],
+  rate: Ratio,
+  all: Receivers,
+) {
+  require not done.has(giver), Ratio.zero().is_at_most(rate), rate.is_at_most(Ratio.one())
+  claim start.held_by(giver).times(rate).is_at_most(after_givers(giver, start, done, rate, all))
+
+  (had, paid, portion) =
+    (start.held_by(giver), pooled(start.moves, done).times(rate), portion_of(giver, all.list))
+  ledger.pool_has_each_share(start, done)
+  ledger.pool_has_each_share(start, [giver])
+  receivers.portion_is_a_part(giver, all.list)
+  takes_a_part(had, rate)
+  takes_a_part(pooled(start.moves, done), rate)
+  takes_a_part(paid, portion)
+  ratio.add_in_order(had.times(rate), had, paid.times(portion))
+}
+
+proof fn one_more_giver_for(
+  holder: Holder,
+  start: Ledger,
+  done: [Holder],
+  rate: Ratio,
+  all: Receivers,
+) {
+  require done.size > 0, not done[..done.size - 1].has(done[done.size - 1])
+
+  spec (before, giver) = (done[..done.size - 1], done[done.size - 1])
+  claim after_givers(holder, start, done, rate, all) == part_way(
+    holder,
+    after_givers(holder, start, before, rate, all),
+    giver,
+    start.held_by(giver).times(rate),
+    all.list,
+  )
+
+  (had, portion) = (start.held_by(holder), portion_of(holder, all.list))
+  (paid, gift) = (pooled(start.moves, before).times(rate), start.held_by(giver).times(rate))
+  prove done.has(holder) == (before.has(holder) or holder == giver)
+  ratio.swap_factors(pooled(start.moves, before), start.held_by(giver), rate)
+  ratio.swap_factors(paid, gift, portion)
+  ratio.zero_and_one(gift)
+  ratio.regroup(had, paid.times(portion), gift.times(portion))
+  ratio.subtract_first(had.plus(paid.times(portion)), had.times(rate), gift.times(portion))
+}
+
+proof fn one_more_giver(
+  start: Ledger,
+  before: Ledger,
+  now: Ledger,
+  done: [Holder],
+  rate: Ratio,
+  all: Receivers,
+) {
+  require done.size > 0, not done[..done.size - 1].has(done[done.size - 1])
+  require have_given(start, before, done[..done.size - 1], rate, all)
+
+  spec giver = done[done.size - 1]
+
+  require every holder: Holder {
+    now.held_by(holder)
+      == part_way(holder, before.held_by(holder), giver, start.held_by(giver).times(rate), all.list)
+  }
+
+  claim have_given(start, now, done, rate, all)
+
+  prove every holder: Holder {
+    now.held_by(holder) == after_givers(holder, start, done, rate, all)
+  } by {
+    one_more_giver_for(holder, start, done, rate, all)
+  }
+}
+
+proof fn passing_is_harmless(
+  holder: Holder,
+  start: Ledger,
+  givers: [Holder],
+  share: Share,
+  all: Receivers,
+) {
+  spec (had, pool) = (start.held_by(holder), pooled(start.moves, givers))
+  spec amount = passed(share, pool)
+  claim is_harmless(
+    holder,
+    had,
+    after_passing(holder, had, givers, amount, pool, all),
+    givers,
+    pool,
+  )
+
+  (portion, rate) = (portion_of(holder, all.list), amount.over(pool))
+  gain = amount.times(portion)
+  ledger.pool_has_each_share(start, givers)
+  ratio.zero_and_one(pool)
+  ratio.multiply_out(pool, Ratio.zero(), share.fraction.value())
+  ratio.compare(pool, pool, pool)
+  prove Ratio.zero().is_at_most(amount) and amount.is_at_most(pool)
+
+  receivers.portion_is_a_part(holder, all.list)
+  takes_a_part(amount, portion)
+  ratio.compare(gain, amount, pool)
+  ratio.compare(had, gain, gain)
+  ratio.regroup(had, gain, gain)
+  ratio.regroup(had, pool, pool)
+  ratio.add_in_order(gain, pool, had)
+  if givers.has(holder) {
+    ratio.divide(amount, pool)
+    keeps_no_more_than_the_pool(had, pool, rate, gain)
+  }
+}
+
+// What a giver keeps is part of what the pool keeps, and what they gain is part of what it gives.
+proof fn keeps_no_more_than_the_pool(had: Ratio, pool: Ratio, rate: Ratio, gain: Ratio) {
+  require had.is_at_most(pool), gain.is_at_most(pool.times(rate))
+  require Ratio.zero().is_at_most(rate), rate.is_at_most(Ratio.one())
+  claim had.plus(gain).minus(had.times(rate)).is_at_most(pool)
+
+  others = pool.minus(had)
+  (gift, from_others) = (had.times(rate), others.times(rate))
+  ratio.zero_and_one(had)
+  ratio.compare(had, Ratio.zero(), pool)
+  takes_a_part(others, rate)
+  ratio.regroup(pool, had, had)
+  ratio.swap_factors(others, had, rate)
+  prove gain.is_at_most(from_others.plus(gift))
+
+  ratio.add_in_order(from_others, others, gift)
+  ratio.compare(gain, from_others.plus(gift), others.plus(gift))
+  ratio.regroup(gain, gift, gift)
+  ratio.add_in_order(gain.minus(gift), others, gift)
+  prove gain.minus(gift).is_at_most(others)
+
+  ratio.compare(had, gain.minus(gift), pool)
+  ratio.regroup(had, gain.minus(gift), gift)
+  ratio.regroup(had, gain, gift)
+  ratio.subtract_first(gain, gift, had)
 }

@@ -107,3 +107,46 @@ proof fn latest_is_at(row: Int, start: Fraction, changes: [(Size, Fraction)], co
 
   if count < changes.size { latest_is_at(row, start, changes[..changes.size - 1], count) }
 }
+
+pub proof fn shares_make_the_pool(shares: [Fraction], moves: [Move], holders: [Holder]) {
+  require shares.size == holders.size
+  require every at, share in shares { share.value() == balance(moves, holders[at]) }
+  claim fraction.sum_of(shares) == pooled(moves, holders)
+
+  if holders.size > 0 {
+    shares_make_the_pool(shares[..shares.size - 1], moves, holders[..holders.size - 1])
+  }
+}
+
+// A pool has all of each share that's in it, and is empty only if they all are.
+pub proof fn pool_has_each_share(ledger: Ledger, holders: [Holder]) {
+  spec pool = pooled(ledger.moves, holders)
+  claim Ratio.zero().is_at_most(pool)
+  claim every holder in holders { ledger.held_by(holder).is_at_most(pool) }
+  claim (pool == Ratio.zero()) == every holder in holders { ledger.held_by(holder) == Ratio.zero() }
+
+  ratio.compare(Ratio.zero(), Ratio.zero(), Ratio.zero())
+  if holders.last() is some(last) {
+    others = holders[..holders.size - 1]
+    (before, held) = (pooled(ledger.moves, others), ledger.held_by(last))
+    pool_has_each_share(ledger, others)
+    prove Ratio.zero().is_at_most(held)
+    ratio.zero_and_one(held)
+    ratio.regroup(before, held, held)
+    ratio.compare(before, held, pool)
+    ratio.compare(held, before, pool)
+    ratio.add_in_order(Ratio.zero(), before, held)
+    ratio.compare(Ratio.zero(), before, pool)
+    ratio.compare(Ratio.zero(), held, pool)
+    prove every holder in others { ledger.held_by(holder).is_at_most(pool) } by {
+      ratio.add_in_order(ledger.held_by(holder), before, held)
+    }
+  }
+}
+
+pub proof fn later_moves_come_after(row: Int, before: [Move], after: [Move]) {
+  require before.is_prefix_of(after), every at in before.size..after.size { after[at].row >= row }
+  claim moves_before(row, after) == moves_before(row, before)
+
+  if after.size > before.size { later_moves_come_after(row, before, after[..after.size - 1]) }
+}

@@ -186,3 +186,59 @@ pub proof fn parts_make_the_whole(a: Ratio, count: Int) {
   by_cross_products(a.top, a.bottom * count, count, 1)
   expand(a, count, a.top * count, a.bottom * count)
 }
+
+pub proof fn swap_factors(a: Ratio, b: Ratio, c: Ratio) {
+  claim a.times(b) == b.times(a)
+  claim a.plus(b).times(c) == a.times(c).plus(b.times(c))
+
+  commute(a, b)
+  commute(a, c)
+  commute(b, c)
+  commute(a.plus(b), c)
+  multiply_out(c, a, b)
+}
+
+proof fn commute(a: Ratio, b: Ratio) { claim a.times(b) == b.times(a) }
+
+pub proof fn subtract_first(a: Ratio, b: Ratio, c: Ratio) {
+  claim a.minus(b).plus(c) == a.plus(c).minus(b)
+
+  (x, y, z, bottom) = over_one_bottom(a, b, c)
+  on_one_bottom(x, y, bottom)
+  on_one_bottom(x, z, bottom)
+  on_one_bottom(x - y, z, bottom)
+  on_one_bottom(x + z, y, bottom)
+}
+
+pub proof fn divide_across(a: Int, b: Int, c: Int, d: Int) {
+  require b > 0, c > 0, d > 0
+  claim Ratio.of(a, b).over(Ratio.of(c, d)) == Ratio.of(a * d, b * c)
+
+  (x, y) = (Ratio.of(a, b), Ratio.of(c, d))
+  prove y.top > 0
+  equal_forms(x.top * y.bottom, x.bottom * y.top, a * d, b * c)
+}
+
+// Dividing a part by its whole gives a rate from zero to one, and multiplying undoes that.
+pub proof fn divide(a: Ratio, b: Ratio) {
+  require Ratio.zero().is_at_most(a), a.is_at_most(b)
+  claim b.times(a.over(b)) == a
+  claim Ratio.zero().is_at_most(a.over(b)) and a.over(b).is_at_most(Ratio.one())
+  claim if b == Ratio.zero() { a.over(b) == Ratio.zero() }
+
+  (x, y, _, bottom) = over_one_bottom(a, b, b)
+  equal_forms(0, bottom, 0, 1)
+  on_one_bottom(0, x, bottom)
+  on_one_bottom(x, y, bottom)
+  by_cross_products(0, 1, 1, 1)
+  if y > 0 {
+    divide_across(x, bottom, y, bottom)
+    equal_forms(x * bottom, bottom * y, x, y)
+    by_cross_products(y, bottom, x, y)
+    equal_forms(y * x, bottom * y, x, bottom)
+    by_cross_products(0, 1, x, y)
+    by_cross_products(x, y, 1, 1)
+  } else {
+    zero_and_one(b)
+  }
+}

@@ -38,6 +38,76 @@ spec fn is_applied(
     }
 }
 
+// All that `apply` claims of one of the `chains`.
+spec fn is_settled(
+  chains: [Chain],
+  before: Chain,
+  after: Chain,
+  row: Int,
+  document: Document,
+  grant: Grant,
+  able: [Holder],
+) -> Bool {
+  opaque
+  (grant.names(before.tract) or identical(after, before))
+    and adds_moves(before.ledger.moves, after.ledger.moves, row, able, grant.receivers)
+    and is_applied(before, after, row, document, able)
+    and (after.flags.size > before.flags.size) == is_flag_due(chains, before, document, able)
+}
+
+spec fn is_raised(doubt: Doubt, books: Ledger, able: [Holder]) -> Bool {
+  match doubt.scope {
+    :everywhere => true
+    :where_they_hold => books.held_by(doubt.signer) != Ratio.zero()
+    :where_the_pool_is_not_whole => not Ratio.one().is_at_most(pooled(books.moves, able))
+  }
+}
+
+proof fn due_flags_are_right(chains: [Chain], at: Int, document: Document, able: [Holder]) {
+  require 0 <= at < chains.size
+
+  spec chain = chains[at]
+
+  require every giver in able { document.sources().has(giver) }
+  require document.kind is :deed or able == document.sources()
+
+  claim is_rightly_flagged(
+    is_flag_due(chains, chain, document, able),
+    chain.tract,
+    chain.ledger.moves,
+    document,
+    able,
+  )
+}
+
+proof fn nothing_passes(books: Ledger, able: [Holder], grant: Grant) {
+  spec zero = Ratio.zero()
+  claim if pooled(books.moves, able) == zero {
+    every holder: Holder {
+      after_passing(
+        holder,
+        books.held_by(holder),
+        able,
+        passed(grant.share, zero),
+        zero,
+        grant.receivers,
+      ) == books.held_by(holder)
+    }
+  }
+
+  ratio.zero_and_one(grant.share.fraction.value())
+  ratio.compare(grant.share.fraction.value(), zero, zero)
+  ratio.compare(zero, zero, zero)
+  ratio.divide(zero, zero)
+  prove every holder: Holder {
+    after_passing(holder, books.held_by(holder), able, zero, zero, grant.receivers)
+      == books.held_by(holder)
+  } by {
+    ratio.zero_and_one(books.held_by(holder))
+    ratio.zero_and_one(receivers.portion_of(holder, grant.receivers.list))
+  }
+}
+
 proof fn earlier_row_is_kept(
   before: Chain,
   after: Chain,
@@ -54,9 +124,9 @@ proof fn earlier_row_is_kept(
 
   claim took_effect(after, row, document, able)
 
+  ledger.later_moves_come_after(row, before.ledger.moves, after.ledger.moves)
   prove every holder: Holder {
     held_after(row, after, holder) == held_after(row, before, holder)
-      and held_after(row - 1, after, holder) == held_after(row - 1, before, holder)
   } by {
     ledger.later_moves_change_nothing(row, before.ledger.moves, after.ledger.moves, holder)
   }
@@ -74,11 +144,11 @@ proof fn last_row_took_effect(
   require every flag in before.flags { flag.row < row }
   claim took_effect(after, row, document, able)
 
+  ledger.later_moves_come_after(row, before.ledger.moves, after.ledger.moves)
+  prove moves_before(row, after.ledger.moves) == before.ledger.moves
+  prove after.has_flag(row) == (after.flags.size > before.flags.size)
   prove every holder: Holder {
     held_after(row, after, holder) == after.ledger.held_by(holder)
-      and held_after(row - 1, after, holder) == before.ledger.held_by(holder)
-  } by {
-    ledger.later_moves_change_nothing(row - 1, before.ledger.moves, after.ledger.moves, holder)
   }
 }
 

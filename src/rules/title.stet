@@ -135,20 +135,44 @@ spec fn is_rightly_flagged(
 spec fn is_flag_due(chains: [Chain], chain: Chain, document: Document, able: [Holder]) -> Bool {
   grant = document.grant else return false
   pool = pooled(chain.ledger.moves, able)
-  is_short = (document.givers.list.size > 1 or able.size > 0)
+  is_excused = any giver in able { is_swept(chains, grant, giver) }
+  grant.names(chain.tract)
+    and (has_short_pool(document, grant, able, pool, is_excused)
+      or any giver in document.givers.list {
+        is_named_in_flag(giver, chains, chain, document, grant, able)
+      })
+}
+
+// A lone giver who had died has no pool.
+spec fn has_short_pool(
+  document: Document,
+  grant: Grant,
+  able: [Holder],
+  pool: Ratio,
+  is_excused: Bool,
+) -> Bool {
+  (document.givers.list.size > 1 or able.size > 0)
     and not is_sound(grant.share, pool)
-    and not (pool == Ratio.zero() and any giver in able { is_swept(chains, grant, giver) })
+    and not (is_excused and pool == Ratio.zero())
+}
 
-  has_dead_signer = any signer in document.sources() {
-    holds_nothing = chain.ledger.held_by(signer) == Ratio.zero()
-    not able.has(signer) and not (holds_nothing and is_swept(chains, grant, signer))
+// A signer is flagged by name if they had died, or hold nothing in anything that the deed covers.
+spec fn is_named_in_flag(
+  giver: Giver,
+  chains: [Chain],
+  chain: Chain,
+  document: Document,
+  grant: Grant,
+  able: [Holder],
+) -> Bool {
+  signer = Holder.person(giver.name)
+  if document.kind is not :deed { return false }
+  if not able.has(signer) {
+    return chain.ledger.held_by(signer) != Ratio.zero() or not is_swept(chains, grant, signer)
   }
 
-  has_stranger = any giver in document.givers.list {
-    needs_a_share(giver, document, pool) and not has_stake(chains, grant, :person(giver.name))
-  }
-
-  grant.names(chain.tract) and (is_short or has_dead_signer or has_stranger)
+  needs_a_share(giver, document, pooled(chain.ledger.moves, able))
+    and not has_stake(chains, grant, signer)
 }
 
 // One of several signers should hold something, unless they're a spouse or the pool is the whole.

@@ -1,0 +1,104 @@
+// Which of a deed's signers are flagged by name, and in which chains.
+part of title
+
+// A signer who's flagged by name, because they had died or else because they hold nothing.
+data Doubt { signer: Holder, death_row: Size?, scope: Scope }
+
+type Scope = everywhere | where_they_hold | where_the_pool_is_not_whole
+
+fn doubts_about(
+  documents: [Document],
+  row: Size,
+  grant: Grant,
+  chains: [Chain],
+  deaths: Map<Text, Size>,
+) -> List<Doubt> {
+  proved require row < documents.size, knows_deaths(deaths, documents, row)
+  spec able = able_at(documents, row)
+  claim every chain in chains {
+    (any doubt in result { is_raised(doubt, chain.ledger, able) })
+      == any giver in documents[row].givers.list {
+        is_named_in_flag(giver, chains, chain, documents[row], grant, able)
+      }
+  }
+
+  document = documents[row]
+  var doubts = List<Doubt>()
+  for at, giver in document.givers.list {
+    invariant every chain in chains {
+      (any doubt in doubts { is_raised(doubt, chain.ledger, able) })
+        == any earlier in document.givers.list[..at] {
+          is_named_in_flag(earlier, chains, chain, document, grant, able)
+        }
+    }
+
+    if doubt_about(giver, documents, row, grant, chains, deaths) is some(doubt) {
+      doubts.push(doubt)
+    }
+  }
+
+  doubts
+}
+
+fn doubt_about(
+  giver: Giver,
+  documents: [Document],
+  row: Size,
+  grant: Grant,
+  chains: [Chain],
+  deaths: Map<Text, Size>,
+) -> Doubt? {
+  proved require row < documents.size, knows_deaths(deaths, documents, row)
+  proved require documents[row].givers.list.has(giver)
+  spec able = able_at(documents, row)
+  claim every chain in chains {
+    (result is some(doubt) and is_raised(doubt, chain.ledger, able))
+      == is_named_in_flag(giver, chains, chain, documents[row], grant, able)
+  }
+
+  (document, signer) = (documents[row], Holder.person(giver.name))
+  if died_before(row, document.kind, signer, deaths) is some(death_row) {
+    scope: Scope = if is_catch_all(chains, grant, [signer]) {
+      :where_they_hold
+    } else {
+      :everywhere
+    }
+
+    return Doubt { signer, death_row, scope }
+  }
+
+  // A lone giver who holds nothing is flagged for an empty pool.
+  if not document.givers.are_several() or giver.is_spouse or holds_any(chains, grant, signer) {
+    return none
+  }
+
+  Doubt { signer, death_row: none, scope: :where_the_pool_is_not_whole }
+}
+
+fn Doubt.applies(self, ledger: Ledger, able: [Holder]) -> Bool {
+  claim result == is_raised(self, ledger, able)
+
+  match @scope {
+    :everywhere => true
+    :where_they_hold => ledger.holds(@signer)
+    :where_the_pool_is_not_whole => Fraction.one().exceeds(ledger.pool_of(able))
+  }
+}
+
+fn flag_signers(edit chain: Chain, row: Size, share: Share, able: [Holder], doubts: [Doubt]) {
+  claim identical(chain.ledger, (old chain).ledger) and chain.tract == (old chain).tract
+  claim adds_flags((old chain).flags, chain.flags, row)
+  claim (chain.flags.size > (old chain).flags.size)
+    == any doubt in doubts { is_raised(doubt, chain.ledger, able) }
+
+  for at, doubt in doubts {
+    invariant identical(chain.ledger, (old chain).ledger)
+    invariant adds_flags((old chain).flags, chain.flags, row)
+    invariant (chain.flags.size > (old chain).flags.size)
+      == any earlier in doubts[..at] { is_raised(earlier, chain.ledger, able) }
+
+    if doubt.applies(chain.ledger, able) {
+      chain.flag_signer(row, doubt.signer, share, doubt.death_row)
+    }
+  }
+}

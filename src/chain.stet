@@ -62,6 +62,34 @@ pub spec fn after_passing(
   if givers.has(holder) { with_gain.minus(contribution(had, amount, pool)) } else { with_gain }
 }
 
+spec fn total_given(books: Ledger, givers: [Holder], amount: Ratio, pool: Ratio) -> Ratio {
+  last = givers.last() else return Ratio.zero()
+  total_given(books, givers[..givers.size - 1], amount, pool)
+    .plus(contribution(books.held_by(last), amount, pool))
+}
+
+// Nobody gives more than they hold, and together they give just what the receivers divide.
+pub proof fn givers_give_what_passes(books: Ledger, givers: [Holder], share: Share) {
+  spec pool = pooled(books.moves, givers)
+  spec amount = passed(share, pool)
+  claim every giver in givers {
+    gift = contribution(books.held_by(giver), amount, pool)
+    Ratio.zero().is_at_most(gift) and gift.is_at_most(books.held_by(giver))
+  } by {
+    ledger.pool_has_each_share(books, [giver])
+    takes_a_part(books.held_by(giver), amount.over(pool))
+  }
+
+  claim total_given(books, givers, amount, pool) == amount
+
+  ledger.pool_has_each_share(books, givers)
+  ratio.zero_and_one(pool)
+  ratio.multiply_out(pool, Ratio.zero(), share.fraction.value())
+  ratio.compare(pool, pool, pool)
+  ratio.divide(amount, pool)
+  all_give_at_one_rate(books, givers, amount, pool)
+}
+
 spec fn is_harmless(holder: Holder, had: Ratio, has: Ratio, givers: [Holder], pool: Ratio) -> Bool {
   if givers.has(holder) {
     has.is_at_most(pool)

@@ -329,3 +329,15 @@ proof fn keeps_no_more_than_the_pool(had: Ratio, pool: Ratio, rate: Ratio, gain:
   ratio.regroup(had, gain, gift)
   ratio.subtract_first(gain, gift, had)
 }
+
+proof fn all_give_at_one_rate(books: Ledger, givers: [Holder], amount: Ratio, pool: Ratio) {
+  claim total_given(books, givers, amount, pool)
+    == pooled(books.moves, givers).times(amount.over(pool))
+
+  ratio.zero_and_one(amount.over(pool))
+  if givers.last() is some(last) {
+    others = givers[..givers.size - 1]
+    all_give_at_one_rate(books, others, amount, pool)
+    ratio.swap_factors(pooled(books.moves, others), books.held_by(last), amount.over(pool))
+  }
+}

@@ -150,3 +150,32 @@ pub proof fn later_moves_come_after(row: Int, before: [Move], after: [Move]) {
 
   if after.size > before.size { later_moves_come_after(row, before, after[..after.size - 1]) }
 }
+
+proof fn pool_without(moves: [Move], holders: [Holder], at: Int) {
+  require 0 <= at < holders.size
+  claim pooled(moves, holders)
+    == pooled(moves, holders.without(at)).plus(balance(moves, holders[at]))
+
+  (others, last) = (holders[..holders.size - 1], holders[holders.size - 1])
+  if at == others.size {
+    prove holders.without(at) == others
+  } else {
+    pool_without(moves, others, at)
+    prove holders.without(at) == others.without(at) + [last]
+    (rest, taken) = (pooled(moves, others.without(at)), balance(moves, holders[at]))
+    ratio.regroup(rest, taken, balance(moves, last))
+    ratio.regroup(rest, balance(moves, last), taken)
+    ratio.regroup(taken, balance(moves, last), rest)
+  }
+}
+
+pub proof fn pool_ignores_order(moves: [Move], a: [Holder], b: [Holder]) {
+  require is_permutation(a, b)
+  claim pooled(moves, a) == pooled(moves, b)
+
+  if a.last() is some(last) {
+    at = b.find(last) else never
+    pool_without(moves, b, at)
+    pool_ignores_order(moves, a[..a.size - 1], b.without(at))
+  }
+}

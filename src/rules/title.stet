@@ -213,3 +213,19 @@ pub proof fn only_named_shares_change(title: Title, index: Int, row: Int, holder
     ratio.zero_and_one(passed(grant.share, pool))
   }
 }
+
+// The order of a deed's signers doesn't change what anyone holds after it.
+pub proof fn order_changes_no_share(
+  holder: Holder,
+  tract: Tract,
+  earlier: [Move],
+  document: Document,
+  able: [Holder],
+  reordered: [Holder],
+) {
+  require is_permutation(able, reordered)
+  claim due(holder, tract, earlier, document, able)
+    == due(holder, tract, earlier, document, reordered)
+
+  ledger.pool_ignores_order(earlier, able, reordered)
+}

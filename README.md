@@ -43,14 +43,18 @@ Enter goes to the next field, Ctrl-N finishes a known name, and Ctrl-S saves. Th
 | Date | `1903`, `1903-05` or `1903-05-14`: the day of signing, or of the death |
 | Kind | A deed, an inheritance, a death with no known heirs, or the root of title |
 | Reference | Where it's recorded |
-| Giver | One person. A document with several signers, or different terms for different parcels, takes a row for each |
+| Giver | One person, or for a deed its signers, as in `Ann, Tom (spouse), Bob`. A document with different terms for different parcels takes a row for each |
 | Receivers | `Ann, Bob` share equally. In `Mary 1/3, Ann, Bob` the last two share the rest |
 | Parcels, Rights | `Home Place, Creek Forty` or `all`; and surface, minerals or both |
 | Share, Of | `all`, `1/2` or `1/2 of 1/3`; and whether that's of the giver's share or of the whole |
 
-The form refuses a giver or receiver with the word "and" in their name, unless a saved row already has that name. Put commas between receivers, and write `&` in a firm's name. So `Bob & Cy` is one owner, even if you meant two.
+A deed's signers give together, out of what the living ones hold, and each in proportion to their share. The form and the row's page, `v`, say how much each gives. If they fall short, the deed is flagged once, and its page lists who held the rest. A signer is flagged by name if they had died, or if they hold nothing and the others don't hold the whole. Write `(spouse)` after one who may own nothing. NOTES.md has the exact rules.
 
-It also refuses a row that's the same as another in every field but the note, ignoring case and extra spaces, and gives that row's number. Rows that differ may share a reference. Neither refusal applies to a saved file, which opens with the rows that it has.
+Shares stay exact, so they get longer with each deed by which several signers give a fraction of the whole. Where dozens of those follow one another among the same people, a share can have thousands of digits, and the file can take minutes to open.
+
+The form refuses a giver or receiver with the word "and" in their name, unless a saved row already has that name. Put commas between signers or receivers, and write `&` in a firm's name. So `Bob & Cy` is one owner, even if you meant two.
+
+It also refuses a row that's the same as another in every field but the note, ignoring case, extra spaces and the signers' order and marks, and gives that row's number. Rows that differ may share a reference. Neither refusal applies to a saved file, which opens with the rows that it has.
 
 A death is flagged as a break in the chain if no row, earlier or later, names that person as a receiver, and every list of signatures cites it at the top. That catches `T.J. Mercer` for `T. J. Mercer`, since names match only if they differ in nothing but case and extra spaces. It can't catch a misspelling that some row also has as a receiver: another person's name, such as `John Hale` for `John Hale Jr.`, or the same slip made twice.
 
@@ -60,16 +64,19 @@ A share is *unresolved* if it's still in a dead person's estate, or if no root o
 The proofs start from the documents as they were read from the rows. That each document says what its row does is only tested. The proofs cover every call that returns, and don't rule out a crash.
 
 **Shares**
-- Adding, subtracting, multiplying and comparing fractions is exact, at any size.
+- Adding, subtracting, multiplying, dividing and comparing fractions is exact, at any size.
 - Each right in each parcel that a document names has one chain of title. Its shares total exactly one after every transfer, counting unresolved shares, and none is negative.
 - A document's receivers have portions that total exactly one. Those with no stated portion share the rest equally.
 - No transfer takes more than its giver holds.
 
 **What each row does**
-- A document passes what it states, or all that its giver holds if that's less. A fraction of the whole is that fraction, and a fraction of someone's share is that fraction of what they held just before the row. The giver loses that much, and each receiver gains their portion of it.
-- It changes no share but those of its own giver and receivers, in the parcels and rights that it names. Only its giver can lose by it.
-- Someone is dead from the first death or inheritance that names them as the giver. A later deed of theirs passes nothing.
-- In each right that it names, a document is flagged exactly if its giver holds nothing, holds less than it gives, or signed a deed after dying. But one that gives the giver's share of `all` parcels isn't flagged where they hold nothing, if they hold some of another right that it names. That exception is proved of the step that applies one document, and only tested of a whole examination. Showing the flags is only tested too.
+- A document passes what it states, or all that its givers hold together if that's less. A fraction of the whole is that fraction, and a fraction of someone's share is that fraction of what they held just before the row. The givers lose that much, in proportion to what they held, and each receiver gains their portion of it.
+- No signer gives more than they held, and the receivers get exactly what the signers give. The order of the signers doesn't change the shares after a deed. That it changes no flag or claim is only tested.
+- It changes no share but those of its own givers and receivers, in the parcels and rights that it names. Only its givers can lose by it.
+- Someone is dead from the first death or inheritance that names them as the giver. They give nothing by a later deed.
+- In each right that it names, a document with one giver is flagged exactly if its giver holds nothing, holds less than it gives, or signed a deed after dying. But one that gives the giver's share of `all` parcels isn't flagged where they hold nothing, if they hold some of another right that it names. That exception is proved of the step that applies one document, and only tested of a whole examination. Showing the flags is only tested too.
+- A deed with several signers is flagged in just the rights where the rules in NOTES.md give it a flag. That too is proved of the step that applies one document, and only tested of a whole examination. How many flags it has there, whom they name and which rows they cite are only tested.
+- The amount that's worked out for each signer, for the form and the row's page, is what they give. Putting it beside the right name, and listing who held the rest, are only tested.
 - The shares that are looked up for an earlier row are those that were held after it.
 - No row is lost or repeated when the rows are put in order, and none comes before a row with an earlier date. Comparing two dates is only tested. So is the order where dates leave it open, and that adding, editing, moving or deleting a row keeps the others.
 
@@ -92,7 +99,7 @@ The proofs start from the documents as they were read from the rows. That each d
 One thing is checked on every call, and not proved: that reducing a fraction leaves no remainder.
 
 ## What's only tested
-- The holdings and flags after every row, the list of flags, and the whole list of signatures for every choice of parcels and rights are compared with a plain model, on generated histories. The final shares of 3,000 documents are compared with Python's fractions.
+- The holdings and flags after every row, the list of flags, and the whole list of signatures for every choice of parcels and rights are compared with a plain model, on generated histories. The final shares of 3,000 documents, with and without several signers, are compared with Python's fractions.
 - Reading what's typed, what the form refuses, that fractions are shown in lowest terms, and the kind and wording of each flag.
 - That two spellings of a name become one. It's proved that respelling changes nothing else.
 - The screens and keys, printing, and saving on a simulated disk, with a power cut, a full disk, an error at each step and several copies saving at once.

@@ -76,7 +76,6 @@ pub proof fn givers_give_what_passes(books: Ledger, givers: [Holder], share: Sha
     gift = contribution(books.held_by(giver), amount, pool)
     Ratio.zero().is_at_most(gift) and gift.is_at_most(books.held_by(giver))
   } by {
-    ledger.pool_has_each_share(books, [giver])
     takes_a_part(books.held_by(giver), amount.over(pool))
   }
 
@@ -85,7 +84,6 @@ pub proof fn givers_give_what_passes(books: Ledger, givers: [Holder], share: Sha
   ledger.pool_has_each_share(books, givers)
   ratio.zero_and_one(pool)
   ratio.multiply_out(pool, Ratio.zero(), share.fraction.value())
-  ratio.compare(pool, pool, pool)
   ratio.divide(amount, pool)
   all_give_at_one_rate(books, givers, amount, pool)
 }
@@ -200,8 +198,6 @@ pub fn Chain.convey(
   given = stated_amount(share, pool)
   is_short = pool.is_zero() or given.exceeds(pool)
   proof ratio.compare(given.value(), pool.value(), pool.value())
-  proof ratio.compare(pool.value(), pool.value(), pool.value())
-  proof ratio.compare(given.value(), Ratio.zero(), Ratio.zero())
   if is_short {
     @flags.push(Flag { row, fault: why_short(@ledger, givers, signers), stated: given, held: pool })
   }

@@ -47,15 +47,13 @@ pub proof fn no_claim_is_lost(title: Title, index: Int, origin: Int, count: Int)
   if title.documents[count - 1].grant is some(grant) {
     first = Holder.person(grant.receivers.list[0].name)
     prove grant.receivers.has(first)
+
+    // A claim either stays with its holder, or goes to each receiver.
     prove every holder: Holder {
       if has_claim(title, chain, holder, origin, count - 1) {
         has_claim(title, chain, holder, origin, count)
           or has_claim(title, chain, first, origin, count)
       }
-    }
-
-    prove if count == origin + 1 and chain.has_flag(origin) {
-      has_claim(title, chain, first, origin, count)
     }
   }
 }

@@ -24,14 +24,7 @@ fn doubts_about(
 
   document = documents[row]
   var doubts = List<Doubt>()
-  for at, giver in document.givers.list {
-    invariant every chain in chains {
-      (any doubt in doubts { is_raised(doubt, chain.ledger, able) })
-        == any earlier in document.givers.list[..at] {
-          is_named_in_flag(earlier, chains, chain, document, grant, able)
-        }
-    }
-
+  for giver in document.givers.list {
     if doubt_about(giver, documents, row, grant, chains, deaths) is some(doubt) {
       doubts.push(doubt)
     }
@@ -91,12 +84,7 @@ fn flag_signers(edit chain: Chain, row: Size, share: Share, able: [Holder], doub
   claim (chain.flags.size > (old chain).flags.size)
     == any doubt in doubts { is_raised(doubt, chain.ledger, able) }
 
-  for at, doubt in doubts {
-    invariant identical(chain.ledger, (old chain).ledger)
-    invariant adds_flags((old chain).flags, chain.flags, row)
-    invariant (chain.flags.size > (old chain).flags.size)
-      == any earlier in doubts[..at] { is_raised(earlier, chain.ledger, able) }
-
+  for doubt in doubts {
     if doubt.applies(chain.ledger, able) {
       chain.flag_signer(row, doubt.signer, share, doubt.death_row)
     }

@@ -173,7 +173,7 @@ fn apply(
   doubts = doubts_about(documents, row, grant, chains, deaths)
   spec start = chains
   for at in 0..chains.size {
-    invariant chains.size == start.size
+    // Each chain is judged by how they all stood before the row.
     invariant every later in at..start.size { identical(chains[later], start[later]) }
     invariant every done in 0..at {
       is_settled(start, start[done], chains[done], row, document, grant, able)

@@ -202,11 +202,8 @@ proof fn giver_has_enough(
   (had, paid, portion) =
     (start.held_by(giver), pooled(start.moves, done).times(rate), portion_of(giver, all.list))
   ledger.pool_has_each_share(start, done)
-  ledger.pool_has_each_share(start, [giver])
   receivers.portion_is_a_part(giver, all.list)
   takes_a_part(had, rate)
-  takes_a_part(pooled(start.moves, done), rate)
-  takes_a_part(paid, portion)
   ratio.add_in_order(had.times(rate), had, paid.times(portion))
 }
 
@@ -287,15 +284,12 @@ proof fn passing_is_harmless(
   ledger.pool_has_each_share(start, givers)
   ratio.zero_and_one(pool)
   ratio.multiply_out(pool, Ratio.zero(), share.fraction.value())
-  ratio.compare(pool, pool, pool)
-  prove Ratio.zero().is_at_most(amount) and amount.is_at_most(pool)
 
   receivers.portion_is_a_part(holder, all.list)
   takes_a_part(amount, portion)
   ratio.compare(gain, amount, pool)
   ratio.compare(had, gain, gain)
   ratio.regroup(had, gain, gain)
-  ratio.regroup(had, pool, pool)
   ratio.add_in_order(gain, pool, had)
   if givers.has(holder) {
     ratio.divide(amount, pool)
@@ -311,22 +305,17 @@ proof fn keeps_no_more_than_the_pool(had: Ratio, pool: Ratio, rate: Ratio, gain:
 
   others = pool.minus(had)
   (gift, from_others) = (had.times(rate), others.times(rate))
-  ratio.zero_and_one(had)
   ratio.compare(had, Ratio.zero(), pool)
   takes_a_part(others, rate)
   ratio.regroup(pool, had, had)
   ratio.swap_factors(others, had, rate)
-  prove gain.is_at_most(from_others.plus(gift))
 
   ratio.add_in_order(from_others, others, gift)
   ratio.compare(gain, from_others.plus(gift), others.plus(gift))
   ratio.regroup(gain, gift, gift)
   ratio.add_in_order(gain.minus(gift), others, gift)
-  prove gain.minus(gift).is_at_most(others)
 
   ratio.compare(had, gain.minus(gift), pool)
-  ratio.regroup(had, gain.minus(gift), gift)
-  ratio.regroup(had, gain, gift)
   ratio.subtract_first(gain, gift, had)
 }
 
@@ -334,7 +323,6 @@ proof fn all_give_at_one_rate(books: Ledger, givers: [Holder], amount: Ratio, po
   claim total_given(books, givers, amount, pool)
     == pooled(books.moves, givers).times(amount.over(pool))
 
-  ratio.zero_and_one(amount.over(pool))
   if givers.last() is some(last) {
     others = givers[..givers.size - 1]
     all_give_at_one_rate(books, others, amount, pool)

@@ -125,19 +125,13 @@ pub proof fn pool_has_each_share(ledger: Ledger, holders: [Holder]) {
   claim every holder in holders { ledger.held_by(holder).is_at_most(pool) }
   claim (pool == Ratio.zero()) == every holder in holders { ledger.held_by(holder) == Ratio.zero() }
 
-  ratio.compare(Ratio.zero(), Ratio.zero(), Ratio.zero())
   if holders.last() is some(last) {
     others = holders[..holders.size - 1]
     (before, held) = (pooled(ledger.moves, others), ledger.held_by(last))
     pool_has_each_share(ledger, others)
-    prove Ratio.zero().is_at_most(held)
-    ratio.zero_and_one(held)
-    ratio.regroup(before, held, held)
     ratio.compare(before, held, pool)
     ratio.compare(held, before, pool)
-    ratio.add_in_order(Ratio.zero(), before, held)
     ratio.compare(Ratio.zero(), before, pool)
-    ratio.compare(Ratio.zero(), held, pool)
     prove every holder in others { ledger.held_by(holder).is_at_most(pool) } by {
       ratio.add_in_order(ledger.held_by(holder), before, held)
     }
@@ -157,15 +151,11 @@ proof fn pool_without(moves: [Move], holders: [Holder], at: Int) {
     == pooled(moves, holders.without(at)).plus(balance(moves, holders[at]))
 
   (others, last) = (holders[..holders.size - 1], holders[holders.size - 1])
-  if at == others.size {
-    prove holders.without(at) == others
-  } else {
+  if at < others.size {
     pool_without(moves, others, at)
-    prove holders.without(at) == others.without(at) + [last]
     (rest, taken) = (pooled(moves, others.without(at)), balance(moves, holders[at]))
     ratio.regroup(rest, taken, balance(moves, last))
     ratio.regroup(rest, balance(moves, last), taken)
-    ratio.regroup(taken, balance(moves, last), rest)
   }
 }
 

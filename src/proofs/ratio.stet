@@ -115,7 +115,6 @@ pub proof fn zero_and_one(a: Ratio) {
 
   own_form(a)
   by_cross_products(a.top, a.bottom, 0, 1)
-  equal_forms(0, a.bottom, 0, 1)
 }
 
 pub proof fn regroup(a: Ratio, b: Ratio, c: Ratio) {
@@ -191,14 +190,8 @@ pub proof fn swap_factors(a: Ratio, b: Ratio, c: Ratio) {
   claim a.times(b) == b.times(a)
   claim a.plus(b).times(c) == a.times(c).plus(b.times(c))
 
-  commute(a, b)
-  commute(a, c)
-  commute(b, c)
-  commute(a.plus(b), c)
   multiply_out(c, a, b)
 }
-
-proof fn commute(a: Ratio, b: Ratio) { claim a.times(b) == b.times(a) }
 
 pub proof fn subtract_first(a: Ratio, b: Ratio, c: Ratio) {
   claim a.minus(b).plus(c) == a.plus(c).minus(b)
@@ -215,7 +208,6 @@ pub proof fn divide_across(a: Int, b: Int, c: Int, d: Int) {
   claim Ratio.of(a, b).over(Ratio.of(c, d)) == Ratio.of(a * d, b * c)
 
   (x, y) = (Ratio.of(a, b), Ratio.of(c, d))
-  prove y.top > 0
   equal_forms(x.top * y.bottom, x.bottom * y.top, a * d, b * c)
 }
 
@@ -230,15 +222,11 @@ pub proof fn divide(a: Ratio, b: Ratio) {
   equal_forms(0, bottom, 0, 1)
   on_one_bottom(0, x, bottom)
   on_one_bottom(x, y, bottom)
-  by_cross_products(0, 1, 1, 1)
   if y > 0 {
     divide_across(x, bottom, y, bottom)
     equal_forms(x * bottom, bottom * y, x, y)
     by_cross_products(y, bottom, x, y)
     equal_forms(y * x, bottom * y, x, bottom)
-    by_cross_products(0, 1, x, y)
     by_cross_products(x, y, 1, 1)
-  } else {
-    zero_and_one(b)
   }
 }

@@ -97,8 +97,6 @@ proof fn nothing_passes(books: Ledger, able: [Holder], grant: Grant) {
 
   ratio.zero_and_one(grant.share.fraction.value())
   ratio.compare(grant.share.fraction.value(), zero, zero)
-  ratio.compare(zero, zero, zero)
-  ratio.divide(zero, zero)
   prove every holder: Holder {
     after_passing(holder, books.held_by(holder), able, zero, zero, grant.receivers)
       == books.held_by(holder)
@@ -145,11 +143,7 @@ proof fn last_row_took_effect(
   claim took_effect(after, row, document, able)
 
   ledger.later_moves_come_after(row, before.ledger.moves, after.ledger.moves)
-  prove moves_before(row, after.ledger.moves) == before.ledger.moves
   prove after.has_flag(row) == (after.flags.size > before.flags.size)
-  prove every holder: Holder {
-    held_after(row, after, holder) == after.ledger.held_by(holder)
-  }
 }
 
 proof fn one_more_row(before: Chain, after: Chain, documents: [Document], row: Int) {

@@ -206,11 +206,13 @@ pub proof fn only_named_shares_change(title: Title, index: Int, row: Int, holder
       and grant.names(chain.tract)
       and (document.sources().has(holder) or grant.receivers.has(holder)))
 
+  (earlier, able) = (moves_before(row, chain.ledger.moves), able_at(title.documents, row))
+  prove took_effect(chain, row, document, able)
+  prove has == due(holder, chain.tract, earlier, document, able)
   if document.grant is some(grant) {
     receivers.no_portion_unless_named(holder, grant.receivers.list)
     ratio.zero_and_one(had)
-    pool = pooled(moves_before(row, chain.ledger.moves), able_at(title.documents, row))
-    ratio.zero_and_one(passed(grant.share, pool))
+    ratio.zero_and_one(passed(grant.share, pooled(earlier, able)))
   }
 }
 

@@ -15,6 +15,7 @@ fn doubts_about(
 ) -> List<Doubt> {
   proved require row < documents.size, knows_deaths(deaths, documents, row)
   spec able = able_at(documents, row)
+  claim documents[row].givers.list.size > 1 or result.size + able.size <= 1
   claim every chain in chains {
     (any doubt in result { is_raised(doubt, chain.ledger, able) })
       == any giver in documents[row].givers.list {
@@ -44,6 +45,7 @@ fn doubt_about(
   proved require row < documents.size, knows_deaths(deaths, documents, row)
   proved require documents[row].givers.list.has(giver)
   spec able = able_at(documents, row)
+  claim documents[row].givers.list.size > 1 or result is none or able.is_empty()
   claim every chain in chains {
     (result is some(doubt) and is_raised(doubt, chain.ledger, able))
       == is_named_in_flag(giver, chains, chain, documents[row], grant, able)
@@ -81,6 +83,7 @@ fn Doubt.applies(self, ledger: Ledger, able: [Holder]) -> Bool {
 fn flag_signers(edit chain: Chain, row: Size, share: Share, able: [Holder], doubts: [Doubt]) {
   claim identical(chain.ledger, (old chain).ledger) and chain.tract == (old chain).tract
   claim adds_flags((old chain).flags, chain.flags, row)
+  claim chain.flags.size <= (old chain).flags.size + doubts.size
   claim (chain.flags.size > (old chain).flags.size)
     == any doubt in doubts { is_raised(doubt, chain.ledger, able) }
 

@@ -200,9 +200,11 @@ fn apply_to(
 ) {
   proved require every move in chain.ledger.moves { move.row <= row }
   proved require document.grant == some(grant), grant.names(chain.tract), are_distinct(able)
+  proved require document.givers.list.size > 1 or doubts.size + able.size <= 1
   spec before = old chain
   spec pool = pooled(before.ledger.moves, able)
   claim chain.tract == before.tract and adds_flags(before.flags, chain.flags, row)
+  claim document.givers.list.size > 1 or chain.flags.size <= before.flags.size + 1
   claim adds_moves(before.ledger.moves, chain.ledger.moves, row, able, grant.receivers)
   claim every holder: Holder {
     chain.ledger.held_by(holder) == due(holder, before.tract, before.ledger.moves, document, able)

@@ -26,6 +26,7 @@ spec fn is_applied(
     and earlier.is_prefix_of(after.ledger.moves)
     and (every at in earlier.size..after.ledger.moves.size { after.ledger.moves[at].row == row })
     and adds_flags(before.flags, after.flags, row)
+    and (document.givers.list.size > 1 or after.flags.size <= before.flags.size + 1)
     and is_rightly_flagged(
       after.flags.size > before.flags.size,
       before.tract,

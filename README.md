@@ -36,7 +36,7 @@ To send the list of signatures to a file or a printer, without opening the scree
     tmp/main tmp/farm.json --signatures --parcel "Home Place" --rights minerals
 
 ## Entering a document
-Enter goes to the next field, Ctrl-N finishes a known name, and Ctrl-S saves. The form shows what the row would do as you type.
+Enter goes to the next field, Ctrl-N finishes a known name, and Ctrl-S saves. The form shows what the row would do as you type, and PgDn scrolls that.
 
 | Field | What to write |
 |-|-|

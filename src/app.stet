@@ -104,10 +104,10 @@ fn App.select_chain(edit self, index: Size) {
   @follow_holdings()
 }
 
-pub fn App.row_page(self) -> Page {
+pub fn App.row_page(self, is_brief: Bool = false) -> Page {
   Page {
     title: wording.citation(@row, @title().documents[@row]),
-    lines: report.of_row(@casebook.value, @row, @chain()),
+    lines: report.of_row(@casebook.value, @row, @chain(), is_brief),
   }
 }
 

@@ -19,8 +19,9 @@ fn sentence_and_flags(casebook: Casebook, row: Size) -> List<Line> {
   lines
 }
 
-// What a row says, what's wrong with it, and who held the chain after it.
-pub fn of_row(casebook: Casebook, row: Size, chain: read Chain?) -> List<Line> {
+// What a row says, what's wrong with it, and who held the chain after it. If it `is_brief`, what
+// several signers give is only for that chain too.
+pub fn of_row(casebook: Casebook, row: Size, chain: read Chain?, is_brief: Bool) -> List<Line> {
   title = casebook.title
   document = title.documents[row]
   var lines = sentence_and_flags(casebook, row)
@@ -29,7 +30,7 @@ pub fn of_row(casebook: Casebook, row: Size, chain: read Chain?) -> List<Line> {
     lines.push(Line { text, tone: :holdings })
   }
 
-  lines += signers.lines(title, row)
+  lines += signers.lines(title, row, only: if is_brief { chain?.tract } else { none })
   if not document.note.is_empty() { lines.push(Line { text: document.note, tone: :aside }) }
   lines
 }

@@ -1,6 +1,6 @@
 // What each of a deed's several signers gives, and whose signatures the deed lacked.
 import ./chain { Chain, contribution, part_from, passed, stated_amount }
-import ./document { Grant, Share }
+import ./document { Grant, Share, Tract }
 import ./fraction { Fraction }
 import ./ledger { Holder, moves_before, pooled }
 import ./ratio
@@ -8,8 +8,9 @@ import ./report { Line }
 import ./title { Holding, Title, held_after }
 import ./wording { holder_name, tract_name }
 
-// These are for each right that the deed covers. There are none for a lone giver.
-pub fn lines(title: Title, row: Size) -> List<Line> {
+// These are for each right that the deed covers, or just for the `only` one. There are none for a
+// lone giver.
+pub fn lines(title: Title, row: Size, only: Tract? = none) -> List<Line> {
   document = title.documents[row]
   grant = document.grant else return []
   if not document.givers.are_several() { return [] }
@@ -17,7 +18,7 @@ pub fn lines(title: Title, row: Size) -> List<Line> {
   able = title.able_givers(row)
   var found = List<Line>()
   for chain in title.chains {
-    if not grant.covers(chain.tract) { continue }
+    if not grant.covers(chain.tract) or (only is some(tract) and tract != chain.tract) { continue }
     place = tract_name(chain.tract)
     if what_passes(document.sources(), able, gifts(chain, row, able, grant.share), grant)
         is some(text) {

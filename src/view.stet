@@ -58,7 +58,7 @@ fn table_screen(edit app: App) {
   } else {
     ui.with_size((_, rows) => {
       ui.canvas((edit frame) => table_view.draw(edit frame, app))
-      details(app.row_page(), min(detail_rows, rows / 2))
+      details(app.row_page(is_brief: true), min(detail_rows, rows / 2))
     })
 
     if ui.is_pressed(:char('e'), help: "edit") { app.start_editing() }

@@ -672,3 +672,20 @@ test "a file from before the mark of a spouse opens as it did" {
   expect desk.press("").contains("Total 1: Amos 1")
   expect desk.press("f").contains("Nothing is flagged")
 }
+
+test "the panel under the table has room for a short deed's flag, and for who didn't sign" {
+  var desk = empty_desk()
+  screen =
+    desk.press(farm_root("Ann, Bob, Cy, Dee") + joint_deed("Ann, Bob, Cy", "Eve") + right + save)
+  expect screen.contains("gives the whole, but its signers held only 3/4. Only that passes.")
+  expect screen.contains("Farm surface, signatures lacking: Dee held 1/4 and didn't sign")
+  expect desk.press("m").contains("Farm minerals, signatures lacking: Dee")
+}
+
+test "the preview scrolls to what each signer gives, when flags fill it" {
+  var desk = empty_desk()
+  screen = desk.press(farm_root("Ann, Bob") + joint_deed("Ann, Xi, Yu, Zed", "Eve"))
+  expect screen.contains("no earlier document gives Xi a share")
+    and not screen.contains("Ann gives")
+  expect desk.press("\x1b[6~").contains("Farm surface: Ann gives 1/2, Xi gives nothing")
+}

@@ -50,7 +50,7 @@ Enter goes to the next field, Ctrl-N finishes a known name, and Ctrl-S saves. Th
 
 A deed's signers give together, out of what the living ones hold, and each in proportion to their share. The form and the row's page, `v`, say how much each gives. If they fall short, the deed is flagged once, and its page lists who held the rest. A signer is flagged by name if they had died, or if they hold nothing and the others don't hold the whole. Write `(spouse)` after one who may own nothing. NOTES.md has the exact rules.
 
-Shares stay exact, so they get longer with each deed by which several signers give a fraction of the whole. Where dozens of those follow one another among the same people, a share can have thousands of digits, and the file can take minutes to open.
+Shares stay exact, so they get longer with each deed by which several signers give a fraction of the whole. Where the same few dozen people trade by dozens of joint deeds, a share can have thousands of digits, and with a hundred such deeds the file can take over a minute to open.
 
 The form refuses a giver or receiver with the word "and" in their name, unless a saved row already has that name. Put commas between signers or receivers, and write `&` in a firm's name. So `Bob & Cy` is one owner, even if you meant two.
 

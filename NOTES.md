@@ -1,9 +1,8 @@
 # Notes
 
 ## Open questions
-- **Is a deed a repeat if it differs from another only in who is marked `(spouse)`?** It is, since the mark only excuses holding nothing, and the second row would pass the shares again.
-- **Has someone signed a deed that names them after their death?** For "Sold twice" they have, so an earlier sale to them isn't cited. Their estate is still listed among the signatures that the deed lacked.
-- **In a deed of a share of `all` parcels, is a signer who holds nothing flagged even in a parcel where the others hold nothing?** They are, and the receivers are claimants there, since the name may be a misspelling of that parcel's owner.
+- **What if one row names both people of a rename as signers, or both as receivers?** The rename is refused, and cites that row. Nobody may be named twice there, and making them one would change its portions or marks. Once that row is edited, the rename goes through.
+- **What if a rename would make one row a repeat of another?** It's refused, and gives both numbers, as the same edit by hand would be. The second row would pass the shares again, perhaps with no flag. Rows that were repeats already don't stop it.
 
 ## Rules that must always hold
 1. Each right in each parcel always totals exactly one, counting unresolved shares. Nothing is ever rounded.
@@ -19,6 +18,8 @@
 11. No signer gives more than they hold, and the receivers get exactly what the signers give.
 12. The order in which signers are named changes no share, flag or claim.
 13. A file from before deeds could have several signers opens with the same shares, flags and signatures.
+14. A rename reaches every row that names the person, or none.
+15. A rename changes nobody else's name.
 
 ## Points of law
 The owner has confirmed each of these.
@@ -35,11 +36,19 @@ The owner has confirmed each of these.
 - Only a deed can have several givers. None may be named twice, and at least one must be without the mark `(spouse)`. The mark is no part of a name, and only excuses holding nothing. A lone giver has no mark, so there `Mary (spouse)` is a name.
 - In each right, the *pool* is what the living signers hold together just before the row. "Their share" is the pool, and a fraction of the whole is given once.
 - The deed passes what it states, or the pool if that's less. Each living signer gives in proportion to what they hold. What a signer is said to give includes any part that comes back to them as a receiver.
-- Where the pool is empty or too small, the deed is flagged once. That flag says "Sold twice" just if a living signer earlier gave some of that right to someone who didn't sign. The row's page then lists who held the rest, which it doesn't for a lone giver. The exception for a share of `all` parcels applies to the living signers together.
+- Where the pool is empty or too small, the deed is flagged once. That flag says "Sold twice" just if a living signer earlier gave some of that right to someone who didn't sign. A signer who had died counts as having signed, so an earlier sale to them isn't cited, though their estate is among the signatures that the deed lacked. The row's page then lists who held the rest, which it doesn't for a lone giver. The exception for a share of `all` parcels applies to the living signers together.
 - A signer who had died, marked or not, is flagged by name wherever the deed would be if they had signed it alone.
-- A living, unmarked signer who holds nothing in anything that the deed covers is flagged by name, with a lone giver's reason, in each right where the pool isn't the whole.
+- A living, unmarked signer who holds nothing in anything that the deed covers is flagged by name, with a lone giver's reason, in each right where the pool isn't the whole. In a share of `all` parcels, that's so even where the others hold nothing, and the receivers are claimants there.
 - A flag on one signer never says that nothing passes. However many flags a deed has in a right, its receivers have one claim there.
 - Each living signer's claims follow the deed, and leave them, as a lone giver's do.
+- A deed that differs from another only in its marks is a repeat.
+
+## Renaming a person
+- Name ignores case and extra spaces, and some row has to have it as a giver or a receiver. A row counts once, however often it has the name. What's left in a death's hidden Receivers neither counts nor changes.
+- New name is checked as the form checks a lone giver's. One that ends in `(spouse)` is refused if the person is one of several signers and has no mark, since there it would be read as the mark.
+- Only whole names change, in Giver and Receivers. The rest of each row stays as it was typed, and the rows keep their order.
+- If the table already has New name, the two are one person. Rows that had it keep their spelling, and the first spelling is the one that's shown.
+- A rename is one change, even if it leaves every row as it was. `u` and `U` give the name as the table showed it, and the new one.
 
 ## Other rules
 - Rows take effect in order of date. Where the dates leave that open, as with one day twice or 1938 and 1938-03-02, the row entered later goes later until it's moved. Editing a date keeps that order, unless the new date rules it out.

@@ -1,0 +1,42 @@
+// Changes one person's name in the rows, and leaves the rest of them as they were typed.
+import unicode
+import ./entry { Entry }
+
+pub data Rename { from: Text, to: Text }
+
+fn Rename.is_of(self, name: Str) -> Bool { unicode.name_key(name) == unicode.name_key(@from) }
+
+// For a row that has been read before. A death's receivers are hidden, so they name nobody.
+fn Rename.retyped(self, typed: Entry) -> Entry {
+  document = typed.read() catch _ { panic("this row has been read before") }
+  giver = @in_list(typed.giver, document.givers.names())
+  grant = document.grant else return Entry { ..typed, giver }
+  Entry { ..typed, giver, receivers: @in_list(typed.receivers, grant.receivers.names()) }
+}
+
+// `names` were read from `list`, so it has their words in the same order.
+fn Rename.in_list(self, list: Str, names: [Text]) -> Text {
+  var done = "", rest = list
+  for name in names {
+    (before, item) = unicode.split_prefix_where(rest, char => char is ',' | ';' or char.is_space())
+    size = typed_size(name, item)
+    end = item.find_in(separators) else item.size
+    done.add("{before}{if @is_of(name) { @to[..] } else { item[..size] }}{item[size..end]}")
+    rest = item[end..]
+  }
+
+  done + rest
+}
+
+const separators = ascii_set(",;")
+
+// How much of `item` is the name that it starts with, which may have extra spaces there.
+fn typed_size(name: Str, item: Str) -> Size {
+  var rest = item
+  for word in name.words() {
+    rest = unicode.split_prefix_where(rest, char => char.is_space()).1.strip_prefix(word)
+      else panic("an item starts with its name")
+  }
+
+  item.size - rest.size
+}

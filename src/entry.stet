@@ -154,6 +154,9 @@ fn read_givers(text: Str, kind: Kind) -> Givers {
   }
 }
 
+// One person, who is checked as a lone giver is.
+pub fn read_person(text: Str) -> Text { read_givers(text, :death).list[0].name }
+
 fn read_signer(item: Str) -> Giver {
   if not item.lower_ascii().ends_with(spouse_mark) { return Giver { name: item } }
 

@@ -1,8 +1,48 @@
 // Changes one person's name in the rows, and leaves the rest of them as they were typed.
 import unicode
 import ./entry { Entry }
+import ./slips
+import ./title { Title }
 
-pub data Rename { from: Text, to: Text }
+pub table Field | title: Str {
+  old_name      | "Name"
+  new_name      | "New name"
+}
+
+pub data Refusal { field: Field, message: Text }
+
+// `from` is spelled as the table shows it.
+pub type Rename { pub readonly from: Text, pub readonly to: Text }
+
+// Checks the two fields as they were typed.
+pub fn Rename.of(name: Str, new_name: Str, title: Title) -> Rename {
+  from = find_person(name, title)
+    else fail Refusal { field: :old_name, message: "No row has it as a giver or a receiver." }
+
+  to = entry.read_person(new_name) catch problem {
+    fail Refusal { field: :new_name, message: problem.message }
+  }
+
+  if slips.may_be_two_people(to, title) {
+    fail Refusal {
+      field: :new_name,
+      message: "\"{to}\" may be two people. Name one, and write & in a firm's name.",
+    }
+  }
+
+  Rename { from, to }
+}
+
+fn find_person(typed: Str, title: Title) -> Text? {
+  key = unicode.name_key(unicode.words(typed).join(" "))
+  title.people().first_where(known => unicode.name_key(known) == key)
+}
+
+// How many rows have it as a giver or a receiver.
+pub fn row_count(typed: Str, title: Title) -> Size {
+  name = find_person(typed, title) else return 0
+  title.documents.count(document => document.people().has(name))
+}
 
 fn Rename.is_of(self, name: Str) -> Bool { unicode.name_key(name) == unicode.name_key(@from) }
 

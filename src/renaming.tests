@@ -1,4 +1,4 @@
-import ./helpers { death, deed }
+import ./helpers { death, deed, examined, root }
 
 const ann_to_nan = Rename { from: "Ann Hale", to: "Nan" }
 
@@ -32,4 +32,44 @@ test "a row may have the name on both sides, and its other fields stay" {
 test "what's left in a death's hidden receivers stays" {
   row = Entry { ..death("Ann Hale"), receivers: "Ann Hale" }
   expect ann_to_nan.retyped(row) == Entry { ..row, giver: "Nan" }
+}
+
+test "a row counts once if it has the whole name as a giver or a receiver" {
+  title = examined([
+    root("Ann Hale 1/2, Joann, Farmers Bank and Trust"),
+    deed("ann  hale", "Bob, ANN HALE"),
+    deed("Bob, Ann Hale (spouse)", "Cy"),
+    Entry { ..death("Cy"), receivers: "Ann Hale, Zed" },
+  ])
+  (name, count) = each(
+    (" ann \u{a0}HALE ", 3),
+    ("Cy", 2),
+    ("The State", 1),
+    ("Ann", 0),
+    ("Zed", 0),
+    ("North", 0),
+    ("", 0),
+  )
+  expect row_count(name, title) == count
+  if count == 0 {
+    expect Rename.of(name, "Nan", title) fails Refusal { field: :old_name, .. }
+  } else {
+    expect Rename.of(name, "Nan", title).to == "Nan"
+  }
+}
+
+test "both names are read as a row's are" {
+  rename = Rename.of("ann  hale", " Nan  Boyd, ", examined([root("Ann Hale")]))
+  expect rename == Rename { from: "Ann Hale", to: "Nan Boyd" }
+}
+
+test "a new name is refused wherever a lone giver would be" {
+  new_name = each("", " ", "Bob, Cy", "Bob; Cy", "Bob and Cy", "Bob 1/2", "Jr.", "7", "Bob\x1b[2J")
+  expect Rename.of("Ann", new_name, examined([root("Ann")])) fails Refusal { field: :new_name, .. }
+}
+
+test "a new name may have the word and if a saved row has that name" {
+  title = examined([root("Ann, farmers bank and trust")])
+  name = each("Ann", "farmers bank and trust")
+  expect Rename.of(name, "Farmers Bank and Trust", title).to == "Farmers Bank and Trust"
 }

@@ -16,10 +16,14 @@ pub fn check(typed: Document, replacing: Size?, saved: Title) {
 }
 
 // "Bob and Cy" could be two people or one firm, so the examiner has to say which.
-fn check_no_new_and(name: Str, field: Field, kind: Kind, saved: Title) {
+pub fn may_be_two_people(name: Str, saved: Title) -> Bool {
   key = unicode.name_key(name)
   words = unicode.split_where(key, char => not unicode.is_letter(char))
-  if words.has("and") and not saved.people().any(known => unicode.name_key(known) == key) {
+  words.has("and") and not saved.people().any(known => unicode.name_key(known) == key)
+}
+
+fn check_no_new_and(name: Str, field: Field, kind: Kind, saved: Title) {
+  if may_be_two_people(name, saved) {
     people = if field is :giver and kind is :deed { "signers" } else { "receivers" }
     fail Problem {
       field,

@@ -2,6 +2,7 @@
 import ./document { Date, Document }
 import ./entry { Entry, Problem }
 import ./findings { Finding }
+import ./renaming { Rename }
 import ./slips
 import ./title { Title }
 
@@ -84,6 +85,13 @@ pub fn Casebook.with_entry(self, typed: Entry, replacing: Size?) -> (Casebook, S
 pub fn Casebook.without(self, row: Size) -> Casebook {
   var entries = @entries
   _ = entries.remove(row)
+  rearranged(entries)
+}
+
+// Fails if any row can't take the new name.
+pub fn Casebook.renamed(self, rename: Rename) -> Casebook {
+  var entries = List<Entry>()
+  for row, typed in @entries { entries.push(rename.in_row(row, typed)) }
   rearranged(entries)
 }
 

@@ -250,6 +250,12 @@ fn receivers(event: Event) -> List<Person> {
   if event.split is :sole { [event.receiver] } else { [event.receiver, next(event.receiver)] }
 }
 
+// Whom a row names as givers, and as receivers.
+pub fn sides(event: Event) -> List<List<Person>> {
+  givers = signers(event).map(signer => signer.person)
+  if event.kind is :death { [givers] } else { [givers, receivers(event)] }
+}
+
 // The rows that show the death of someone who's a receiver in no row.
 pub fn unmatched_deaths(history: [Event]) -> List<Int> {
   named = history.filter(event => event.kind is not :death).flat_map(event => receivers(event))

@@ -1,8 +1,10 @@
 // Changes one person's name in the rows, and leaves the rest of them as they were typed.
 import unicode
+import ./document { Document }
 import ./entry { Entry }
 import ./slips
 import ./title { Title }
+import ./wording
 
 pub table Field | title: Str {
   old_name      | "Name"
@@ -46,9 +48,28 @@ pub fn row_count(typed: Str, title: Title) -> Size {
 
 fn Rename.is_of(self, name: Str) -> Bool { unicode.name_key(name) == unicode.name_key(@from) }
 
-// For a row that has been read before. A death's receivers are hidden, so they name nobody.
-fn Rename.retyped(self, typed: Entry) -> Entry {
-  document = typed.read() catch _ { panic("this row has been read before") }
+// For a row that has been read before. It's refused if it would then name someone twice, or if the
+// new name would be read as something else, such as a name and the mark of a spouse.
+pub fn Rename.in_row(self, row: Size, typed: Entry) -> Entry {
+  before = typed.read() catch _ { panic("this row has been read before") }
+  changed = @retyped(typed, before)
+  after = changed.read() catch problem { fail refusal_in(row, before, problem.message) }
+  if after.people() != before.people().map(name => if @is_of(name) { @to } else { name }) {
+    fail refusal_in(row, before, "\"{@to}\" wouldn't be read as one name.")
+  }
+
+  changed
+}
+
+fn refusal_in(row: Size, document: Document, reason: Str) -> Refusal {
+  Refusal {
+    field: :new_name,
+    message: "It doesn't fit {wording.citation(row, document)}: {reason}",
+  }
+}
+
+// `document` was read from `typed`. A death's receivers are hidden, so they name nobody.
+fn Rename.retyped(self, typed: Entry, document: Document) -> Entry {
   giver = @in_list(typed.giver, document.givers.names())
   grant = document.grant else return Entry { ..typed, giver }
   Entry { ..typed, giver, receivers: @in_list(typed.receivers, grant.receivers.names()) }

@@ -1,10 +1,13 @@
+import unicode
+import ./casebook { Casebook }
 import ./helpers { death, deed, examined, root }
+import ./model { Event, Events, Person }
 
 const ann_to_nan = Rename { from: "Ann Hale", to: "Nan" }
 
-fn as_giver(giver: Str) -> Text { ann_to_nan.retyped(deed(giver, "Eve")).giver }
+fn as_giver(giver: Str) -> Text { ann_to_nan.in_row(0, deed(giver, "Eve")).giver }
 
-fn as_receivers(receivers: Str) -> Text { ann_to_nan.retyped(deed("Eve", receivers)).receivers }
+fn as_receivers(receivers: Str) -> Text { ann_to_nan.in_row(0, deed("Eve", receivers)).receivers }
 
 test as_giver {
   "Ann Hale"                      => "Nan"
@@ -26,12 +29,12 @@ test as_receivers {
 test "a row may have the name on both sides, and its other fields stay" {
   name = "Ann Hale"
   row = Entry { ..deed(name, "Bob, {name}"), reference: name, parcels: name, note: name }
-  expect ann_to_nan.retyped(row) == Entry { ..row, giver: "Nan", receivers: "Bob, Nan" }
+  expect ann_to_nan.in_row(0, row) == Entry { ..row, giver: "Nan", receivers: "Bob, Nan" }
 }
 
 test "what's left in a death's hidden receivers stays" {
   row = Entry { ..death("Ann Hale"), receivers: "Ann Hale" }
-  expect ann_to_nan.retyped(row) == Entry { ..row, giver: "Nan" }
+  expect ann_to_nan.in_row(0, row) == Entry { ..row, giver: "Nan" }
 }
 
 test "a row counts once if it has the whole name as a giver or a receiver" {
@@ -72,4 +75,80 @@ test "a new name may have the word and if a saved row has that name" {
   title = examined([root("Ann, farmers bank and trust")])
   name = each("Ann", "farmers bank and trust")
   expect Rename.of(name, "Farmers Bank and Trust", title).to == "Farmers Bank and Trust"
+}
+
+fn renamed(entries: [Entry], name: Str, new_name: Str) -> Casebook {
+  casebook = Casebook.of(entries) catch e { panic("{e.problem.message}") }
+  casebook.renamed(Rename.of(name, new_name, casebook.title))
+}
+
+test "a rename is refused if one row would name the person twice" {
+  both = each(deed("Cy", "Ann 1/3, bob"), deed("Ann, bob", "Cy"), deed("Ann (spouse), bob", "Cy"))
+  expect renamed([root("Ann"), both], "Ann", "Bob") fails Refusal { field: :new_name, message }
+    and message == "It doesn't fit #2 Deed, 1900, Book 1: bob is named twice."
+}
+
+test "a deed between two people who become one passes nothing away" {
+  after = renamed([root("Ann"), deed("Ann", "Bob")], "Ann", "Bob")
+  expect after.entries == [root("Bob"), deed("Bob", "Bob")] and after.findings.is_empty()
+  expect after.title.chains[0].ledger.share_of(:person("Bob")) == helpers.of("1")
+}
+
+test "a new name is never read as someone else's, with the mark of a spouse" {
+  (start, name) = (root("Ann, Bob, Tom"), "Tom (spouse)")
+  expect renamed([start, deed("Ann, Bob", "Cy")], "Ann", name) fails Refusal { message, .. }
+    and message.contains("#2 Deed, 1900, Book 1: \"Tom (spouse)\" wouldn't be read as one name.")
+
+  after = renamed([start, deed("Ann", "Cy"), deed("Ann (spouse), Bob", "Cy")], "Ann", name)
+  expect after.entries.map(typed => typed.giver) == ["The State", name, "{name} (spouse), Bob"]
+}
+
+// The model's people, in the order of Person. Each name is part of another.
+type Names = [Text; 4]
+const names: Names = ["Ann", "Ann Hale", "Joann", "Hale"]
+
+// Its other fields have names in them too, and dates that leave the order of the rows open.
+fn written(row: Size, event: Event, people: Names) -> Entry {
+  var typed = model.typed(event)
+  for person in Person.all {
+    typed.giver = typed.giver.replace(person.name, "<{Int(person)}>")
+    typed.receivers = typed.receivers.replace(person.name, "<{Int(person)}>")
+  }
+
+  for at, name in people {
+    typed.giver = typed.giver.replace("<{at}>", name)
+    typed.receivers =
+      typed.receivers.replace("<{at}>", if event.kind is :death { names[at] } else { name })
+  }
+
+  date = if row % 2 == 0 { "1900" } else { "1900-03-{(row + 1).zero_pad(2)}" }
+  Entry { ..typed, date, reference: "Ann {row}", note: names.join(", ") }
+}
+
+test "a rename gives the rows that would have been typed with the new name, or is refused" (
+  events: Events,
+  person: Person,
+  namesake: Person?,
+) {
+  history = model.with_roots(events)
+  new_name = if namesake is some(other) { unicode.upper(names[Int(other)]) } else { "Nan Boyd" }
+  var people = names, rows = List<Entry>(), expected = List<Entry>()
+  people[Int(person)] = new_name
+  for row, event in history {
+    rows.push(written(row, event, names))
+    expected.push(written(row, event, people))
+  }
+
+  sides = history.flat_map(event => model.sides(event))
+  name = unicode.lower(names[Int(person)])
+  if not sides.any(side => side.has(person)) {
+    expect renamed(rows, name, new_name) fails Refusal { field: :old_name, .. }
+  } else if namesake is some(other)
+      and other != person
+      and sides.any(side => side.has(person) and side.has(other)) {
+    expect renamed(rows, name, new_name) fails Refusal { field: :new_name, .. }
+  } else {
+    after = renamed(rows, name, new_name)
+    expect after.entries == expected and after.findings == Casebook.of(expected).findings
+  }
 }

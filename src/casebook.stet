@@ -2,9 +2,10 @@
 import ./document { Date, Document }
 import ./entry { Entry, Problem }
 import ./findings { Finding }
-import ./renaming { Rename }
+import ./renaming { Refusal, Rename }
 import ./slips
 import ./title { Title }
+import ./wording { row_number }
 
 // `entries[row]` is how `title.documents[row]` was typed.
 pub type Casebook {
@@ -88,11 +89,21 @@ pub fn Casebook.without(self, row: Size) -> Casebook {
   rearranged(entries)
 }
 
-// Fails if any row can't take the new name.
+// Fails if any row can't take the new name, or would then pass the same shares as another.
 pub fn Casebook.renamed(self, rename: Rename) -> Casebook {
   var entries = List<Entry>()
   for row, typed in @entries { entries.push(rename.in_row(row, typed)) }
-  rearranged(entries)
+
+  changed = rearranged(entries)
+  if slips.new_repeat(@title.documents, changed.title.documents) is some((row, other)) {
+    fail Refusal {
+      field: :new_name,
+      message: "{row_number(row)} would be a repeat of {row_number(other)}, "
+        + "in every field but the note.",
+    }
+  }
+
+  changed
 }
 
 // Swaps a row with its neighbor, unless there's none or their dates settle their order.

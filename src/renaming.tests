@@ -103,6 +103,25 @@ test "a new name is never read as someone else's, with the mark of a spouse" {
   expect after.entries.map(typed => typed.giver) == ["The State", name, "{name} (spouse), Bob"]
 }
 
+test "a rename is refused if it would make one row a repeat of another" {
+  (first, second) = each(
+    (deed("Ann", "Cy"), Entry { ..deed("bob", "Cy"), note: "Again" }),
+    (deed("Cy", "Bob"), deed("Cy", "Ann")),
+    (deed("Ann (spouse), Cy", "Di"), deed("Cy, Bob", "Di")),
+  )
+  rows = [root("Ann"), first, death("Di"), second]
+  expect renamed(rows, "Ann", "Bob") fails Refusal { field: :new_name, message }
+    and message.starts_with("#4 would be a repeat of #2,")
+
+  other = Entry { ..second, reference: "Book 2" }
+  expect renamed([root("Ann"), first, other], "Ann", "Bob").entries[0] == root("Bob")
+}
+
+test "rows that were repeats already don't stop a rename" {
+  rows = [root("Ann, Bob 1/3"), deed("Ann", "Cy"), deed("ann", "Cy"), death("Di"), death("Di")]
+  expect renamed(rows, "Ann", "Cy Hale").entries[1..3] == List.filled(2, deed("Cy Hale", "Cy"))
+}
+
 // The model's people, in the order of Person. Each name is part of another.
 type Names = [Text; 4]
 const names: Names = ["Ann", "Ann Hale", "Joann", "Hale"]

@@ -45,6 +45,19 @@ fn check_not_repeated(typed: Document, replacing: Size?, saved: Title) {
   }
 }
 
+// A row and an earlier one that it repeats `after` a change to them all, but didn't `before`.
+pub fn new_repeat(before: [Document], after: [Document]) -> (Size, Size)? {
+  (old_keys, keys) = (before.map(one => key_of(one)), after.map(one => key_of(one)))
+  for row, document in after {
+    for other in 0..row {
+      if after[other].date != document.date { continue }
+      if keys[other] == keys[row] and old_keys[other] != old_keys[row] { return (row, other) }
+    }
+  }
+
+  none
+}
+
 // Who gives by a document, in any order, and what else it says, apart from its note and its case.
 // Reading it took out any extra spaces, and whatever was left in the fields that the form hides.
 fn key_of(take document: Document) -> (Set<Text>, Document) {

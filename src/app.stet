@@ -3,8 +3,9 @@ import ./case_file { CaseFile, FileError }
 import ./casebook { Casebook }
 import ./chain { Chain }
 import ./entry { Entry, Field }
-import ./form { Form }
+import ./form { Form, RenameForm }
 import ./ledger { Holder }
+import ./renaming { Rename }
 import ./report { Line }
 import ./signatures { Sale }
 import ./title { Title }
@@ -18,6 +19,7 @@ pub type Screen =
   | page(Frozen<Page>)
   | findings(selected: Size)
   | form(Form)
+  | rename(RenameForm)
   | confirm_delete
   | signatures(Sale, Frozen<List<Line>>)
 
@@ -158,6 +160,39 @@ pub fn App.submit(edit self, form: Form) -> Field? {
   @screen = :table
   @show_chain_of_row()
   if @first_receiver() is some(receiver) { @holder = receiver }
+  none
+}
+
+// With no chain there's no column, and so no chosen holder.
+pub fn App.start_renaming(edit self) {
+  name = if @chain() is not none and @holder is :person(chosen) { chosen } else { "" }
+  @screen = :rename(RenameForm { name })
+}
+
+// Saves every row with the new name, and returns to the table. If it can't, the form stays open and
+// says why, and this returns any field that's wrong.
+pub fn App.rename(edit self, form: RenameForm) -> renaming.Field? {
+  (rename, changed) = {
+    checked = Rename.of(form.name, form.new_name, @title())
+    (checked, @casebook.value.renamed(checked))
+  } catch refusal {
+    error = "Not renamed. {refusal.field.title}: {refusal.message}"
+    @screen = :rename(RenameForm { ..form, error })
+    return refusal.field
+  }
+
+  was_chosen = @holder == :person(rename.from)
+  @commit(Frozen.of(changed), @row, "renaming {rename.from} to {rename.to}") catch e {
+    @screen = :rename(RenameForm { ..form, error: why_not("renamed", e) })
+    return none
+  }
+
+  @screen = :table
+  if was_chosen and renaming.find_person(rename.to, @title()) is some(name) {
+    @holder = :person(name)
+    @follow_holdings()
+  }
+
   none
 }
 

@@ -1,4 +1,4 @@
-// A row that's being typed, and what it would do.
+// A row or a rename that's being typed, and what the row would do.
 import unicode
 import ./casebook { Casebook }
 import ./document { Kind }
@@ -14,6 +14,8 @@ pub data Form {
   preview: List<Line> = [],
   error: Text = "",
 }
+
+pub data RenameForm { name: Text, new_name: Text = "", error: Text = "" }
 
 // The share starts out blank, so that nobody gives everything away by passing over it.
 pub fn Form.blank(kind: Kind) -> Form { Form { entry: Entry { kind, share: "" }, replacing: none } }

@@ -86,12 +86,7 @@ fn move_focus(form: Form, from: Field, step: Int) {
 fn show_field(edit entry: Entry, field: Field) -> Bool {
   var is_entered = false
   ui.row(() => {
-    style = Style { bold: true, color: if ui.has_focus(field.name) { :cyan } else { :usual } }
-    ui.label(
-      "{if ui.has_focus(field.name) { "›" } else { " " }} {field.title}",
-      style: style,
-      width: :fixed(13),
-    )
+    show_label(field.name, field.title)
     match field {
       :date => is_entered = ui.text_input(field.name, edit entry.date)
       :reference => is_entered = ui.text_input(field.name, edit entry.reference)
@@ -110,6 +105,12 @@ fn show_field(edit entry: Entry, field: Field) -> Bool {
   })
 
   is_entered
+}
+
+pub fn show_label(control: Str, title: Str) {
+  has_focus = ui.has_focus(control)
+  style = Style { bold: true, color: if has_focus { :cyan } else { :usual } }
+  ui.label("{if has_focus { "›" } else { " " }} {title}", style: style, width: :fixed(13))
 }
 
 fn choice(field: Field, titles: [Str], chosen: Size) -> Size {

@@ -8,12 +8,12 @@ const text = """
   p P                      show the next or the previous parcel
   m                        switch between surface and minerals
   a e d                    add, edit or delete a document
+  n                        rename a person in every row
   [ ]                      move it, where the dates leave the order open
   u U                      undo, or put back what was undone
   v                        view the document, its flags and all holdings
   t Enter                  trace the chosen share back to its root
-  f                        list the flags
-  s                        list the signatures that a sale would need
+  f s                      list the flags, or the signatures for a sale
   r                        read the file again
   q                        quit (each change is saved as you make it)
   # Marks

@@ -35,7 +35,8 @@ pub fn Rename.of(name: Str, new_name: Str, title: Title) -> Rename {
   Rename { from, to }
 }
 
-fn find_person(typed: Str, title: Title) -> Text? {
+// Returns their name as the table shows it.
+pub fn find_person(typed: Str, title: Title) -> Text? {
   key = unicode.name_key(unicode.words(typed).join(" "))
   title.people().first_where(known => unicode.name_key(known) == key)
 }

@@ -5,6 +5,7 @@ import ./app { App, Page }
 import ./form_view
 import ./help
 import ./page_view
+import ./rename_view
 import ./report { Line }
 import ./signatures { Sale }
 import ./table_view
@@ -26,6 +27,11 @@ pub fn show(edit app: App) {
     :confirm_delete => {
       table_screen(edit app)
       delete_dialog(edit app)
+    }
+    :rename(shown) => {
+      form = copy shown
+      table_screen(edit app)
+      rename_view.show(edit app, form)
     }
     :page(page) => {
       page_view.show_page(page.title, page.lines)
@@ -63,6 +69,7 @@ fn table_screen(edit app: App) {
 
     if ui.is_pressed(:char('e'), help: "edit") { app.start_editing() }
     if ui.is_pressed(:char('d')) { app.screen = :confirm_delete }
+    if ui.is_pressed(:char('n')) { app.start_renaming() }
     if ui.is_pressed(:char('[')) { app.move_row(-1) }
     if ui.is_pressed(:char(']')) { app.move_row(1) }
     moving_keys(edit app)
@@ -137,7 +144,7 @@ fn signatures_screen(edit app: App, sale: Sale, take lines: Frozen<List<Line>>) 
 fn heading(app: App) {
   ui.row(gap: 2, () => {
     ui.label("Who Owns the Farm", style: Style { bold: true })
-    if app.screen is :table | :confirm_delete and app.chain() is some(chain) {
+    if app.screen is :table | :confirm_delete | :rename(_) and app.chain() is some(chain) {
       ui.label(" {wording.tract_name(chain.tract)} ", style: Style {
         color: :green,
         bold: true,

@@ -689,3 +689,134 @@ test "the preview scrolls to what each signer gives, when flags fill it" {
     and not screen.contains("Ann gives")
   expect desk.press("\x1b[6~").contains("Farm surface: Ann gives 1/2, Xi gives nothing")
 }
+
+fn farm_deed(date: Str, giver: Str, receivers: Str, share: Str = "all") -> Entry {
+  Entry { ..deed(giver, receivers), date, parcels: "Farm", share }
+}
+
+fn farm_desk(receivers: Str, later: [Entry] = []) -> Desk {
+  desk_with([Entry { ..root(receivers), parcels: "Farm" }] + later, (100, 40))
+}
+
+fn rename_keys(name: Str, new_name: Str) -> Text { "n{erase}{name}\r{new_name}{save}" }
+
+fn saved_entries() -> List<Entry> {
+  case_file.open("farm.json").1.entries catch e { panic("{e.message}") }
+}
+
+test "a rename mends the chain of someone who married" {
+  var desk = farm_desk("Amos Hale, Ruth Hale", [farm_deed("1930", "Ruth Boyd", "Eve")])
+  before = desk.press("s")
+  expect before.contains("1 flag ") and before.contains("[ ] Amos Hale")
+  expect before.contains("[ ] Ruth Hale") and before.contains("[ ] Eve Farm surface: a claim")
+
+  form = desk.press("q{right}n")
+  expect form.contains("› Name Ruth Hale") and form.contains("1 row has that Name.")
+  (keys, name) = each(("\rRuth Boyd", "Ruth Boyd"), ("{erase}Ruth Boyd\rRuth Hale", "Ruth Hale"))
+  expect desk.press("{keys}{save}f").contains("Nothing is flagged")
+  expect desk.press("qs").contains(
+    "Owners who must sign [ ] Amos Hale Farm surface: 1/2 Farm minerals: 1/2 "
+      + "[ ] Eve Farm surface: 1/2 Farm minerals: 1/2 What the owners can convey"
+  )
+
+  page = desk.press("q{right.repeat(3)}t")
+  expect page.contains("Eve holds 1/2 of the whole. #1 Root of title")
+  expect page.contains("The State → {name}: 1/2") and page.contains("{name} → Eve: 1/2")
+}
+
+test "one u takes a whole rename back, and one U puts it back" {
+  var desk = farm_desk("Amos Hale, Ruth Hale", [
+    farm_deed("1920", "ruth  Hale ", "Max", "1/2"),
+    farm_deed("1930", "Ruth Boyd", "Eve"),
+  ])
+  typed = saved_entries()
+  expect desk.press("n{erase}Ruth Hal").contains("0 rows have that Name.")
+  expect desk.press("e").contains("2 rows have that Name.")
+  shares = "Total 1: Amos Hale 1/2, Max 1/4, Eve 1/4"
+  expect desk.press("\rRuth Boyd{save}").contains(shares) and desk.app.casebook.findings.is_empty()
+  renamed = saved_entries()
+
+  screen = desk.press("u")
+  expect screen.contains("Took back renaming Ruth Hale to Ruth Boyd.")
+  expect screen.contains("1 flag ") and saved_entries() == typed
+  expect desk.press("U").contains("Put back renaming Ruth Hale to Ruth Boyd.")
+  expect saved_entries() == renamed
+
+  var again = empty_desk()
+  expect again.press("").contains(shares) and again.app.casebook.findings.is_empty()
+}
+
+test "a rename changes only whole names, and no other field" {
+  row = Entry {
+    ..root("Ann 1/2, Ann Hale 1/4, Joann"),
+    parcels: "Ann",
+    reference: "Book Ann",
+    note: "Ann is the eldest",
+  }
+
+  var desk = desk_with([row])
+  expect desk.press(rename_keys("ann", "Nan")).contains("Total 1: Nan 1/2, Ann Hale 1/4, Joann 1/4")
+  expect saved_entries() == [Entry { ..row, receivers: "Nan 1/2, Ann Hale 1/4, Joann" }]
+}
+
+test "a renamed signer keeps the mark of a spouse" {
+  var desk = farm_desk("Ann, Bob, Cy", [farm_deed("1950", "Ann, Tom (spouse), Bob", "Eve")])
+  expect desk.press(rename_keys("Tom", "Thomas Ode")).contains("Total 1: Cy 1/3, Eve 2/3")
+  expect saved_entries()[1].giver == "Ann, Thomas Ode (spouse), Bob"
+  expect desk.app.casebook.findings.is_empty()
+}
+
+test "a rename mends a death under a misspelled name" {
+  var desk = farm_desk("T. J. Mercer", [Entry { ..death("T.J. Mercer"), date: "1940" }])
+  expect desk.press("f").contains("Break in the chain")
+  expect desk.press("qs").contains("check the spelling")
+  screen = desk.press("q" + rename_keys("T.J. Mercer", "T. J. Mercer"))
+  expect screen.contains("Total 1, with 1 unresolved: Estate of T. J. Mercer 1")
+  expect desk.app.casebook.findings.map(finding => finding.text)
+    == ["Never passed on: T. J. Mercer has died, and no document passes on the whole."]
+  expect not desk.press("s").contains("check the spelling")
+}
+
+test "a rename may change just the case" {
+  var desk = farm_desk("ruth hale", [farm_deed("1930", "RUTH HALE", "Eve", "1/2")])
+  screen = desk.press(left + rename_keys("ruth hale", "Ruth Hale"))
+  expect screen.contains("Total 1: Ruth Hale 1/2, Eve 1/2") and not screen.contains("ruth")
+  expect saved_entries()[0].receivers == "Ruth Hale" and saved_entries()[1].giver == "Ruth Hale"
+  expect desk.app.holder == :person("Ruth Hale")
+}
+
+test "a rename that's refused says why, and changes nothing" {
+  (name, new_name, reason) = each(
+    ("Zed", "Bob", "Name: No row has it as a giver or a receiver."),
+    ("Ann", "", "New name: Name one person"),
+    ("Ann", "Bob, Cy", "New name: Name one person"),
+    ("Ann", "Bob and Cy", "New name: \"Bob and Cy\" may be two people."),
+    ("Ann", "Bob 1/2", "New name: In \"Bob 1/2\", a portion"),
+  )
+  var desk = farm_desk("Ann")
+  file = copy Fs.files["farm.json"]
+  expect desk.press(rename_keys(name, new_name)).contains("Not renamed. {reason}")
+  expect desk.session.focused_name() == if name == "Zed" { "old_name" } else { "new_name" }
+  expect not desk.press("x").contains("Not renamed")
+  expect desk.press(escape).contains("Total 1: Ann 1") and Fs.files["farm.json"] == file
+  expect desk.press("u").contains("nothing to undo")
+}
+
+test "Name starts empty if no person is chosen" {
+  var desk = farm_desk("Ann")
+  _ = desk.press(each(left, "a1950\r{right}{right}\rObituary\rZed{save}{up}dy") + "n")
+  expect desk.app.screen is :rename(form) and form.name == ""
+}
+
+test "the renamed person stays chosen, by the spelling that the table shows" {
+  var desk = farm_desk("Ann, Bob", [farm_deed("1930", "Bob", "Cy, Di", "1/2")])
+  _ = desk.press("{right.repeat(3)}n\rANN\r")
+  expect saved_entries()[1].receivers == "Cy, ANN" and desk.app.holder == :person("Ann")
+}
+
+test "the help gives n, which still keeps a row that was to be deleted" {
+  var desk = farm_desk("Ann")
+  _ = desk.press("dn")
+  expect desk.app.screen is :table
+  expect desk.press("?").contains("n rename a person in every row")
+}

@@ -56,7 +56,12 @@ pub fn Form.suggestions(self, field: Field, title: Title) -> List<Text> {
     else => return []
   }
 
-  start = unicode.name_key(cut_last_name(typed).1)
+  finishing(cut_last_name(typed).1, known)
+}
+
+// Those of the `known` names that start as `typed` does, the last first.
+pub fn finishing(typed: Str, known: [Text]) -> List<Text> {
+  start = unicode.name_key(typed)
   if start.is_empty() { return [] }
   known.reversed()
     .filter(name => unicode.name_key(name).starts_with(start) and unicode.name_key(name) != start)

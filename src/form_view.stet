@@ -43,13 +43,8 @@ pub fn show(edit app: App, take shown: Form) {
     }
 
     suggestions = form.suggestions(focused, app.title())
-    if suggestions.first() is some(name) {
-      ui.label("Known: {suggestions.join(", ")}", style: Style { color: :green })
-      if ui.is_pressed(:char('n'), mods: :ctrl, help: "take {name}") {
-        form.complete(focused, name)
-      }
-    } else {
-      ui.label(hint(focused, form.entry.kind), style: Style { dim: true })
+    if offer(suggestions, hint(focused, form.entry.kind)) is some(name) {
+      form.complete(focused, name)
     }
   })
 
@@ -75,6 +70,17 @@ pub fn show(edit app: App, take shown: Form) {
   }
 
   if ui.is_pressed(:escape, help: "cancel") { app.screen = :table }
+}
+
+// Shows the names that are known, or else `advice`. Returns the first name if Ctrl-N takes it.
+pub fn offer(known: [Text], advice: Str) -> Text? {
+  name = known.first() else {
+    ui.label(advice, style: Style { dim: true })
+    return none
+  }
+
+  ui.label("Known: {known.join(", ")}", style: Style { color: :green })
+  if ui.is_pressed(:char('n'), mods: :ctrl, help: "take {name}") { name } else { none }
 }
 
 fn move_focus(form: Form, from: Field, step: Int) {

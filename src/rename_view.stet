@@ -1,7 +1,7 @@
 // The small form, over the table, in which a person is renamed.
 import extra/term_ui as ui
 import ./app { App }
-import ./form { RenameForm }
+import ./form { RenameForm, finishing }
 import ./form_view
 import ./page_view
 import ./renaming { Field }
@@ -11,10 +11,19 @@ pub fn show(edit app: App, shown: RenameForm) {
   ui.dialog("rename", "Rename a person", width: :fixed(64), () => {
     if show_field(:old_name, edit form.name) { ui.focus(Field.new_name.name) }
     if show_field(:new_name, edit form.new_name) { is_entered = true }
-    if form != shown { form.error = "" }
+    if ui.has_focus(Field.new_name.name) {
+      finish_name(
+        edit form.new_name,
+        app,
+        "One name. If the table has it, the two become one person.",
+      )
+    } else {
+      finish_name(edit form.name, app, "A giver or a receiver.")
+    }
 
     count = renaming.row_count(form.name, app.title())
     ui.label("{count.with_noun("row has", "rows have")} that Name.")
+    if form != shown { form.error = "" }
     if not form.error.is_empty() { ui.text(form.error, style: page_view.style_of(:warning)) }
 
     app.screen = :rename(form)
@@ -25,6 +34,10 @@ pub fn show(edit app: App, shown: RenameForm) {
     if ui.is_pressed(:escape, help: "cancel") { app.screen = :table }
     ui.key_help()
   })
+}
+
+fn finish_name(edit typed: Text, app: App, hint: Str) {
+  if form_view.offer(finishing(typed, app.title().people()), hint) is some(name) { typed = name }
 }
 
 // Returns true if Enter was pressed in it.

@@ -820,3 +820,14 @@ test "the help gives n, which still keeps a row that was to be deleted" {
   expect desk.app.screen is :table
   expect desk.press("?").contains("n rename a person in every row")
 }
+
+test "Ctrl-N finishes a known name in either field of a rename" {
+  var desk = hale_desk()
+  expect desk.press("n{erase}har").contains("Known: Harold Boyd")
+  expect desk.press("\x0e").contains("› Name Harold Boyd")
+  screen = desk.press("{each("\r", "\t", down)}ju\x0e")
+  expect screen.contains("› New name June Boyd") and screen.contains("1 row has that Name.")
+  expect desk.press("{up}{erase}ru\x0e").contains("3 rows have that Name.")
+  _ = desk.press("{erase}h\x0e{save}")
+  expect saved_entries()[10].giver == "June Boyd"
+}

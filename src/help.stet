@@ -8,8 +8,8 @@ const text = """
   p P                      show the next or the previous parcel
   m                        switch between surface and minerals
   a e d                    add, edit or delete a document
-  n                        rename a person in every row
   [ ]                      move it, where the dates leave the order open
+  n                        rename a person in every row
   u U                      undo, or put back what was undone
   v                        view the document, its flags and all holdings
   t Enter                  trace the chosen share back to its root

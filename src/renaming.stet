@@ -63,10 +63,7 @@ pub fn Rename.in_row(self, row: Size, typed: Entry) -> Entry {
 }
 
 fn refusal_in(row: Size, document: Document, reason: Str) -> Refusal {
-  Refusal {
-    field: :new_name,
-    message: "It doesn't fit {wording.citation(row, document)}: {reason}",
-  }
+  Refusal { field: :new_name, message: "{wording.citation(row, document)} can't take it: {reason}" }
 }
 
 // `document` was read from `typed`. A death's receivers are hidden, so they name nobody.

@@ -85,7 +85,7 @@ fn renamed(entries: [Entry], name: Str, new_name: Str) -> Casebook {
 test "a rename is refused if one row would name the person twice" {
   both = each(deed("Cy", "Ann 1/3, bob"), deed("Ann, bob", "Cy"), deed("Ann (spouse), bob", "Cy"))
   expect renamed([root("Ann"), both], "Ann", "Bob") fails Refusal { field: :new_name, message }
-    and message == "It doesn't fit #2 Deed, 1900, Book 1: bob is named twice."
+    and message == "#2 Deed, 1900, Book 1 can't take it: bob is named twice."
 }
 
 test "a deed between two people who become one passes nothing away" {
@@ -97,7 +97,7 @@ test "a deed between two people who become one passes nothing away" {
 test "a new name is never read as someone else's, with the mark of a spouse" {
   (start, name) = (root("Ann, Bob, Tom"), "Tom (spouse)")
   expect renamed([start, deed("Ann, Bob", "Cy")], "Ann", name) fails Refusal { message, .. }
-    and message.contains("#2 Deed, 1900, Book 1: \"Tom (spouse)\" wouldn't be read as one name.")
+    and message == "#2 Deed, 1900, Book 1 can't take it: \"{name}\" wouldn't be read as one name."
 
   after = renamed([start, deed("Ann", "Cy"), deed("Ann (spouse), Bob", "Cy")], "Ann", name)
   expect after.entries.map(typed => typed.giver) == ["The State", name, "{name} (spouse), Bob"]

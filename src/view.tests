@@ -69,6 +69,7 @@ test "a narrow screen scrolls sideways to each holder" {
 test "a screen of any size can be drawn" (columns: u8, rows: u8) {
   var desk = hale_desk((Int(columns), Int(rows)))
   _ = desk.press(home)
+  _ = desk.press("n{save}")
 }
 
 test "flagged rows are marked and counted" {
@@ -194,6 +195,8 @@ test "two examiners don't overwrite each other's rows" {
     expect first.press(keys).contains("something else changed the file")
   }
 
+  _ = first.press(escape)
+  expect first.press(rename_keys("Ann", "Nan")).contains("Not renamed: something else changed")
   _ = first.press(escape)
   expect first.press("ru").contains("nothing to undo")
   expect first.press("U").contains("nothing to put back")
@@ -331,7 +334,15 @@ test "wherever a save fails, the table is what the file holds, or else says to r
   )
   _ = desk.press("dyu")
   before = copy desk.app.casebook.entries
-  keys = each("dy", "[", "u", "U", half_deed("1910", "Bob", "Ed") + save, "e{erase}1901{save}")
+  keys = each(
+    "dy",
+    "[",
+    "u",
+    "U",
+    half_deed("1910", "Bob", "Ed") + save,
+    "e{erase}1901{save}",
+    rename_keys("Ann", "Nan"),
+  )
   Fs.failing_changes = [each(0..8)]
   screen = desk.press(keys)
   Fs.failing_changes = []
@@ -486,13 +497,25 @@ test "a change that isn't saved doesn't forget what could be put back" {
   var desk = empty_desk()
   _ = desk.press(farm_root("Ann") + whole_deed("Bob") + "u")
   Fs.free_bytes = 0
-  expect desk.press(each("U", "dy", "u", whole_deed("Cy"))).contains("Not ")
+  keys = each("U", "dy", "u", whole_deed("Cy"), rename_keys("Ann", "Nan"))
+  expect desk.press(keys).contains("Not ")
   Fs.free_bytes = 1_000_000
   _ = desk.press(escape)
   expect desk.press("U").contains("Put back") and saved_rows() == ["1900 Ann", "1920 Bob"]
 }
 
-type Step = add(Year) | redate(Year) | delete | move_up | move_down | go_up | undo | redo | reload
+type Step =
+  | add(Year)
+  | redate(Year)
+  | rename
+  | delete
+  | move_up
+  | move_down
+  | go_up
+  | undo
+  | redo
+  | reload
+
 type Year = Int where 1900 <= it <= 1902
 type Steps = List<Step> where it.size <= 16
 
@@ -511,6 +534,11 @@ fn Desk.try_change(edit self, step: Step, reference: Str) -> Text? {
   (keys, verb) = match step {
     :add(year) => ("a{year}\r\r{reference}\rAnn\rBob\rNorth\r\rall{save}", "adding")
     :redate(year) => ("e{erase}{year}\r\r{erase}{reference}{save}", "editing")
+    :rename => {
+      name = rows[@app.row].giver
+      _ = @press(rename_keys(name, reference))
+      return "renaming {name} to {reference}."
+    }
     :delete => ("dy", "deleting")
     :move_up => ("[", "moving")
     :move_down => ("]", "moving")

@@ -58,7 +58,7 @@ def check_signatures(shares):
                       for (parcel, right), held in shares.items() for name, share in held.items() if share}
 
 
-def check_screens(signers):
+def check_screens(rows, signers):
     master, slave = pty.openpty()
     fcntl.ioctl(slave, termios.TIOCSWINSZ, struct.pack("HHHH", 50, 200, 0, 0))
     child = subprocess.Popen([PROGRAM, "farm.json"], stdin=slave, stdout=slave, start_new_session=True,
@@ -86,11 +86,21 @@ def check_screens(signers):
         press(f"a2021\r\rJoint book\r{', '.join(signers)}\rBuyer\rall\r\r1/2\r\x1b[C\x13", "#3002 ")
         press("t", "Trace:")
         press("qv\x1b[F", "didn't")
+        press(f"qn\x15{signers[0]}", "Rename a person")
+        press("\rRenamed Heir\x13f", "Flags")
+        press("qu", "Took back renaming")
+        press("f", "Flags")
+        press("qU", "Put back renaming")
     finally:
         child.kill()
         child.wait()
     with open("farm.json") as saved:
-        assert [row["reference"] for row in json.load(saved)["documents"][-2:]] == ["Last book", "Joint book"]
+        after = json.load(saved)["documents"]
+    assert [row["reference"] for row in after[-2:]] == ["Last book", "Joint book"]
+    for was, now in zip(rows, after[:-2], strict=True):
+        for field in ("giver", "receivers"):
+            assert now[field].split(", ") == ["Renamed Heir" if name == signers[0] else name
+                                              for name in was[field].split(", ")]
 
 
 for most_signers in (1, 12):
@@ -98,4 +108,4 @@ for most_signers in (1, 12):
     with open("farm.json", "w") as file:
         json.dump({"documents": rows}, file)
     check_signatures(shares)
-    check_screens([name for name, share in shares["Lot 1", "surface"].items() if share][-8:])
+    check_screens(rows, [name for name, share in shares["Lot 1", "surface"].items() if share][-8:])

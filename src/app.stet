@@ -172,6 +172,24 @@ pub fn App.start_renaming(edit self) {
 // Saves every row with the new name, and returns to the table. If it can't, the form stays open and
 // says why, and this returns any field that's wrong.
 pub fn App.rename(edit self, form: RenameForm) -> renaming.Field? {
+  // It's one change, with the old rows kept for u, or else it changes nothing and says why.
+  claim if @screen is :table {
+    @earlier.size == (old @earlier).size + 1
+      and @earlier.last()?.entries.value == (old @casebook).entries
+  } else {
+    @screen is :rename(shown)
+      and not shown.error.is_empty()
+      and identical(self, App { ..old self, screen: @screen })
+  }
+
+  claim if @screen is :table {
+    Rename.of(form.name, form.new_name, (old @casebook).title) returns rename
+      and @casebook.entries.size == (old @casebook).entries.size
+      and every row, typed in (old @casebook).entries {
+        rename.is_made(typed, @casebook.entries[row])
+      }
+  }
+
   (rename, changed) = {
     checked = Rename.of(form.name, form.new_name, @title())
     (checked, @casebook.value.renamed(checked))

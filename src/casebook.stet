@@ -17,6 +17,18 @@ pub type Casebook {
 
   // No document takes effect before one that's certainly older.
   claim is_in_order(@title.documents)
+  claim are_dates_of(@entries, @title.documents)
+
+spec fn are_dates_of(entries: [Entry], documents: [Document]) -> Bool {
+  entries.size == documents.size
+    and every row, typed in entries { typed.is_dated(documents[row].date) }
+}
+
+spec fn have_ordered_dates(entries: [Entry]) -> Bool {
+  every later in 0..entries.size {
+    every row in 0..later { not entries[later].is_older(entries[row]) }
+  }
+}
 
 spec fn is_in_order(documents: [Document]) -> Bool {
   every later in 0..documents.size {
@@ -30,9 +42,13 @@ pub data BadRow { row: Size, problem: Problem }
 pub fn Casebook.of(unsorted: [Entry]) -> Casebook {
   // No row is lost or repeated.
   claim if succeeds { is_permutation(result.entries, unsorted) }
+  claim if succeeds and have_ordered_dates(unsorted) { result.entries == unsorted }
 
   var entries = List<Entry>(), documents = List<Document>()
   for row, typed in unsorted {
+    invariant are_dates_of(entries, documents)
+    invariant if have_ordered_dates(unsorted) { entries == unsorted[..row] }
+
     document = typed.read() catch problem { fail BadRow { row, problem } }
     place = place_for(document.date, documents)
     entries.insert(place, typed)
@@ -62,6 +78,8 @@ fn place_after_edit(row: Size, was: Date, date: Date, others: [Document]) -> Siz
 
 // For entries that came from a Casebook, and so can't fail.
 pub fn rearranged(entries: [Entry]) -> Casebook {
+  claim if have_ordered_dates(entries) { result.entries == entries }
+
   Casebook.of(entries) catch _ { panic("each of these rows has been read before") }
 }
 
@@ -91,9 +109,22 @@ pub fn Casebook.without(self, row: Size) -> Casebook {
 
 // Fails if any row can't take the new name, or would then pass the same shares as another.
 pub fn Casebook.renamed(self, rename: Rename) -> Casebook {
-  var entries = List<Entry>()
-  for row, typed in @entries { entries.push(rename.in_row(row, typed)) }
+  // It reaches every row, each row keeps its place, and nobody else's name changes.
+  claim if succeeds {
+    result.entries.size == @entries.size
+      and every row, typed in @entries { rename.is_made(typed, result.entries[row]) }
+  }
 
+  var entries = List<Entry>()
+  for row, typed in @entries {
+    invariant entries.size == row
+    invariant every at in 0..row { rename.is_made(@entries[at], entries[at]) }
+
+    entries.push(rename.in_row(row, typed))
+  }
+
+  prove are_dates_of(entries, @title.documents)
+  prove have_ordered_dates(entries)
   changed = rearranged(entries)
   if slips.new_repeat(@title.documents, changed.title.documents) is some((row, other)) {
     fail Refusal {

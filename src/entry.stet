@@ -44,8 +44,18 @@ const name_suffixes: List<Text> = [
   "et ux", "et vir", "his wife", "her husband", "husband and wife", "a widow", "a widower",
 ]
 
+pub spec fn Entry.is_dated(self, date: Date) -> Bool { Date.parse(@date.trim()) == date }
+
+pub spec fn Entry.is_older(self, other: Entry) -> Bool {
+  Date.parse(@date.trim()) is some(date)
+    and Date.parse(other.date.trim()) is some(other_date)
+    and date.is_before(other_date)
+}
+
 // Fails with the first field that's wrong.
 pub fn Entry.read(self) -> Document {
+  claim if succeeds { @is_dated(result.date) }
+
   date = Date.parse(@date.trim())
     else fail Problem { field: :date, message: "Write the date as 1903, 1903-05 or 1903-05-14." }
 

@@ -49,9 +49,23 @@ pub fn row_count(typed: Str, title: Title) -> Size {
 
 fn Rename.is_of(self, name: Str) -> Bool { unicode.name_key(name) == unicode.name_key(@from) }
 
+// Only Giver and Receivers differ. As they're read, the person has the new name wherever they're
+// named, and everyone else has the name that they had.
+pub spec fn Rename.is_made(self, before: Entry, after: Entry) -> Bool {
+  after == Entry { ..before, giver: after.giver, receivers: after.receivers }
+    and before.read() returns was
+    and after.read() returns now
+    and now.people().size == was.people().size
+    and every at, name in was.people() {
+      now.people()[at] == if unicode.name_key(name) == unicode.name_key(@from) { @to } else { name }
+    }
+}
+
 // For a row that has been read before. It's refused if it would then name someone twice, or if the
 // new name would be read as something else, such as a name and the mark of a spouse.
 pub fn Rename.in_row(self, row: Size, typed: Entry) -> Entry {
+  claim if succeeds { @is_made(typed, result) }
+
   before = typed.read() catch _ { panic("this row has been read before") }
   changed = @retyped(typed, before)
   after = changed.read() catch problem { fail refusal_in(row, before, problem.message) }

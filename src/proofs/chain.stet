@@ -289,7 +289,6 @@ proof fn passing_is_harmless(
   takes_a_part(amount, portion)
   ratio.compare(gain, amount, pool)
   ratio.compare(had, gain, gain)
-  ratio.regroup(had, gain, gain)
   ratio.add_in_order(gain, pool, had)
   if givers.has(holder) {
     ratio.divide(amount, pool)
@@ -305,7 +304,6 @@ proof fn keeps_no_more_than_the_pool(had: Ratio, pool: Ratio, rate: Ratio, gain:
 
   others = pool.minus(had)
   (gift, from_others) = (had.times(rate), others.times(rate))
-  ratio.compare(had, Ratio.zero(), pool)
   takes_a_part(others, rate)
   ratio.regroup(pool, had, had)
   ratio.swap_factors(others, had, rate)

@@ -115,6 +115,15 @@ test "a short pool is sold twice only if some of it went to someone who didn't s
     == ["#3 {reason} Only that passes."]
 }
 
+test "the pool's flag doesn't cite an earlier sale to a signer who has since died" {
+  earlier = Entry { ..deed("Ann", "Bob", "1910"), share: "1/2" }
+  entries = [root("Ann"), earlier, death("Bob"), of_the_whole(deed("Ann, Bob", "Eve"))]
+  expect outcome(entries).flags.has(
+    "#4 More than held: this deed gives the whole, but its living signers held only 1/2. "
+      + "Only that passes."
+  )
+}
+
 test "each signer's claim follows the deed, and leaves them if it gives all" {
   (start, stray) = (root("Ann, Bob, Cy"), deed("Zed", "Ann", "1920"))
   sale = deed(each("Ann, Bob, Cy", "Cy, Bob, Ann"), "Eve")

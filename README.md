@@ -25,6 +25,7 @@ Name a file that doesn't exist to start a new table. Each change is saved to it 
 | arrows | Choose a document and a holder |
 | `p`, `m` | Show the next parcel, or switch between surface and minerals |
 | `a`, `e`, `d` | Add, edit or delete a document |
+| `n` | Rename a person in every row |
 | `u`, `U` | Take back the last change, or put it back. Each says which change, and saves |
 | `f` | List the flags |
 | `t` | Trace the chosen share |
@@ -60,6 +61,11 @@ A death is flagged as a break in the chain if no row, earlier or later, names th
 
 A share is *unresolved* if it's still in a dead person's estate, or if no root of title accounts for it. The program does the arithmetic of shares, and not the law of any state. NOTES.md says what it assumes.
 
+## Renaming a person
+If Ruth Hale later signs as Ruth Boyd, or a name has a slip in it, press `n`. Name starts as the chosen holder, and the form says how many rows have it. Type the New name, which may be one that the table already has: the two are then one person. Ctrl-N finishes a known name in either field, Ctrl-S saves and Esc cancels.
+
+Only whole names change, and only in Giver and Receivers. It's one change, which one `u` takes back. It's refused, with the row's number, if a row would then name someone twice among its signers or its receivers, or would become a repeat of another row. Edit or delete that row, and rename again.
+
 ## What's proved
 The proofs start from the documents as they were read from the rows. That each document says what its row does is only tested. The proofs cover every call that returns, and don't rule out a crash.
 
@@ -90,16 +96,22 @@ The proofs start from the documents as they were read from the rows. That each d
 - Whatever is being sold, the list cites each death or inheritance of someone whom no document names as a receiver. That such a death is flagged, and that no other is cited with them, is only tested.
 - The list has a line for each of those holders and claimants. That the right shares and claims are printed under each name is only tested, as are the wording, the headings and the totals at the end.
 
+**Renaming**
+- A rename that goes through leaves the same number of rows, in the same order, and changes no field but Giver and Receivers. That portions, marks and spacing stay within those two is only tested.
+- It's one change, and the rows from before it are kept for `u`. One that's refused, or that can't be saved, gives a reason and changes neither the table nor what can be undone or put back.
+- Reading the form's two names, counting the rows, and which renames are refused are only tested.
+
 **Saving**
 - The table has just the rows that were last read from the file, or saved to it with success. Turning rows into JSON and back is only tested.
 - The table never gives up its rows because their file is missing.
 - The rows that `u` takes back are kept for `U`. That `U` restores them, in their order, is only tested.
 - Nothing but a save writes the file, and a save goes ahead only if it finds the file as it was last read or written, or with the new rows already.
 
-One thing is checked on every call, and not proved: that reducing a fraction leaves no remainder.
+Two things are checked on every call, and not proved. One is that reducing a fraction leaves no remainder. The other is that a rename reaches every row that names the person, and changes nobody else's name: each row is read again, and it's proved that the table takes the rename only if they all pass.
 
 ## What's only tested
 - The holdings and flags after every row, the list of flags, and the whole list of signatures for every choice of parcels and rights are compared with a plain model, on generated histories. The final shares of 3,000 documents, with and without several signers, are compared with Python's fractions.
 - Reading what's typed, what the form refuses, that fractions are shown in lowest terms, and the kind and wording of each flag.
+- A rename is compared with typing the same generated history under the new name.
 - That two spellings of a name become one. It's proved that respelling changes nothing else.
 - The screens and keys, printing, and saving on a simulated disk, with a power cut, a full disk, an error at each step and several copies saving at once.

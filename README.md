@@ -67,7 +67,7 @@ If Ruth Hale later signs as Ruth Boyd, or a name has a slip in it, press `n`. Na
 Only whole names change, and only in Giver and Receivers. It's one change, which one `u` takes back. It's refused, with the row's number, if a row would then name someone twice among its signers or its receivers, or would become a repeat of another row. Edit or delete that row, and rename again.
 
 ## What's proved
-The proofs start from the documents as they were read from the rows. That each document says what its row does is only tested. The proofs cover every call that returns, and don't rule out a crash.
+The proofs are about the working between what you type and what you see. That a row is read as you meant it is only tested, and so is how any answer is worded and shown. The proofs don't rule out a crash or a long wait.
 
 **Shares**
 - Adding, subtracting, multiplying, dividing and comparing fractions is exact, at any size.
@@ -78,36 +78,48 @@ The proofs start from the documents as they were read from the rows. That each d
 **What each row does**
 - A document passes what it states, or all that its givers hold together if that's less. A fraction of the whole is that fraction, and a fraction of someone's share is that fraction of what they held just before the row. The givers lose that much, in proportion to what they held, and each receiver gains their portion of it.
 - No signer gives more than they held, and the receivers get exactly what the signers give. The order of the signers doesn't change the shares after a deed. That it changes no flag or claim is only tested.
-- It changes no share but those of its own givers and receivers, in the parcels and rights that it names. Only its givers can lose by it.
+- A document changes no share but those of its own givers and receivers, in the parcels and rights that it names. Only its givers can lose by it.
 - Someone is dead from the first death or inheritance that names them as the giver. They give nothing by a later deed.
-- In each right that it names, a document with one giver is flagged exactly if its giver holds nothing, holds less than it gives, or signed a deed after dying. But one that gives the giver's share of `all` parcels isn't flagged where they hold nothing, if they hold some of another right that it names. That exception is proved of the step that applies one document, and only tested of a whole examination. Showing the flags is only tested too.
-- A deed with several signers is flagged in just the rights where the rules in NOTES.md give it a flag. That too is proved of the step that applies one document, and only tested of a whole examination. How many flags it has there, whom they name and which rows they cite are only tested.
-- The amount that's worked out for each signer, for the form and the row's page, is what they give. Putting it beside the right name, and listing who held the rest, are only tested.
+- The amount that's worked out for each of several signers, for the form and the row's page, is what they give. Putting it beside the right name, and listing who held the rest, are only tested.
 - The shares that are looked up for an earlier row are those that were held after it.
-- No row is lost or repeated when the rows are put in order, and none comes before a row with an earlier date. Comparing two dates is only tested. So is the order where dates leave it open, and that adding, editing, moving or deleting a row keeps the others.
+
+**Flags**
+- A document with one giver is flagged in each right that it names where the giver holds nothing, holds less than it gives, or signed a deed after dying, and nowhere else. One that gives the giver's share of `all` parcels is excused where they hold nothing, if they hold something else that it covers.
+- A deed with several signers is flagged in just the rights where the rules in NOTES.md give it a flag. How many flags it has there, whom they name and which rows they cite are only tested.
+- Two of those rules depend on what someone holds in other rights: the one for `all` parcels, and the one for a signer who holds nothing. They're proved for one document at a time, and only tested for a whole table.
+- The other flags are only tested: a share that was never passed on, a share with no root of title, and a death that matches no receiver.
+
+**The order of the rows**
+- No row is lost or repeated when the rows are put in order, and none comes before a row with an earlier date. Comparing two dates is only tested, and so is that adding, editing, moving or deleting a row keeps the others.
+- Where the dates leave the order open, it isn't proved, and editing a date can change it. See REVIEWS.md.
 
 **Tracing**
 - Every share is exactly what the recorded transfers add up to. Each giver had received some before giving, back to a root of title.
-- Each transfer belongs to a document that names its giver, its receiver, its parcel and its right. Choosing the transfers that a trace shows is only tested.
+- Each transfer belongs to a document that names its giver, its receiver, its parcel and its right.
+- Which transfers a trace shows isn't proved, and its "making" and "leaving" can differ from the share after that document. See REVIEWS.md.
 
 **Signatures**
-- The list is made from every present share in what's being sold, each once and under its holder, and from no other share.
-- Its claimants are just those whom the rule in NOTES.md gives, in what's being sold. A flagged document always has one, and no other document has any.
-- Whatever is being sold, the list cites each death or inheritance of someone whom no document names as a receiver. That such a death is flagged, and that no other is cited with them, is only tested.
-- The list has a line for each of those holders and claimants. That the right shares and claims are printed under each name is only tested, as are the wording, the headings and the totals at the end.
+- Every present share in what's being sold is found, once and for its holder, and no other share is.
+- The claimants who are found are just those whom the rule in NOTES.md gives. A document that's flagged for its givers or for what it gives always has one, and no other document has any.
+- The list has a line for each of those holders and claimants.
+- Whatever is being sold, the list cites each death or inheritance of someone whom no document names as a receiver.
+- The rest of the list is only tested: that it has nobody else, that each name has the right shares and claims under it, that a dead holder's heirs are asked for in their place, and the totals at the end.
 
 **Renaming**
 - A rename that goes through leaves the same number of rows, in the same order, and changes no field but Giver and Receivers. That portions, marks and spacing stay within those two is only tested.
 - It's one change, and the rows from before it are kept for `u`. One that's refused, or that can't be saved, gives a reason and changes neither the table nor what can be undone or put back.
-- Reading the form's two names, counting the rows, and which renames are refused are only tested.
+- Finding the person whose name you typed, counting their rows, and which renames are refused are only tested.
 
 **Saving**
 - The table has just the rows that were last read from the file, or saved to it with success. Turning rows into JSON and back is only tested.
-- The table never gives up its rows because their file is missing.
-- The rows that `u` takes back are kept for `U`. That `U` restores them, in their order, is only tested.
-- Nothing but a save writes the file, and a save goes ahead only if it finds the file as it was last read or written, or with the new rows already.
+- Nothing but a save writes the file. A save goes ahead only if it finds the file as the program remembers it, or with the new rows already.
+- The table never gives up its rows for a file that was found to be missing.
+- The rows that `u` takes back are kept for `U`.
+- That the program remembers the file correctly and notices when it's missing is only tested. So is that `u` and `U` bring back the right rows, in their order.
 
-Two things are checked on every call, and not proved. One is that reducing a fraction leaves no remainder. The other is that a rename reaches every row that names the person, and changes nobody else's name: each row is read again, and it's proved that the table takes the rename only if they all pass.
+Two rules are checked each time, and not proved:
+- Reducing a fraction leaves no remainder.
+- A rename reaches every row that names the person, and changes nobody else's name. Each renamed row is read again, and it's proved that the table takes the rename only if they all pass.
 
 ## What's only tested
 - The holdings and flags after every row, the list of flags, and the whole list of signatures for every choice of parcels and rights are compared with a plain model, on generated histories. The final shares of 3,000 documents, with and without several signers, are compared with Python's fractions.

@@ -1,8 +1,7 @@
 # Notes
 
 ## Open questions
-- **What if one row names both people of a rename as signers, or both as receivers?** The rename is refused, and cites that row. Nobody may be named twice there, and making them one would change its portions or marks. Once that row is edited, the rename goes through.
-- **What if a rename would make one row a repeat of another?** It's refused, and gives both numbers, as the same edit by hand would be. The second row would pass the shares again, perhaps with no flag. Rows that were repeats already don't stop it.
+None.
 
 ## Rules that must always hold
 1. Each right in each parcel always totals exactly one, counting unresolved shares. Nothing is ever rounded.
@@ -48,6 +47,8 @@ The owner has confirmed each of these.
 - New name is checked as the form checks a lone giver's. One that ends in `(spouse)` is refused if the person is one of several signers and has no mark, since there it would be read as the mark.
 - Only whole names change, in Giver and Receivers. The rest of each row stays as it was typed, and the rows keep their order.
 - If the table already has New name, the two are one person. Rows that had it keep their spelling, and the first spelling is the one that's shown.
+- A rename is refused if a row would then name someone twice among its signers or among its receivers, and cites that row. Making the two one would change its portions or marks.
+- It's also refused if it would make one row a repeat of another, and gives both numbers. Rows that were repeats already don't stop it.
 - A rename is one change, even if it leaves every row as it was. `u` and `U` give the name as the table showed it, and the new one.
 
 ## Other rules

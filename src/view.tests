@@ -859,3 +859,34 @@ test "Ctrl-N finishes a known name in either field of a rename" {
   _ = desk.press("{erase}h\x0e{save}")
   expect saved_entries()[10].giver == "June Boyd"
 }
+
+test "correcting a deed's date to that of the next one leaves it first" {
+  var desk = farm_desk("Ann", [
+    farm_deed("1925", "Ann", "Bob", "1/2"),
+    farm_deed("1926", "Ann", "Cy", "1/2"),
+  ])
+  shares = "Total 1: Ann 1/4, Bob 1/2, Cy 1/4"
+  _ = desk.press("{up}e{erase}1926{save}")
+  expect desk.app.row == 1 and desk.press(end).contains(shares)
+
+  var again = empty_desk()
+  expect again.press("").contains(shares)
+}
+
+test "shortening the date of the first of two sales leaves the second one flagged" {
+  var desk =
+    farm_desk("Ann", [farm_deed("1926-03-02", "Ann", "Bob"), farm_deed("1926-03-09", "Ann", "Cy")])
+  expect desk.press("{up}e{erase}1926-03{save}{end}").contains("Total 1: Bob 1")
+  expect desk.press("f").contains("#3 Deed, 1926-03-09, Book 1 Sold twice")
+}
+
+test "a deed whose date is corrected passes only the rows that it has to" {
+  var desk = farm_desk("Ann", [
+    farm_deed("1920", "Ann", "Bob", "1/2"),
+    farm_deed("1925", "Ann", "Cy", "1/2"),
+    farm_deed("1930", "Ann", "Dee", "1/2"),
+  ])
+  _ = desk.press("{up}{up}e{erase}1930{save}")
+  expect saved_rows() == ["1900 Ann", "1925 Cy", "1930 Bob", "1930 Dee"]
+  expect desk.press(end).contains("Total 1: Ann 1/8, Cy 1/2, Bob 1/4, Dee 1/8")
+}

@@ -36,6 +36,14 @@ spec fn is_in_order(documents: [Document]) -> Bool {
   }
 }
 
+// A row of this date can go at `place` among the `others`, with no later row ahead of it and no
+// earlier one behind.
+spec fn is_allowed(place: Int, date: Date, others: [Document]) -> Bool {
+  0 <= place <= others.size and every at, other in others {
+    if at < place { not date.is_before(other.date) } else { not other.date.is_before(date) }
+  }
+}
+
 pub data BadRow { row: Size, problem: Problem }
 
 // Rows keep their order wherever their dates allow it.
@@ -67,6 +75,14 @@ fn place_for(date: Date, documents: [Document]) -> Size {
 // An edited row also stays ahead of those that followed it only by being entered later, unless its
 // new date rules that out. `others` are the rest of the rows.
 fn place_after_edit(row: Size, was: Date, date: Date, others: [Document]) -> Size {
+  proved require row <= others.size, is_in_order(others)
+
+  // It stays if its date allows that, and otherwise moves no further than it has to.
+  claim is_allowed(result, date, others)
+  claim every place: Int {
+    if is_allowed(place, date, others) { (result - row).abs() <= (place - row).abs() }
+  }
+
   latest = place_for(date, others)
   last_older = others.find_last_where(other => other.date.is_before(date)) else -1
   for at in max(row, last_older + 1)..latest {

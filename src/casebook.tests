@@ -57,7 +57,7 @@ test "rows stay in order of date, and end up where they're said to" (
 }
 
 // Order decides who wins a share that's sold twice, so only a date may change it.
-test "an edited row passes another only if the dates put them in order, before or after" (
+test "an edited row ends up in the nearest place that its new date allows" (
   dates: List<(Small, Small, Small)>,
   numbers: (Small, Small, Small),
 ) {
@@ -66,19 +66,28 @@ test "an edited row passes another only if the dates put them in order, before o
 
   casebook = Casebook.of(entries)
   typed = dated(numbers, "Edited")
-  now = typed.read().date
   for row in 0..entries.size {
-    var others = casebook.title.documents.map(document => document.date)
-    was = others.remove(row)
-    place = casebook.with_entry(typed, row).1
-    for at in row..place {
-      expect was.is_before(others[at]) or others[at..].any(other => other.is_before(now))
-    }
-
-    for at in place..row {
-      expect others[at].is_before(was) or others[..at + 1].any(other => now.is_before(other))
+    (changed, place) = casebook.with_entry(typed, row)
+    for other_place in 0..entries.size {
+      var rows = copy casebook.entries
+      _ = rows.remove(row)
+      rows.insert(other_place, typed)
+      if other_place == place {
+        expect changed.entries == rows and are_in_order(rows)
+      } else if are_in_order(rows) {
+        expect (other_place - row).abs() > (place - row).abs()
+      }
     }
   }
+}
+
+fn are_in_order(rows: [Entry]) -> Bool {
+  dates = rows.map(row => Date.parse(row.date) else panic("{row.date} isn't a date"))
+  for at, date in dates {
+    if dates[at..].any(later => later.is_before(date)) { return false }
+  }
+
+  true
 }
 
 // Words that a name may be made of. The first three are the word "and".

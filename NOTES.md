@@ -19,6 +19,7 @@ None.
 13. A file from before deeds could have several signers opens with the same shares, flags and signatures.
 14. A rename reaches every row that names the person, or none.
 15. A rename changes nobody else's name.
+16. An edited row stays where it stands if its date allows that, and otherwise moves only as far as the date requires. The other rows keep their order.
 
 ## Points of law
 The owner has confirmed each of these.
@@ -52,7 +53,7 @@ The owner has confirmed each of these.
 - A rename is one change, even if it leaves every row as it was. `u` and `U` give the name as the table showed it, and the new one.
 
 ## Other rules
-- Rows take effect in order of date. Where the dates leave that open, as with one day twice or 1938 and 1938-03-02, the row entered later goes later until it's moved. Editing a date keeps that order, unless the new date rules it out.
+- Rows take effect in order of date. Where the dates leave that open, as with one day twice or 1938 and 1938-03-02, the row entered later goes later until it's moved.
 - A deed that's entered after its signer's death, and could be of the same date, is flagged and passes nothing of theirs until it's moved.
 - A date in the future is accepted. Its row takes effect, and the list of signatures counts it.
 - "The giver's share" is what they hold just before that row. So two rows that each give half of it leave a quarter.

@@ -72,24 +72,18 @@ fn place_for(date: Date, documents: [Document]) -> Size {
   documents.find_where(other => date.is_before(other.date)) else documents.size
 }
 
-// An edited row also stays ahead of those that followed it only by being entered later, unless its
-// new date rules that out. `others` are the rest of the rows.
-fn place_after_edit(row: Size, was: Date, date: Date, others: [Document]) -> Size {
-  proved require row <= others.size, is_in_order(others)
+// Where a row of this date goes among the `others`, if it starts at `start`.
+fn nearest_place(start: Size, date: Date, others: [Document]) -> Size {
+  proved require start <= others.size, is_in_order(others)
 
   // It stays if its date allows that, and otherwise moves no further than it has to.
   claim is_allowed(result, date, others)
   claim every place: Int {
-    if is_allowed(place, date, others) { (result - row).abs() <= (place - row).abs() }
+    if is_allowed(place, date, others) { (result - start).abs() <= (place - start).abs() }
   }
 
-  latest = place_for(date, others)
   last_older = others.find_last_where(other => other.date.is_before(date)) else -1
-  for at in max(row, last_older + 1)..latest {
-    if not was.is_before(others[at].date) { return at }
-  }
-
-  latest
+  start.clamp(last_older + 1, place_for(date, others))
 }
 
 // For entries that came from a Casebook, and so can't fail.
@@ -99,20 +93,24 @@ pub fn rearranged(entries: [Entry]) -> Casebook {
   Casebook.of(entries) catch _ { panic("each of these rows has been read before") }
 }
 
-// Adds the form's row or replaces one with it, and says where it ends up. It only moves if its date
-// has changed.
+// Adds the form's row or replaces one with it, and says where it ends up. A new row starts last.
 pub fn Casebook.with_entry(self, typed: Entry, replacing: Size?) -> (Casebook, Size) {
+  // The other rows keep their order.
+  spec rest = if replacing is some(row) { @entries[..row] + @entries[row + 1..] } else { @entries }
+  claim if succeeds {
+    result.0.entries == rest[..result.1] + [typed] + rest[result.1..]
+  }
+
   document = typed.read()
   slips.check(document, replacing, @title)
 
-  date = document.date
-  var entries = @entries, place = place_for(date, @title.documents)
+  var entries = @entries, others = copy @title.documents
   if replacing is some(row) {
     _ = entries.remove(row)
-    others = @title.documents[..row] + @title.documents[row + 1..]
-    place = place_after_edit(row, @title.documents[row].date, date, others)
+    _ = others.remove(row)
   }
 
+  place = nearest_place(replacing else others.size, document.date, others)
   entries.insert(place, typed)
   (rearranged(entries), place)
 }

@@ -890,3 +890,50 @@ test "a deed whose date is corrected passes only the rows that it has to" {
   expect saved_rows() == ["1900 Ann", "1925 Cy", "1930 Bob", "1930 Dee"]
   expect desk.press(end).contains("Total 1: Ann 1/8, Cy 1/2, Bob 1/4, Dee 1/8")
 }
+
+// The keys that fill in a deed of all the giver's share of Farm, as far as what that's of.
+fn farm_keys(date: Str, giver: Str, receivers: Str) -> Text {
+  "a{date}\r\rBook 4\r{giver}\r{receivers}\rFarm\r\rall\r"
+}
+
+test "the form refuses a receiver with the mark of a spouse" {
+  var desk = farm_desk("Bob")
+  receivers = each("Ann, Tom (spouse)", "Ann, Tom (Spouse) 1/3", "Ann, Tom, (spouse)")
+  screen = desk.press(farm_keys("1920", "Bob", receivers) + save)
+  expect screen.contains("Not saved") and screen.contains("The mark (spouse) is only for signers.")
+  expect desk.session.focused_name() == "receivers" and saved_rows().size == 1
+
+  _ = desk.press("{erase}Ann, Tom{save}")
+  expect desk.press(farm_keys("1950", "Ann, Tom (spouse)", "Eve") + save).contains("Total 1: Eve 1")
+}
+
+fn marked_receiver_desk() -> Desk {
+  farm_desk("Bob", [
+    farm_deed("1920", "Bob", "Ann, Tom (spouse)"),
+    farm_deed("1950", "Ann, Tom (spouse)", "Eve"),
+  ])
+}
+
+test "a file with a marked receiver opens as it did, and a rename mends it" {
+  var desk = marked_receiver_desk()
+  expect desk.press("").contains("Total 1: Tom (spouse) 1/2, Eve 1/2")
+  typed = saved_entries()
+  refusal = desk.press(rename_keys("Eve", "Eve (spouse)"))
+  expect refusal.contains("Not renamed. New name: The mark (spouse) is only for signers.")
+  expect saved_entries() == typed
+
+  _ = desk.press(escape)
+  expect desk.press(rename_keys("Tom (spouse)", "Tom")).contains("Total 1: Eve 1")
+}
+
+test "Ctrl-N offers a name with the mark only where it's accepted" {
+  (keys, known) = each(
+    ("a1960\r\rBook 4\rTo", "Tom, Tom (spouse)"),
+    ("a1960\r\rBook 4\rEve\rAnn, To", "Tom"),
+    ("n{erase}To", "Tom, Tom (spouse)"),
+    ("n\rTo", "Tom"),
+  )
+  var desk = marked_receiver_desk()
+  screen = desk.press(keys)
+  expect screen.contains("Known: {known} ")
+}

@@ -1,5 +1,5 @@
 import unicode
-import ./document { Basis, Rights }
+import ./document { Basis, Kind, Rights }
 import ./entry { Field }
 import ./helpers { death, deed, root, will }
 import ./model { Events }
@@ -141,6 +141,58 @@ test "and is allowed wherever it isn't in a person's name" {
     Entry { ..death("Ann"), receivers: words },
   )
   expect refused_field(casebook, typed, none) is none
+}
+
+// What might be typed in and around a receiver's name. The first three are the mark of a spouse.
+table Piece | text: Str {
+  mark      | "(spouse)"
+  capital   | "(Spouse)"
+  shouted   | "(SPOUSE)"
+  tom       | "Tom"
+  word      | "Spouse"
+  wife      | "(wife)"
+  space     | " "
+  comma     | ", "
+  portion   | " 1/3"
+}
+
+type Pieces = List<Piece> where 1 <= it.size <= 5
+
+fn joined(pieces: [Piece]) -> Text { pieces.map(piece => piece.text).join("") }
+
+test "whoever the form or a rename makes a receiver can sign a joint deed by that name" (
+  pieces: Pieces,
+) {
+  (start, text) = (Casebook.of([root("Bob"), deed("Bob", "Ann, Cy")]), joined(pieces))
+  is_renamed = each(false, true)
+  changed = (if is_renamed {
+    start.renamed(Rename.of("Cy", text, start.title))
+  } else {
+    start.with_entry(deed("Bob", "Ann, {text}"), 1).0
+  }) catch _ {
+    return
+  }
+
+  owners = changed.title.documents[1].people()[1..]
+  sold = changed.with_entry(deed(owners.join(", "), "Eve"), none).0
+  expect sold.title.chains[0].ledger.share_of(:person("Eve")) == helpers.of("1")
+}
+
+test "receivers are refused for the mark just if they have it, even if a saved row does" (
+  pieces: Pieces,
+) {
+  has_mark = pieces.any(piece => piece is :mark | :capital | :shouted)
+  typed = Entry { ..deed("Bob", joined(pieces)), kind: each(Kind.all) }
+  saved = Casebook.of([Entry { ..typed, reference: "Book 2" }]) catch _ {
+    Casebook.of([root("Bob")])
+  }
+
+  var refusal: Problem? = none
+  _ = saved.with_entry(typed, each(none, some(0))) catch problem { refusal = problem }
+
+  // A death's receivers are hidden, and name nobody.
+  expect (refusal is some(Problem { field: :receivers, message }) and message.contains("signers"))
+    == (has_mark and typed.kind is not :death)
 }
 
 fn refused_field(casebook: Casebook, typed: Entry, replacing: Size?) -> Field? {

@@ -34,6 +34,7 @@ The owner has confirmed each of these.
 
 ## Deeds with several signers
 - Only a deed can have several givers. None may be named twice, and at least one must be without the mark `(spouse)`. The mark is no part of a name, and only excuses holding nothing. A lone giver has no mark, so there `Mary (spouse)` is a name.
+- The form refuses `(spouse)`, in any case of letters, anywhere in Receivers, even if a saved row has it. It says so ahead of any other fault in the row. What's left in a death's hidden Receivers doesn't count.
 - In each right, the *pool* is what the living signers hold together just before the row. "Their share" is the pool, and a fraction of the whole is given once.
 - The deed passes what it states, or the pool if that's less. Each living signer gives in proportion to what they hold. What a signer is said to give includes any part that comes back to them as a receiver.
 - Where the pool is empty or too small, the deed is flagged once. That flag says "Sold twice" just if a living signer earlier gave some of that right to someone who didn't sign. A signer who had died counts as having signed, so an earlier sale to them isn't cited, though their estate is among the signatures that the deed lacked. The row's page then lists who held the rest, which it doesn't for a lone giver. The exception for a share of `all` parcels applies to the living signers together.
@@ -45,7 +46,7 @@ The owner has confirmed each of these.
 
 ## Renaming a person
 - Name ignores case and extra spaces, and some row has to have it as a giver or a receiver. A row counts once, however often it has the name. What's left in a death's hidden Receivers neither counts nor changes.
-- New name is checked as the form checks a lone giver's. One that ends in `(spouse)` is refused if the person is one of several signers and has no mark, since there it would be read as the mark.
+- New name is checked as the form checks a lone giver's. It's also refused if it has `(spouse)` anywhere, and Ctrl-N offers no such name there. Name may have it.
 - Only whole names change, in Giver and Receivers. The rest of each row stays as it was typed, and the rows keep their order.
 - If the table already has New name, the two are one person. Rows that had it keep their spelling, and the first spelling is the one that's shown.
 - A rename is refused if a row would then name someone twice among its signers or among its receivers, and cites that row. Making the two one would change its portions or marks.

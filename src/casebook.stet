@@ -101,6 +101,8 @@ pub fn Casebook.with_entry(self, typed: Entry, replacing: Size?) -> (Casebook, S
     result.0.entries == rest[..result.1] + [typed] + rest[result.1..]
   }
 
+  // This comes first, since reading would find some other fault in "Tom 1/3 (spouse)".
+  if typed.kind is not :death { slips.check_unmarked(typed.receivers, :receivers) }
   document = typed.read()
   slips.check(document, replacing, @title)
 

@@ -4,6 +4,7 @@ import ./casebook { Casebook }
 import ./document { Kind }
 import ./entry { Entry, Field }
 import ./report { Line }
+import ./slips
 import ./title { Title }
 
 // `replacing` is the row that's being edited, or none for a new one. `preview` is for `previewed`.
@@ -51,12 +52,17 @@ fn cut_last_name(typed: Str) -> (Str, Str) {
 pub fn Form.suggestions(self, field: Field, title: Title) -> List<Text> {
   (typed, known) = match field {
     :giver => (@entry.giver, title.people())
-    :receivers => (@entry.receivers, title.people())
+    :receivers => (@entry.receivers, unmarked_people(title))
     :parcels => (@entry.parcels, copy title.parcels)
     else => return []
   }
 
   finishing(cut_last_name(typed).1, known)
+}
+
+// An older file may have names with the mark of a spouse, which can't be a receiver or a new name.
+pub fn unmarked_people(title: Title) -> List<Text> {
+  title.people().filter(name => not slips.has_mark(name))
 }
 
 // Those of the `known` names that start as `typed` does, the last first.

@@ -1,7 +1,7 @@
 // The small form, over the table, in which a person is renamed.
 import extra/term_ui as ui
 import ./app { App }
-import ./form { RenameForm, finishing }
+import ./form { RenameForm, finishing, unmarked_people }
 import ./form_view
 import ./page_view
 import ./renaming { Field }
@@ -14,11 +14,11 @@ pub fn show(edit app: App, shown: RenameForm) {
     if ui.has_focus(Field.new_name.name) {
       finish_name(
         edit form.new_name,
-        app,
+        unmarked_people(app.title()),
         "One name. If the table has it, the two become one person.",
       )
     } else {
-      finish_name(edit form.name, app, "A giver or a receiver.")
+      finish_name(edit form.name, app.title().people(), "A giver or a receiver.")
     }
 
     count = renaming.row_count(form.name, app.title())
@@ -36,8 +36,8 @@ pub fn show(edit app: App, shown: RenameForm) {
   })
 }
 
-fn finish_name(edit typed: Text, app: App, hint: Str) {
-  if form_view.offer(finishing(typed, app.title().people()), hint) is some(name) { typed = name }
+fn finish_name(edit typed: Text, known: [Text], hint: Str) {
+  if form_view.offer(finishing(typed, known), hint) is some(name) { typed = name }
 }
 
 // Returns true if Enter was pressed in it.

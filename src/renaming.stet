@@ -21,7 +21,10 @@ pub fn Rename.of(name: Str, new_name: Str, title: Title) -> Rename {
   from = find_person(name, title)
     else fail Refusal { field: :old_name, message: "No row has it as a giver or a receiver." }
 
-  to = entry.read_person(new_name) catch problem {
+  to = {
+    slips.check_unmarked(new_name, :giver)
+    entry.read_person(new_name)
+  } catch problem {
     fail Refusal { field: :new_name, message: problem.message }
   }
 
@@ -62,7 +65,7 @@ pub spec fn Rename.is_made(self, before: Entry, after: Entry) -> Bool {
 }
 
 // For a row that has been read before. It's refused if it would then name someone twice, or if the
-// new name would be read as something else, such as a name and the mark of a spouse.
+// new name would be read as something else.
 pub fn Rename.in_row(self, row: Size, typed: Entry) -> Entry {
   claim if succeeds { @is_made(typed, result) }
 

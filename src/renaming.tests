@@ -94,13 +94,19 @@ test "a deed between two people who become one passes nothing away" {
   expect after.title.chains[0].ledger.share_of(:person("Bob")) == helpers.of("1")
 }
 
-test "a new name is never read as someone else's, with the mark of a spouse" {
-  (start, name) = (root("Ann, Bob, Tom"), "Tom (spouse)")
-  expect renamed([start, deed("Ann, Bob", "Cy")], "Ann", name) fails Refusal { message, .. }
-    and message == "#2 Deed, 1900, Book 1 can't take it: \"{name}\" wouldn't be read as one name."
+test "a new name with the mark of a spouse is refused, even if a saved row has it" {
+  name = each("Tom (spouse)", "Tom(SPOUSE)", "Tom (Spouse) Hale", "(spouse)")
+  rows = [root("Ann, Bob, {name}"), deed(each("Ann", "Ann, Bob", "Ann (spouse), Bob"), "Cy")]
+  expect renamed(rows, "Ann", name) fails Refusal { field: :new_name, message }
+    and message == "The mark (spouse) is only for signers."
+  expect renamed(rows, name, "Tom").entries[0] == root("Ann, Bob, Tom")
+}
 
-  after = renamed([start, deed("Ann", "Cy"), deed("Ann (spouse), Bob", "Cy")], "Ann", name)
-  expect after.entries.map(typed => typed.giver) == ["The State", name, "{name} (spouse), Bob"]
+test "a row never takes a new name that would be read as someone else's" {
+  rename = Rename { from: "Ann", to: "Tom (spouse)" }
+  expect rename.in_row(1, deed("Ann, Bob", "Cy")) fails Refusal { message, .. }
+    and message
+      == "#2 Deed, 1900, Book 1 can't take it: \"{rename.to}\" wouldn't be read as one name."
 }
 
 test "a rename is refused if it would make one row a repeat of another" {

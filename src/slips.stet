@@ -3,7 +3,7 @@
 import unicode
 import ./document { Document, Kind }
 import ./entry { Field, Problem }
-import ./givers { Givers }
+import ./givers { Givers, spouse_mark }
 import ./title { Title }
 import ./wording { row_number }
 
@@ -13,6 +13,15 @@ pub fn check(typed: Document, replacing: Size?, saved: Title) {
   for name in typed.givers.names() { check_no_new_and(name, :giver, typed.kind, saved) }
   grant = typed.grant else return
   for name in grant.receivers.names() { check_no_new_and(name, :receivers, typed.kind, saved) }
+}
+
+// Among signers it's no part of a name, so someone who received with it couldn't join in a deed.
+pub fn has_mark(text: Str) -> Bool { unicode.name_key(text).contains(spouse_mark) }
+
+pub fn check_unmarked(text: Str, field: Field) {
+  if has_mark(text) {
+    fail Problem { field, message: "The mark {spouse_mark} is only for signers." }
+  }
 }
 
 // "Bob and Cy" could be two people or one firm, so the examiner has to say which.

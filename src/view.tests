@@ -937,3 +937,39 @@ test "Ctrl-N offers a name with the mark only where it's accepted" {
   screen = desk.press(keys)
   expect screen.contains("Known: {known} ")
 }
+
+// The keys that fill in Ann's deed of half of her share of Farm.
+fn half_of_farm(date: Str, reference: Str, receiver: Str) -> Text {
+  "a{date}\r\r{reference}\rAnn\r{receiver}\rFarm\r\r1/2\r"
+}
+
+const how_to_move = "Once it's saved, [ and ] move a row."
+
+fn two_parcel_desk() -> Desk {
+  desk_with([Entry { ..root("Ann"), parcels: "Farm" }, Entry { ..root("Zed"), parcels: "Creek" }])
+}
+
+test "the form warns that a stranger's deed puts a new one ahead of another, and still saves it" {
+  var desk = two_parcel_desk()
+  for keys in [
+    "a1938-05\r\rBook 6\rZed\rMax\rCreek\r\rall",
+    half_of_farm("1938", "Book 7", "Bob"),
+  ] {
+    expect not desk.press(keys).contains(how_to_move)
+    _ = desk.press(save)
+  }
+
+  form = desk.press(half_of_farm("1938-03", "Book 8", "Cy"))
+  expect form.contains(
+    "{how_to_move} ! Though their dates leave the order open, it goes ahead of Book 7 (#5)."
+  )
+  expect desk.press("{save}{end}").contains("Total 1: Ann 1/4, Cy 1/2, Bob 1/4")
+  expect desk.press("[[{end}").contains("Total 1: Ann 1/4, Bob 1/2, Cy 1/4")
+}
+
+test "without the stranger's deed, the new one goes last with no warning" {
+  var desk = two_parcel_desk()
+  _ = desk.press(half_of_farm("1938", "Book 7", "Bob") + save)
+  expect not desk.press(half_of_farm("1938-03", "Book 8", "Cy")).contains(how_to_move)
+  expect desk.press(save).contains("Total 1: Ann 1/4, Bob 1/2, Cy 1/4")
+}

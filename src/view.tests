@@ -973,3 +973,23 @@ test "without the stranger's deed, the new one goes last with no warning" {
   expect not desk.press(half_of_farm("1938-03", "Book 8", "Cy")).contains(how_to_move)
   expect desk.press(save).contains("Total 1: Ann 1/4, Bob 1/2, Cy 1/4")
 }
+
+test "the warning about the order is in view, whatever else the preview has" {
+  var entries: List<Entry> = [
+    Entry { ..root("Ann, Bob"), parcels: "Farm, {tracts(40)}" },
+    farm_deed("1938-05", "Bob", "Max"),
+  ]
+  for page in 1..=each(1, 200) {
+    entries.push(Entry { ..farm_deed("1938", "Bob", "Max"), reference: "Book 7 p. {page}" })
+  }
+
+  // The preview has been scrolled down by the time that the date calls for a warning.
+  var desk = desk_with(entries)
+  _ = desk.press("a1938\r\rBook 8\rAnn, Xi, Yu, Zed\rEve\r{tracts(40)}\r\rall")
+  _ = desk.press("\x1b[6~\x1b[6~")
+  Fs.free_bytes = 0
+  for keys in ["{up.repeat(7)}{end}-03", save] {
+    screen = desk.press(keys)
+    expect screen.contains(how_to_move) and screen.contains("goes ahead of Book 7 p. 1 (#4)")
+  }
+}

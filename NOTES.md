@@ -20,6 +20,7 @@ None.
 14. A rename reaches every row that names the person, or none.
 15. A rename changes nobody else's name.
 16. An edited row stays where it stands if its date allows that, and otherwise moves only as far as the date requires. The other rows keep their order.
+17. Adding or editing a row never puts it past one whose date leaves their order open without a warning in the form.
 
 ## Points of law
 The owner has confirmed each of these.
@@ -54,7 +55,8 @@ The owner has confirmed each of these.
 - A rename is one change, even if it leaves every row as it was. `u` and `U` give the name as the table showed it, and the new one.
 
 ## Other rules
-- Rows take effect in order of date. Where the dates leave that open, as with one day twice or 1938 and 1938-03-02, the row entered later goes later until it's moved.
+- Rows take effect in order of date. Where the dates leave that open, as with one day twice or 1938 and 1938-03-02, a new row starts last, and goes up only as far as its date requires.
+- The warning about passing rows in an open order names each, whatever its parcels and people, by its reference and the number that it will have. It comes first in the preview, which goes back to its top when those rows change. It doesn't stop the save.
 - A deed that's entered after its signer's death, and could be of the same date, is flagged and passes nothing of theirs until it's moved.
 - A date in the future is accepted. Its row takes effect, and the list of signatures counts it.
 - "The giver's share" is what they hold just before that row. So two rows that each give half of it leave a quarter.

@@ -117,6 +117,18 @@ pub fn Casebook.with_entry(self, typed: Entry, replacing: Size?) -> (Casebook, S
   (rearranged(entries), place)
 }
 
+// The rows that the one at `place` passed on its way from `start`, though their dates leave the
+// order open.
+pub fn Casebook.passed_in_open_order(self, start: Size, place: Size) -> List<Size> {
+  date = @title.documents[place].date
+  var rows = List<Size>()
+  for row in min(start, place)..=max(start, place) {
+    if row != place and date.leaves_order_open(@title.documents[row].date) { rows.push(row) }
+  }
+
+  rows
+}
+
 pub fn Casebook.without(self, row: Size) -> Casebook {
   var entries = @entries
   _ = entries.remove(row)
@@ -158,7 +170,7 @@ pub fn Casebook.swapped(self, row: Size, other: Int) -> Casebook? {
   require (row - other).abs() == 1
 
   (date, other_date) = (@title.documents[row].date, try @title.documents.get(other)?.date)
-  if date.is_before(other_date) or other_date.is_before(date) { return none }
+  if not date.leaves_order_open(other_date) { return none }
   var entries = @entries
   entries.swap(row, other)
   rearranged(entries)

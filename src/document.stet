@@ -104,6 +104,10 @@ pub fn Date.is_before(self, other: Date) -> Bool {
   0 < @day < other.day
 }
 
+pub fn Date.leaves_order_open(self, other: Date) -> Bool {
+  not @is_before(other) and not other.is_before(self)
+}
+
 pub Date is Shown {
   fn text(self) -> Text {
     [@year, @month, @day].filter(number => number > 0).map(number => number.zero_pad(2)).join("-")

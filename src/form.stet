@@ -7,12 +7,14 @@ import ./report { Line }
 import ./slips
 import ./title { Title }
 
-// `replacing` is the row that's being edited, or none for a new one. `preview` is for `previewed`.
+// `replacing` is the row that's being edited, or none for a new one. `preview` is for `previewed`,
+// and starts with a warning about any rows that it would have `passed`.
 pub data Form {
   entry: Entry,
   replacing: Size?,
   previewed: Entry? = none,
   preview: List<Line> = [],
+  passed: List<Size> = [],
   error: Text = "",
 }
 
@@ -32,13 +34,14 @@ pub fn Form.fields(self) -> List<Field> { Field.all.filter(field => applies(fiel
 // Examines the title again only if something was typed.
 pub fn Form.update_preview(edit self, casebook: Casebook) {
   if @previewed == some(@entry) { return }
-  (@previewed, @error) = (@entry, "")
+  (@previewed, @passed, @error) = (@entry, [], "")
   (changed, row) = casebook.with_entry(@entry, @replacing) catch problem {
     @preview = [Line { text: "{problem.field.title}: {problem.message}", tone: :aside }]
     return
   }
 
-  @preview = report.of_change(casebook, changed, row)
+  @passed = changed.passed_in_open_order(@replacing else casebook.entries.size, row)
+  @preview = report.of_passing(changed, row, @passed) + report.of_change(casebook, changed, row)
 }
 
 // Splits a list into the names that are finished, and the start of the one that's being typed.

@@ -51,8 +51,10 @@ pub fn show(edit app: App, take shown: Form) {
   form.update_preview(app.casebook.value)
   ui.panel("What it does", height: :fill, () => {
     if not form.error.is_empty() { ui.text(form.error, style: page_view.style_of(:warning)) }
+
+    // A list with a new name starts at its top, so a new warning about the order is in view.
     ui.scroll_list(
-      "preview",
+      "preview {form.passed}",
       form.preview.size,
       takes_focus: false,
       at => page_view.show_line(form.preview[at]),

@@ -35,6 +35,23 @@ pub fn of_row(casebook: Casebook, row: Size, chain: read Chain?, is_brief: Bool)
   lines
 }
 
+// Warns that a new or edited row would go past the `passed` ones. They come last, since there may
+// be more of them than fit on the screen.
+pub fn of_passing(after: Casebook, row: Size, passed: [Size]) -> List<Line> {
+  first = passed.first() else return []
+  side = if row < first { "ahead of" } else { "after" }
+  others = passed
+    .map(other => "{after.title.documents[other].reference} ({wording.row_number(other)})")
+    .join("; ")
+  [
+    Line { text: "! Check the order. Once it's saved, [ and ] move a row.", tone: :warning },
+    Line {
+      text: "! Though their dates leave the order open, it goes {side} {others}.",
+      tone: :warning,
+    },
+  ]
+}
+
 // What a new or edited row would do. It points out new names, since those may be misspellings.
 pub fn of_change(before: Casebook, after: Casebook, row: Size) -> List<Line> {
   var lines = sentence_and_flags(after, row)

@@ -866,7 +866,8 @@ test "correcting a deed's date to that of the next one leaves it first" {
     farm_deed("1926", "Ann", "Cy", "1/2"),
   ])
   shares = "Total 1: Ann 1/4, Bob 1/2, Cy 1/4"
-  _ = desk.press("{up}e{erase}1926{save}")
+  expect not desk.press("{up}e{erase}1926").contains(how_to_move)
+  _ = desk.press(save)
   expect desk.app.row == 1 and desk.press(end).contains(shares)
 
   var again = empty_desk()
@@ -886,7 +887,8 @@ test "a deed whose date is corrected passes only the rows that it has to" {
     farm_deed("1925", "Ann", "Cy", "1/2"),
     farm_deed("1930", "Ann", "Dee", "1/2"),
   ])
-  _ = desk.press("{up}{up}e{erase}1930{save}")
+  expect not desk.press("{up}{up}e{erase}1930").contains(how_to_move)
+  _ = desk.press(save)
   expect saved_rows() == ["1900 Ann", "1925 Cy", "1930 Bob", "1930 Dee"]
   expect desk.press(end).contains("Total 1: Ann 1/8, Cy 1/2, Bob 1/4, Dee 1/8")
 }
@@ -983,12 +985,12 @@ test "the warning about the order is in view, whatever else the preview has" {
     entries.push(Entry { ..farm_deed("1938", "Bob", "Max"), reference: "Book 7 p. {page}" })
   }
 
-  // The preview has been scrolled down by the time that the date calls for a warning.
+  // The preview has been scrolled down by the time that a month is pasted into the date.
   var desk = desk_with(entries)
   _ = desk.press("a1938\r\rBook 8\rAnn, Xi, Yu, Zed\rEve\r{tracts(40)}\r\rall")
   _ = desk.press("\x1b[6~\x1b[6~")
   Fs.free_bytes = 0
-  for keys in ["{up.repeat(7)}{end}-03", save] {
+  for keys in ["{up.repeat(7)}{end}\x1b[200~-03\x1b[201~", save] {
     screen = desk.press(keys)
     expect screen.contains(how_to_move) and screen.contains("goes ahead of Book 7 p. 1 (#4)")
   }

@@ -995,3 +995,30 @@ test "the warning about the order is in view, whatever else the preview has" {
     expect screen.contains(how_to_move) and screen.contains("goes ahead of Book 7 p. 1 (#4)")
   }
 }
+
+test "the form refuses an ending with spaces between its initials" {
+  (giver, receivers, field, ending) = each(
+    ("Ann", "First Bank, N. A.", "receivers", "N. A."),
+    ("Ann", "Acme, L. L. C.", "receivers", "L. L. C."),
+    ("Ann", "John Hale, M. D.", "receivers", "M. D."),
+    ("Ann, M. D.", "Bob", "giver", "M. D."),
+  )
+  var desk = farm_desk("Ann")
+  screen = desk.press(farm_keys("1920", giver, receivers) + save)
+  expect screen.contains("Not saved") and screen.contains("Leave out the comma before {ending}")
+  expect desk.session.focused_name() == field and saved_rows().size == 1
+}
+
+test "the form accepts a name that only includes such initials" {
+  (receivers, shares) =
+    each(("First Bank N. A.", "First Bank N. A. 1"), ("Bob, M. D. Hale", "Bob 1/2, M. D. Hale 1/2"))
+  var desk = farm_desk("Ann")
+  expect desk.press(farm_keys("1920", "Ann", receivers) + save).contains("Total 1: {shares}")
+}
+
+test "a file with a spaced ending opens as it did, and editing the row mends it" {
+  var desk = farm_desk("First Bank, N. A.")
+  expect desk.press("").contains("Total 1: First Bank 1/2, N. A. 1/2")
+  expect desk.press("e{save}").contains("Leave out the comma before N. A.")
+  expect desk.press("{erase}First Bank N. A.{save}").contains("Total 1: First Bank N. A. 1")
+}

@@ -143,6 +143,75 @@ test "and is allowed wherever it isn't in a person's name" {
   expect refused_field(casebook, typed, none) is none
 }
 
+// The usual endings that may be written as initials, as they're refused with no spaces.
+table Ending | letters: Str {
+  bank       | "NA"
+  doctor     | "MD"
+  company    | "LLC"
+  firm       | "LLP"
+  practice   | "pllc"
+  partners   | "LP"
+  office     | "Pc"
+  junior     | "JR"
+  third      | "III"
+}
+
+// What may follow an initial.
+table Gap   | text: Str {
+  dot       | "."
+  space     | " "
+  both      | ". "
+  loose     | " .  "
+  no_break  | ".\u{a0}"
+  closed_up | ""
+}
+
+fn spelled(ending: Ending, gaps: [Gap]) -> Text {
+  var text = ""
+  for at, letter in ending.letters.char_list() {
+    // Jr. and III aren't initials unless every letter stands alone.
+    gap = if gaps[at] is :closed_up and ending is :junior | :third { Gap.dot } else { gaps[at] }
+    text.add("{letter}{gap.text}")
+  }
+
+  text
+}
+
+test "a usual ending is refused however its initials are spaced, and a name with it isn't" (
+  gaps: [Gap; 4],
+) {
+  casebook = Casebook.of([root("Zed")])
+  for ending in Ending.all {
+    initials = spelled(ending, gaps)
+    for (typed, field) in naming(initials) {
+      expect casebook.with_entry(typed, none) fails Problem { field: wrong, message }
+        and wrong == field
+        and message.starts_with("Leave out the comma")
+    }
+
+    expect Rename.of("Zed", initials, casebook.title) fails Refusal { field: :new_name, .. }
+    for name in ["Hale {initials}", "{initials} Hale"] {
+      for (typed, _) in naming(name) { expect refused_field(casebook, typed, none) is none }
+      expect Rename.of("Zed", name, casebook.title).from == "Zed"
+    }
+  }
+}
+
+test "a file may have a spaced ending, which the form still refuses and a rename can replace" {
+  for (typed, field) in naming("N. A.") {
+    casebook = Casebook.of([typed])
+    expect refused_field(casebook, typed, 0) == field
+    mended = casebook.renamed(Rename.of("N. A.", "Nan", casebook.title))
+    expect refused_field(mended, mended.entries[0], 0) is none
+  }
+}
+
+test "a name isn't refused because its letters would spell an ending" {
+  for (typed, _) in naming(each("E. Tal", "C. Orp", "Guard Ian", "A. N.", "N. A. B.")) {
+    expect refused_field(Casebook.of([]), typed, none) is none
+  }
+}
+
 // What might be typed in and around a receiver's name. The first three are the mark of a spouse.
 table Piece | text: Str {
   mark      | "(spouse)"

@@ -70,6 +70,7 @@ The owner has confirmed each of these.
 - Nobody is presumed dead, however long ago they last appeared.
 - Names of people and parcels ignore case and extra spaces, and are shown as they first appear. Two people with one name need something to tell them apart, such as Sr. and Jr. A name can't have a comma or a semicolon.
 - A person's name is refused if it's just a number or a usual ending such as Jr., N.A. or et ux., or if part of it looks like a fraction, a percentage or a decimal. A file with such a row doesn't open, and the message gives the row to mend.
+- The form and New name also refuse such an ending however its initials are spaced, as in `N. A.`, `LL C` or `J. R.`, even if a saved row has it. A file with one opens. A name that only includes the initials, such as `M. D. Hale`, is accepted.
 - In a name, "and" is a word wherever no letter touches it, as in `Bob and/or Cy`. The row that's being edited counts as a saved row, so it can keep such a name.
 - To find a repeated row, fields are compared as they're read. So `2/4` repeats `1/2`, and a field that the form hides doesn't count. Receivers or parcels in another order make another row, but signers don't.
 - If a file already has a row twice, either can be deleted or made to differ, but the form won't save a change to just its note.

@@ -36,12 +36,14 @@ pub table Field | title: Str {
 
 pub data Problem { field: Field, message: Text }
 
+pub const initial_suffixes: List<Text> = ["md", "llc", "llp", "pllc", "lp", "pc", "na"]
+
 // After a comma, one of these would be read as another person, and be given a share.
-const name_suffixes: List<Text> = [
-  "jr", "sr", "ii", "iii", "iv", "esq", "md", "inc", "incorporated", "co", "company", "corp",
-  "corporation", "llc", "llp", "pllc", "ltd", "limited", "lp", "pc", "na", "trustee", "trustees",
-  "executor", "executrix", "administrator", "administratrix", "guardian", "deceased", "et al",
-  "et ux", "et vir", "his wife", "her husband", "husband and wife", "a widow", "a widower",
+pub const name_suffixes: List<Text> = initial_suffixes + [
+  "jr", "sr", "ii", "iii", "iv", "esq", "inc", "incorporated", "co", "company", "corp",
+  "corporation", "ltd", "limited", "trustee", "trustees", "executor", "executrix", "administrator",
+  "administratrix", "guardian", "deceased", "et al", "et ux", "et vir", "his wife", "her husband",
+  "husband and wife", "a widow", "a widower",
 ]
 
 pub spec fn Entry.is_dated(self, date: Date) -> Bool { Date.parse(@date.trim()) == date }

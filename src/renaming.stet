@@ -23,7 +23,9 @@ pub fn Rename.of(name: Str, new_name: Str, title: Title) -> Rename {
 
   to = {
     slips.check_unmarked(new_name, :giver)
-    entry.read_person(new_name)
+    person = entry.read_person(new_name)
+    slips.check_not_ending(person, :giver)
+    person
   } catch problem {
     fail Refusal { field: :new_name, message: problem.message }
   }

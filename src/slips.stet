@@ -2,7 +2,7 @@
 // that has them still has to open.
 import unicode
 import ./document { Document, Kind }
-import ./entry { Field, Problem }
+import ./entry { Field, Problem, initial_suffixes, name_suffixes }
 import ./givers { Givers, spouse_mark }
 import ./title { Title }
 import ./wording { row_number }
@@ -10,9 +10,25 @@ import ./wording { row_number }
 // Fails if `typed` shouldn't join the rows that are `saved`. `replacing` is any row being edited.
 pub fn check(typed: Document, replacing: Size?, saved: Title) {
   check_not_repeated(typed, replacing, saved)
-  for name in typed.givers.names() { check_no_new_and(name, :giver, typed.kind, saved) }
+  for name in typed.givers.names() { check_name(name, :giver, typed.kind, saved) }
   grant = typed.grant else return
-  for name in grant.receivers.names() { check_no_new_and(name, :receivers, typed.kind, saved) }
+  for name in grant.receivers.names() { check_name(name, :receivers, typed.kind, saved) }
+}
+
+fn check_name(name: Str, field: Field, kind: Kind, saved: Title) {
+  check_not_ending(name, field)
+  check_no_new_and(name, field, kind, saved)
+}
+
+// Reading a row refuses "N.A.", and this refuses "N. A.". Only initials are closed up, since words
+// that spell an ending may be somebody's name.
+pub fn check_not_ending(name: Str, field: Field) {
+  spaced = name.lower_ascii().replace(".", " ")
+  letters = spaced.replace(" ", "")
+  are_initials = initial_suffixes.has(letters) or spaced.words().all(word => word.size == 1)
+  if are_initials and name_suffixes.has(letters) {
+    fail Problem { field, message: "Leave out the comma before {name}" }
+  }
 }
 
 // Among signers it's no part of a name, so someone who received with it couldn't join in a deed.

@@ -86,6 +86,27 @@ test "a trace gives a signer's flag in its own words, since the deed didn't fall
   ]
 }
 
+test "a trace shows all that its holder gave by a deed, and what the whole deed left them" {
+  (first, second) = each(("Bob", "Cy"), ("Cy", "Bob"))
+  expect steps("Ann", [root("Ann"), deed("Ann", "{first}, {second}"), deed("Bob", "Ann")])[2..] == [
+    "#2 Deed, 1900, Book 1",
+    "Ann → {first}: 1/2 of the whole",
+    "Ann → {second}: 1/2 of the whole, leaving 0",
+    "#3 Deed, 1900, Book 1",
+    "Bob → Ann: 1/2 of the whole",
+  ]
+}
+
+test "a trace gives a signer's share after the whole of a joint deed" {
+  joint = deed(each("Bob, Ann", "Ann, Bob"), "Ann, Cy")
+  expect steps("Eve", [root("Ann, Bob"), joint, deed("Ann", "Eve")])[3..] == [
+    "#2 Deed, 1900, Book 1",
+    "Bob → Ann: 1/4 of the whole, making 1/2",
+    "#3 Deed, 1900, Book 1",
+    "Ann → Eve: 1/2 of the whole",
+  ]
+}
+
 // Nobody can be paid from nothing, so the moves of a trace have to be enough to produce the share.
 test "replaying a trace by itself yields at least the whole share" (events: Events) {
   title = examined(model.with_roots(events).map(event => model.typed(event)))

@@ -123,3 +123,94 @@ test "replaying a trace by itself yields at least the whole share" (events: Even
     }
   }
 }
+
+// A line of a trace, as its reader takes it. `share` is what it says that someone was left with.
+data Said { row: Size, giver: Text, receiver: Text, amount: Text, share: (Text, Text)? }
+
+fn read_trace(title: Title, chain: Chain, holder: Holder, last_row: Size) -> List<Said> {
+  var said = List<Said>(), row: Size = 0
+  for line in lines(title, chain, holder, last_row) {
+    if line.tone is :heading {
+      row = (line.text[1..].cut(' ').0.to_int() else panic("no row")) - 1
+    }
+
+    (from, some(rest)) = line.text.cut_text(" → ") else continue
+    (receiver, some(figures)) = rest.cut_text(": ") else panic("{line.text} has no amount")
+    giver = if title.documents[row].kind is :root { holder_name(:unrooted) } else { Text(from) }
+    (amount, outcome) = figures.cut_text(", ")
+    share: (Text, Text)? = match outcome?.cut(' ') {
+      none => none
+      some(("leaving", some(left))) => (giver, left)
+      some(("making", some(made))) => (receiver, made)
+      else => panic("{line.text} has an unknown ending")
+    }
+
+    said.push(Said { row, giver, receiver, amount, share })
+  }
+
+  said
+}
+
+fn table_share(title: Title, chain: Chain, name: Str, row: Size) -> Text {
+  held = title.holdings_after(row, chain).first_where(one => holder_name(one.holder) == name)
+  if held is some(holding) { "{holding.share}" } else { "0" }
+}
+
+test "a trace's shares are the table's, and it shows all or none of what its holder gave" (
+  events: Events,
+) {
+  title = examined(model.with_roots(events).map(event => model.typed(event)))
+  for chain in title.chains {
+    for last_row in 0..title.documents.size {
+      for holding in title.holdings_after(last_row, chain) {
+        name = holder_name(holding.holder)
+        for said in read_trace(title, chain, holding.holder, last_row).chunks_by(one => one.row) {
+          row = said[0].row
+          shares = said.filter_map(one => one.share)
+          for (whose, share) in shares { expect share == table_share(title, chain, whose, row) }
+
+          // Where it gives no share, the reader takes the amount for all that the receiver holds.
+          for one in said.filter(one => one.giver != name) {
+            held = helpers.of(table_share(title, chain, one.receiver, row))
+            expect shares.any(share => share.0 == one.receiver) or one.amount == of_the_whole(held)
+          }
+
+          shown = said.filter(one => one.giver == name).map(one => (one.receiver, one.amount))
+          if shown.is_empty() { continue }
+          expect shares.any(share => share.0 == name)
+          expect shown
+            == chain.ledger.moves
+              .filter(move => move.row == row and move.giver == holding.holder)
+              .map(move => (holder_name(move.receiver), of_the_whole(move.amount)))
+        }
+      }
+    }
+  }
+}
+
+fn backward(list: Str) -> Text { list.split_text(", ").list().reversed().join(", ") }
+
+fn figures(title: Title, chain: Size, holder: Holder) -> Set<Text> {
+  var found = Set<Text>()
+  for one in read_trace(title, title.chains[chain], holder, title.documents.size - 1) {
+    _ = found.add("{one.row}: {one.giver} gives {one.receiver} {one.amount}")
+    if one.share is some((whose, share)) { _ = found.add("{one.row}: {whose} holds {share}") }
+  }
+
+  found
+}
+
+test "the order of signers and of receivers changes no figure in a trace" (events: Events) {
+  entries = model.with_roots(events).map(event => model.typed(event))
+  title = examined(entries)
+  for other in [
+    examined(entries.map(typed => Entry { ..typed, giver: backward(typed.giver) })),
+    examined(entries.map(typed => Entry { ..typed, receivers: backward(typed.receivers) })),
+  ] {
+    for at, chain in title.chains {
+      for holding in title.holdings(chain) {
+        expect figures(other, at, holding.holder) == figures(title, at, holding.holder)
+      }
+    }
+  }
+}

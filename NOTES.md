@@ -21,6 +21,7 @@ None.
 15. A rename changes nobody else's name.
 16. An edited row stays where it stands if its date allows that, and otherwise moves only as far as the date requires. The other rows keep their order.
 17. Adding or editing a row never puts it past one whose date leaves their order open without a warning in the form.
+18. Every share that a trace says someone held is the one that the table shows after that document. The order in which signers or receivers are named changes no figure.
 
 ## Points of law
 The owner has confirmed each of these.
@@ -77,6 +78,8 @@ The owner has confirmed each of these.
 - A portion in words, as in `Mary one-third`, stays a name, and so does an unusual ending after a comma. The form lists each new name.
 - Each receiver of a flagged document is a claimant. A claim follows its holder's later deeds and inheritances, and leaves them only when a document gives `all`, or more. One that gives 1/2 of the whole leaves them the claim, even if that's all they hold. The flag itself always stays.
 - The list of flags gives each reason before its parcels, which are cut off if they don't fit on the screen. The row's own page, `v`, has them all.
+- A trace that shows part of what the traced person gave by a document shows all that they gave by it. What a giver keeps as one of its receivers has no line.
+- Under each document, a trace gives a person's share once, on the last line about them. A line on which the traced person gives is about them, and any other is about its receiver. It leaves out "making" where that would repeat the amount.
 - A row's number is its place in the table, so it changes when an earlier row is added.
 - `u` and `U` cite a document as the change left it, or a deleted one as it last stood. A new change forgets what could be put back, once it's saved.
 - If the disk fails just as a save ends, the file may have a change that the table doesn't. The program then says so, and `r` shows what the file holds.

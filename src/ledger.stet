@@ -175,6 +175,22 @@ pub fn Ledger.shares_after(self, row: Int) -> Map<Holder, Fraction> {
   shares
 }
 
+// One of those shares. It's quick for a holder whom that document names.
+pub fn Ledger.share_after(self, row: Int, holder: Holder) -> Fraction {
+  claim result.value() == balance_after(row, @moves, holder)
+
+  count = @moves.partition_point(move => move.row <= row)
+  proof balance_up_to(row, @moves, count, holder)
+  for at in reverse 0..count {
+    invariant balance(@moves[..at], holder) == balance_after(row, @moves, holder)
+
+    if @moves[at].giver == holder { return @moves[at].giver_share }
+    if @moves[at].receiver == holder { return @moves[at].receiver_share }
+  }
+
+  Ledger.new().share_of(holder)
+}
+
 // One holder's share from the start, and from each row that changed it.
 pub type History { start: Fraction, changes: List<(Size, Fraction)> }
   claim every i in 0..@changes.size {

@@ -66,8 +66,8 @@ test "a trace shows what came from each signer, and follows each back to the roo
     "The State → Dee: 1/4 of the whole",
     "#2 Deed, 1900, Book 1",
     "Ann → Eve: 1/4 of the whole",
-    "Bob → Eve: 1/4 of the whole, making 1/2",
-    "Cy → Eve: 1/4 of the whole, making 3/4",
+    "Bob → Eve: 1/4 of the whole",
+    "Cy → Eve: 1/4 of the whole",
     "Dee → Eve: 1/4 of the whole, making 1",
   ]
 }

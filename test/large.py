@@ -91,6 +91,8 @@ def check_screens(rows, signers):
         press("qu", "Took back renaming")
         press("f", "Flags")
         press("qU", "Put back renaming")
+        press("\x1b[H\x1b[Be\x151800-03", "Edit #2")
+        press("\x13a1800-02\r\rEarly book\rHeir 0\rBuyer\rLot 1\r\rall", "Book 14 (#16)")
     finally:
         child.kill()
         child.wait()

@@ -44,6 +44,15 @@ spec fn is_allowed(place: Int, date: Date, others: [Document]) -> Bool {
   }
 }
 
+// It stays at `start` if its date allows that, and otherwise moves no further than it has to.
+spec fn is_nearest(place: Int, start: Int, date: Date, others: [Document]) -> Bool {
+  is_allowed(place, date, others) and every other_place in 0..=others.size {
+    if is_allowed(other_place, date, others) {
+      (place - start).abs() <= (other_place - start).abs()
+    }
+  }
+}
+
 pub data BadRow { row: Size, problem: Problem }
 
 // Rows keep their order wherever their dates allow it.
@@ -75,12 +84,7 @@ fn place_for(date: Date, documents: [Document]) -> Size {
 // Where a row of this date goes among the `others`, if it starts at `start`.
 fn nearest_place(start: Size, date: Date, others: [Document]) -> Size {
   proved require start <= others.size, is_in_order(others)
-
-  // It stays if its date allows that, and otherwise moves no further than it has to.
-  claim is_allowed(result, date, others)
-  claim every place: Int {
-    if is_allowed(place, date, others) { (result - start).abs() <= (place - start).abs() }
-  }
+  claim is_nearest(result, start, date, others)
 
   last_older = others.find_last_where(other => other.date.is_before(date)) else -1
   start.clamp(last_older + 1, place_for(date, others))
@@ -99,6 +103,21 @@ pub fn Casebook.with_entry(self, typed: Entry, replacing: Size?) -> (Casebook, S
   spec rest = if replacing is some(row) { @entries[..row] + @entries[row + 1..] } else { @entries }
   claim if succeeds {
     result.0.entries == rest[..result.1] + [typed] + rest[result.1..]
+  }
+
+  // It takes the nearest place among them that its date allows.
+  claim if succeeds {
+    typed.read() returns read_as
+      and if replacing is some(row) {
+        is_nearest(
+          result.1,
+          row,
+          read_as.date,
+          @title.documents[..row] + @title.documents[row + 1..],
+        )
+      } else {
+        is_nearest(result.1, @entries.size, read_as.date, @title.documents)
+      }
   }
 
   // This comes first, since reading would find some other fault in "Tom 1/3 (spouse)".

@@ -25,6 +25,7 @@ Name a file that doesn't exist to start a new table. Each change is saved to it 
 | arrows | Choose a document and a holder |
 | `p`, `m` | Show the next parcel, or switch between surface and minerals |
 | `a`, `e`, `d` | Add, edit or delete a document |
+| `[`, `]` | Move it up or down, where the dates leave the order open |
 | `n` | Rename a person in every row |
 | `u`, `U` | Take back the last change, or put it back. Each says which change, and saves |
 | `f` | List the flags |
@@ -57,12 +58,21 @@ The form refuses a giver or receiver with the word "and" in their name, unless a
 
 It also refuses a row that's the same as another in every field but the note, ignoring case, extra spaces and the signers' order and marks, and gives that row's number. Rows that differ may share a reference. Neither refusal applies to a saved file, which opens with the rows that it has.
 
+The mark `(spouse)` is only for signers, so the form refuses it anywhere in Receivers. It also refuses a usual ending after a comma, however its initials are spaced. Write `First Bank N. A.`, and not `First Bank, N. A.`
+
+An older file may still have such names. It opens as it always did, with "Tom (spouse)" or "N. A." as an owner, and nothing flags them. To mend the first, press `n` and rename `Tom (spouse)` to `Tom`. To mend the second, edit each row that has it and take out the comma. A stray `(spouse)` after a comma is mended by editing too. Until a row is mended, the form won't save any other change to it.
+
 A death is flagged as a break in the chain if no row, earlier or later, names that person as a receiver, and every list of signatures cites it at the top. That catches `T.J. Mercer` for `T. J. Mercer`, since names match only if they differ in nothing but case and extra spaces. It can't catch a misspelling that some row also has as a receiver: another person's name, such as `John Hale` for `John Hale Jr.`, or the same slip made twice.
 
 A share is *unresolved* if it's still in a dead person's estate, or if no root of title accounts for it. The program does the arithmetic of shares, and not the law of any state. NOTES.md says what it assumes.
 
+## The order of the rows
+Rows take effect in order of date. An edited row stays where it stands if its new date allows that, and otherwise moves only as far as the date requires. A new row does the same, starting last.
+
+Dates such as `1938` and `1938-03` leave the order open, and **the program can't always keep such rows in the order that you entered them.** Enter a deed of 1938-05 and then one of 1938, and a third of 1938-03 has to go ahead of both, even if the first is a stranger's deed of another parcel. That can change who owns the land. So whenever a row has to pass another whose date leaves their order open, the form says so before you save, and gives the other's reference. The warning doesn't stop the save, and isn't kept. Afterward, put the rows right with `[` and `]`.
+
 ## Renaming a person
-If Ruth Hale later signs as Ruth Boyd, or a name has a slip in it, press `n`. Name starts as the chosen holder, and the form says how many rows have it. Type the New name, which may be one that the table already has: the two are then one person. Ctrl-N finishes a known name in either field, Ctrl-S saves and Esc cancels.
+If Ruth Hale later signs as Ruth Boyd, or a name has a slip in it, press `n`. Name starts as the chosen holder, and the form says how many rows have it. Type the New name, which may be one that the table already has: the two are then one person. Ctrl-N finishes a known name in either field, Ctrl-S saves and Esc cancels. New name can't have the mark `(spouse)` or be just an ending such as `N. A.`, though Name can.
 
 Only whole names change, and only in Giver and Receivers. It's one change, which one `u` takes back. It's refused, with the row's number, if a row would then name someone twice among its signers or its receivers, or would become a repeat of another row. Edit or delete that row, and rename again.
 
@@ -90,13 +100,14 @@ The proofs are about the working between what you type and what you see. That a 
 - The other flags are only tested: a share that was never passed on, a share with no root of title, and a death that matches no receiver.
 
 **The order of the rows**
-- No row is lost or repeated when the rows are put in order, and none comes before a row with an earlier date. Comparing two dates is only tested, and so is that adding, editing, moving or deleting a row keeps the others.
-- Where the dates leave the order open, it isn't proved, and editing a date can change it. See REVIEWS.md.
+- No row is lost or repeated when the rows are put in order, and none comes before a row with an earlier date. Comparing two dates is only tested, and so is that moving or deleting a row keeps the others.
+- A row that's added or edited takes the nearest place that its date allows, and the other rows keep their order.
+- The warning about passing a row whose date leaves the order open is only tested.
 
 **Tracing**
 - Every share is exactly what the recorded transfers add up to. Each giver had received some before giving, back to a root of title.
 - Each transfer belongs to a document that names its giver, its receiver, its parcel and its right.
-- Which transfers a trace shows isn't proved, and its "making" and "leaving" can differ from the share after that document. See REVIEWS.md.
+- Each share that's worked out for a trace's "making" or "leaving" is that person's share after the whole document. Putting it on the right line is only tested. So are which transfers a trace shows, and that the order of signers or receivers changes no figure.
 
 **Signatures**
 - Every present share in what's being sold is found, once and for its holder, and no other share is.

@@ -1,4 +1,5 @@
 # Reviews
+Each review describes the program as it was then. The first one's three bugs and the second one's bugs 1 and 2 have since been dealt with, as README.md describes, and Receivers now refuses `(spouse)` after a comma. The second one's bug 3 and the other gaps still stand.
 
 ## 2027-01-09, after renaming was added
 I read the code and its claims, and ran the built program in a terminal. I tried:

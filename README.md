@@ -60,7 +60,7 @@ It also refuses a row that's the same as another in every field but the note, ig
 
 The mark `(spouse)` is only for signers, so the form refuses it anywhere in Receivers. It also refuses a usual ending after a comma, however its initials are spaced. Write `First Bank N. A.`, and not `First Bank, N. A.`
 
-An older file may still have such names. It opens as it always did, with "Tom (spouse)" or "N. A." as an owner, and nothing flags them. To mend the first, press `n` and rename `Tom (spouse)` to `Tom`. To mend the second, edit each row that has it and take out the comma. A stray `(spouse)` after a comma is mended by editing too. Until a row is mended, the form won't save any other change to it.
+An older file may still have such names. It opens as it always did, with "Tom (spouse)" or "N. A." as an owner, and nothing flags them. To mend the first, press `n` and rename `Tom (spouse)` to `Tom`. To mend the second, edit each row that has it and take out the comma. A stray `(spouse)` after a comma is mended by editing too. The form won't save any other change to a row while it has such an ending, or the mark in Receivers.
 
 A death is flagged as a break in the chain if no row, earlier or later, names that person as a receiver, and every list of signatures cites it at the top. That catches `T.J. Mercer` for `T. J. Mercer`, since names match only if they differ in nothing but case and extra spaces. It can't catch a misspelling that some row also has as a receiver: another person's name, such as `John Hale` for `John Hale Jr.`, or the same slip made twice.
 

@@ -127,3 +127,11 @@ test "a mistyped file or parcel is an error, and not a list with nobody on it" {
   Env.arguments = [file, "--signatures", "--parcel", parcel]
   expect main() == 1 and Stdout.out.is_empty() and Log.lines.any(line => line.contains(message))
 }
+
+test "--parcel and --rights are refused without --signatures" {
+  Fs.files["farm.json"] = copy hale_farm
+  (option, value) = each(("--parcel", "Farm"), ("--rights", "surface"))
+  Env.arguments = ["farm.json", option, value]
+  expect main() == 2 and Stdout.out.is_empty()
+  expect Log.lines.any(line => line.contains("--parcel and --rights go with --signatures"))
+}

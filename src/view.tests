@@ -1022,3 +1022,77 @@ test "a file with a spaced ending opens as it did, and editing the row mends it"
   expect desk.press("e{save}").contains("Leave out the comma before N. A.")
   expect desk.press("{erase}First Bank N. A.{save}").contains("Total 1: First Bank N. A. 1")
 }
+
+test "a row with several faults is refused for one at a time, in a fixed order" {
+  var desk = farm_desk("Ann")
+  _ = desk.press("aMay\r\r\rAnn\rBob and Cy, N. A., Tom (spouse)\rFarm\r\rall")
+  for (mend, field, reason) in [
+    ("", "receivers", "The mark (spouse) is only for signers."),
+    ("Bob and Cy, N. A.", "date", "Write the date as"),
+    ("1920", "reference", "Name the document"),
+    ("Book 4", "receivers", "\"Bob and Cy\" may be two people."),
+    ("Bob, Cy, N. A.", "receivers", "Leave out the comma before N. A."),
+  ] {
+    screen = desk.press(if mend == "" { save } else { "{erase}{mend}{save}" })
+    expect screen.contains(reason) and desk.session.focused_name() == field
+  }
+
+  expect saved_rows().size == 1
+}
+
+test "a repeat is refused as that, and not for a spaced ending that it has too" {
+  sale = Entry { ..farm_deed("1920", "Ann", "First Bank, N. A.", "1/2"), reference: "Book 4" }
+  var desk = farm_desk("Ann", [sale])
+  screen = desk.press(half_of_farm("1920", "Book 4", "First Bank, N. A.") + save)
+  expect screen.contains("a repeat of #2") and not screen.contains("Leave out the comma")
+  expect desk.session.focused_name() == "reference"
+}
+
+test "a rename refuses a slip in its own words" {
+  (new_name, reason) = each(
+    ("N. A.", "Leave out the comma before N. A."),
+    ("Bob and Cy", "\"Bob and Cy\" may be two people. Name one, and write & in a firm's name."),
+  )
+  var desk = farm_desk("Ann")
+  _ = desk.press(rename_keys("Ann", new_name))
+  expect desk.app.screen is :rename(form) and form.error == "Not renamed. New name: {reason}"
+}
+
+test "a rename to the same name is still a change" {
+  var desk = farm_desk("Ann")
+  _ = desk.press(rename_keys("Ann", "Ann"))
+  expect desk.press("u").contains("Took back renaming Ann to Ann.")
+}
+
+test "a date in the future is accepted, and its row takes effect last" {
+  var desk = farm_desk("Ann")
+  _ = desk.press(
+    farm_keys("2950", "Ann", "Bob") + save + half_of_farm("1960", "Book 7", "Cy") + save
+  )
+  expect saved_rows() == ["1900 Ann", "1960 Cy", "2950 Bob"]
+  expect desk.press("s").contains(
+    "Owners who must sign [ ] Bob Farm surface: 1/2 Farm minerals: 1/2 "
+      + "[ ] Cy Farm surface: 1/2 Farm minerals: 1/2 What the owners can convey"
+  )
+}
+
+test "p and P go around the parcels, and keep the right that m chose" {
+  var desk = desk_with([Entry { ..root("Ann"), parcels: "North, South, East" }])
+  for (keys, tract) in [
+    ("", "North surface"),
+    ("m", "North minerals"),
+    ("P", "East minerals"),
+    ("P", "South minerals"),
+    ("p", "East minerals"),
+  ] {
+    expect desk.press(keys).starts_with("Who Owns the Farm {tract}")
+  }
+}
+
+test "PgUp and PgDn move by ten rows, and stop at the first" {
+  (page_up, page_down) = ("\x1b[5~", "\x1b[6~")
+  var desk = desk_with([root("Ann")] + List.filled(24, deed("Ann", "Ann")))
+  for (keys, number) in [("", 25), (page_up, 15), (page_up, 5), (page_up, 1), (page_down, 11)] {
+    expect desk.press(keys).contains("#{number} ") and desk.app.row == number - 1
+  }
+}

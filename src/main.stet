@@ -6,13 +6,13 @@ import io
 import screen_io { ScreenIo }
 import system
 import terminal
-import unicode
 import extra/term_ui as ui
 import ./app { App }
 import ./case_file
 import ./document { Parcels, Rights }
 import ./report
 import ./signatures { Sale }
+import ./spelling
 import ./view
 
 // Follows the ownership of land through the deeds and inheritances in FILE.
@@ -62,8 +62,7 @@ fn print_signatures(app: App, options: Options) -> u8 {
 
   var names = List<Text>()
   for typed in options.parcels {
-    key = unicode.name_key(unicode.words(typed).join(" "))
-    name = app.title().parcels.first_where(parcel => unicode.name_key(parcel) == key)
+    name = spelling.find(typed, app.title().parcels)
       else return complain("no document names the parcel {typed}")
     names.push_unique(name)
   }

@@ -3,6 +3,7 @@ import unicode
 import ./document { Document }
 import ./entry { Entry }
 import ./slips
+import ./spelling
 import ./title { Title }
 import ./wording
 
@@ -41,10 +42,7 @@ pub fn Rename.of(name: Str, new_name: Str, title: Title) -> Rename {
 }
 
 // Returns their name as the table shows it.
-pub fn find_person(typed: Str, title: Title) -> Text? {
-  key = unicode.name_key(unicode.words(typed).join(" "))
-  title.people().first_where(known => unicode.name_key(known) == key)
-}
+pub fn find_person(typed: Str, title: Title) -> Text? { spelling.find(typed, title.people()) }
 
 // How many rows have it as a giver or a receiver.
 pub fn row_count(typed: Str, title: Title) -> Size {

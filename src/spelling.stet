@@ -50,6 +50,12 @@ spec fn are_same_receivers(a: Receivers, b: Receivers) -> Bool {
   }
 }
 
+// Finds a typed name among the `known` people or parcels, whatever its case and extra spaces.
+pub fn find(typed: Str, known: [Text]) -> Text? {
+  key = unicode.name_key(unicode.words(typed).join(" "))
+  known.first_where(name => unicode.name_key(name) == key)
+}
+
 pub fn use_first_spellings(edit documents: List<Document>) {
   claim are_respelled(old documents, documents)
 

@@ -3,6 +3,7 @@ import ./document { Date, Document }
 import ./entry { Entry, Problem }
 import ./findings { Finding }
 import ./renaming { Refusal, Rename }
+import ./repeats
 import ./slips
 import ./title { Title }
 import ./wording { row_number }
@@ -173,7 +174,7 @@ pub fn Casebook.renamed(self, rename: Rename) -> Casebook {
   prove are_dates_of(entries, @title.documents)
   prove have_ordered_dates(entries)
   changed = rearranged(entries)
-  if slips.new_repeat(@title.documents, changed.title.documents) is some((row, other)) {
+  if repeats.find_new(@title.documents, changed.title.documents) is some((row, other)) {
     fail Refusal {
       field: :new_name,
       message: "{row_number(row)} would be a repeat of {row_number(other)}, "

@@ -3,7 +3,8 @@
 import unicode
 import ./document { Document, Kind }
 import ./entry { Field, Problem, initial_suffixes, name_suffixes }
-import ./givers { Givers, spouse_mark }
+import ./givers { spouse_mark }
+import ./repeats
 import ./title { Title }
 import ./wording { row_number }
 
@@ -59,43 +60,9 @@ fn check_no_new_and(name: Str, field: Field, kind: Kind, saved: Title) {
 }
 
 fn check_not_repeated(typed: Document, replacing: Size?, saved: Title) {
-  key = key_of(typed)
-  for row, other in saved.documents {
-    if replacing != row and other.date == typed.date and key_of(other) == key {
-      fail Problem {
-        field: :reference,
-        message: "This is a repeat of {row_number(row)}, in every field but the note.",
-      }
-    }
+  row = repeats.find(typed, replacing, saved.documents) else return
+  fail Problem {
+    field: :reference,
+    message: "This is a repeat of {row_number(row)}, in every field but the note.",
   }
-}
-
-// A row and an earlier one that it repeats `after` a change to them all, but didn't `before`.
-pub fn new_repeat(before: [Document], after: [Document]) -> (Size, Size)? {
-  (old_keys, keys) = (before.map(one => key_of(one)), after.map(one => key_of(one)))
-  for row, document in after {
-    for other in 0..row {
-      if after[other].date != document.date { continue }
-      if keys[other] == keys[row] and old_keys[other] != old_keys[row] { return (row, other) }
-    }
-  }
-
-  none
-}
-
-// Who gives by a document, in any order, and what else it says, apart from its note and its case.
-// Reading it took out any extra spaces, and whatever was left in the fields that the form hides.
-fn key_of(take document: Document) -> (Set<Text>, Document) {
-  givers = Set.of(document.givers.names().map(name => unicode.name_key(name)))
-  document.givers = Givers.one("")
-  document.note = ""
-  document.reference = unicode.name_key(document.reference)
-  if edit document.grant is some(grant) {
-    for at, name in grant.receivers.names() { grant.receivers.rename(at, unicode.name_key(name)) }
-    if edit grant.parcels is :named(names) {
-      for edit name in names { name = unicode.name_key(name) }
-    }
-  }
-
-  (givers, document)
 }

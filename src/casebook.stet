@@ -121,11 +121,7 @@ pub fn Casebook.with_entry(self, typed: Entry, replacing: Size?) -> (Casebook, S
       }
   }
 
-  // This comes first, since reading would find some other fault in "Tom 1/3 (spouse)".
-  if typed.kind is not :death { slips.check_unmarked(typed.receivers, :receivers) }
-  document = typed.read()
-  slips.check(document, replacing, @title)
-
+  document = slips.read_row(typed, replacing, @title)
   var entries = @entries, others = copy @title.documents
   if replacing is some(row) {
     _ = entries.remove(row)

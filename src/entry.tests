@@ -56,8 +56,7 @@ test "a refusal says what's wrong with the portions" {
     ("Bob 2/3, Cy 2/3, Di", "The portions total 4/3, and have to total 1."),
     ("Bob 1/1, Cy", "That leaves nothing for Cy."),
   )
-  expect read_receivers(receivers) fails Problem { field: :receivers, message: said }
-    and said == message
+  expect portions(receivers) fails Problem { field: :receivers, message: said } and said == message
 }
 
 test "a share is all, a fraction, or a fraction of a fraction" {
@@ -151,7 +150,7 @@ test "however a fraction is written in figures, it's read exactly or refused" (
 
 test "a percentage or a decimal is refused" (number: u16) {
   for portion in ["{number}%", "{number} %", "0.{number}", "0,{number}", "1,{number} %"] {
-    expect read_receivers("Mary {portion}, Ann") fails Problem { field: :receivers, .. }
+    expect portions("Mary {portion}, Ann") fails Problem { field: :receivers, .. }
   }
 }
 

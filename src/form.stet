@@ -3,8 +3,8 @@ import unicode
 import ./casebook { Casebook }
 import ./document { Kind }
 import ./entry { Entry, Field }
+import ./names
 import ./report { Line }
-import ./slips
 import ./title { Title }
 
 // `replacing` is the row that's being edited, or none for a new one. `preview` is for `previewed`,
@@ -65,7 +65,7 @@ pub fn Form.suggestions(self, field: Field, title: Title) -> List<Text> {
 
 // An older file may have names with the mark of a spouse, which can't be a receiver or a new name.
 pub fn unmarked_people(title: Title) -> List<Text> {
-  title.people().filter(name => not slips.has_mark(name))
+  title.people().filter(name => not names.has_mark(name))
 }
 
 // Those of the `known` names that start as `typed` does, the last first.

@@ -22,20 +22,8 @@ pub fn Rename.of(name: Str, new_name: Str, title: Title) -> Rename {
   from = find_person(name, title)
     else fail Refusal { field: :old_name, message: "No row has it as a giver or a receiver." }
 
-  to = {
-    slips.check_unmarked(new_name, :giver)
-    person = entry.read_person(new_name)
-    slips.check_not_ending(person, :giver)
-    person
-  } catch problem {
-    fail Refusal { field: :new_name, message: problem.message }
-  }
-
-  if slips.may_be_two_people(to, title) {
-    fail Refusal {
-      field: :new_name,
-      message: "\"{to}\" may be two people. Name one, and write & in a firm's name.",
-    }
+  to = slips.read_new_name(new_name, title) catch mistake {
+    fail Refusal { field: :new_name, message: mistake.message }
   }
 
   Rename { from, to }

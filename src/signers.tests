@@ -3,20 +3,8 @@ import random
 import ./casebook { Casebook }
 import ./claimants
 import ./entry { Entry, Problem }
-import ./helpers
+import ./helpers { death, deed, of_whole, root }
 import ./model { Event, Events, Model, Person, Warning }
-
-fn root(receivers: Str, parcels: Str = "Farm") -> Entry {
-  Entry { ..helpers.root(receivers), parcels }
-}
-
-fn deed(giver: Str, receivers: Str, date: Str = "1950") -> Entry {
-  Entry { ..helpers.deed(giver, receivers), date, parcels: "Farm" }
-}
-
-fn death(giver: Str, date: Str = "1920") -> Entry { Entry { ..helpers.death(giver), date } }
-
-fn of_the_whole(entry: Entry) -> Entry { Entry { ..entry, basis: :whole } }
 
 // The shares and claims are those in one chain, and the flags are those in any.
 data Outcome { shares: Text, claims: Text = "", flags: List<Text> = [] }
@@ -36,14 +24,14 @@ fn outcome(entries: [Entry], chain_index: Size = 0) -> Outcome {
 }
 
 test "four heirs give the whole together" {
-  entries = [root("Ann, Bob, Cy, Dee"), of_the_whole(deed("Ann, Bob, Cy, Dee", "Eve"))]
+  entries = [root("Ann, Bob, Cy, Dee"), of_whole(deed("Ann, Bob, Cy, Dee", "Eve"))]
   expect outcome(entries, each(0, 1)) == Outcome { shares: "Eve 1" }
 }
 
 test "a deed of the whole that an heir never signed is flagged once" {
   (start, sale) = (root("Ann, Bob, Cy, Dee"), deed("Ann, Bob, Cy", "Eve"))
   expect outcome([start, sale]) == Outcome { shares: "Dee 1/4, Eve 3/4" }
-  expect outcome([start, of_the_whole(sale)]) == Outcome {
+  expect outcome([start, of_whole(sale)]) == Outcome {
     shares: "Dee 1/4, Eve 3/4",
     claims: "Eve #2",
     flags: [
@@ -54,9 +42,9 @@ test "a deed of the whole that an heir never signed is flagged once" {
 
 test "half of the whole is given once, and half of their share is half of the pool" {
   start = root("Ann 1/2, Bob 1/4, Cy")
-  lease = Entry { ..deed("Ann, Bob", "Oil Co"), rights: :minerals, share: "1/2" }
+  lease = deed("Ann, Bob", "Oil Co", rights: :minerals, share: "1/2")
   (sale, shares) = each(
-    (of_the_whole(lease), "Ann 1/6, Bob 1/12, Cy 1/4, Oil Co 1/2"),
+    (of_whole(lease), "Ann 1/6, Bob 1/12, Cy 1/4, Oil Co 1/2"),
     (lease, "Ann 1/4, Bob 1/8, Cy 1/4, Oil Co 3/8"),
   )
   expect outcome([start, sale], 1) == Outcome { shares }
@@ -64,7 +52,7 @@ test "half of the whole is given once, and half of their share is half of the po
 }
 
 test "a signer may be a receiver, and the same signers in another order make a repeat" {
-  sale = Entry { ..deed(each("Ann, Bob", "Bob, Ann"), "Bob, Eve"), share: "1/2" }
+  sale = deed(each("Ann, Bob", "Bob, Ann"), "Bob, Eve", share: "1/2")
   entries = [root("Ann 1/2, Bob 1/4, Cy"), sale]
   expect outcome(entries) == Outcome { shares: "Ann 1/4, Bob 5/16, Cy 1/4, Eve 3/16" }
 
@@ -78,9 +66,9 @@ test "a signer may be a receiver, and the same signers in another order make a r
 }
 
 test "a signer who had died gives nothing, and the others' shares pass" {
-  (start, sale) = (root("Ann, Bob, Cy"), deed("Ann, Bob, Cy", "Eve"))
+  (start, sale) = (root("Ann, Bob, Cy"), deed("Ann, Bob, Cy", "Eve", "1950"))
   expect outcome([start, death("Cy", "1960"), sale]) == Outcome { shares: "Eve 1" }
-  expect outcome([start, death("Cy"), sale]) == Outcome {
+  expect outcome([start, death("Cy", "1920"), sale]) == Outcome {
     shares: "Estate of Cy 1/3, Eve 2/3",
     claims: "Eve #3",
     flags: [
@@ -110,14 +98,14 @@ test "a short pool is sold twice only if some of it went to someone who didn't s
     ("Max", "Sold twice: this deed gives the whole, but its signers held only 1/2 after #2."),
     ("Bob", "More than held: this deed gives the whole, but its signers held only 2/3."),
   )
-  earlier = Entry { ..deed("Ann", buyer, "1920"), share: "1/2" }
-  expect outcome([root("Ann, Bob, Cy"), earlier, of_the_whole(deed("Ann, Bob", "Eve"))]).flags
+  earlier = deed("Ann", buyer, share: "1/2")
+  expect outcome([root("Ann, Bob, Cy"), earlier, of_whole(deed("Ann, Bob", "Eve"))]).flags
     == ["#3 {reason} Only that passes."]
 }
 
 test "the pool's flag doesn't cite an earlier sale to a signer who has since died" {
-  earlier = Entry { ..deed("Ann", "Bob", "1910"), share: "1/2" }
-  entries = [root("Ann"), earlier, death("Bob"), of_the_whole(deed("Ann, Bob", "Eve"))]
+  earlier = deed("Ann", "Bob", share: "1/2")
+  entries = [root("Ann"), earlier, death("Bob"), of_whole(deed("Ann, Bob", "Eve"))]
   expect outcome(entries).flags.has(
     "#4 More than held: this deed gives the whole, but its living signers held only 1/2. "
       + "Only that passes."
@@ -125,7 +113,7 @@ test "the pool's flag doesn't cite an earlier sale to a signer who has since die
 }
 
 test "each signer's claim follows the deed, and leaves them if it gives all" {
-  (start, stray) = (root("Ann, Bob, Cy"), deed("Zed", "Ann", "1920"))
+  (start, stray) = (root("Ann, Bob, Cy"), deed("Zed", "Ann"))
   sale = deed(each("Ann, Bob, Cy", "Cy, Bob, Ann"), "Eve")
   expect outcome([start, stray, sale]) == Outcome {
     shares: "Eve 1",
@@ -135,19 +123,19 @@ test "each signer's claim follows the deed, and leaves them if it gives all" {
 
   expect outcome([start, stray, Entry { ..sale, share: "1/2" }]).claims == "Ann #2, Eve #2"
   expect outcome([start, stray, Entry { ..sale, receivers: "Bob" }]).claims == "Bob #2"
-  expect outcome([start, stray, death("Ann", "1930"), sale]).claims == "Ann #2, Eve #4"
+  expect outcome([start, stray, death("Ann"), sale]).claims == "Ann #2, Eve #4"
 }
 
 fn three_parcels() -> List<Entry> {
-  [root("Ann", "North"), root("Bob", "South"), root("Cy", "East")]
+  [root("Ann", parcels: "North"), root("Bob", parcels: "South"), root("Cy", parcels: "East")]
 }
 
 test "the owners of different parcels sign one deed" {
-  sale = Entry { ..deed("Ann, Bob", "Eve"), parcels: "all" }
+  sale = deed("Ann, Bob", "Eve", parcels: "all")
   (last, is_flagged) = each(
-    (of_the_whole(Entry { ..sale, parcels: "North, South" }), false),
+    (of_whole(Entry { ..sale, parcels: "North, South" }), false),
     (sale, false),
-    (of_the_whole(sale), true),
+    (of_whole(sale), true),
   )
   flag = "#4 Break in the chain: this deed gives the whole, but its signers held nothing. Nothing passes."
   (entries, index) = (three_parcels() + [last], each(0..6))
@@ -159,7 +147,7 @@ test "the owners of different parcels sign one deed" {
 }
 
 test "in a deed of their share of all parcels, a dead signer is flagged just where the estate holds" {
-  entries = three_parcels() + [death("Bob"), Entry { ..deed("Ann, Bob", "Eve"), parcels: "all" }]
+  entries = three_parcels() + [death("Bob"), deed("Ann, Bob", "Eve", parcels: "all")]
   expect [0, 2, 4].map(index => outcome(entries, index).claims) == ["", "Eve #5", ""]
 }
 
@@ -179,8 +167,8 @@ test "a signer who holds nothing is flagged, unless they're a spouse or the pool
 
 test "a signer who had already sold is flagged, unless the buyer signs and the pool is the whole" {
   (start, sale) = (root("Ann, Bob, Cy"), deed("Ann, Bob, Cy", "Eve"))
-  expect outcome([start, deed("Ann", "Bob", "1920"), sale]) == Outcome { shares: "Eve 1" }
-  expect outcome([start, deed("Ann", "Max", "1920"), sale]) == Outcome {
+  expect outcome([start, deed("Ann", "Bob"), sale]) == Outcome { shares: "Eve 1" }
+  expect outcome([start, deed("Ann", "Max"), sale]) == Outcome {
     shares: "Max 1/3, Eve 2/3",
     claims: "Eve #3",
     flags: ["#3 Sold twice: Ann had nothing left after #2. Ann gives nothing."],
@@ -194,7 +182,7 @@ test "the mark doesn't excuse a spouse who had died" {
 }
 
 test "a name that may be a misspelling is flagged in each parcel where the pool isn't the whole" {
-  entries = three_parcels() + [Entry { ..deed("Ann, Bob, Sy", "Eve"), parcels: "all" }]
+  entries = three_parcels() + [deed("Ann, Bob, Sy", "Eve", parcels: "all")]
   expect [0, 2, 4].map(index => outcome(entries, index).claims) == ["", "", "Eve #4"]
 }
 
@@ -206,19 +194,19 @@ test "a saved name that ends like the mark is still a lone giver's name" {
 // What's said of the last row, in the surface.
 fn said(entries: [Entry]) -> List<Text> {
   lines(helpers.examined(entries), entries.size - 1).filter_map(line => {
-    line.text.strip_prefix("Farm surface").map(rest => Text(rest))
+    line.text.strip_prefix("North surface").map(rest => Text(rest))
   })
 }
 
 test "what a signer is said to give counts the part that comes back to them" {
-  sale = Entry { ..deed("Ann, Tom (spouse), Bob", "Bob, Eve"), share: "1/2" }
+  sale = deed("Ann, Tom (spouse), Bob", "Bob, Eve", share: "1/2")
   expect said([root("Ann 1/2, Bob 1/4, Cy"), sale])
     == [": Ann gives 1/4, Tom gives nothing, Bob gives 1/8; Bob gets 3/16, Eve gets 3/16"]
 }
 
 test "a short deed lacked everyone who held the rest just before it, even a dead signer's estate" {
-  start = Entry { ..root("Ann, Bob, Cy, Dee"), share: "4/5" }
-  expect said([start, death("Cy"), of_the_whole(deed("Ann, Bob, Cy", "Dee"))]) == [
+  start = root("Ann, Bob, Cy, Dee", share: "4/5")
+  expect said([start, death("Cy"), of_whole(deed("Ann, Bob, Cy", "Dee"))]) == [
     ": Ann gives 1/5, Bob gives 1/5, Cy gives nothing; Dee gets 2/5",
     ", signatures lacking: no root of title accounted for 1/5, unresolved; "
       + "Estate of Cy held 1/5, unresolved; Dee held 1/5 and didn't sign",
@@ -231,9 +219,9 @@ test "signatures are lacking just where a deed of several signers is flagged for
     == [", signatures lacking: Ann held 1/2 and didn't sign; Bob held 1/2 and didn't sign"]
   expect said([start, deed("Ann, Cy", "Eve")])
     == [": Ann gives 1/2, Cy gives nothing; Eve gets 1/2"]
-  expect said([start, Entry { ..deed("Ann, Bob", "Eve"), share: "5/4" }])
+  expect said([start, deed("Ann, Bob", "Eve", share: "5/4")])
     == [": Ann gives 1/2, Bob gives 1/2; Eve gets 1"]
-  expect said([start, of_the_whole(deed("Ann", "Eve"))]) == []
+  expect said([start, of_whole(deed("Ann", "Eve"))]) == []
 }
 
 // A generated history, in which roots and inheritances become deeds too.

@@ -1,7 +1,8 @@
 import system { FakeDisk }
 import ./case_file
+import ./document { Kind }
 import ./entry { Entry }
-import ./helpers { death, deed, hale_farm, root }
+import ./helpers { death, deed, hale_farm, of_whole, root, will }
 
 with Fs, Disk, FileInfo, FileControl = FakeDisk.new()
 
@@ -14,11 +15,37 @@ const save = "\x13"
 const erase = "\x15"
 const home = "\x1b[H"
 const end = "\x1b[F"
+const page_up = "\x1b[5~"
+const page_down = "\x1b[6~"
+
+// Opens the form and types a row. It stops in the field before Note, and doesn't save.
+fn fill_keys(row: Entry) -> Text {
+  // Which kind the form starts with depends on the table, so this goes back to the first.
+  kind = left.repeat(Kind.all.size) + right.repeat(Int(row.kind))
+  var fields: List<Text> = [row.date, kind, row.reference, row.giver]
+  if row.kind is not :death {
+    fields += [row.receivers, row.parcels, right.repeat(Int(row.rights)), row.share]
+  }
+
+  if row.kind is :deed | :inheritance { fields.push(right.repeat(Int(row.basis))) }
+  "a" + fields.join("\r")
+}
+
+fn add_keys(row: Entry) -> Text { fill_keys(row) + save }
+
+fn rename_keys(name: Str, new_name: Str) -> Text { "n{erase}{name}\r{new_name}{save}" }
+
+// A root of title that's older than any other row in these tests.
+const patent = Entry { ..root("Ann, Bob", "1871"), reference: "Patent 1" }
+
+// A screen that shows a whole trace or list of signatures for a few rows.
+const roomy: (Int, Int) = (100, 40)
 
 // The program on a screen, with no terminal.
 data Desk { app: App, session: ui.Session }
 
-fn empty_desk(size: (Int, Int) = (80, 24)) -> Desk {
+// The table is empty unless the file has been written.
+fn open_desk(size: (Int, Int) = (80, 24)) -> Desk {
   app = App.open("farm.json") catch e { panic("{e.message}") }
   var desk = Desk { app, session: ui.Session.new(size) }
   _ = desk.press("")
@@ -27,7 +54,13 @@ fn empty_desk(size: (Int, Int) = (80, 24)) -> Desk {
 
 fn hale_desk(size: (Int, Int) = (80, 24)) -> Desk {
   Fs.files["farm.json"] = copy hale_farm
-  empty_desk(size)
+  open_desk(size)
+}
+
+fn desk_with(entries: [Entry], size: (Int, Int) = (80, 24)) -> Desk {
+  var file = case_file.open("farm.json").0
+  file.save(entries)
+  open_desk(size)
 }
 
 // Returns what's on the screen afterward, without borders, and with one space between words.
@@ -38,8 +71,16 @@ fn Desk.press(edit self, keys: Str) -> Text {
   frame.text().replace("│", " ").replace("┃", " ").words().list().join(" ")
 }
 
+fn saved_entries() -> List<Entry> {
+  case_file.open("farm.json").1.entries catch e { panic("{e.message}") }
+}
+
+fn saved_rows() -> List<Text> {
+  saved_entries().map(entry => "{entry.date} {entry.receivers}")
+}
+
 test "a new file starts with an empty table" {
-  var desk = empty_desk()
+  var desk = open_desk()
   expect desk.press("{up}{right}pm").contains("No documents yet.")
 }
 
@@ -94,8 +135,8 @@ test "the list of flags leads to the row and the chain" {
 }
 
 test "an empty list of flags says so, and Enter does nothing there" {
-  var desk = empty_desk()
-  expect desk.press("{add_root}f\r").contains("Nothing is flagged")
+  var desk = open_desk()
+  expect desk.press(add_keys(patent) + "f\r").contains("Nothing is flagged")
 }
 
 test "a row can be read in full on a page of its own" {
@@ -105,29 +146,17 @@ test "a row can be read in full on a page of its own" {
   expect desk.press(escape).contains("Giver")
 }
 
-// The keys that add a root of title, which is the first row's kind, giving half each to Ann and
-// Bob.
-const add_root = "a1871\r\rPatent 1\rThe State\rAnn, Bob\rNorth\r\rall\r\r"
-
-// The keys that fill in a deed of half of the giver's share, as far as the choice of what it's of.
-fn half_deed(date: Str, giver: Str, receiver: Str) -> Text {
-  "a{date}\r\rBook 2\r{giver}\r{receiver}\rNorth\r\r1/2\r"
-}
-
-fn saved_rows() -> List<Text> {
-  (_, casebook) = case_file.open("farm.json") catch e { panic("{e.message}") }
-  casebook.entries.map(entry => "{entry.date} {entry.receivers}")
-}
-
 test "a row is typed, saved and shown" {
-  var desk = empty_desk()
-  expect desk.press(add_root).contains("North surface. Total 1: Ann 1/2, Bob 1/2")
+  var desk = open_desk()
+
+  // Enter goes on to Note, and there it saves.
+  expect desk.press(fill_keys(patent) + "\r\r").contains("North surface. Total 1: Ann 1/2, Bob 1/2")
   expect saved_rows() == ["1871 Ann, Bob"]
 }
 
 test "the form shows how half of a share differs from half of the whole" {
-  var desk = empty_desk()
-  typed = desk.press(add_root + half_deed("1900", "ann", "Cy"))
+  var desk = open_desk()
+  typed = desk.press(add_keys(patent) + fill_keys(deed("ann", "Cy", "1900", share: "1/2")))
   expect typed.contains("North surface: Cy gets 1/4, and Ann keeps 1/4")
   expect typed.contains("New to the table: Cy North")
   expect desk.press(right).contains("North surface: Cy gets 1/2, and Ann keeps 0")
@@ -135,22 +164,25 @@ test "the form shows how half of a share differs from half of the whole" {
 }
 
 test "saving too soon goes to the field that's wrong" {
-  var desk = empty_desk()
+  var desk = open_desk()
   expect desk.press("a1871{save}").contains("Name the document")
   expect desk.session.focused_name() == "reference" and saved_rows() == []
 }
 
 test "an earlier document that's found later takes its place, and mends the chain" {
-  var desk = empty_desk()
-  expect desk.press(add_root + half_deed("1950", "Cy", "Di") + save).contains("1 flag")
-  expect not desk.press(half_deed("1900", "Ann", "Cy") + save).contains("1 flag")
+  var desk = open_desk()
+  expect desk.press(add_keys(patent) + add_keys(deed("Cy", "Di", "1950", share: "1/2")))
+    .contains("1 flag")
+  expect not desk.press(add_keys(deed("Ann", "Cy", "1900", share: "1/2"))).contains("1 flag")
   expect saved_rows() == ["1871 Ann, Bob", "1900 Cy", "1950 Di"] and desk.app.row == 1
 }
 
 test "an edited row keeps its place among those of its date, or moves to a new date" {
-  var desk = empty_desk()
+  var desk = open_desk()
   _ = desk.press(
-    add_root + half_deed("1900", "Ann", "Cy") + save + half_deed("1900", "Ann", "Di") + save
+    add_keys(patent)
+      + add_keys(deed("Ann", "Cy", "1900", share: "1/2"))
+      + add_keys(deed("Ann", "Di", "1900", share: "1/2"))
   )
   _ = desk.press("{up}e{down.repeat(4)}{erase}Ed{save}")
   expect saved_rows() == ["1871 Ann, Bob", "1900 Ed", "1900 Di"]
@@ -159,16 +191,16 @@ test "an edited row keeps its place among those of its date, or moves to a new d
 }
 
 test "a row that can't be saved stays in the form" {
-  var desk = empty_desk()
+  var desk = open_desk()
   Fs.free_bytes = 0
-  expect desk.press(add_root).contains("Not saved:") and desk.app.row_count() == 0
+  expect desk.press(fill_keys(patent) + "\r\r").contains("Not saved:") and desk.app.row_count() == 0
   Fs.free_bytes = 1_000_000
   expect desk.press(save).contains("Ann 1/2, Bob 1/2") and saved_rows().size == 1
 }
 
 test "a row is deleted only after y, and u brings it back" {
-  var desk = empty_desk()
-  expect desk.press("{add_root}d").contains("Delete #1 Root of title, 1871, Patent 1?")
+  var desk = open_desk()
+  expect desk.press(add_keys(patent) + "d").contains("Delete #1 Root of title, 1871, Patent 1?")
   expect desk.press("n").contains("Ann 1/2") and saved_rows().size == 1
   expect desk.press("dy").contains("No documents yet.") and saved_rows() == []
   expect desk.press("u").contains("Ann 1/2") and saved_rows() == ["1871 Ann, Bob"]
@@ -177,21 +209,21 @@ test "a row is deleted only after y, and u brings it back" {
 }
 
 test "rows of one date can change places, and no others can" {
-  var desk = empty_desk()
-  _ = desk.press(add_root + half_deed("1900", "Cy", "Di") + save)
-  expect desk.press(half_deed("1900", "Ann", "Cy") + save).contains("1 flag")
+  var desk = open_desk()
+  _ = desk.press(add_keys(patent) + add_keys(deed("Cy", "Di", "1900", share: "1/2")))
+  expect desk.press(add_keys(deed("Ann", "Cy", "1900", share: "1/2"))).contains("1 flag")
   expect not desk.press("[").contains("1 flag")
   expect desk.press("[").contains("same date")
   expect saved_rows() == ["1871 Ann, Bob", "1900 Cy", "1900 Di"]
 }
 
 test "two examiners don't overwrite each other's rows" {
-  var first = empty_desk()
-  _ = first.press("{add_root}dyu")
-  var second = empty_desk()
-  _ = second.press(half_deed("1900", "Ann", "Cy") + save)
+  var first = open_desk()
+  _ = first.press(add_keys(patent) + "dyu")
+  var second = open_desk()
+  _ = second.press(add_keys(deed("Ann", "Cy", "1900", share: "1/2")))
 
-  for keys in ["u", "U", "dy", half_deed("1910", "Bob", "Di") + save] {
+  for keys in ["u", "U", "dy", add_keys(deed("Bob", "Di", "1910", share: "1/2"))] {
     expect first.press(keys).contains("something else changed the file")
   }
 
@@ -200,7 +232,7 @@ test "two examiners don't overwrite each other's rows" {
   _ = first.press(escape)
   expect first.press("ru").contains("nothing to undo")
   expect first.press("U").contains("nothing to put back")
-  _ = first.press(half_deed("1910", "Bob", "Di") + save)
+  _ = first.press(add_keys(deed("Bob", "Di", "1910", share: "1/2")))
   expect saved_rows() == ["1871 Ann, Bob", "1900 Cy", "1910 Di"]
 }
 
@@ -210,7 +242,7 @@ test "whatever keys are pressed, the table is what the file holds" (choices: Lis
     events = desk.session.active_events()
     desk.session.send_event(events[choice % events.size])
     _ = desk.press("")
-    expect desk.app.casebook.entries == case_file.open("farm.json").1.entries
+    expect desk.app.casebook.entries == saved_entries()
   }
 }
 
@@ -239,27 +271,29 @@ test "Ctrl-N finishes a name that's already in the table" {
 }
 
 test "the help fits on the smallest usual screen" {
-  var desk = empty_desk()
+  var desk = open_desk()
   page = desk.press("?")
   expect page.contains("choose a document") and page.contains("more holders are off the screen")
 }
 
 test "a new row's receiver is selected, and the trace says how short the deed fell" {
   var desk = hale_desk((80, 60))
-  page = desk.press("a2020\r\rBook 9\rBen Hale\rZoë\rHome Place\r\r1/2\r{right}{save}t")
+  page = desk.press(
+    add_keys(of_whole(deed("Ben Hale", "Zoë", "2020", parcels: "Home Place", share: "1/2"))) + "t"
+  )
   expect page.contains("Zoë holds 2/9 of the whole.")
   expect page.contains("! It gives 1/2 of the whole, but only 2/9 was there to give.")
 }
 
 test "a fraction that's too long for its column is never shown in part" {
-  var desk = empty_desk((120, 24))
-  screen = desk.press("a1871\r\rPatent 1\rThe State\rAnn\rNorth\r\r1/1234567890123456789{save}")
+  var desk = open_desk((120, 24))
+  screen = desk.press(add_keys(root("Ann", share: "1/1234567890123456789")))
   expect screen.contains("(long) (long)") and screen.contains("Ann 1/1234567890123456789")
 }
 
 test "a narrow screen doesn't cut the end off a share" {
-  var desk = empty_desk((40, 24))
-  _ = desk.press("a1871\r\rPatent 1\rThe State\rConsolidated-Petroleum\rNorth\r\r1/16{save}")
+  var desk = open_desk((40, 24))
+  _ = desk.press(add_keys(root("Consolidated-Petroleum", share: "1/16")))
   expect desk.press("").contains("… 1/16 ╭")
 }
 
@@ -269,17 +303,17 @@ test "a short screen leaves half of its rows for the table" {
 }
 
 test "a death is typed without receivers, and an inheritance then resolves the share" {
-  var desk = empty_desk()
-  form = desk.press("{add_root}a1900\r{right}{right}\rObituary\rAnn\r")
+  var desk = open_desk()
+  form = desk.press(add_keys(patent) + fill_keys(death("Ann")) + "\r")
   expect not form.contains("Receivers") and form.contains("Never passed on: Ann has died")
   expect desk.press("\r").contains("with 1/2 unresolved: Estate of Ann 1/2")
-  screen = desk.press("a1900\r{right}\rProbate 4\rAnn\rCy 2/3, Di\rall\r\rall{save}")
+  screen = desk.press(add_keys(will("Ann", "Cy 2/3, Di")))
   expect screen.contains("Total 1: Bob 1/2, Cy 1/3, Di 1/6") and not screen.contains("1 flag")
 }
 
 test "a table that names no parcel yet still takes every key" {
-  var desk = empty_desk()
-  expect desk.press("a1900\r{left}\rObituary\rAnn{save}{right}pmtv").contains("Ann died.")
+  var desk = open_desk()
+  expect desk.press(add_keys(death("Ann")) + "{right}pmtv").contains("Ann died.")
   expect desk.press("qf").contains("no document gives Ann anything")
   expect desk.press("\rsp").contains("No document names a parcel yet.")
 }
@@ -323,14 +357,16 @@ test "wherever putting a removed file back fails, the rows are kept and r tries 
 }
 
 test "r doesn't create the file of a new table" {
-  var desk = empty_desk()
+  var desk = open_desk()
   expect desk.press("r").contains("no file to read yet") and not Fs.files.has("farm.json")
 }
 
 test "wherever a save fails, the table is what the file holds, or else says to read it again" {
-  var desk = empty_desk()
+  var desk = open_desk()
   _ = desk.press(
-    add_root + half_deed("1900", "Ann", "Cy") + save + half_deed("1900", "Ann", "Di") + save
+    add_keys(patent)
+      + add_keys(deed("Ann", "Cy", "1900", share: "1/2"))
+      + add_keys(deed("Ann", "Di", "1900", share: "1/2"))
   )
   _ = desk.press("dyu")
   before = copy desk.app.casebook.entries
@@ -339,7 +375,7 @@ test "wherever a save fails, the table is what the file holds, or else says to r
     "[",
     "u",
     "U",
-    half_deed("1910", "Bob", "Ed") + save,
+    add_keys(deed("Bob", "Ed", "1910", share: "1/2")),
     "e{erase}1901{save}",
     rename_keys("Ann", "Nan"),
   )
@@ -347,7 +383,7 @@ test "wherever a save fails, the table is what the file holds, or else says to r
   screen = desk.press(keys)
   Fs.failing_changes = []
 
-  in_file = case_file.open("farm.json").1.entries
+  in_file = saved_entries()
   if screen.contains("The file may have this change") {
     expect desk.app.casebook.entries == before and in_file != before
     _ = desk.press(escape)
@@ -365,8 +401,8 @@ test "a share is traced as it stood after the selected row" {
 }
 
 test "a row shows each of its flags" {
-  var desk = empty_desk((120, 40))
-  _ = desk.press("a1871\r\rPatent 1\rThe State\rAnn\rNorth\r{right}\r1/2{save}")
+  var desk = open_desk((120, 40))
+  _ = desk.press(add_keys(Entry { ..root("Ann", share: "1/2"), rights: :surface }))
   screen = desk.press("v")
   expect screen.contains(
     "! North surface. No root of title: no root accounts for 1/2 of the whole."
@@ -374,15 +410,12 @@ test "a row shows each of its flags" {
   expect screen.contains("! North minerals. No root of title: no root accounts for the whole.")
 }
 
-// The keys that add a root of title of 1900, for all of Farm.
-fn farm_root(receivers: Str) -> Text {
-  "a1900\r\rPatent 1\rThe State\r{receivers}\rFarm\r\rall{save}"
-}
-
 test "a death under a misspelled name is flagged and cited until it's mended" {
-  var desk = empty_desk((120, 30))
-  screen =
-    desk.press(farm_root("T. J. Mercer") + "a1950\r{right}{right}\rObituary\rT.J. Mercer{save}")
+  var desk = open_desk((120, 30))
+  screen = desk.press(
+    add_keys(root("T. J. Mercer"))
+      + add_keys(Entry { ..death("T.J. Mercer", "1950"), reference: "Obituary" })
+  )
   expect screen.contains("1 flag ") and screen.contains("!2 1950 Death")
   expect screen.contains("Total 1: T. J. Mercer 1")
   expect desk.press("f").contains(
@@ -408,8 +441,8 @@ test "a death under a misspelled name is flagged and cited until it's mended" {
 }
 
 test "a death is flagged and cited even if it's the only row" {
-  var desk = empty_desk()
-  screen = desk.press("a1900\r{left}\rObituary\rZed{save}")
+  var desk = open_desk()
+  screen = desk.press(add_keys(death("Zed")))
   expect screen.contains("1 flag ") and screen.contains("Zed died. ! Break in the chain")
   expect desk.press("f").contains("no document gives Zed anything")
   expect desk.press("\r").contains("!1 1900 Death") and desk.app.screen is :table
@@ -417,8 +450,8 @@ test "a death is flagged and cited even if it's the only row" {
 }
 
 test "the form refuses receivers that are joined by and" {
-  var desk = empty_desk()
-  screen = desk.press(farm_root(each("Ann, Bob and Cy", "Ann AND Bob", "Ann, Bob, and Cy")))
+  var desk = open_desk()
+  screen = desk.press(add_keys(root(each("Ann, Bob and Cy", "Ann AND Bob", "Ann, Bob, and Cy"))))
   expect screen.contains("Not saved") and not Fs.files.has("farm.json")
   expect screen.contains("Put commas between receivers, and write & in a firm's name.")
   expect desk.session.focused_name() == "receivers"
@@ -429,58 +462,45 @@ test "commas part receivers, and & doesn't" {
     ("Ann, Bob, Cy", "Ann 1/3, Bob 1/3, Cy 1/3"),
     ("Sandy Anderson, Farmers Bank & Trust", "Sandy Anderson 1/2, Farmers Bank & Trust 1/2"),
   )
-  var desk = empty_desk()
-  expect desk.press(farm_root(receivers)).contains("Total 1: {shares}")
-}
-
-fn desk_with(entries: [Entry], size: (Int, Int) = (80, 24)) -> Desk {
-  var file = case_file.open("farm.json").0
-  file.save(entries)
-  empty_desk(size)
+  var desk = open_desk()
+  expect desk.press(add_keys(root(receivers))).contains("Total 1: {shares}")
 }
 
 test "a saved name with and in it still opens, and can be used in the form" {
-  var desk = desk_with([Entry { ..root("Farmers Bank and Trust"), parcels: "Farm" }])
+  var desk = desk_with([root("Farmers Bank and Trust")])
   expect desk.press("").contains("Total 1: Farmers Bank and Trust 1")
-  screen = desk.press("a1920\r\rBook 4\rFarmers Bank and Trust\rAnn\rFarm\r\rall{save}")
+  screen = desk.press(add_keys(deed("Farmers Bank and Trust", "Ann", "1920")))
   expect screen.contains("Total 1: Ann 1") and saved_rows().size == 2
 }
 
-// The keys that fill in Ann's deed to Bob of half her share of one right, as far as its note.
-fn half_of_right(reference: Str, rights_key: Str) -> Text {
-  "a1920\r\r{reference}\rAnn\rBob\rFarm\r{rights_key}\r1/2\r\r"
-}
-
 test "the form refuses a deed that's entered twice, but not another under its reference" {
-  var desk = empty_desk()
-  (surface, minerals) = (right, right.repeat(2))
-  _ = desk.press(farm_root("Ann") + half_of_right("Book 4 p. 9", minerals) + save)
-  refusal = desk.press(half_of_right("book 4  p. 9", minerals) + "Again{save}")
+  var desk = open_desk()
+  sale = deed("Ann", "Bob", "1920", "Book 4 p. 9", rights: :minerals, share: "1/2")
+  _ = desk.press(add_keys(root("Ann")) + add_keys(sale))
+  refusal = desk.press(fill_keys(Entry { ..sale, reference: "book 4  p. 9" }) + "\rAgain{save}")
   expect refusal.contains("Not saved") and refusal.contains("a repeat of #2")
   expect saved_rows().size == 2
 
   _ = desk.press(escape)
-  screen = desk.press(half_of_right("Book 4 p. 9", surface) + save)
-  expect screen.contains("Farm surface. Total 1: Ann 1/2, Bob 1/2")
-  expect desk.press("m").contains("Farm minerals. Total 1: Ann 1/2, Bob 1/2")
+  screen = desk.press(add_keys(Entry { ..sale, rights: :surface }))
+  expect screen.contains("North surface. Total 1: Ann 1/2, Bob 1/2")
+  expect desk.press("m").contains("North minerals. Total 1: Ann 1/2, Bob 1/2")
 
   _ = desk.press("{up}e{down.repeat(9)}Checked{save}")
-  expect case_file.open("farm.json").1.entries.map(entry => entry.note) == ["", "Checked", ""]
+  expect saved_entries().map(entry => entry.note) == ["", "Checked", ""]
 }
 
 test "a file that has a deed twice opens with the shares that it had, and either can be deleted" {
-  sale = Entry { ..deed("Ann", "Bob"), rights: :minerals, share: "1/2" }
+  sale = deed("Ann", "Bob", rights: :minerals, share: "1/2")
   var desk = desk_with([root("Ann"), sale, sale])
   expect desk.press("m").contains("North minerals. Total 1: Ann 1/4, Bob 3/4")
   expect desk.press("dy").contains("Ann 1/2, Bob 1/2")
   expect desk.press("u").contains("Ann 1/4, Bob 3/4")
 }
 
-fn whole_deed(receiver: Str) -> Text { "a1920\r\rBook 4 p. 9\rAnn\r{receiver}\rFarm\r\rall{save}" }
-
 test "u says what it took back, and U puts it back until there's a new change" {
-  var desk = empty_desk()
-  _ = desk.press(farm_root("Ann") + whole_deed("Bob"))
+  var desk = open_desk()
+  _ = desk.press(add_keys(root("Ann")) + add_keys(deed("Ann", "Bob", "1920", "Book 4 p. 9")))
   expect desk.press("u").contains("Took back adding #2 Deed, 1920, Book 4 p. 9.")
   expect saved_rows() == ["1900 Ann"]
 
@@ -488,16 +508,23 @@ test "u says what it took back, and U puts it back until there's a new change" {
   expect screen.contains("Put back adding #2 Deed, 1920, Book 4 p. 9.")
   expect screen.contains("Total 1: Bob 1") and saved_rows() == ["1900 Ann", "1920 Bob"]
   expect desk.press("U").contains("There's nothing to put back.")
-  expect desk.press("u{whole_deed("Cy")}U").contains("There's nothing to put back.")
+  expect desk.press("u" + add_keys(deed("Ann", "Cy", "1920", "Book 4 p. 9")) + "U")
+    .contains("There's nothing to put back.")
   expect saved_rows() == ["1900 Ann", "1920 Cy"]
   expect desk.press("?").contains("u U undo, or put back")
 }
 
 test "a change that isn't saved doesn't forget what could be put back" {
-  var desk = empty_desk()
-  _ = desk.press(farm_root("Ann") + whole_deed("Bob") + "u")
+  var desk = open_desk()
+  _ = desk.press(add_keys(root("Ann")) + add_keys(deed("Ann", "Bob", "1920", "Book 4 p. 9")) + "u")
   Fs.free_bytes = 0
-  keys = each("U", "dy", "u", whole_deed("Cy"), rename_keys("Ann", "Nan"))
+  keys = each(
+    "U",
+    "dy",
+    "u",
+    add_keys(deed("Ann", "Cy", "1920", "Book 4 p. 9")),
+    rename_keys("Ann", "Nan"),
+  )
   expect desk.press(keys).contains("Not ")
   Fs.free_bytes = 1_000_000
   _ = desk.press(escape)
@@ -532,7 +559,7 @@ fn Desk.try_change(edit self, step: Step, reference: Str) -> Text? {
   (rows, was_selected) = (copy @app.casebook.entries, @cite_selected())
   if rows.is_empty() and step is not :add(_) { return none }
   (keys, verb) = match step {
-    :add(year) => ("a{year}\r\r{reference}\rAnn\rBob\rNorth\r\rall{save}", "adding")
+    :add(year) => (add_keys(deed("Ann", "Bob", "{year}", reference)), "adding")
     :redate(year) => ("e{erase}{year}\r\r{erase}{reference}{save}", "editing")
     :rename => {
       name = rows[@app.row].giver
@@ -551,7 +578,7 @@ fn Desk.try_change(edit self, step: Step, reference: Str) -> Text? {
 }
 
 test "u and U walk back and forth through every change, and name each" (steps: Steps) {
-  var desk = desk_with([root("Ann"), Entry { ..deed("Ann", "Cy"), date: "1900-03" }, death("Cy")])
+  var desk = desk_with([root("Ann"), deed("Ann", "Cy", "1900-03"), death("Cy")])
   var stages: List<Stage> = [Stage { rows: desk.app.casebook.entries, change: "" }], at = 0
 
   // However it went, it ends by undoing all that it can, and putting all of that back.
@@ -579,7 +606,7 @@ test "u and U walk back and forth through every change, and name each" (steps: S
     }
 
     expect desk.app.casebook.entries == stages[at].rows
-    expect case_file.open("farm.json").1.entries == stages[at].rows
+    expect saved_entries() == stages[at].rows
   }
 }
 
@@ -589,10 +616,8 @@ fn tracts(count: Size, name: Str = "Tract") -> Text {
 
 test "the reason for a flag with 80 parcels is on the screen" {
   parcels = tracts(80)
-  var desk = desk_with([
-    Entry { ..root("Ann"), parcels },
-    Entry { ..deed("Zed", "Bob"), date: "1920", parcels },
-  ])
+  var desk =
+    desk_with([root("Ann", parcels: parcels), deed("Zed", "Bob", "1920", parcels: parcels)])
   expect desk.press("f").contains("no earlier document gives Zed a share")
 
   // The row's own page scrolls, and has the parcels that didn't fit.
@@ -608,9 +633,9 @@ test "a chosen flag's document and reason are on the screen, whatever its parcel
   words: WordCount,
 ) {
   name = "Lot ".repeat(words)
-  var entries: List<Entry> = [Entry { ..root("Ann"), parcels: tracts(counts.max() else 0, name) }]
+  var entries: List<Entry> = [root("Ann", parcels: tracts(counts.max() else 0, name))]
   for at, count in counts {
-    entries.push(Entry { ..deed("Zed{at}", "Bob"), parcels: tracts(count, name) })
+    entries.push(deed("Zed{at}", "Bob", parcels: tracts(count, name)))
   }
 
   var desk = desk_with(entries, each((80, 24), (40, 12)))
@@ -621,39 +646,36 @@ test "a chosen flag's document and reason are on the screen, whatever its parcel
   }
 }
 
-// The keys that fill in a deed of 1950 for Farm, as far as the choice of what its share is of.
-fn joint_deed(signers: Str, receiver: Str, share: Str = "all", rights_keys: Str = "") -> Text {
-  "a1950\r\rBook 7\r{signers}\r{receiver}\rFarm\r{rights_keys}\r{share}\r"
-}
-
 test "the preview and the row's page say how much each signer gives" {
-  var desk = empty_desk()
-  _ = desk.press(farm_root("Ann 1/2, Bob 1/4, Cy"))
-  preview =
-    desk.press(joint_deed("Ann, Tom (SPOUSE), bob", "Oil Co", "1/2", right.repeat(2)) + right)
+  var desk = open_desk()
+  _ = desk.press(add_keys(root("Ann 1/2, Bob 1/4, Cy")))
+  sale = deed("Ann, Tom (SPOUSE), bob", "Oil Co", "1950", rights: :minerals, share: "1/2")
+  preview = desk.press(fill_keys(of_whole(sale)))
   expect preview.contains("New to the table: Tom, Oil Co")
   expect desk.press(save).contains("1950 Deed Ann, Tom, Bob → Oil Co")
 
   // The page says so even when the table shows another right.
   for screen in [preview, desk.press("mv")] {
     expect screen.contains(
-      "Ann, Tom (spouse), Bob give 1/2 of the whole of the minerals in Farm to Oil Co."
+      "Ann, Tom (spouse), Bob give 1/2 of the whole of the minerals in North to Oil Co."
     )
     expect screen.contains(
-      "Farm minerals: Ann gives 1/3, Tom gives nothing, Bob gives 1/6; Oil Co gets 1/2"
+      "North minerals: Ann gives 1/3, Tom gives nothing, Bob gives 1/6; Oil Co gets 1/2"
     )
-    expect not screen.contains("Farm surface:")
+    expect not screen.contains("North surface:")
   }
 }
 
 test "the row's page says who didn't sign a deed of the whole" {
-  var desk = empty_desk()
-  screen =
-    desk.press(farm_root("Ann, Bob, Cy, Dee") + joint_deed("Ann, Bob, Cy", "Eve") + right + save)
+  var desk = open_desk()
+  screen = desk.press(
+    add_keys(root("Ann, Bob, Cy, Dee")) + add_keys(of_whole(deed("Ann, Bob, Cy", "Eve", "1950")))
+  )
   expect screen.contains("1 flag ") and screen.contains("Total 1: Dee 1/4, Eve 3/4")
-  expect desk.press("v").contains("Farm minerals, signatures lacking: Dee held 1/4 and didn't sign")
+  expect desk.press("v")
+    .contains("North minerals, signatures lacking: Dee held 1/4 and didn't sign")
   expect desk.press("qs")
-    .contains("[ ] Eve Farm surface: 3/4 Farm minerals: 3/4 Farm surface: a claim under #2")
+    .contains("[ ] Eve North surface: 3/4 North minerals: 3/4 North surface: a claim under #2")
 }
 
 test "the table shows the signers as far as they fit, and the row's page has them all" {
@@ -683,15 +705,19 @@ test "the form refuses signers who can't be what the examiner meant" {
     ("Ann (spouse), Bob (spouse)", "At least one signer has to be without (spouse)."),
     ("", "Name who signed it."),
   )
-  var desk = empty_desk()
-  screen = desk.press(farm_root("Ann, Bob") + joint_deed(signers, "Eve") + save)
+  var desk = open_desk()
+  screen = desk.press(add_keys(root("Ann, Bob")) + add_keys(deed(signers, "Eve", "1950")))
   expect screen.contains("Not saved") and screen.contains(reason)
   expect desk.session.focused_name() == "giver" and saved_rows().size == 1
 }
 
 test "the form refuses several givers of a root, a death or an inheritance" {
-  var desk = empty_desk()
-  screen = desk.press("a1900\r{left.repeat(each(0..3))}\rBook 1\rAnn, Bob{save}")
+  var desk = open_desk()
+  screen = desk.press(add_keys(Entry {
+    ..deed("Ann, Bob", "Cy"),
+    kind: each(Kind.root, Kind.death, Kind.inheritance),
+  }))
+
   expect screen.contains("Name one person, with no comma.") and not Fs.files.has("farm.json")
 }
 
@@ -702,49 +728,37 @@ test "a file from before the mark of a spouse opens as it did" {
 }
 
 test "the panel under the table has room for a short deed's flag, and for who didn't sign" {
-  var desk = empty_desk()
-  screen =
-    desk.press(farm_root("Ann, Bob, Cy, Dee") + joint_deed("Ann, Bob, Cy", "Eve") + right + save)
+  var desk = open_desk()
+  screen = desk.press(
+    add_keys(root("Ann, Bob, Cy, Dee")) + add_keys(of_whole(deed("Ann, Bob, Cy", "Eve", "1950")))
+  )
   expect screen.contains("gives the whole, but its signers held only 3/4. Only that passes.")
-  expect screen.contains("Farm surface, signatures lacking: Dee held 1/4 and didn't sign")
-  expect desk.press("m").contains("Farm minerals, signatures lacking: Dee")
+  expect screen.contains("North surface, signatures lacking: Dee held 1/4 and didn't sign")
+  expect desk.press("m").contains("North minerals, signatures lacking: Dee")
 }
 
 test "the preview scrolls to what each signer gives, when flags fill it" {
-  var desk = empty_desk()
-  screen = desk.press(farm_root("Ann, Bob") + joint_deed("Ann, Xi, Yu, Zed", "Eve"))
+  var desk = open_desk()
+  screen =
+    desk.press(add_keys(root("Ann, Bob")) + fill_keys(deed("Ann, Xi, Yu, Zed", "Eve", "1950")))
   expect screen.contains("no earlier document gives Xi a share")
     and not screen.contains("Ann gives")
-  expect desk.press("\x1b[6~").contains("Farm surface: Ann gives 1/2, Xi gives nothing")
-}
-
-fn farm_deed(date: Str, giver: Str, receivers: Str, share: Str = "all") -> Entry {
-  Entry { ..deed(giver, receivers), date, parcels: "Farm", share }
-}
-
-fn farm_desk(receivers: Str, later: [Entry] = []) -> Desk {
-  desk_with([Entry { ..root(receivers), parcels: "Farm" }] + later, (100, 40))
-}
-
-fn rename_keys(name: Str, new_name: Str) -> Text { "n{erase}{name}\r{new_name}{save}" }
-
-fn saved_entries() -> List<Entry> {
-  case_file.open("farm.json").1.entries catch e { panic("{e.message}") }
+  expect desk.press(page_down).contains("North surface: Ann gives 1/2, Xi gives nothing")
 }
 
 test "a rename mends the chain of someone who married" {
-  var desk = farm_desk("Amos Hale, Ruth Hale", [farm_deed("1930", "Ruth Boyd", "Eve")])
+  var desk = desk_with([root("Amos Hale, Ruth Hale"), deed("Ruth Boyd", "Eve", "1930")], roomy)
   before = desk.press("s")
   expect before.contains("1 flag ") and before.contains("[ ] Amos Hale")
-  expect before.contains("[ ] Ruth Hale") and before.contains("[ ] Eve Farm surface: a claim")
+  expect before.contains("[ ] Ruth Hale") and before.contains("[ ] Eve North surface: a claim")
 
   form = desk.press("q{right}n")
   expect form.contains("› Name Ruth Hale") and form.contains("1 row has that Name.")
   (keys, name) = each(("\rRuth Boyd", "Ruth Boyd"), ("{erase}Ruth Boyd\rRuth Hale", "Ruth Hale"))
   expect desk.press("{keys}{save}f").contains("Nothing is flagged")
   expect desk.press("qs").contains(
-    "Owners who must sign [ ] Amos Hale Farm surface: 1/2 Farm minerals: 1/2 "
-      + "[ ] Eve Farm surface: 1/2 Farm minerals: 1/2 What the owners can convey"
+    "Owners who must sign [ ] Amos Hale North surface: 1/2 North minerals: 1/2 "
+      + "[ ] Eve North surface: 1/2 North minerals: 1/2 What the owners can convey"
   )
 
   page = desk.press("q{right.repeat(3)}t")
@@ -753,10 +767,14 @@ test "a rename mends the chain of someone who married" {
 }
 
 test "one u takes a whole rename back, and one U puts it back" {
-  var desk = farm_desk("Amos Hale, Ruth Hale", [
-    farm_deed("1920", "ruth  Hale ", "Max", "1/2"),
-    farm_deed("1930", "Ruth Boyd", "Eve"),
-  ])
+  var desk = desk_with(
+    [
+      root("Amos Hale, Ruth Hale"),
+      deed("ruth  Hale ", "Max", "1920", share: "1/2"),
+      deed("Ruth Boyd", "Eve", "1930"),
+    ],
+    roomy,
+  )
   typed = saved_entries()
   expect desk.press("n{erase}Ruth Hal").contains("0 rows have that Name.")
   expect desk.press("e").contains("2 rows have that Name.")
@@ -770,7 +788,7 @@ test "one u takes a whole rename back, and one U puts it back" {
   expect desk.press("U").contains("Put back renaming Ruth Hale to Ruth Boyd.")
   expect saved_entries() == renamed
 
-  var again = empty_desk()
+  var again = open_desk()
   expect again.press("").contains(shares) and again.app.casebook.findings.is_empty()
 }
 
@@ -788,14 +806,14 @@ test "a rename changes only whole names, and no other field" {
 }
 
 test "a renamed signer keeps the mark of a spouse" {
-  var desk = farm_desk("Ann, Bob, Cy", [farm_deed("1950", "Ann, Tom (spouse), Bob", "Eve")])
+  var desk = desk_with([root("Ann, Bob, Cy"), deed("Ann, Tom (spouse), Bob", "Eve", "1950")], roomy)
   expect desk.press(rename_keys("Tom", "Thomas Ode")).contains("Total 1: Cy 1/3, Eve 2/3")
   expect saved_entries()[1].giver == "Ann, Thomas Ode (spouse), Bob"
   expect desk.app.casebook.findings.is_empty()
 }
 
 test "a rename mends a death under a misspelled name" {
-  var desk = farm_desk("T. J. Mercer", [Entry { ..death("T.J. Mercer"), date: "1940" }])
+  var desk = desk_with([root("T. J. Mercer"), death("T.J. Mercer", "1940")], roomy)
   expect desk.press("f").contains("Break in the chain")
   expect desk.press("qs").contains("check the spelling")
   screen = desk.press("q" + rename_keys("T.J. Mercer", "T. J. Mercer"))
@@ -806,7 +824,7 @@ test "a rename mends a death under a misspelled name" {
 }
 
 test "a rename may change just the case" {
-  var desk = farm_desk("ruth hale", [farm_deed("1930", "RUTH HALE", "Eve", "1/2")])
+  var desk = desk_with([root("ruth hale"), deed("RUTH HALE", "Eve", "1930", share: "1/2")], roomy)
   screen = desk.press(left + rename_keys("ruth hale", "Ruth Hale"))
   expect screen.contains("Total 1: Ruth Hale 1/2, Eve 1/2") and not screen.contains("ruth")
   expect saved_entries()[0].receivers == "Ruth Hale" and saved_entries()[1].giver == "Ruth Hale"
@@ -821,7 +839,7 @@ test "a rename that's refused says why, and changes nothing" {
     ("Ann", "Bob and Cy", "New name: \"Bob and Cy\" may be two people."),
     ("Ann", "Bob 1/2", "New name: In \"Bob 1/2\", a portion"),
   )
-  var desk = farm_desk("Ann")
+  var desk = desk_with([root("Ann")], roomy)
   file = copy Fs.files["farm.json"]
   expect desk.press(rename_keys(name, new_name)).contains("Not renamed. {reason}")
   expect desk.session.focused_name() == if name == "Zed" { "old_name" } else { "new_name" }
@@ -831,19 +849,19 @@ test "a rename that's refused says why, and changes nothing" {
 }
 
 test "Name starts empty if no person is chosen" {
-  var desk = farm_desk("Ann")
-  _ = desk.press(each(left, "a1950\r{right}{right}\rObituary\rZed{save}{up}dy") + "n")
+  var desk = desk_with([root("Ann")], roomy)
+  _ = desk.press(each(left, add_keys(death("Zed", "1950")) + "{up}dy") + "n")
   expect desk.app.screen is :rename(form) and form.name == ""
 }
 
 test "the renamed person stays chosen, by the spelling that the table shows" {
-  var desk = farm_desk("Ann, Bob", [farm_deed("1930", "Bob", "Cy, Di", "1/2")])
+  var desk = desk_with([root("Ann, Bob"), deed("Bob", "Cy, Di", "1930", share: "1/2")], roomy)
   _ = desk.press("{right.repeat(3)}n\rANN\r")
   expect saved_entries()[1].receivers == "Cy, ANN" and desk.app.holder == :person("Ann")
 }
 
 test "the help gives n, which still keeps a row that was to be deleted" {
-  var desk = farm_desk("Ann")
+  var desk = desk_with([root("Ann")], roomy)
   _ = desk.press("dn")
   expect desk.app.screen is :table
   expect desk.press("?").contains("n rename a person in every row")
@@ -861,59 +879,68 @@ test "Ctrl-N finishes a known name in either field of a rename" {
 }
 
 test "correcting a deed's date to that of the next one leaves it first" {
-  var desk = farm_desk("Ann", [
-    farm_deed("1925", "Ann", "Bob", "1/2"),
-    farm_deed("1926", "Ann", "Cy", "1/2"),
-  ])
+  var desk = desk_with(
+    [
+      root("Ann"),
+      deed("Ann", "Bob", "1925", share: "1/2"),
+      deed("Ann", "Cy", "1926", share: "1/2"),
+    ],
+    roomy,
+  )
   shares = "Total 1: Ann 1/4, Bob 1/2, Cy 1/4"
   expect not desk.press("{up}e{erase}1926").contains(how_to_move)
   _ = desk.press(save)
   expect desk.app.row == 1 and desk.press(end).contains(shares)
 
-  var again = empty_desk()
+  var again = open_desk()
   expect again.press("").contains(shares)
 }
 
 test "shortening the date of the first of two sales leaves the second one flagged" {
-  var desk =
-    farm_desk("Ann", [farm_deed("1926-03-02", "Ann", "Bob"), farm_deed("1926-03-09", "Ann", "Cy")])
+  var desk = desk_with(
+    [root("Ann"), deed("Ann", "Bob", "1926-03-02"), deed("Ann", "Cy", "1926-03-09")],
+    roomy,
+  )
   expect desk.press("{up}e{erase}1926-03{save}{end}").contains("Total 1: Bob 1")
   expect desk.press("f").contains("#3 Deed, 1926-03-09, Book 1 Sold twice")
 }
 
 test "a deed whose date is corrected passes only the rows that it has to" {
-  var desk = farm_desk("Ann", [
-    farm_deed("1920", "Ann", "Bob", "1/2"),
-    farm_deed("1925", "Ann", "Cy", "1/2"),
-    farm_deed("1930", "Ann", "Dee", "1/2"),
-  ])
+  var desk = desk_with(
+    [
+      root("Ann"),
+      deed("Ann", "Bob", "1920", share: "1/2"),
+      deed("Ann", "Cy", "1925", share: "1/2"),
+      deed("Ann", "Dee", "1930", share: "1/2"),
+    ],
+    roomy,
+  )
   expect not desk.press("{up}{up}e{erase}1930").contains(how_to_move)
   _ = desk.press(save)
   expect saved_rows() == ["1900 Ann", "1925 Cy", "1930 Bob", "1930 Dee"]
   expect desk.press(end).contains("Total 1: Ann 1/8, Cy 1/2, Bob 1/4, Dee 1/8")
 }
 
-// The keys that fill in a deed of all the giver's share of Farm, as far as what that's of.
-fn farm_keys(date: Str, giver: Str, receivers: Str) -> Text {
-  "a{date}\r\rBook 4\r{giver}\r{receivers}\rFarm\r\rall\r"
-}
-
 test "the form refuses a receiver with the mark of a spouse" {
-  var desk = farm_desk("Bob")
+  var desk = desk_with([root("Bob")], roomy)
   receivers = each("Ann, Tom (spouse)", "Ann, Tom (Spouse) 1/3", "Ann, Tom, (spouse)")
-  screen = desk.press(farm_keys("1920", "Bob", receivers) + save)
+  screen = desk.press(add_keys(deed("Bob", receivers, "1920")))
   expect screen.contains("Not saved") and screen.contains("The mark (spouse) is only for signers.")
   expect desk.session.focused_name() == "receivers" and saved_rows().size == 1
 
   _ = desk.press("{erase}Ann, Tom{save}")
-  expect desk.press(farm_keys("1950", "Ann, Tom (spouse)", "Eve") + save).contains("Total 1: Eve 1")
+  expect desk.press(add_keys(deed("Ann, Tom (spouse)", "Eve", "1950"))).contains("Total 1: Eve 1")
 }
 
 fn marked_receiver_desk() -> Desk {
-  farm_desk("Bob", [
-    farm_deed("1920", "Bob", "Ann, Tom (spouse)"),
-    farm_deed("1950", "Ann, Tom (spouse)", "Eve"),
-  ])
+  desk_with(
+    [
+      root("Bob"),
+      deed("Bob", "Ann, Tom (spouse)", "1920"),
+      deed("Ann, Tom (spouse)", "Eve", "1950"),
+    ],
+    roomy,
+  )
 }
 
 test "a file with a marked receiver opens as it did, and a rename mends it" {
@@ -940,28 +967,21 @@ test "Ctrl-N offers a name with the mark only where it's accepted" {
   expect screen.contains("Known: {known} ")
 }
 
-// The keys that fill in Ann's deed of half of her share of Farm.
-fn half_of_farm(date: Str, reference: Str, receiver: Str) -> Text {
-  "a{date}\r\r{reference}\rAnn\r{receiver}\rFarm\r\r1/2\r"
-}
-
 const how_to_move = "Once it's saved, [ and ] move a row."
 
-fn two_parcel_desk() -> Desk {
-  desk_with([Entry { ..root("Ann"), parcels: "Farm" }, Entry { ..root("Zed"), parcels: "Creek" }])
-}
+fn two_parcel_desk() -> Desk { desk_with([root("Ann"), root("Zed", parcels: "Creek")]) }
 
 test "the form warns that a stranger's deed puts a new one ahead of another, and still saves it" {
   var desk = two_parcel_desk()
   for keys in [
-    "a1938-05\r\rBook 6\rZed\rMax\rCreek\r\rall",
-    half_of_farm("1938", "Book 7", "Bob"),
+    fill_keys(deed("Zed", "Max", "1938-05", "Book 6", "Creek")),
+    fill_keys(deed("Ann", "Bob", "1938", "Book 7", share: "1/2")),
   ] {
     expect not desk.press(keys).contains(how_to_move)
     _ = desk.press(save)
   }
 
-  form = desk.press(half_of_farm("1938-03", "Book 8", "Cy"))
+  form = desk.press(fill_keys(deed("Ann", "Cy", "1938-03", "Book 8", share: "1/2")))
   expect form.contains(
     "{how_to_move} ! Though their dates leave the order open, it goes ahead of Book 7 (#5)."
   )
@@ -971,26 +991,25 @@ test "the form warns that a stranger's deed puts a new one ahead of another, and
 
 test "without the stranger's deed, the new one goes last with no warning" {
   var desk = two_parcel_desk()
-  _ = desk.press(half_of_farm("1938", "Book 7", "Bob") + save)
-  expect not desk.press(half_of_farm("1938-03", "Book 8", "Cy")).contains(how_to_move)
+  _ = desk.press(add_keys(deed("Ann", "Bob", "1938", "Book 7", share: "1/2")))
+  expect not desk.press(fill_keys(deed("Ann", "Cy", "1938-03", "Book 8", share: "1/2")))
+    .contains(how_to_move)
   expect desk.press(save).contains("Total 1: Ann 1/4, Bob 1/2, Cy 1/4")
 }
 
 test "the warning about the order is in view, whatever else the preview has" {
   var entries: List<Entry> = [
-    Entry { ..root("Ann, Bob"), parcels: "Farm, {tracts(40)}" },
-    farm_deed("1938-05", "Bob", "Max"),
+    root("Ann, Bob", parcels: "North, {tracts(40)}"),
+    deed("Bob", "Max", "1938-05"),
   ]
-  for page in 1..=each(1, 200) {
-    entries.push(Entry { ..farm_deed("1938", "Bob", "Max"), reference: "Book 7 p. {page}" })
-  }
+  for page in 1..=each(1, 200) { entries.push(deed("Bob", "Max", "1938", "Book 7 p. {page}")) }
 
   // The preview has been scrolled down by the time that a month is pasted into the date.
   var desk = desk_with(entries)
-  _ = desk.press("a1938\r\rBook 8\rAnn, Xi, Yu, Zed\rEve\r{tracts(40)}\r\rall")
-  _ = desk.press("\x1b[6~\x1b[6~")
+  _ = desk.press(fill_keys(deed("Ann, Xi, Yu, Zed", "Eve", "1938", "Book 8", tracts(40))))
+  _ = desk.press(page_down.repeat(2))
   Fs.free_bytes = 0
-  for keys in ["{up.repeat(7)}{end}\x1b[200~-03\x1b[201~", save] {
+  for keys in ["{up.repeat(8)}{end}\x1b[200~-03\x1b[201~", save] {
     screen = desk.press(keys)
     expect screen.contains(how_to_move) and screen.contains("goes ahead of Book 7 p. 1 (#4)")
   }
@@ -1003,8 +1022,8 @@ test "the form refuses an ending with spaces between its initials" {
     ("Ann", "John Hale, M. D.", "receivers", "M. D."),
     ("Ann, M. D.", "Bob", "giver", "M. D."),
   )
-  var desk = farm_desk("Ann")
-  screen = desk.press(farm_keys("1920", giver, receivers) + save)
+  var desk = desk_with([root("Ann")], roomy)
+  screen = desk.press(add_keys(deed(giver, receivers, "1920")))
   expect screen.contains("Not saved") and screen.contains("Leave out the comma before {ending}")
   expect desk.session.focused_name() == field and saved_rows().size == 1
 }
@@ -1012,20 +1031,20 @@ test "the form refuses an ending with spaces between its initials" {
 test "the form accepts a name that only includes such initials" {
   (receivers, shares) =
     each(("First Bank N. A.", "First Bank N. A. 1"), ("Bob, M. D. Hale", "Bob 1/2, M. D. Hale 1/2"))
-  var desk = farm_desk("Ann")
-  expect desk.press(farm_keys("1920", "Ann", receivers) + save).contains("Total 1: {shares}")
+  var desk = desk_with([root("Ann")], roomy)
+  expect desk.press(add_keys(deed("Ann", receivers, "1920"))).contains("Total 1: {shares}")
 }
 
 test "a file with a spaced ending opens as it did, and editing the row mends it" {
-  var desk = farm_desk("First Bank, N. A.")
+  var desk = desk_with([root("First Bank, N. A.")], roomy)
   expect desk.press("").contains("Total 1: First Bank 1/2, N. A. 1/2")
   expect desk.press("e{save}").contains("Leave out the comma before N. A.")
   expect desk.press("{erase}First Bank N. A.{save}").contains("Total 1: First Bank N. A. 1")
 }
 
 test "a row with several faults is refused for one at a time, in a fixed order" {
-  var desk = farm_desk("Ann")
-  _ = desk.press("aMay\r\r\rAnn\rBob and Cy, N. A., Tom (spouse)\rFarm\r\rall")
+  var desk = desk_with([root("Ann")], roomy)
+  _ = desk.press(fill_keys(deed("Ann", "Bob and Cy, N. A., Tom (spouse)", "May", reference: "")))
   for (mend, field, reason) in [
     ("", "receivers", "The mark (spouse) is only for signers."),
     ("Bob and Cy, N. A.", "date", "Write the date as"),
@@ -1041,9 +1060,9 @@ test "a row with several faults is refused for one at a time, in a fixed order" 
 }
 
 test "a repeat is refused as that, and not for a spaced ending that it has too" {
-  sale = Entry { ..farm_deed("1920", "Ann", "First Bank, N. A.", "1/2"), reference: "Book 4" }
-  var desk = farm_desk("Ann", [sale])
-  screen = desk.press(half_of_farm("1920", "Book 4", "First Bank, N. A.") + save)
+  sale = deed("Ann", "First Bank, N. A.", "1920", share: "1/2")
+  var desk = desk_with([root("Ann"), sale], roomy)
+  screen = desk.press(add_keys(sale))
   expect screen.contains("a repeat of #2") and not screen.contains("Leave out the comma")
   expect desk.session.focused_name() == "reference"
 }
@@ -1053,31 +1072,32 @@ test "a rename refuses a slip in its own words" {
     ("N. A.", "Leave out the comma before N. A."),
     ("Bob and Cy", "\"Bob and Cy\" may be two people. Name one, and write & in a firm's name."),
   )
-  var desk = farm_desk("Ann")
+  var desk = desk_with([root("Ann")], roomy)
   _ = desk.press(rename_keys("Ann", new_name))
   expect desk.app.screen is :rename(form) and form.error == "Not renamed. New name: {reason}"
 }
 
 test "a rename to the same name is still a change" {
-  var desk = farm_desk("Ann")
+  var desk = desk_with([root("Ann")], roomy)
   _ = desk.press(rename_keys("Ann", "Ann"))
   expect desk.press("u").contains("Took back renaming Ann to Ann.")
 }
 
 test "a date in the future is accepted, and its row takes effect last" {
-  var desk = farm_desk("Ann")
+  var desk = desk_with([root("Ann")], roomy)
   _ = desk.press(
-    farm_keys("2950", "Ann", "Bob") + save + half_of_farm("1960", "Book 7", "Cy") + save
+    add_keys(deed("Ann", "Bob", "2950"))
+      + add_keys(deed("Ann", "Cy", "1960", "Book 7", share: "1/2"))
   )
   expect saved_rows() == ["1900 Ann", "1960 Cy", "2950 Bob"]
   expect desk.press("s").contains(
-    "Owners who must sign [ ] Bob Farm surface: 1/2 Farm minerals: 1/2 "
-      + "[ ] Cy Farm surface: 1/2 Farm minerals: 1/2 What the owners can convey"
+    "Owners who must sign [ ] Bob North surface: 1/2 North minerals: 1/2 "
+      + "[ ] Cy North surface: 1/2 North minerals: 1/2 What the owners can convey"
   )
 }
 
 test "p and P go around the parcels, and keep the right that m chose" {
-  var desk = desk_with([Entry { ..root("Ann"), parcels: "North, South, East" }])
+  var desk = desk_with([root("Ann", parcels: "North, South, East")])
   for (keys, tract) in [
     ("", "North surface"),
     ("m", "North minerals"),
@@ -1090,7 +1110,6 @@ test "p and P go around the parcels, and keep the right that m chose" {
 }
 
 test "PgUp and PgDn move by ten rows, and stop at the first" {
-  (page_up, page_down) = ("\x1b[5~", "\x1b[6~")
   var desk = desk_with([root("Ann")] + List.filled(24, deed("Ann", "Ann")))
   for (keys, number) in [("", 25), (page_up, 15), (page_up, 5), (page_up, 1), (page_down, 11)] {
     expect desk.press(keys).contains("#{number} ") and desk.app.row == number - 1

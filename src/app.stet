@@ -5,8 +5,9 @@ import ./chain { Chain }
 import ./entry { Entry, Field }
 import ./form { Form, RenameForm }
 import ./ledger { Holder }
+import ./line { Line }
 import ./renaming { Rename }
-import ./report { Line }
+import ./report
 import ./signatures { Sale }
 import ./title { Title }
 import ./trace

@@ -3,8 +3,9 @@ import unicode
 import ./casebook { Casebook }
 import ./document { Kind }
 import ./entry { Entry, Field }
+import ./line { Line }
 import ./names
-import ./report { Line }
+import ./report
 import ./title { Title }
 
 // `replacing` is the row that's being edited, or none for a new one. `preview` is for `previewed`,

@@ -1,4 +1,5 @@
 import ./helpers { deed }
+import ./line { for_paper }
 
 // Some of these are in order, and others leave it open.
 table When  | text: Str {
@@ -22,7 +23,7 @@ fn dated(date: When, reference: Str) -> Entry {
 fn check_warning(before: Casebook, typed: Entry, replacing: Size?) {
   var form = Form { entry: typed, replacing }
   form.update_preview(before)
-  preview = report.for_paper(form.preview)
+  preview = for_paper(form.preview)
 
   start = replacing else before.entries.size
   (after, place) = before.with_entry(typed, replacing)

@@ -1,5 +1,5 @@
 // The page that ? shows.
-import ./report { Line }
+import ./line { Line }
 
 const text = """
   # Keys

@@ -10,7 +10,7 @@ import extra/term_ui as ui
 import ./app { App }
 import ./case_file
 import ./document { Parcels, Rights }
-import ./report
+import ./line { for_paper }
 import ./signatures { Sale }
 import ./spelling
 import ./view
@@ -68,7 +68,7 @@ fn print_signatures(app: App, options: Options) -> u8 {
   }
 
   parcels: Parcels = if names.is_empty() { :all_parcels } else { :named(names) }
-  print(report.for_paper(signatures.lines(app.title(), Sale { parcels, rights: options.rights })))
+  print(for_paper(signatures.lines(app.title(), Sale { parcels, rights: options.rights })))
 }
 
 fn main() -> u8 {

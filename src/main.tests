@@ -104,8 +104,7 @@ test "a sale of every parcel lists the same, however it's asked for" {
   parcels = if options.contains("--parcel") { "Creek Forty, Home Place" } else { "all parcels" }
   expect main() == 0
   expect Stdout.out.ends_with(
-    "Signatures for a sale of the surface and minerals in {parcels}\n"
-      + report.for_paper(whole_farm[1..])
+    "Signatures for a sale of the surface and minerals in {parcels}\n" + for_paper(whole_farm[1..])
   )
 }
 

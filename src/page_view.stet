@@ -1,7 +1,7 @@
 // Draws reports, wrapped to the screen.
 import extra/term_ui as ui
 import extra/tui { Style }
-import ./report { Line, Tone }
+import ./line { Line, Tone }
 
 pub table style_of(tone: Tone) -> Style {
   :plain    => Style {}

@@ -1,13 +1,10 @@
-// Text for a page or a panel, which isn't yet wrapped to any width.
+// What's said about one row, on its page, under the table and in the form.
 import unicode
 import ./casebook { Casebook }
 import ./chain { Chain }
+import ./line { Line }
 import ./signers
 import ./wording
-
-pub type Tone = plain | heading | warning | holdings | aside
-
-pub data Line { text: Text, tone: Tone = :plain, indent: Size = 0 }
 
 fn sentence_and_flags(casebook: Casebook, row: Size) -> List<Line> {
   var lines: List<Line> = [Line { text: wording.sentence(casebook.title.documents[row]) }]
@@ -79,8 +76,4 @@ pub fn of_change(before: Casebook, after: Casebook, row: Size) -> List<Line> {
 fn new_names(before: [Text], after: [Text]) -> List<Text> {
   known = Set.of(before.map(name => unicode.name_key(name)))
   after.filter(name => not known.has(unicode.name_key(name)))
-}
-
-pub fn for_paper(lines: [Line]) -> Text {
-  lines.map(line => "{"  ".repeat(line.indent)}{line.text}\n").join("")
 }

@@ -4,7 +4,7 @@ import ./claimants { Claim, claims_on, is_claimed }
 import ./document { Parcels, Rights, Tract }
 import ./fraction { Fraction }
 import ./ledger { Holder }
-import ./report { Line }
+import ./line { Line, Tone }
 import ./title { Standing, Title, is_unmatched_death }
 import ./wording { holder_name, of_the_whole, tract_name }
 
@@ -345,6 +345,6 @@ fn coverage(title: Title, chain: Chain) -> Line {
   living = title.holdings(chain).filter(holding => holding.standing is :living)
   share = fraction.total(living.map(holding => holding.share))
   amount = if share.is_zero() { "nothing" } else { of_the_whole(share) }
-  tone: report.Tone = if share == Fraction.one() { :holdings } else { :warning }
+  tone: Tone = if share == Fraction.one() { :holdings } else { :warning }
   Line { text: "{tract_name(chain.tract)}: {amount}", tone, indent: 1 }
 }

@@ -3,8 +3,8 @@ import ./chain { Chain, contribution, part_from, passed, stated_amount }
 import ./document { Grant, Share, Tract }
 import ./fraction { Fraction }
 import ./ledger { Holder, moves_before, pooled }
+import ./line { Line }
 import ./ratio
-import ./report { Line }
 import ./title { Holding, Title, held_after }
 import ./wording { holder_name, tract_name }
 

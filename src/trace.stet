@@ -4,7 +4,7 @@ import ./document { Document }
 import ./findings
 import ./fraction { Fraction }
 import ./ledger { Holder, Move }
-import ./report { Line }
+import ./line { Line }
 import ./title { Title, held_after }
 import ./wording { holder_name, of_the_whole }
 

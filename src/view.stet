@@ -4,9 +4,9 @@ import extra/tui { Style }
 import ./app { App, Page }
 import ./form_view
 import ./help
+import ./line { Line, for_paper }
 import ./page_view
 import ./rename_view
-import ./report { Line }
 import ./signatures { Sale }
 import ./table_view
 import ./wording
@@ -134,7 +134,7 @@ fn signatures_screen(edit app: App, sale: Sale, take lines: Frozen<List<Line>>) 
   }
 
   if ui.is_pressed(:char('o'), help: "quit and print") {
-    app.printout = report.for_paper(lines.value)
+    app.printout = for_paper(lines.value)
     ui.quit()
   }
 

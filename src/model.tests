@@ -73,6 +73,15 @@ pub fn with_roots(events: [Event]) -> List<Event> {
   history
 }
 
+// A generated history, in which roots and inheritances become deeds too.
+pub fn mostly_deeds(events: [Event]) -> List<Event> {
+  with_roots(events.map(event => if event.kind is :death {
+    event
+  } else {
+    Event { ..event, kind: :deed }
+  }))
+}
+
 pub data Signer { person: Person, is_spouse: Bool = false }
 
 pub fn signers(event: Event) -> List<Signer> {

@@ -2,8 +2,8 @@
 import unicode
 import ./casebook { Casebook }
 import ./chain { Chain }
+import ./gifts
 import ./line { Line }
-import ./signers
 import ./wording
 
 fn sentence_and_flags(casebook: Casebook, row: Size) -> List<Line> {
@@ -27,7 +27,11 @@ pub fn of_row(casebook: Casebook, row: Size, chain: read Chain?, is_brief: Bool)
     lines.push(Line { text, tone: :holdings })
   }
 
-  lines += signers.lines(title, row, only: if is_brief { chain?.tract } else { none })
+  // The holdings already show what a lone giver gave.
+  if document.givers.are_several() {
+    lines += gifts.lines(title, row, only: if is_brief { chain?.tract } else { none })
+  }
+
   if not document.note.is_empty() { lines.push(Line { text: document.note, tone: :aside }) }
   lines
 }
@@ -58,19 +62,7 @@ pub fn of_change(before: Casebook, after: Casebook, row: Size) -> List<Line> {
     lines.push(Line { text: "New to the table: {names.join(", ")}", tone: :aside })
   }
 
-  if after.title.documents[row].givers.are_several() {
-    return lines + signers.lines(after.title, row)
-  }
-
-  for chain in after.title.chains {
-    moves = chain.ledger.moves.filter(move => move.row == row)
-    last = moves.last() else continue
-    gains = moves.map(move => "{wording.holder_name(move.receiver)} gets {move.amount}").join(", ")
-    rest = if last.giver is :person(name) { ", and {name} keeps {last.giver_share}" } else { "" }
-    lines.push(Line { text: "{wording.tract_name(chain.tract)}: {gains}{rest}", tone: :holdings })
-  }
-
-  lines
+  lines + gifts.lines(after.title, row)
 }
 
 fn new_names(before: [Text], after: [Text]) -> List<Text> {

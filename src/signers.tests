@@ -4,7 +4,9 @@ import ./casebook { Casebook }
 import ./claimants
 import ./entry { Entry, Problem }
 import ./helpers { death, deed, of_whole, root }
-import ./model { Event, Events, Model, Person, Warning }
+import ./ledger { Holder }
+import ./model { Events, Model, Person, Warning }
+import ./wording
 
 // The shares and claims are those in one chain, and the flags are those in any.
 data Outcome { shares: Text, claims: Text = "", flags: List<Text> = [] }
@@ -191,48 +193,6 @@ test "a saved name that ends like the mark is still a lone giver's name" {
     == Outcome { shares: "Amos 1" }
 }
 
-// What's said of the last row, in the surface.
-fn said(entries: [Entry]) -> List<Text> {
-  lines(helpers.examined(entries), entries.size - 1).filter_map(line => {
-    line.text.strip_prefix("North surface").map(rest => Text(rest))
-  })
-}
-
-test "what a signer is said to give counts the part that comes back to them" {
-  sale = deed("Ann, Tom (spouse), Bob", "Bob, Eve", share: "1/2")
-  expect said([root("Ann 1/2, Bob 1/4, Cy"), sale])
-    == [": Ann gives 1/4, Tom gives nothing, Bob gives 1/8; Bob gets 3/16, Eve gets 3/16"]
-}
-
-test "a short deed lacked everyone who held the rest just before it, even a dead signer's estate" {
-  start = root("Ann, Bob, Cy, Dee", share: "4/5")
-  expect said([start, death("Cy"), of_whole(deed("Ann, Bob, Cy", "Dee"))]) == [
-    ": Ann gives 1/5, Bob gives 1/5, Cy gives nothing; Dee gets 2/5",
-    ", signatures lacking: no root of title accounted for 1/5, unresolved; "
-      + "Estate of Cy held 1/5, unresolved; Dee held 1/5 and didn't sign",
-  ]
-}
-
-test "signatures are lacking just where a deed of several signers is flagged for its pool" {
-  start = root("Ann, Bob")
-  expect said([start, deed("Cy, Dee", "Eve")])
-    == [", signatures lacking: Ann held 1/2 and didn't sign; Bob held 1/2 and didn't sign"]
-  expect said([start, deed("Ann, Cy", "Eve")])
-    == [": Ann gives 1/2, Cy gives nothing; Eve gets 1/2"]
-  expect said([start, deed("Ann, Bob", "Eve", share: "5/4")])
-    == [": Ann gives 1/2, Bob gives 1/2; Eve gets 1"]
-  expect said([start, of_whole(deed("Ann", "Eve"))]) == []
-}
-
-// A generated history, in which roots and inheritances become deeds too.
-fn mostly_deeds(events: [Event]) -> List<Event> {
-  model.with_roots(events.map(event => if event.kind is :death {
-    event
-  } else {
-    Event { ..event, kind: :deed }
-  }))
-}
-
 fn position(holder: Holder) -> Int {
   :person(name) = holder else return model.unrooted
   Int(Person.from_name(name) else panic("{name} isn't in the model"))
@@ -241,7 +201,7 @@ fn position(holder: Holder) -> Int {
 test "the shares, and whom each flag names and what it cites, agree with the model" (
   events: Events,
 ) {
-  for history in [model.with_roots(events), mostly_deeds(events)] {
+  for history in [model.with_roots(events), model.mostly_deeds(events)] {
     var expected = Model.new()
     for row, event in history { expected.apply(row, event) }
 
@@ -266,7 +226,7 @@ test "the shares, and whom each flag names and what it cites, agree with the mod
 
 test "the order of the signers changes no share, flag or claim" (events: Events, seed: u64) {
   var rng = random.new(seed)
-  entries = mostly_deeds(events).map(event => model.typed(event))
+  entries = model.mostly_deeds(events).map(event => model.typed(event))
   shuffled = entries.map(typed => {
     var names = typed.giver.split_text(", ").list()
     rng.shuffle(edit names)
@@ -274,24 +234,4 @@ test "the order of the signers changes no share, flag or claim" (events: Events,
   })
 
   for index in 0..4 { expect outcome(shuffled, index) == outcome(entries, index) }
-}
-
-test "no signer gives more than they held, and the receivers get just what's given" (
-  events: Events,
-) {
-  title = helpers.examined(mostly_deeds(events).map(event => model.typed(event)))
-  for row, document in title.documents {
-    grant = document.grant else continue
-    able = title.able_givers(row)
-    for chain in title.chains.filter(chain => grant.covers(chain.tract)) {
-      given = gifts(chain, row, able, grant.share)
-      for holder, _ in chain.ledger.shares {
-        history = chain.ledger.history(holder)
-        gift = if able.find(holder) is some(at) { given[at] } else { Fraction.zero() }
-        portion = grant.receivers.list.first_where(one => holder == :person(one.name))?.portion
-        gain = fraction.total(given).times(portion else Fraction.zero())
-        expect history.after(row - 1).minus(gift)?.plus(gain) == history.after(row)
-      }
-    }
-  }
 }

@@ -1,4 +1,4 @@
-// What each of a deed's several signers gives, and whose signatures the deed lacked.
+// What a row passes, in figures: who gives and who gets how much, and whose signatures it lacked.
 import ./chain { Chain, contribution, part_from, passed, stated_amount }
 import ./document { Grant, Share, Tract }
 import ./fraction { Fraction }
@@ -8,20 +8,22 @@ import ./ratio
 import ./title { Holding, Title, held_after }
 import ./wording { holder_name, tract_name }
 
-// These are for each right that the deed covers, or just for the `only` one. There are none for a
-// lone giver.
+// These are for each right that the row covers, or just for the `only` one.
 pub fn lines(title: Title, row: Size, only: Tract? = none) -> List<Line> {
   document = title.documents[row]
   grant = document.grant else return []
-  if not document.givers.are_several() { return [] }
-
   able = title.able_givers(row)
   var found = List<Line>()
   for chain in title.chains {
     if not grant.covers(chain.tract) or (only is some(tract) and tract != chain.tract) { continue }
     place = tract_name(chain.tract)
-    if what_passes(document.sources(), able, gifts(chain, row, able, grant.share), grant)
-        is some(text) {
+    passing = if document.givers.are_several() {
+      from_signers(document.sources(), able, gifts(chain, row, able, grant.share), grant)
+    } else {
+      from_lone_giver(chain, row)
+    }
+
+    if passing is some(text) {
       found.push(Line { text: "{place}: {text}", tone: :holdings })
     }
 
@@ -51,7 +53,15 @@ fn gifts(chain: Chain, row: Size, able: [Holder], share: Share) -> List<Fraction
 }
 
 // Returns none if nothing passes.
-fn what_passes(signers: [Holder], able: [Holder], gifts: [Fraction], grant: Grant) -> Text? {
+fn from_lone_giver(chain: Chain, row: Size) -> Text? {
+  moves = chain.ledger.moves.filter(move => move.row == row)
+  last = try moves.last()
+  gained = moves.map(move => gain(holder_name(move.receiver), move.amount)).join(", ")
+  if last.giver is :person(name) { "{gained}, and {name} keeps {last.giver_share}" } else { gained }
+}
+
+// Returns none if nothing passes.
+fn from_signers(signers: [Holder], able: [Holder], gifts: [Fraction], grant: Grant) -> Text? {
   amount = fraction.total(gifts)
   if amount.is_zero() { return none }
 
@@ -60,12 +70,15 @@ fn what_passes(signers: [Holder], able: [Holder], gifts: [Fraction], grant: Gran
     "{holder_name(signer)} gives {if gift.is_zero() { "nothing" } else { "{gift}" }}"
   })
 
-  gained = grant.receivers.list.map(one => "{one.name} gets {amount.times(one.portion)}")
+  gained = grant.receivers.list.map(one => gain(one.name, amount.times(one.portion)))
   "{given.join(", ")}; {gained.join(", ")}"
 }
 
-// Where the deed is flagged for its pool, the rest of the holdings just before it.
+fn gain(name: Str, amount: Fraction) -> Text { "{name} gets {amount}" }
+
+// Where several signers are flagged for their pool, the rest of the holdings just before the deed.
 fn lacking(title: Title, row: Size, chain: Chain, able: [Holder]) -> List<Holding> {
+  if not title.documents[row].givers.are_several() { return [] }
   if not chain.flags.any(flag => flag.row == row and flag.signer is none) { return [] }
   title.holdings_after(row - 1, chain).filter(holding => not able.has(holding.holder))
 }

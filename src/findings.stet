@@ -1,6 +1,6 @@
 // What's wrong with a title, in words: the flagged documents, and the shares that are unresolved.
 import ./chain { Chain, Fault, Flag }
-import ./document { Document, Grant }
+import ./document { Document, Grant, Kind }
 import ./ledger { Holder }
 import ./title { Holding, Title }
 import ./wording { of_the_whole, row_number }
@@ -35,50 +35,54 @@ fn of_death(document: Document, row: Size) -> Finding {
   Finding { row, text, holder: :person(document.giver()), chains: [] }
 }
 
+table label(fault: Fault, kind: Kind) -> Str {
+  :given_twice(_)              | :root => "Granted twice"
+  :given_twice(_)              | :deed => "Sold twice"
+  :given_twice(_)              | _     => "Given twice"
+  :more_than_held              | :root => "More than the whole"
+  :more_than_held              | _     => "More than held"
+  :no_title or :after_death(_) | _     => "Break in the chain"
+}
+
+// Each flag is worded as its label, the reason for it, and what passes in spite of it.
 pub fn of_flag(title: Title, flag: Flag) -> Finding {
   document = title.documents[flag.row]
-  text = if not document.givers.are_several() {
-    about_lone_giver(document, flag)
+  (reason, outcome) = if document.kind is :root {
+    about_root(flag)
+  } else if not document.givers.are_several() {
+    (about_person(document.giver(), flag, what_it_gives(flag)), what_passes(flag))
   } else if flag.signer is some(signer) {
-    about_signer(wording.holder_name(signer), flag.fault)
+    // The others' shares may still pass, so it doesn't say that nothing does.
+    name = wording.holder_name(signer)
+    (about_person(name, flag, gives: ""), "{name} gives nothing")
   } else {
-    about_pool(title, flag)
+    (about_pool(title, flag), what_passes(flag))
   }
 
+  text = "{label(flag.fault, document.kind)}: {reason}. {outcome}."
   Finding { row: flag.row, text, holder: flag.signer else document.sources()[0], chains: [] }
 }
 
-fn about_lone_giver(document: Document, flag: Flag) -> Text {
-  giver = document.giver()
-  gives = if flag.stated.is_zero() { "" } else { "gives {of_the_whole(flag.stated)}, but " }
-  holds = if flag.held.is_zero() { "nothing" } else { "only {flag.held}" }
-  outcome = if flag.held.is_zero() { "Nothing passes." } else { "Only that passes." }
+// Returns the outcome too, since a root that gives too much may still pass the whole.
+fn about_root(flag: Flag) -> (Text, Text) {
   match flag.fault {
-    :given_twice(rows) if document.kind is :root =>
-      "Granted twice: this root {gives}{holds} was left after {row_list(rows)}. {outcome}"
-    :more_than_held if document.kind is :root =>
-      "More than the whole: this root gives {flag.stated}. Only the whole passes."
-    :given_twice(rows) => {
-      label = if document.kind is :deed { "Sold twice" } else { "Given twice" }
-      "{label}: {giver} {gives}had {holds} left after {row_list(rows)}. {outcome}"
-    }
-    :more_than_held => "More than held: {giver} {gives}held {holds}. {outcome}"
-    :no_title => "Break in the chain: no earlier document gives {giver} a share. Nothing passes."
-    :after_death(row) =>
-      "Break in the chain: {giver} had died, according to {row_number(row)}. Nothing passes."
+    :given_twice(rows) => (
+      "this root {what_it_gives(flag)}{what_was_held(flag)} was left after {row_list(rows)}",
+      what_passes(flag),
+    )
+    :more_than_held => ("this root gives {flag.stated}", "Only the whole passes")
+    :no_title | :after_death(_) => panic("a root is only flagged for giving too much")
   }
 }
 
-// The others' shares may still pass, so it doesn't say that nothing does.
-fn about_signer(name: Str, fault: Fault) -> Text {
-  reason = match fault {
-    :given_twice(rows) => "Sold twice: {name} had nothing left after {row_list(rows)}"
-    :no_title => "Break in the chain: no earlier document gives {name} a share"
-    :after_death(row) => "Break in the chain: {name} had died, according to {row_number(row)}"
-    :more_than_held => panic("a living signer who holds a share isn't flagged by name")
+// For a lone giver, or one of several signers. `gives` goes ahead of what they held.
+fn about_person(name: Str, flag: Flag, gives: Str) -> Text {
+  match flag.fault {
+    :given_twice(rows) => "{name} {gives}had {what_was_held(flag)} left after {row_list(rows)}"
+    :more_than_held => "{name} {gives}held {what_was_held(flag)}"
+    :no_title => "no earlier document gives {name} a share"
+    :after_death(row) => "{name} had died, according to {row_number(row)}"
   }
-
-  "{reason}. {name} gives nothing."
 }
 
 fn about_pool(title: Title, flag: Flag) -> Text {
@@ -90,16 +94,26 @@ fn about_pool(title: Title, flag: Flag) -> Text {
     of_the_whole(flag.stated)
   }
 
-  holds = if flag.held.is_zero() { "nothing" } else { "only {flag.held}" }
-  outcome = if flag.held.is_zero() { "Nothing passes." } else { "Only that passes." }
   are_all_alive = title.able_givers(flag.row).size == document.givers.list.size
   signers = if are_all_alive { "signers" } else { "living signers" }
-  shortfall = "this deed gives {gives}, but its {signers} held {holds}"
-  match flag.fault {
-    :given_twice(rows) => "Sold twice: {shortfall} after {row_list(rows)}. {outcome}"
-    :more_than_held => "More than held: {shortfall}. {outcome}"
-    :no_title => "Break in the chain: {shortfall}. {outcome}"
-    :after_death(_) => panic("a signer who had died is flagged by name")
+  after = if flag.fault is :given_twice(rows) { " after {row_list(rows)}" } else { "" }
+  "this deed gives {gives}, but its {signers} held {what_was_held(flag)}{after}"
+}
+
+// A fraction of an empty share comes to nothing, which isn't worth saying.
+fn what_it_gives(flag: Flag) -> Text {
+  if flag.stated.is_zero() { "" } else { "gives {of_the_whole(flag.stated)}, but " }
+}
+
+fn what_was_held(flag: Flag) -> Text {
+  if flag.held.is_zero() { "nothing" } else { "only {flag.held}" }
+}
+
+fn what_passes(flag: Flag) -> Text {
+  if flag.held.is_zero() or flag.fault is :after_death(_) {
+    "Nothing passes"
+  } else {
+    "Only that passes"
   }
 }
 

@@ -1,5 +1,8 @@
 // The chain of title to one right in one parcel: what each document passes there, and what's wrong
 // with it.
+//
+// A document's `sources` are all of its givers. Those who are `able` to give leave out any signer
+// who had died, and what they hold together is the *pool*.
 import ./document { Share, Tract }
 import ./fraction { Fraction }
 import ./ledger { Holder, Ledger, Move, are_distinct, pooled }
@@ -49,64 +52,64 @@ pub spec fn contribution(had: Ratio, amount: Ratio, pool: Ratio) -> Ratio {
   had.times(amount.over(pool))
 }
 
-// What someone who `had` a share holds once `givers` have passed `amount` of their `pool`.
+// What someone who `had` a share holds once the `able` have passed `amount` of their `pool`.
 pub spec fn after_passing(
   holder: Holder,
   had: Ratio,
-  givers: [Holder],
+  able: [Holder],
   amount: Ratio,
   pool: Ratio,
   receivers: Receivers,
 ) -> Ratio {
   with_gain = had.plus(amount.times(portion_of(holder, receivers.list)))
-  if givers.has(holder) { with_gain.minus(contribution(had, amount, pool)) } else { with_gain }
+  if able.has(holder) { with_gain.minus(contribution(had, amount, pool)) } else { with_gain }
 }
 
-spec fn total_given(books: Ledger, givers: [Holder], amount: Ratio, pool: Ratio) -> Ratio {
-  last = givers.last() else return Ratio.zero()
-  total_given(books, givers[..givers.size - 1], amount, pool)
+spec fn total_given(books: Ledger, able: [Holder], amount: Ratio, pool: Ratio) -> Ratio {
+  last = able.last() else return Ratio.zero()
+  total_given(books, able[..able.size - 1], amount, pool)
     .plus(contribution(books.held_by(last), amount, pool))
 }
 
 // Nobody gives more than they hold, and together they give just what the receivers divide.
-pub proof fn givers_give_what_passes(books: Ledger, givers: [Holder], share: Share) {
-  spec pool = pooled(books.moves, givers)
+pub proof fn givers_give_what_passes(books: Ledger, able: [Holder], share: Share) {
+  spec pool = pooled(books.moves, able)
   spec amount = passed(share, pool)
-  claim every giver in givers {
+  claim every giver in able {
     gift = contribution(books.held_by(giver), amount, pool)
     Ratio.zero().is_at_most(gift) and gift.is_at_most(books.held_by(giver))
   } by {
     takes_a_part(books.held_by(giver), amount.over(pool))
   }
 
-  claim total_given(books, givers, amount, pool) == amount
+  claim total_given(books, able, amount, pool) == amount
 
-  ledger.pool_has_each_share(books, givers)
+  ledger.pool_has_each_share(books, able)
   ratio.zero_and_one(pool)
   ratio.multiply_out(pool, Ratio.zero(), share.fraction.value())
   ratio.divide(amount, pool)
-  all_give_at_one_rate(books, givers, amount, pool)
+  all_give_at_one_rate(books, able, amount, pool)
 }
 
-spec fn is_harmless(holder: Holder, had: Ratio, has: Ratio, givers: [Holder], pool: Ratio) -> Bool {
-  if givers.has(holder) {
+spec fn is_harmless(holder: Holder, had: Ratio, has: Ratio, able: [Holder], pool: Ratio) -> Bool {
+  if able.has(holder) {
     has.is_at_most(pool)
   } else {
     had.is_at_most(has) and has.is_at_most(had.plus(pool))
   }
 }
 
-// The earlier moves are kept, and each new one is from one of `givers` to one of `receivers`, in
+// The earlier moves are kept, and each new one is from one of the `able` to one of `receivers`, in
 // `row`.
 pub spec fn adds_moves(
   before: [Move],
   after: [Move],
   row: Int,
-  givers: [Holder],
+  able: [Holder],
   receivers: Receivers,
 ) -> Bool {
   before.is_prefix_of(after) and every at in before.size..after.size {
-    after[at].row == row and givers.has(after[at].giver) and receivers.has(after[at].receiver)
+    after[at].row == row and able.has(after[at].giver) and receivers.has(after[at].receiver)
   }
 }
 
@@ -141,19 +144,19 @@ pub fn part_from(held: Fraction, amount: Fraction, pool: Fraction) -> Fraction {
   if held == pool { amount } else { held.times(amount.over(pool)) }
 }
 
-// Passes what a document states, or as much of that as its givers hold together. `signers` also has
-// any who can't give.
+// Passes what a document states, or as much of that as the `able` hold together. `sources` only
+// decides which earlier rows a flag cites.
 pub fn Chain.convey(
   edit self,
   row: Size,
-  givers: [Holder],
-  signers: [Holder],
+  able: [Holder],
+  sources: [Holder],
   share: Share,
   receivers: Receivers,
 ) {
   proved require every move in @ledger.moves { move.row <= row }
-  proved require are_distinct(givers)
-  spec before = pooled((old @ledger).moves, givers)
+  proved require are_distinct(able)
+  spec before = pooled((old @ledger).moves, able)
 
   // The givers lose what passes, in proportion to what they held, and each receiver gains their
   // portion of it.
@@ -161,7 +164,7 @@ pub fn Chain.convey(
     @ledger.held_by(holder) == after_passing(
       holder,
       (old @ledger).held_by(holder),
-      givers,
+      able,
       passed(share, before),
       before,
       receivers,
@@ -171,9 +174,9 @@ pub fn Chain.convey(
   // Whatever it says, only its givers can lose by it, and nobody gains more than they had. None of
   // them ends up with more than they all had.
   claim every holder: Holder {
-    is_harmless(holder, (old @ledger).held_by(holder), @ledger.held_by(holder), givers, before)
+    is_harmless(holder, (old @ledger).held_by(holder), @ledger.held_by(holder), able, before)
   } by {
-    passing_is_harmless(holder, old @ledger, givers, share, receivers)
+    passing_is_harmless(holder, old @ledger, able, share, receivers)
   }
 
   // It's flagged exactly when its givers hold nothing, or less than it gives.
@@ -185,42 +188,42 @@ pub fn Chain.convey(
 
   // Whatever it says, it can't touch the share of anyone whom it doesn't name.
   claim every other: Holder {
-    givers.has(other)
+    able.has(other)
       or receivers.has(other)
       or @ledger.shares.get(other) == (old @ledger).shares.get(other)
   }
 
   // Each transfer is recorded under this document.
-  claim adds_moves((old @ledger).moves, @ledger.moves, row, givers, receivers)
+  claim adds_moves((old @ledger).moves, @ledger.moves, row, able, receivers)
   claim @tract == old @tract
 
-  pool = @ledger.pool_of(givers)
+  pool = @ledger.pool_of(able)
   given = stated_amount(share, pool)
   is_short = pool.is_zero() or given.exceeds(pool)
   proof ratio.compare(given.value(), pool.value(), pool.value())
   if is_short {
-    @flags.push(Flag { row, fault: why_short(@ledger, givers, signers), stated: given, held: pool })
+    @flags.push(Flag { row, fault: why_short(@ledger, able, sources), stated: given, held: pool })
   }
 
-  pay_out(edit @ledger, row, givers, if is_short { pool } else { given }, pool, receivers)
+  pay_out(edit @ledger, row, able, if is_short { pool } else { given }, pool, receivers)
 }
 
 fn pay_out(
   edit ledger: Ledger,
   row: Size,
-  givers: [Holder],
+  able: [Holder],
   amount: Fraction,
   pool: Fraction,
   receivers: Receivers,
 ) {
   proved require every move in ledger.moves { move.row <= row }
-  proved require are_distinct(givers), pool.value() == pooled(ledger.moves, givers)
+  proved require are_distinct(able), pool.value() == pooled(ledger.moves, able)
   proved require amount.value().is_at_most(pool.value())
   claim every holder: Holder {
     ledger.held_by(holder) == after_passing(
       holder,
       (old ledger).held_by(holder),
-      givers,
+      able,
       amount.value(),
       pool.value(),
       receivers,
@@ -228,26 +231,26 @@ fn pay_out(
   }
 
   claim every other: Holder {
-    givers.has(other)
+    able.has(other)
       or receivers.has(other)
       or ledger.shares.get(other) == (old ledger).shares.get(other)
   }
 
-  claim adds_moves((old ledger).moves, ledger.moves, row, givers, receivers)
+  claim adds_moves((old ledger).moves, ledger.moves, row, able, receivers)
 
   // Every part is worked out before any is paid, since one giver may receive from another.
-  parts = givers.map(giver => part_from(ledger.share_of(giver), amount, pool))
+  parts = able.map(giver => part_from(ledger.share_of(giver), amount, pool))
   spec (start, rate) = (ledger, amount.value().over(pool.value()))
   proof ratio.divide(amount.value(), pool.value())
-  proof before_any_giver(start, givers[..0], rate, receivers)
-  for at, giver in givers {
-    invariant have_given(start, ledger, givers[..at], rate, receivers)
-    invariant adds_moves(start.moves, ledger.moves, row, givers, receivers)
+  proof before_any_giver(start, able[..0], rate, receivers)
+  for at, giver in able {
+    invariant have_given(start, ledger, able[..at], rate, receivers)
+    invariant adds_moves(start.moves, ledger.moves, row, able, receivers)
 
     spec so_far = ledger
-    proof giver_has_enough(start, giver, givers[..at], rate, receivers)
+    proof giver_has_enough(start, giver, able[..at], rate, receivers)
     distribute(edit ledger, row, giver, parts[at], receivers)
-    proof one_more_giver(start, so_far, ledger, givers[..at + 1], rate, receivers)
+    proof one_more_giver(start, so_far, ledger, able[..at + 1], rate, receivers)
   }
 }
 
@@ -289,14 +292,14 @@ fn distribute(
   }
 }
 
-// What went to another of the `signers` isn't given twice, since they join in giving it.
-fn why_short(ledger: Ledger, givers: [Holder], signers: [Holder]) -> Fault {
+// What went to another of the `sources` isn't given twice, since they join in giving it.
+fn why_short(ledger: Ledger, able: [Holder], sources: [Holder]) -> Fault {
   var earlier_rows = ledger.moves
-    .filter(move => givers.has(move.giver) and not signers.has(move.receiver))
+    .filter(move => able.has(move.giver) and not sources.has(move.receiver))
     .map(move => move.row)
   earlier_rows.dedup()
   if not earlier_rows.is_empty() { return :given_twice(earlier_rows) }
-  if givers.any(giver => ledger.holds(giver)) { :more_than_held } else { :no_title }
+  if able.any(giver => ledger.holds(giver)) { :more_than_held } else { :no_title }
 }
 
 // Flags a signer who gives nothing, because they had died or else because they hold nothing.

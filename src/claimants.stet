@@ -22,10 +22,10 @@ pub spec fn has_claim(title: Title, chain: Chain, holder: Holder, origin: Int, c
   grant = title.documents[row].grant else return had
   if not grant.names(chain.tract) { return had }
 
-  givers = able_at(title.documents, row)
+  able = able_at(title.documents, row)
   is_promised = origin == row and chain.has_flag(row)
-  is_passed_on = any giver in givers { has_claim(title, chain, giver, origin, row) }
-  gives_all = givers.has(holder) and Ratio.one().is_at_most(grant.share.fraction.value())
+  is_passed_on = any giver in able { has_claim(title, chain, giver, origin, row) }
+  gives_all = able.has(holder) and Ratio.one().is_at_most(grant.share.fraction.value())
   (grant.receivers.has(holder) and (is_promised or is_passed_on)) or (had and not gives_all)
 }
 
@@ -104,26 +104,26 @@ fn follow(
   if not rows.is_empty() { give(edit claims, grant.receivers, rows) }
 }
 
-// Returns the rows under which any of the givers has a claim.
-fn collect(edit claims: Map<Holder, Set<Size>>, givers: [Holder], gives_all: Bool) -> Set<Size> {
+// Returns the rows under which any of the `able` givers has a claim.
+fn collect(edit claims: Map<Holder, Set<Size>>, able: [Holder], gives_all: Bool) -> Set<Size> {
   claim every origin: Size {
-    result.has(origin) == any giver in givers { is_in(old claims, giver, origin) }
+    result.has(origin) == any giver in able { is_in(old claims, giver, origin) }
   }
 
   claim every holder: Holder, origin: Size {
     is_in(claims, holder, origin)
-      == (is_in(old claims, holder, origin) and not (gives_all and givers.has(holder)))
+      == (is_in(old claims, holder, origin) and not (gives_all and able.has(holder)))
   }
 
   var rows = Set<Size>()
-  for at, giver in givers {
+  for at, giver in able {
     invariant every origin: Size {
-      rows.has(origin) == any earlier in givers[..at] { is_in(old claims, earlier, origin) }
+      rows.has(origin) == any earlier in able[..at] { is_in(old claims, earlier, origin) }
     }
 
     invariant every holder: Holder, origin: Size {
       is_in(claims, holder, origin)
-        == (is_in(old claims, holder, origin) and not (gives_all and givers[..at].has(holder)))
+        == (is_in(old claims, holder, origin) and not (gives_all and able[..at].has(holder)))
     }
 
     held = claims.get(giver) else continue

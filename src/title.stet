@@ -7,7 +7,7 @@ import ./ledger { Holder, Ledger, Move, are_distinct, balance, balance_after, mo
 import ./ratio { Ratio }
 import ./spelling { are_respelled, use_first_spellings }
 
-part doubts, rules/title, proofs/title
+part flagged_signers, rules/title, proofs/title
 
 // A *row* is a position in `documents`. `deaths` has the row that first shows each person dead.
 pub type Title {
@@ -170,7 +170,7 @@ fn apply(
   document = documents[row]
   able = able_givers(documents, row, deaths)
   is_excused = is_catch_all(chains, grant, able)
-  doubts = doubts_about(documents, row, grant, chains, deaths)
+  flagged = flagged_signers(documents, row, grant, chains, deaths)
   spec start = chains
   for at in 0..chains.size {
     // Each chain is judged by how they all stood before the row.
@@ -180,7 +180,7 @@ fn apply(
     }
 
     if grant.covers(chains[at].tract) {
-      apply_to(edit chains[at], row, document, grant, able, is_excused, doubts)
+      apply_to(edit chains[at], row, document, grant, able, is_excused, flagged)
     }
 
     proof due_flags_are_right(start, at, document, able)
@@ -196,11 +196,11 @@ fn apply_to(
   grant: Grant,
   able: [Holder],
   is_excused: Bool,
-  doubts: [Doubt],
+  flagged: [FlaggedSigner],
 ) {
   proved require every move in chain.ledger.moves { move.row <= row }
   proved require document.grant == some(grant), grant.names(chain.tract), are_distinct(able)
-  proved require document.givers.list.size > 1 or doubts.size + able.size <= 1
+  proved require document.givers.list.size > 1 or flagged.size + able.size <= 1
   spec before = old chain
   spec pool = pooled(before.ledger.moves, able)
   claim chain.tract == before.tract and adds_flags(before.flags, chain.flags, row)
@@ -212,11 +212,11 @@ fn apply_to(
 
   claim (chain.flags.size > before.flags.size)
     == (has_short_pool(document, grant, able, pool, is_excused)
-      or any doubt in doubts { is_raised(doubt, before.ledger, able) })
+      or any one in flagged { is_raised(one, before.ledger, able) })
 
   proof ledger.pool_has_each_share(chain.ledger, able)
   proof nothing_passes(chain.ledger, able, grant)
-  flag_signers(edit chain, row, grant.share, able, doubts)
+  flag_signers(edit chain, row, grant.share, able, flagged)
 
   // A lone giver who had died is flagged for that, and for nothing else.
   if able.is_empty() and not document.givers.are_several() { return }

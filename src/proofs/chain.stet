@@ -265,23 +265,17 @@ proof fn one_more_giver(
 proof fn passing_is_harmless(
   holder: Holder,
   start: Ledger,
-  givers: [Holder],
+  able: [Holder],
   share: Share,
   all: Receivers,
 ) {
-  spec (had, pool) = (start.held_by(holder), pooled(start.moves, givers))
+  spec (had, pool) = (start.held_by(holder), pooled(start.moves, able))
   spec amount = passed(share, pool)
-  claim is_harmless(
-    holder,
-    had,
-    after_passing(holder, had, givers, amount, pool, all),
-    givers,
-    pool,
-  )
+  claim is_harmless(holder, had, after_passing(holder, had, able, amount, pool, all), able, pool)
 
   (portion, rate) = (portion_of(holder, all.list), amount.over(pool))
   gain = amount.times(portion)
-  ledger.pool_has_each_share(start, givers)
+  ledger.pool_has_each_share(start, able)
   ratio.zero_and_one(pool)
   ratio.multiply_out(pool, Ratio.zero(), share.fraction.value())
 
@@ -290,7 +284,7 @@ proof fn passing_is_harmless(
   ratio.compare(gain, amount, pool)
   ratio.compare(had, gain, gain)
   ratio.add_in_order(gain, pool, had)
-  if givers.has(holder) {
+  if able.has(holder) {
     ratio.divide(amount, pool)
     keeps_no_more_than_the_pool(had, pool, rate, gain)
   }
@@ -317,12 +311,11 @@ proof fn keeps_no_more_than_the_pool(had: Ratio, pool: Ratio, rate: Ratio, gain:
   ratio.subtract_first(gain, gift, had)
 }
 
-proof fn all_give_at_one_rate(books: Ledger, givers: [Holder], amount: Ratio, pool: Ratio) {
-  claim total_given(books, givers, amount, pool)
-    == pooled(books.moves, givers).times(amount.over(pool))
+proof fn all_give_at_one_rate(books: Ledger, able: [Holder], amount: Ratio, pool: Ratio) {
+  claim total_given(books, able, amount, pool) == pooled(books.moves, able).times(amount.over(pool))
 
-  if givers.last() is some(last) {
-    others = givers[..givers.size - 1]
+  if able.last() is some(last) {
+    others = able[..able.size - 1]
     all_give_at_one_rate(books, others, amount, pool)
     ratio.swap_factors(pooled(books.moves, others), books.held_by(last), amount.over(pool))
   }

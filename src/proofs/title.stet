@@ -56,10 +56,10 @@ spec fn is_settled(
     and (after.flags.size > before.flags.size) == is_flag_due(chains, before, document, able)
 }
 
-spec fn is_raised(doubt: Doubt, books: Ledger, able: [Holder]) -> Bool {
-  match doubt.scope {
+spec fn is_raised(flagged: FlaggedSigner, books: Ledger, able: [Holder]) -> Bool {
+  match flagged.scope {
     :everywhere => true
-    :where_they_hold => books.held_by(doubt.signer) != Ratio.zero()
+    :where_they_hold => books.held_by(flagged.signer) != Ratio.zero()
     :where_the_pool_is_not_whole => not Ratio.one().is_at_most(pooled(books.moves, able))
   }
 }

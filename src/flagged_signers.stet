@@ -2,52 +2,52 @@
 part of title
 
 // A signer who's flagged by name, because they had died or else because they hold nothing.
-data Doubt { signer: Holder, death_row: Size?, scope: Scope }
+data FlaggedSigner { signer: Holder, death_row: Size?, scope: Scope }
 
 type Scope = everywhere | where_they_hold | where_the_pool_is_not_whole
 
-fn doubts_about(
+fn flagged_signers(
   documents: [Document],
   row: Size,
   grant: Grant,
   chains: [Chain],
   deaths: Map<Text, Size>,
-) -> List<Doubt> {
+) -> List<FlaggedSigner> {
   proved require row < documents.size, knows_deaths(deaths, documents, row)
   spec able = able_at(documents, row)
   claim documents[row].givers.list.size > 1 or result.size + able.size <= 1
   claim every chain in chains {
-    (any doubt in result { is_raised(doubt, chain.ledger, able) })
+    (any one in result { is_raised(one, chain.ledger, able) })
       == any giver in documents[row].givers.list {
         is_named_in_flag(giver, chains, chain, documents[row], grant, able)
       }
   }
 
   document = documents[row]
-  var doubts = List<Doubt>()
+  var flagged = List<FlaggedSigner>()
   for giver in document.givers.list {
-    if doubt_about(giver, documents, row, grant, chains, deaths) is some(doubt) {
-      doubts.push(doubt)
+    if as_flagged_signer(giver, documents, row, grant, chains, deaths) is some(one) {
+      flagged.push(one)
     }
   }
 
-  doubts
+  flagged
 }
 
-fn doubt_about(
+fn as_flagged_signer(
   giver: Giver,
   documents: [Document],
   row: Size,
   grant: Grant,
   chains: [Chain],
   deaths: Map<Text, Size>,
-) -> Doubt? {
+) -> FlaggedSigner? {
   proved require row < documents.size, knows_deaths(deaths, documents, row)
   proved require documents[row].givers.list.has(giver)
   spec able = able_at(documents, row)
   claim documents[row].givers.list.size > 1 or result is none or able.is_empty()
   claim every chain in chains {
-    (result is some(doubt) and is_raised(doubt, chain.ledger, able))
+    (result is some(one) and is_raised(one, chain.ledger, able))
       == is_named_in_flag(giver, chains, chain, documents[row], grant, able)
   }
 
@@ -59,7 +59,7 @@ fn doubt_about(
       :everywhere
     }
 
-    return Doubt { signer, death_row, scope }
+    return FlaggedSigner { signer, death_row, scope }
   }
 
   // A lone giver who holds nothing is flagged for an empty pool.
@@ -67,10 +67,10 @@ fn doubt_about(
     return none
   }
 
-  Doubt { signer, death_row: none, scope: :where_the_pool_is_not_whole }
+  FlaggedSigner { signer, death_row: none, scope: :where_the_pool_is_not_whole }
 }
 
-fn Doubt.applies(self, ledger: Ledger, able: [Holder]) -> Bool {
+fn FlaggedSigner.is_flagged_in(self, ledger: Ledger, able: [Holder]) -> Bool {
   claim result == is_raised(self, ledger, able)
 
   match @scope {
@@ -80,16 +80,22 @@ fn Doubt.applies(self, ledger: Ledger, able: [Holder]) -> Bool {
   }
 }
 
-fn flag_signers(edit chain: Chain, row: Size, share: Share, able: [Holder], doubts: [Doubt]) {
+fn flag_signers(
+  edit chain: Chain,
+  row: Size,
+  share: Share,
+  able: [Holder],
+  flagged: [FlaggedSigner],
+) {
   claim identical(chain.ledger, (old chain).ledger) and chain.tract == (old chain).tract
   claim adds_flags((old chain).flags, chain.flags, row)
-  claim chain.flags.size <= (old chain).flags.size + doubts.size
+  claim chain.flags.size <= (old chain).flags.size + flagged.size
   claim (chain.flags.size > (old chain).flags.size)
-    == any doubt in doubts { is_raised(doubt, chain.ledger, able) }
+    == any one in flagged { is_raised(one, chain.ledger, able) }
 
-  for doubt in doubts {
-    if doubt.applies(chain.ledger, able) {
-      chain.flag_signer(row, doubt.signer, share, doubt.death_row)
+  for one in flagged {
+    if one.is_flagged_in(chain.ledger, able) {
+      chain.flag_signer(row, one.signer, share, one.death_row)
     }
   }
 }

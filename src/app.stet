@@ -146,14 +146,14 @@ pub fn App.start_editing(edit self) {
 // Saves the row and returns to the table. If it can't, the form stays open and says why, and this
 // returns any field that's wrong.
 pub fn App.submit(edit self, form: Form) -> Field? {
-  (changed, row) = @casebook.value.with_entry(form.entry, form.replacing) catch problem {
+  entered = @casebook.value.with_entry(form.entry, form.replacing) catch problem {
     @screen = :form(Form { ..form, error: "Not saved yet." })
     return problem.field
   }
 
   verb = if form.replacing is none { "adding" } else { "editing" }
-  change = describe(verb, changed.title, row)
-  @commit(Frozen.of(changed), row, change) catch e {
+  change = describe(verb, entered.casebook.title, entered.row)
+  @commit(Frozen.of(entered.casebook), entered.row, change) catch e {
     @screen = :form(Form { ..form, error: why_not("saved", e) })
     return none
   }

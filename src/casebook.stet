@@ -1,7 +1,8 @@
 // The examiner's rows in order of date, with their examination. A change makes a new Casebook.
-import ./document { Date, Document }
+import ./document { Document }
 import ./entry { Entry, Problem }
 import ./findings { Finding }
+import ./order { are_dates_of, have_ordered_dates, is_in_order, is_nearest }
 import ./renaming { Refusal, Rename }
 import ./repeats
 import ./slips
@@ -20,40 +21,6 @@ pub type Casebook {
   claim is_in_order(@title.documents)
   claim are_dates_of(@entries, @title.documents)
 
-spec fn are_dates_of(entries: [Entry], documents: [Document]) -> Bool {
-  entries.size == documents.size
-    and every row, typed in entries { typed.is_dated(documents[row].date) }
-}
-
-spec fn have_ordered_dates(entries: [Entry]) -> Bool {
-  every later in 0..entries.size {
-    every row in 0..later { not entries[later].is_older(entries[row]) }
-  }
-}
-
-spec fn is_in_order(documents: [Document]) -> Bool {
-  every later in 0..documents.size {
-    every row in 0..later { not documents[later].date.is_before(documents[row].date) }
-  }
-}
-
-// A row of this date can go at `place` among the `others`, with no later row ahead of it and no
-// earlier one behind.
-spec fn is_allowed(place: Int, date: Date, others: [Document]) -> Bool {
-  0 <= place <= others.size and every at, other in others {
-    if at < place { not date.is_before(other.date) } else { not other.date.is_before(date) }
-  }
-}
-
-// It stays at `start` if its date allows that, and otherwise moves no further than it has to.
-spec fn is_nearest(place: Int, start: Int, date: Date, others: [Document]) -> Bool {
-  is_allowed(place, date, others) and every other_place in 0..=others.size {
-    if is_allowed(other_place, date, others) {
-      (place - start).abs() <= (other_place - start).abs()
-    }
-  }
-}
-
 pub data BadRow { row: Size, problem: Problem }
 
 // Rows keep their order wherever their dates allow it.
@@ -68,27 +35,13 @@ pub fn Casebook.of(unsorted: [Entry]) -> Casebook {
     invariant if have_ordered_dates(unsorted) { entries == unsorted[..row] }
 
     document = typed.read() catch problem { fail BadRow { row, problem } }
-    place = place_for(document.date, documents)
+    place = order.latest_place(document.date, documents)
     entries.insert(place, typed)
     documents.insert(place, document)
   }
 
   title = title.examine(documents)
   Casebook { entries, findings: findings.of(title), title }
-}
-
-// A row goes as late as its date allows.
-fn place_for(date: Date, documents: [Document]) -> Size {
-  documents.find_where(other => date.is_before(other.date)) else documents.size
-}
-
-// Where a row of this date goes among the `others`, if it starts at `start`.
-fn nearest_place(start: Size, date: Date, others: [Document]) -> Size {
-  proved require start <= others.size, is_in_order(others)
-  claim is_nearest(result, start, date, others)
-
-  last_older = others.find_last_where(other => other.date.is_before(date)) else -1
-  start.clamp(last_older + 1, place_for(date, others))
 }
 
 // For entries that came from a Casebook, and so can't fail.
@@ -98,12 +51,16 @@ pub fn rearranged(entries: [Entry]) -> Casebook {
   Casebook.of(entries) catch _ { panic("each of these rows has been read before") }
 }
 
-// Adds the form's row or replaces one with it, and says where it ends up. A new row starts last.
-pub fn Casebook.with_entry(self, typed: Entry, replacing: Size?) -> (Casebook, Size) {
+// The form's row is at `row` in `casebook`. To get there it `passed` those rows, though their dates
+// leave the order open.
+pub data Entered { casebook: Casebook, row: Size, passed: List<Size> }
+
+// Adds the form's row, or replaces one with it.
+pub fn Casebook.with_entry(self, typed: Entry, replacing: Size?) -> Entered {
   // The other rows keep their order.
   spec rest = if replacing is some(row) { @entries[..row] + @entries[row + 1..] } else { @entries }
   claim if succeeds {
-    result.0.entries == rest[..result.1] + [typed] + rest[result.1..]
+    result.casebook.entries == rest[..result.row] + [typed] + rest[result.row..]
   }
 
   // It takes the nearest place among them that its date allows.
@@ -111,13 +68,13 @@ pub fn Casebook.with_entry(self, typed: Entry, replacing: Size?) -> (Casebook, S
     typed.read() returns read_as
       and if replacing is some(row) {
         is_nearest(
-          result.1,
+          result.row,
           row,
           read_as.date,
           @title.documents[..row] + @title.documents[row + 1..],
         )
       } else {
-        is_nearest(result.1, @entries.size, read_as.date, @title.documents)
+        is_nearest(result.row, @entries.size, read_as.date, @title.documents)
       }
   }
 
@@ -128,21 +85,13 @@ pub fn Casebook.with_entry(self, typed: Entry, replacing: Size?) -> (Casebook, S
     _ = others.remove(row)
   }
 
-  place = nearest_place(replacing else others.size, document.date, others)
+  // An edited row starts where it stood, and a new one starts last.
+  start = replacing else others.size
+  place = order.nearest_place(start, document.date, others)
   entries.insert(place, typed)
-  (rearranged(entries), place)
-}
-
-// The rows that the one at `place` passed on its way from `start`, though their dates leave the
-// order open.
-pub fn Casebook.passed_in_open_order(self, start: Size, place: Size) -> List<Size> {
-  date = @title.documents[place].date
-  var rows = List<Size>()
-  for row in min(start, place)..=max(start, place) {
-    if row != place and date.leaves_order_open(@title.documents[row].date) { rows.push(row) }
-  }
-
-  rows
+  casebook = rearranged(entries)
+  passed = order.passed_in_open_order(start, place, casebook.title.documents)
+  Entered { casebook, row: place, passed }
 }
 
 pub fn Casebook.without(self, row: Size) -> Casebook {

@@ -1,3 +1,4 @@
+import ./document { Date }
 import ./helpers { death, deed, root }
 
 test "a death that's dated only by its year can go on either side of a deed in that year" {
@@ -13,7 +14,8 @@ test "a death that's dated only by its year can go on either side of a deed in t
 test "filling in the day of the first of two sales leaves it first" {
   (first, second) = (deed("Ann", "Bob"), deed("Ann", "Cy"))
   exact = Entry { ..first, date: "1900-03-02" }
-  (changed, row) = Casebook.of([root("Ann"), first, second]).with_entry(exact, 1)
+  Entered { casebook: changed, row, .. } =
+    Casebook.of([root("Ann"), first, second]).with_entry(exact, 1)
   expect changed.entries == [root("Ann"), exact, second] and row == 1
   expect changed.title.chains[0].ledger.holds(:person("Bob"))
 }
@@ -34,7 +36,7 @@ test "rows stay in order of date, and end up where they're said to" (
     count = casebook.entries.size
     replacing: Size? = if choice is some(n) and count > 0 { Int(n) % count } else { none }
     typed = dated(numbers, "Book {at}")
-    (changed, row) = casebook.with_entry(typed, replacing)
+    Entered { casebook: changed, row, .. } = casebook.with_entry(typed, replacing)
     expect changed.entries[row] == typed
 
     var others = copy changed.entries, before = copy casebook.entries
@@ -63,7 +65,7 @@ test "an edited row ends up in the nearest place that its new date allows" (
   casebook = Casebook.of(entries)
   typed = dated(numbers, "Edited")
   for row in 0..entries.size {
-    (changed, place) = casebook.with_entry(typed, row)
+    Entered { casebook: changed, row: place, .. } = casebook.with_entry(typed, row)
     for other_place in 0..entries.size {
       var rows = copy casebook.entries
       _ = rows.remove(row)

@@ -36,13 +36,13 @@ pub fn Form.fields(self) -> List<Field> { Field.all.filter(field => applies(fiel
 pub fn Form.update_preview(edit self, casebook: Casebook) {
   if @previewed == some(@entry) { return }
   (@previewed, @passed, @error) = (@entry, [], "")
-  (changed, row) = casebook.with_entry(@entry, @replacing) catch problem {
+  entered = casebook.with_entry(@entry, @replacing) catch problem {
     @preview = [Line { text: "{problem.field.title}: {problem.message}", tone: :aside }]
     return
   }
 
-  @passed = changed.passed_in_open_order(@replacing else casebook.entries.size, row)
-  @preview = report.of_passing(changed, row, @passed) + report.of_change(casebook, changed, row)
+  @passed = entered.passed
+  @preview = report.of_passing(entered) + report.of_change(casebook, entered.casebook, entered.row)
 }
 
 // Splits a list into the names that are finished, and the start of the one that's being typed.

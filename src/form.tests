@@ -1,3 +1,4 @@
+import ./casebook { Entered }
 import ./helpers { deed }
 import ./line { for_paper }
 
@@ -26,7 +27,7 @@ fn check_warning(before: Casebook, typed: Entry, replacing: Size?) {
   preview = for_paper(form.preview)
 
   start = replacing else before.entries.size
-  (after, place) = before.with_entry(typed, replacing)
+  Entered { casebook: after, row: place, .. } = before.with_entry(typed, replacing)
   var is_warned = false
   for was_at, other in before.entries {
     now_at = after.entries.find(other) else continue

@@ -1,6 +1,6 @@
 // What's said about one row, on its page, under the table and in the form.
 import unicode
-import ./casebook { Casebook }
+import ./casebook { Casebook, Entered }
 import ./chain { Chain }
 import ./gifts
 import ./line { Line }
@@ -36,13 +36,14 @@ pub fn of_row(casebook: Casebook, row: Size, chain: read Chain?, is_brief: Bool)
   lines
 }
 
-// Warns that a new or edited row would go past the `passed` ones. They come last, since there may
-// be more of them than fit on the screen.
-pub fn of_passing(after: Casebook, row: Size, passed: [Size]) -> List<Line> {
-  first = passed.first() else return []
-  side = if row < first { "ahead of" } else { "after" }
-  others = passed
-    .map(other => "{after.title.documents[other].reference} ({wording.row_number(other)})")
+// Warns that a new or edited row would pass others in an open order. They come last, since there
+// may be more of them than fit on the screen.
+pub fn of_passing(entered: Entered) -> List<Line> {
+  first = entered.passed.first() else return []
+  documents = entered.casebook.title.documents
+  side = if entered.row < first { "ahead of" } else { "after" }
+  others = entered.passed
+    .map(other => "{documents[other].reference} ({wording.row_number(other)})")
     .join("; ")
   [
     Line { text: "! Check the order. Once it's saved, [ and ] move a row.", tone: :warning },

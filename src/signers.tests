@@ -63,7 +63,7 @@ test "a signer may be a receiver, and the same signers in another order make a r
     and message.contains("a repeat of #2")
   expect saved.with_entry(Entry { ..sale, giver: "Ann, Bob (spouse)" }, none) fails Problem { .. }
   for giver in ["Ann", "Bob", "Ann, Cy", "Ann, Bob, Cy"] {
-    expect saved.with_entry(Entry { ..sale, giver }, none).1 == 2
+    expect saved.with_entry(Entry { ..sale, giver }, none).row == 2
   }
 }
 

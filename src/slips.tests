@@ -159,13 +159,13 @@ test "whoever the form or a rename makes a receiver can sign a joint deed by tha
   changed = (if is_renamed {
     start.renamed(Rename.of("Cy", text, start.title))
   } else {
-    start.with_entry(deed("Bob", "Ann, {text}"), 1).0
+    start.with_entry(deed("Bob", "Ann, {text}"), 1).casebook
   }) catch _ {
     return
   }
 
   owners = changed.title.documents[1].people()[1..]
-  sold = changed.with_entry(deed(owners.join(", "), "Eve"), none).0
+  sold = changed.with_entry(deed(owners.join(", "), "Eve"), none).casebook
   expect sold.title.chains[0].ledger.share_of(:person("Eve")) == helpers.of("1")
 }
 

@@ -6,6 +6,7 @@ import ./entry { Entry, Field }
 import ./form { Form, RenameForm }
 import ./ledger { Holder }
 import ./line { Line }
+import ./order { have_ordered_dates }
 import ./renaming { Rename }
 import ./report
 import ./signatures { Sale }
@@ -26,7 +27,8 @@ pub type Screen =
 
 // The rows on the other side of a change, and the one that was selected. `change` names it, as in
 // "adding #2 Deed, 1920, Book 4".
-pub data Version { entries: Frozen<List<Entry>>, row: Size, change: Text }
+pub type Version { entries: Frozen<List<Entry>>, row: Size, change: Text }
+  claim have_ordered_dates(@entries.value)
 
 // The table shows one chain at a time. `row` and `holder` are its selected cell. `row` and
 // `chain_index` are 0 if there's nothing to select.
@@ -274,7 +276,7 @@ pub fn App.redo(edit self) {
 }
 
 fn App.restore(edit self, version: Version) -> Version {
-  @save_and_show(Frozen.of(casebook.rearranged(version.entries.value)), version.row, version.change)
+  @save_and_show(Frozen.of(Casebook.of_ordered(version.entries.value)), version.row, version.change)
 }
 
 // Forgets what could be undone or put back, since either would also erase the other writer's

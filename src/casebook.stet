@@ -23,7 +23,7 @@ pub type Casebook {
 
 pub data BadRow { row: Size, problem: Problem }
 
-// Rows keep their order wherever their dates allow it.
+// Reads and sorts a file's rows. They keep their order wherever their dates allow it.
 pub fn Casebook.of(unsorted: [Entry]) -> Casebook {
   // No row is lost or repeated.
   claim if succeeds { is_permutation(result.entries, unsorted) }
@@ -40,15 +40,24 @@ pub fn Casebook.of(unsorted: [Entry]) -> Casebook {
     documents.insert(place, document)
   }
 
-  title = title.examine(documents)
-  Casebook { entries, findings: findings.of(title), title }
+  examined(entries, documents)
 }
 
-// For entries that came from a Casebook, and so can't fail.
-pub fn rearranged(entries: [Entry]) -> Casebook {
-  claim if have_ordered_dates(entries) { result.entries == entries }
+// For rows that have been read before and are already in order, as a Casebook's are.
+pub fn Casebook.of_ordered(take entries: List<Entry>) -> Casebook {
+  proved require have_ordered_dates(entries)
+  claim result.entries == old entries
 
-  Casebook.of(entries) catch _ { panic("each of these rows has been read before") }
+  documents = entries.map(typed => typed.read() catch _ { panic("this row has been read before") })
+  examined(entries, documents)
+}
+
+fn examined(take entries: List<Entry>, take documents: List<Document>) -> Casebook {
+  proved require are_dates_of(entries, documents), is_in_order(documents)
+  claim result.entries == old entries
+
+  title = title.examine(documents)
+  Casebook { entries, findings: findings.of(title), title }
 }
 
 // The form's row is at `row` in `casebook`. To get there it `passed` those rows, though their dates
@@ -89,7 +98,7 @@ pub fn Casebook.with_entry(self, typed: Entry, replacing: Size?) -> Entered {
   start = replacing else others.size
   place = order.nearest_place(start, document.date, others)
   entries.insert(place, typed)
-  casebook = rearranged(entries)
+  casebook = Casebook.of_ordered(entries)
   passed = order.passed_in_open_order(start, place, casebook.title.documents)
   Entered { casebook, row: place, passed }
 }
@@ -97,7 +106,7 @@ pub fn Casebook.with_entry(self, typed: Entry, replacing: Size?) -> Entered {
 pub fn Casebook.without(self, row: Size) -> Casebook {
   var entries = @entries
   _ = entries.remove(row)
-  rearranged(entries)
+  Casebook.of_ordered(entries)
 }
 
 // Fails if any row can't take the new name, or would then pass the same shares as another.
@@ -118,7 +127,7 @@ pub fn Casebook.renamed(self, rename: Rename) -> Casebook {
 
   prove are_dates_of(entries, @title.documents)
   prove have_ordered_dates(entries)
-  changed = rearranged(entries)
+  changed = Casebook.of_ordered(entries)
   if repeats.find_new(@title.documents, changed.title.documents) is some((row, other)) {
     fail Refusal {
       field: :new_name,
@@ -138,5 +147,5 @@ pub fn Casebook.swapped(self, row: Size, other: Int) -> Casebook? {
   if not date.leaves_order_open(other_date) { return none }
   var entries = @entries
   entries.swap(row, other)
-  rearranged(entries)
+  Casebook.of_ordered(entries)
 }

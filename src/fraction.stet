@@ -1,5 +1,8 @@
 // Exact fractions of any size, from zero up. Denominators multiply with each generation, so no
 // fixed width would be enough.
+//
+// Each operation is claimed once, of its `value`. `ratio.by_cross_products` proves that this is the
+// schoolbook rule for numerators and denominators.
 import big { Nat }
 import ./ratio { Ratio }
 
@@ -25,19 +28,6 @@ pub spec fn Fraction.value(self) -> Ratio {
   ratio.by_cross_products(0, 1, @top(), @bottom())
   if @top() == 0 { ratio.equal_forms(0, @bottom(), 0, 1) }
   Ratio.of(@top(), @bottom())
-}
-
-pub spec fn is_at_most(a: Fraction, b: Fraction) -> Bool {
-  a.top() * b.bottom() <= b.top() * a.bottom()
-}
-
-pub spec fn is_sum(total: Fraction, a: Fraction, b: Fraction) -> Bool {
-  total.top() * (a.bottom() * b.bottom())
-    == (a.top() * b.bottom() + b.top() * a.bottom()) * total.bottom()
-}
-
-pub spec fn is_product(product: Fraction, a: Fraction, b: Fraction) -> Bool {
-  product.top() * (a.bottom() * b.bottom()) == (a.top() * b.top()) * product.bottom()
 }
 
 pub fn Fraction.zero() -> Fraction {
@@ -91,7 +81,6 @@ pub fn Fraction.is_zero(self) -> Bool {
 }
 
 pub fn Fraction.exceeds(self, other: Fraction) -> Bool {
-  claim result == not is_at_most(self, other)
   claim result == not @value().is_at_most(other.value())
 
   proof ratio.by_cross_products(@top(), @bottom(), other.top(), other.bottom())
@@ -99,7 +88,6 @@ pub fn Fraction.exceeds(self, other: Fraction) -> Bool {
 }
 
 pub fn Fraction.plus(self, other: Fraction) -> Fraction {
-  claim is_sum(result, self, other)
   claim result.value() == @value().plus(other.value())
 
   proof ratio.by_cross_products(@top(), @bottom(), other.top(), other.bottom())
@@ -111,8 +99,6 @@ pub fn Fraction.plus(self, other: Fraction) -> Fraction {
 
 // Returns none if `other` is larger.
 pub fn Fraction.minus(self, other: Fraction) -> Fraction? {
-  claim (result is not none) == is_at_most(other, self)
-  claim if result is some(rest) { is_sum(self, rest, other) }
   claim (result is not none) == other.value().is_at_most(@value())
   claim if result is some(rest) { rest.value() == @value().minus(other.value()) }
 
@@ -123,7 +109,6 @@ pub fn Fraction.minus(self, other: Fraction) -> Fraction? {
 }
 
 pub fn Fraction.times(self, other: Fraction) -> Fraction {
-  claim is_product(result, self, other)
   claim result.value() == @value().times(other.value())
 
   proof ratio.by_cross_products(@top(), @bottom(), other.top(), other.bottom())

@@ -1,7 +1,7 @@
 // Who holds one right in one parcel, and the moves that brought it to them. Shares change nowhere
 // else, so the rules about totals and tracing are stated here.
 import big
-import ./fraction { Fraction, is_sum }
+import ./fraction { Fraction }
 import ./ratio { Ratio }
 
 part proofs/ledger
@@ -282,6 +282,7 @@ pub fn Ledger.move(edit self, row: Size, giver: Holder, receiver: Holder, amount
   proof one_more_move(@moves, move)
   @scale = proof_only(Scale { whole })
   set_shares(edit @shares, move, @scale)
+  proof sources_are_kept(old @shares, @shares, @moves, move)
   @moves.push(move)
 }
 

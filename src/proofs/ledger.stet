@@ -33,11 +33,26 @@ proof fn finer_scale(shares: Map<Holder, Fraction>, whole: Int, amount: Fraction
   )
 }
 
+// The total is counted in whole numbers, so its proof needs a sum in terms of those.
+proof fn sum_by_cross_products(sum: Fraction, a: Fraction, b: Fraction) {
+  require sum.value() == a.value().plus(b.value())
+  claim sum.top() * (a.bottom() * b.bottom())
+    == (a.top() * b.bottom() + b.top() * a.bottom()) * sum.bottom()
+
+  (top, bottom) = (a.top() * b.bottom() + b.top() * a.bottom(), a.bottom() * b.bottom())
+  ratio.by_cross_products(a.top(), a.bottom(), b.top(), b.bottom())
+  ratio.by_cross_products(sum.top(), sum.bottom(), top, bottom)
+  ratio.by_cross_products(top, bottom, sum.top(), sum.bottom())
+  ratio.compare(sum.value(), sum.value(), sum.value())
+}
+
 // Both of these multiply out to the product of two denominators, which then cancels.
 proof fn measure_sum(sum: Fraction, a: Fraction, b: Fraction, whole: Int) {
-  require is_sum(sum, a, b), is_measured(a, whole), is_measured(b, whole)
+  require sum.value() == a.value().plus(b.value())
+  require is_measured(a, whole), is_measured(b, whole)
   claim is_measured(sum, whole) and parts(sum, whole) == parts(a, whole) + parts(b, whole)
 
+  sum_by_cross_products(sum, a, b)
   count = parts(a, whole) + parts(b, whole)
   both = a.bottom() * b.bottom()
   big.multiply_both_sides(
@@ -54,9 +69,12 @@ proof fn measure_sum(sum: Fraction, a: Fraction, b: Fraction, whole: Int) {
 }
 
 proof fn measure_rest(sum: Fraction, rest: Fraction, b: Fraction, whole: Int) {
-  require is_sum(sum, rest, b), is_measured(sum, whole), is_measured(b, whole)
+  require rest.value() == sum.value().minus(b.value())
+  require is_measured(sum, whole), is_measured(b, whole)
   claim is_measured(rest, whole) and parts(rest, whole) == parts(sum, whole) - parts(b, whole)
 
+  ratio.regroup(sum.value(), b.value(), b.value())
+  sum_by_cross_products(sum, rest, b)
   count = parts(sum, whole) - parts(b, whole)
   both = sum.bottom() * b.bottom()
   big.multiply_both_sides(
@@ -78,6 +96,21 @@ proof fn one_more_move(moves: [Move], move: Move) {
   claim every at, each_move in moves + [move] {
     is_recorded_truly(each_move, (moves + [move])[..at])
   }
+}
+
+// A move changes only two shares. Its giver had a source already, and it's one for its receiver.
+proof fn sources_are_kept(
+  before: Map<Holder, Fraction>,
+  after: Map<Holder, Fraction>,
+  moves: [Move],
+  move: Move,
+) {
+  require has_source(move.giver, moves), every holder, _ in before { has_source(holder, moves) }
+  require every other: Holder {
+    other == move.giver or other == move.receiver or after.get(other) == before.get(other)
+  }
+
+  claim every holder, _ in after { has_source(holder, moves + [move]) }
 }
 
 proof fn balance_up_to(row: Int, moves: [Move], count: Int, holder: Holder) {

@@ -32,6 +32,7 @@ pub fn Casebook.of(unsorted: [Entry]) -> Casebook {
   var entries = List<Entry>(), documents = List<Document>()
   for row, typed in unsorted {
     invariant are_dates_of(entries, documents)
+    invariant is_permutation(entries, unsorted[..row])
     invariant if have_ordered_dates(unsorted) { entries == unsorted[..row] }
 
     document = typed.read() catch problem { fail BadRow { row, problem } }

@@ -20,7 +20,11 @@ pub data Move {
   receiver_share: Fraction,
 }
 
-// A common denominator of all the shares, which only the proofs use.
+// If so, all that the receiver holds came by this move, and nothing by an earlier one.
+pub fn Move.receiver_had_nothing(self) -> Bool { @receiver_share == @amount }
+
+// A common denominator of all the shares, which only the proofs use. It makes their total a sum of
+// whole numbers, which the prover can follow through a change to a Map.
 spec data Scale { whole: Int }
 
 pub type Ledger {
@@ -146,6 +150,7 @@ pub fn Ledger.holds(self, holder: Holder) -> Bool { not @share_of(holder).is_zer
 pub fn Ledger.pool_of(self, holders: [Holder]) -> Fraction {
   claim result.value() == pooled(@moves, holders)
 
+  // Most documents have one giver, and this saves them the arithmetic.
   if holders is [only] {
     proof ratio.zero_and_one(@held_by(only))
     return @share_of(only)
@@ -156,7 +161,14 @@ pub fn Ledger.pool_of(self, holders: [Holder]) -> Fraction {
   fraction.total(shares)
 }
 
-// The shares as they were after the document in `row`, in the order that their holders came in.
+// There are three ways to look up an earlier share, and each is proved to give `balance_after`. Any
+// one could do the others' jobs, but would go through the moves again for each share:
+// - `shares_after` is for every holder after one row, as on a row's page. It makes one pass.
+// - `share_after` is for one holder after one row, as in a trace. It searches back from that row.
+// - A `History` is for one holder after many rows, as in a column of the table. It takes one pass
+//   to make, and then a binary search for each row.
+
+// The holders are in the order that they came in.
 pub fn Ledger.shares_after(self, row: Int) -> Map<Holder, Fraction> {
   claim every holder: Holder {
     value_in(result, holder) == balance_after(row, @moves, holder)
@@ -175,7 +187,7 @@ pub fn Ledger.shares_after(self, row: Int) -> Map<Holder, Fraction> {
   shares
 }
 
-// One of those shares. It's quick for a holder whom that document names.
+// It's quick for a holder whom the document in `row` names.
 pub fn Ledger.share_after(self, row: Int, holder: Holder) -> Fraction {
   claim result.value() == balance_after(row, @moves, holder)
 

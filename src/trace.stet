@@ -29,8 +29,9 @@ pub fn moves_behind(chain: Chain, holder: Holder, row: Size) -> List<Move> {
       }
     }
 
+    // Whatever they had before they last held nothing is no source of what they hold now.
     for move in received {
-      if move.receiver_share == move.amount { _ = to_explain.swap_remove(move.receiver) }
+      if move.receiver_had_nothing() { _ = to_explain.swap_remove(move.receiver) }
     }
 
     to_explain.add_all(givers)

@@ -43,7 +43,6 @@ proof fn sum_by_cross_products(sum: Fraction, a: Fraction, b: Fraction) {
   ratio.by_cross_products(a.top(), a.bottom(), b.top(), b.bottom())
   ratio.by_cross_products(sum.top(), sum.bottom(), top, bottom)
   ratio.by_cross_products(top, bottom, sum.top(), sum.bottom())
-  ratio.compare(sum.value(), sum.value(), sum.value())
 }
 
 // Both of these multiply out to the product of two denominators, which then cancels.
